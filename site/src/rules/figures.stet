@@ -1,0 +1,95 @@
+// The totals that are read from the ledger. None is stored, so a failed gift can't linger in one.
+import ./day
+import ./gifts { Status, confirmed_donors }
+import ./ledger { Ledger }
+import ./pools { Pool }
+
+// The donors' own money, in gifts that have this status.
+pub fn given(ledger: Ledger, status: Status) -> Int {
+  claim result == ledger.gifts.filter(gift => gift.status == status).sum(gift => Int(gift.cents))
+
+  var total = 0
+  for gift in ledger.gifts {
+    if gift.status == status { total += gift.cents }
+  }
+
+  total
+}
+
+// What a sponsor owes on confirmed gifts.
+pub fn owed(ledger: Ledger, offer: Size) -> Int {
+  require offer < ledger.pools.size
+  claim 0 <= result <= ledger.pools[offer].offer.cap
+  spec promised = ledger.pools[offer].offer
+  claim if promised.terms is :matching(_) { result == share_total(ledger, offer, :confirmed) }
+  claim if promised.terms is :bonus(target) {
+    people = confirmed_donors(ledger.gifts, promised.opens, promised.closes)
+    result == if people.size < target { 0 } else { promised.cap }
+  }
+
+  pool = ledger.pools[offer]
+  match pool.offer.terms {
+    :matching(_) => shares_of(ledger, offer, :confirmed)
+    :bonus(target) => if donors_toward(ledger, pool) >= target { pool.offer.cap } else { 0 }
+  }
+}
+
+// What's set aside from an offer for payments that are still pending.
+pub fn held(ledger: Ledger, offer: Size) -> Int { shares_of(ledger, offer, :pending) }
+
+fn shares_of(ledger: Ledger, offer: Size, status: Status) -> Int {
+  require offer < ledger.pools.size
+  claim 0 <= result <= ledger.pools[offer].used
+  claim result == share_total(ledger, offer, status)
+
+  var total = 0
+  shares = ledger.pools[offer].shares
+  for id, share in shares {
+    invariant 0 <= total <= shares[..id].sum()
+
+    if ledger.gifts[id].status == status { total += share }
+  }
+
+  total
+}
+
+pub spec fn share_total(ledger: Ledger, offer: Size, status: Status) -> Int {
+  require offer < ledger.pools.size
+
+  range_list(0, ledger.gifts.size).sum(id => if ledger.gifts[id].status == status {
+    Int(ledger.pools[offer].shares[id])
+  } else {
+    0
+  })
+}
+
+// The part of an offer's cap that's neither owed nor held.
+pub fn unclaimed(ledger: Ledger, offer: Size) -> Int {
+  ledger.pools[offer].offer.cap - owed(ledger, offer) - held(ledger, offer)
+}
+
+pub fn donors_toward(ledger: Ledger, bonus: Pool) -> Size {
+  confirmed_donors(ledger.gifts, bonus.offer.opens, bonus.offer.closes).size
+}
+
+// What all the sponsors owe.
+pub fn matched(ledger: Ledger) -> Int {
+  var total = 0
+  for offer in 0..ledger.pools.size { total += owed(ledger, offer) }
+  total
+}
+
+pub fn raised(ledger: Ledger) -> Int { given(ledger, :confirmed) + matched(ledger) }
+
+// Pending gifts, with the match that they hold.
+pub fn pending(ledger: Ledger) -> Int {
+  var total = given(ledger, :pending)
+  for offer in 0..ledger.pools.size { total += held(ledger, offer) }
+  total
+}
+
+pub fn donors(ledger: Ledger) -> Size { confirmed_donors(ledger.gifts, 0, day.length).size }
+
+pub fn first_time_donors(ledger: Ledger) -> Size {
+  confirmed_donors(ledger.gifts.filter(gift => gift.is_first_time), 0, day.length).size
+}
