@@ -1,0 +1,54 @@
+// The announcements that have gone out.
+import ./day { Minute }
+import ./ledger { Ledger }
+import ./statements { Statement, confirmed_figure }
+
+pub data Post { statement: Statement, minute: Minute, correction: Correction? = none }
+
+// The confirmed figure at the time that a post was corrected.
+pub data Correction { figure: Int, minute: Minute }
+
+pub type Bulletin { pub readonly posts: List<Post> = [] }
+
+pub fn Bulletin.new() -> Bulletin { Bulletin {} }
+
+// What could be announced now, and hasn't been yet.
+pub fn Bulletin.drafts(self, ledger: Ledger, now: Minute) -> List<Statement> {
+  claim every draft in result { draft.is_supported(ledger, now) }
+
+  statements.supported(ledger, now).filter(statement => @is_news(statement))
+}
+
+// A corrected milestone is news again when it's regained. An offer gets only one call to action.
+pub fn Bulletin.is_news(self, statement: Statement) -> Bool {
+  not @posts.any(post => {
+    post.statement.topic == statement.topic
+      and post.correction is none
+      and (post.statement.figure >= statement.figure or statement.topic is :match_left(_))
+  })
+}
+
+// The figures are read again here, since a payment may have failed since the draft was written.
+pub fn Bulletin.publish(edit self, statement: Statement, ledger: Ledger, now: Minute) -> Bool {
+  claim result == (statement.is_supported(ledger, now) and (old self).is_news(statement))
+  claim @posts == if result { old @posts + [Post { statement, minute: now }] } else { old @posts }
+
+  if not statement.is_supported(ledger, now) or not @is_news(statement) { return false }
+  @posts.push(Post { statement, minute: now })
+  true
+}
+
+// Whether a chargeback has taken away what this post relied on. A call to action gives the time
+// that its figure was read, so it stays true as the money is claimed.
+pub fn Post.needs_correction(self, ledger: Ledger, now: Minute) -> Bool {
+  @correction is none
+    and @statement.topic is not :match_left(_)
+    and not @statement.is_supported(ledger, now)
+}
+
+pub fn Bulletin.correct(edit self, post: Size, ledger: Ledger, now: Minute) -> Bool {
+  if post >= @posts.size or not @posts[post].needs_correction(ledger, now) { return false }
+  figure = confirmed_figure(@posts[post].statement.topic, ledger, now)
+  @posts[post].correction = Correction { figure, minute: now }
+  true
+}

@@ -1,0 +1,63 @@
+import ./offers { Offer }
+import ./samples { bonus, gift, matching }
+
+const hundred_donors = Statement { topic: :donors, figure: 100 }
+
+// 99 people have given twice each, and the gift of a hundredth, whose id is 0, is pending.
+fn one_short() -> Ledger {
+  var ledger = Ledger([bonus(5_000, donors: 100)])
+  ledger.receive(gift(100, donor: 100))
+  for i in 0..198 { ledger.confirm(ledger.receive(gift(100, donor: i % 99))) }
+  ledger
+}
+
+test "a milestone waits for the last person's payment, and goes out once" {
+  var ledger = one_short(), bulletin = Bulletin()
+  expect bulletin.drafts(ledger, 5) == []
+  expect statements.premature(ledger, 5) == [hundred_donors]
+  expect not bulletin.publish(hundred_donors, ledger, 5)
+
+  ledger.confirm(0)
+  unlocked = Statement { topic: :unlocked(0), figure: 5_000 }
+  expect bulletin.drafts(ledger, 5) == [hundred_donors, unlocked]
+  expect statements.premature(ledger, 5) == []
+  expect bulletin.publish(hundred_donors, ledger, 5)
+  expect not bulletin.publish(hundred_donors, ledger, 5)
+  expect bulletin.drafts(ledger, 5) == [unlocked]
+}
+
+test "a chargeback calls for a correction, and the milestone can then be regained" {
+  var ledger = one_short(), bulletin = Bulletin()
+  ledger.confirm(0)
+  expect bulletin.publish(hundred_donors, ledger, 5)
+  expect not bulletin.correct(0, ledger, 6)
+
+  ledger.fail_gift(0)
+  expect bulletin.correct(0, ledger, 7)
+  expect not bulletin.correct(0, ledger, 8)
+  expect bulletin.posts[0].correction == Correction { figure: 99, minute: 7 }
+
+  ledger.confirm(ledger.receive(gift(100, donor: 101)))
+  expect bulletin.drafts(ledger, 9).has(hundred_donors)
+}
+
+test "a call to action promises only unheld money, and only while the offer is open" {
+  var ledger = Ledger([Offer { ..matching(200_000), opens: 60, closes: 120 }])
+  ledger.receive(gift(1, minute: 60))
+  expect Bulletin().drafts(ledger, 59) == []
+  expect Bulletin().drafts(ledger, 60) == [Statement { topic: :match_left(0), figure: 150_000 }]
+  expect Bulletin().drafts(ledger, 120) == []
+}
+
+test "a total is rounded down, and a match isn't unlocked while a cent is pending" {
+  var ledger = Ledger([matching(1_250_000)])
+  ledger.confirm(ledger.receive(gift(1_249_999)))
+  last_cent = ledger.receive(gift(1))
+  expect Bulletin().drafts(ledger, 0) == []
+
+  ledger.confirm(last_cent)
+  expect Bulletin().drafts(ledger, 0) == [
+    Statement { topic: :raised, figure: 2_500_000 },
+    Statement { topic: :unlocked(0), figure: 1_250_000 },
+  ]
+}

@@ -1,0 +1,96 @@
+// The things that the charity might announce, and whether the confirmed figures support them.
+import ./day { Minute }
+import ./figures
+import ./gifts { confirmed_donors, hopeful_donors }
+import ./ledger { Ledger }
+
+pub type Topic =
+  | raised
+  | donors
+  | first_time_donors
+  | unlocked(offer: Size)
+  | match_left(offer: Size)
+
+// It says that the topic's figure is at least this.
+pub data Statement { topic: Topic, figure: Int }
+
+const money_milestone = 2_500_000
+const donor_milestone = 100
+const match_left_step = 50_000
+
+pub fn Statement.is_supported(self, ledger: Ledger, now: Minute) -> Bool {
+  0 < @figure <= confirmed_figure(@topic, ledger, now)
+}
+
+pub fn confirmed_figure(topic: Topic, ledger: Ledger, now: Minute) -> Int {
+  match topic {
+    :raised => figures.raised(ledger)
+    :donors => figures.donors(ledger)
+    :first_time_donors => figures.first_time_donors(ledger)
+    :unlocked(offer) => figures.owed(ledger, offer)
+    :match_left(offer) => match_left(ledger, offer, now)
+  }
+}
+
+// Money that's held for a pending payment isn't promised to anyone else.
+fn match_left(ledger: Ledger, offer: Size, now: Minute) -> Int {
+  pool = ledger.pools[offer]
+  is_open = pool.offer.opens <= now < pool.offer.closes
+  if is_open and pool.offer.terms is :matching(_) { pool.left() } else { 0 }
+}
+
+// The best round figure that can be announced on each topic.
+pub fn supported(ledger: Ledger, now: Minute) -> List<Statement> {
+  claim every statement in result { statement.is_supported(ledger, now) }
+
+  var found = List<Statement>()
+  for topic in topics(ledger) {
+    figure = milestone(topic, confirmed_figure(topic, ledger, now), ledger)
+    if figure > 0 { found.push(Statement { topic, figure }) }
+  }
+
+  found
+}
+
+// The milestones that would be passed if the pending payments cleared.
+pub fn premature(ledger: Ledger, now: Minute) -> List<Statement> {
+  hopes = [
+    (Topic.raised, figures.raised(ledger) + figures.pending(ledger)),
+    (Topic.donors, hopeful_donors(ledger.gifts, 0, day.length).size),
+  ]
+  hopes
+    .map(((topic, hope)) => Statement { topic, figure: milestone(topic, hope, ledger) })
+    .filter(statement => statement.figure > confirmed_figure(statement.topic, ledger, now))
+}
+
+fn topics(ledger: Ledger) -> List<Topic> {
+  var all: List<Topic> = [:raised, :donors, :first_time_donors]
+  for offer in 0..ledger.pools.size { all.push(:unlocked(offer)) }
+  for offer in 0..ledger.pools.size { all.push(:match_left(offer)) }
+  all
+}
+
+// Rounds a figure down to one that's worth announcing, or to 0 if there isn't one yet.
+fn milestone(topic: Topic, figure: Int, ledger: Ledger) -> Int {
+  claim result <= 0 or result <= figure
+
+  step = match topic {
+    :raised => money_milestone
+    :donors | :first_time_donors => donor_milestone
+    :unlocked(offer) => ledger.pools[offer].offer.cap
+    :match_left(_) => match_left_step
+  }
+
+  figure - figure % step
+}
+
+// A donor milestone needs that many different people, who each have a confirmed gift.
+pub proof fn milestones_count_confirmed_people(statement: Statement, ledger: Ledger, now: Minute) {
+  require statement.topic == :donors and statement.is_supported(ledger, now)
+
+  spec people = confirmed_donors(ledger.gifts, 0, day.length)
+  claim people.size >= statement.figure
+  claim every person in people {
+    any gift in ledger.gifts { gift.donor == person and gift.status == :confirmed }
+  }
+}
