@@ -1,0 +1,61 @@
+// The simulated donors. Each group draws from a stream of its own in each minute, so one seed
+// always gives the same day, and an appeal only adds gifts to those that would have come anyway.
+import random { Rng }
+import ../rules/day { Minute }
+import ../rules/gifts { Gift }
+import ./plan { Group, Prompt }
+
+// A gift, with what will become of its payment unless staff make it fail first.
+pub data Pledge { gift: Gift, settles: Minute, will_clear: Bool }
+
+// How far a group's turnout typically is from the plan, as a share of it.
+pub const turnout_spread = 0.2
+
+const numbers_per_group = 10_000
+
+pub fn group_of(donor: Int) -> Group { Group.all[donor / numbers_per_group - 1] }
+
+// The gifts that are made during one minute.
+pub fn pledges(seed: Int, minute: Minute, prompts: [Prompt]) -> List<Pledge> {
+  require minute < day.length
+
+  var made = List<Pledge>()
+  for group in Group.all {
+    var rng = random.stream(seed, (minute + 1) * Group.all.size + Int(group))
+    mean = plan.expected_gifts(group, prompts, minute, minute + 1) * turnout(seed, group)
+    for _ in 0..poisson(mean, rng.float()) { made.push(pledge(group, minute, edit rng)) }
+  }
+
+  made
+}
+
+// Staff never see this, so the forecast has to learn it from the gifts.
+fn turnout(seed: Int, group: Group) -> F64 {
+  var rng = random.stream(seed, Int(group))
+  max(1.0 + turnout_spread * rng.normal(), 0.3)
+}
+
+// Uses a single draw, so that a larger mean never gives a smaller count.
+fn poisson(mean: F64, draw: F64) -> Int {
+  var count = 0, chance = (-mean).exp(), rest = draw
+  while rest >= chance and chance > 0.0 {
+    rest -= chance
+    count += 1
+    chance *= mean / F64(count)
+  }
+
+  count
+}
+
+fn pledge(group: Group, minute: Minute, edit rng: Rng) -> Pledge {
+  donor = (Int(group) + 1) * numbers_per_group + rng.below(group.people)
+  cents = rng.choice(group.gift_sizes()) else panic("every group has gift sizes")
+
+  // Patrons pay by bank transfer, which is slower than a card.
+  wait = if group == :patrons { rng.between(30, 60) } else { rng.between(4, 25) }
+  Pledge {
+    gift: Gift { donor, is_first_time: group == :newcomers, cents, minute },
+    settles: min(minute + wait, day.length),
+    will_clear: not rng.chance(plan.failure_rate),
+  }
+}
