@@ -61,3 +61,9 @@ test "a total is rounded down, and a match isn't unlocked while a cent is pendin
     Statement { topic: :unlocked(0), figure: 1_250_000 },
   ]
 }
+
+test "nothing is published about an offer that doesn't exist" {
+  var bulletin = Bulletin()
+  expect not bulletin.publish(Statement { topic: :match_left(1), figure: 1 }, one_short(), 0)
+  expect not bulletin.publish(Statement { topic: :unlocked(1), figure: 1 }, one_short(), 0)
+}

@@ -5,6 +5,9 @@ pub const length = 18 * 60
 
 pub type Minute = Int where 0 <= it <= length
 
+// The start of an hour on the 24-hour clock.
+pub fn at_hour(hour: Int) -> Minute { (hour - first_hour) * 60 }
+
 // "6:00 am" or "12:30 pm".
 pub fn clock_time(minute: Minute) -> Text {
   "{hour_on_dial(minute)}:{(minute % 60).zero_pad(2)} {half_of_day(minute)}"

@@ -27,6 +27,7 @@ pub fn confirmed_figure(topic: Topic, ledger: Ledger, now: Minute) -> Int {
     :raised => figures.raised(ledger)
     :donors => figures.donors(ledger)
     :first_time_donors => figures.first_time_donors(ledger)
+    :unlocked(offer) | :match_left(offer) if offer >= ledger.pools.size => 0
     :unlocked(offer) => figures.owed(ledger, offer)
     :match_left(offer) => match_left(ledger, offer, now)
   }

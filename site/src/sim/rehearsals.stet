@@ -1,0 +1,146 @@
+// One run of the giving day. It feeds the simulated gifts to the ledger, and carries out staff's
+// moves.
+import ../rules/bulletin { Bulletin }
+import ../rules/day { Minute }
+import ../rules/figures
+import ../rules/ledger { Ledger, Release }
+import ./crowd { Pledge }
+import ./plan { Appeal, Booking, Prompt }
+import ./scripts { Move, Script, Turn }
+
+pub const extension_minutes = 60
+pub const minutes_per_sample = 5
+
+pub data Failure { gift: Size, minute: Minute, is_chargeback: Bool, releases: List<Release> }
+
+// The confirmed figures as they stood at one time.
+pub data Sample { minute: Minute, given: Int, matched: Int }
+
+pub type Rehearsal {
+  pub readonly script: Script,
+  pub readonly ledger: Ledger,
+  pub readonly bulletin: Bulletin = Bulletin(),
+  pub readonly bookings: List<Booking> = [],
+  pub readonly failures: List<Failure> = [],
+  samples: List<Sample> = [],
+  unsettled: List<(Size, Pledge)> = [],
+}
+
+// Plays a script from the start of the day.
+pub fn Rehearsal.new(script: Script) -> Rehearsal {
+  var rehearsal = Rehearsal { script: script.rewound(0), ledger: Ledger(script.offers) }
+  for turn in script.turns {
+    rehearsal.run_until(turn.minute)
+    rehearsal.make(turn.move)
+  }
+
+  rehearsal.run_until(script.now)
+  rehearsal
+}
+
+pub fn Rehearsal.now(self) -> Minute { @script.now }
+
+pub fn Rehearsal.is_over(self) -> Bool { @now() == day.length }
+
+pub fn Rehearsal.history(self) -> List<Sample> { @samples + [@sample()] }
+
+fn Rehearsal.sample(self) -> Sample {
+  Sample {
+    minute: @now(),
+    given: figures.given(@ledger, :confirmed),
+    matched: figures.matched(@ledger),
+  }
+}
+
+pub fn Rehearsal.run_until(edit self, end: Minute) {
+  prompts = @prompts(@bookings)
+  while @now() < end {
+    if @now() % minutes_per_sample == 0 { @samples.push(@sample()) }
+    for pledge in crowd.pledges(@script.seed, @now(), prompts) {
+      @unsettled.push((@ledger.receive(pledge.gift), pledge))
+    }
+
+    @script.now += 1
+    @settle_payments()
+  }
+}
+
+// All that would prompt gifts, if these were the bookings.
+pub fn Rehearsal.prompts(self, bookings: [Booking]) -> List<Prompt> {
+  plan.prompts_for(bookings)
+    + @bulletin.posts.map(post => Prompt { cause: :announcement, minute: post.minute })
+}
+
+fn Rehearsal.settle_payments(edit self) {
+  now = @now()
+  for (id, pledge) in replace(edit @unsettled, []) {
+    if pledge.settles > now {
+      @unsettled.push((id, pledge))
+    } else if pledge.will_clear {
+      @ledger.confirm(id)
+    } else {
+      _ = @fail_gift(id)
+    }
+  }
+}
+
+// Returns false, and changes nothing, if the move can't be made now.
+pub fn Rehearsal.make(edit self, move: Move) -> ignorable Bool {
+  now = @now()
+  is_made = match move {
+    :book(booking) => @book(booking)
+    :cancel(appeal) => @cancel(appeal)
+    :extend(offer) => @extension(offer) is some(closes) and @ledger.extend(offer, closes)
+    :fail_gift(id) => @fail_gift(id)
+    :publish(statement) => @bulletin.publish(statement, @ledger, now)
+    :correct(post) => @bulletin.correct(post, @ledger, now)
+  }
+
+  if is_made { @script.turns.push(Turn { minute: now, move }) }
+  is_made
+}
+
+pub fn Rehearsal.booked_time(self, appeal: Appeal) -> Minute? {
+  @bookings.first_where(booking => booking.appeal == appeal)?.minute
+}
+
+pub fn Rehearsal.has_sent(self, appeal: Appeal) -> Bool {
+  @booked_time(appeal) is some(minute) and minute <= @now()
+}
+
+fn Rehearsal.book(edit self, booking: Booking) -> Bool {
+  if not (@now() <= booking.minute < day.length) or not @cancel(booking.appeal) { return false }
+  @bookings.push(booking)
+  true
+}
+
+fn Rehearsal.cancel(edit self, appeal: Appeal) -> Bool {
+  if @has_sent(appeal) { return false }
+  @bookings.retain(booking => booking.appeal != appeal)
+  true
+}
+
+pub fn Rehearsal.is_extended(self, offer: Size) -> Bool {
+  @ledger.pools[offer].offer.closes > @script.offers[offer].closes
+}
+
+// The time that an offer could be extended to. A sponsor agrees once, if it's asked before closing.
+pub fn Rehearsal.extension(self, offer: Size) -> Minute? {
+  closes = (try @ledger.pools.get(offer)).offer.closes
+  if @is_extended(offer) or not (@now() < closes < day.length) { return none }
+  min(closes + extension_minutes, day.length)
+}
+
+fn Rehearsal.fail_gift(edit self, id: Size) -> Bool {
+  status = @ledger.gifts.get(id)?.status else return false
+  if status == :failed { return false }
+  releases = @ledger.fail_gift(id)
+  @failures.push(Failure {
+    gift: id,
+    minute: @now(),
+    is_chargeback: status == :confirmed,
+    releases,
+  })
+
+  true
+}

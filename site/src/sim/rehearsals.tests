@@ -1,0 +1,55 @@
+fn until(now: Minute) -> Rehearsal { Rehearsal(Script { now }) }
+
+test "every payment has settled by midnight" {
+  rehearsal = until(day.length)
+  expect rehearsal.ledger.gifts.all(gift => gift.status != :pending)
+  expect rehearsal.failures.size == rehearsal.ledger.gifts.count(gift => gift.status == :failed) > 0
+}
+
+test "an appeal can be moved or canceled until it goes out, and only goes out once" {
+  var rehearsal = until(60)
+  expect not rehearsal.make(:book(Booking { appeal: :social, minute: 59 }))
+  expect rehearsal.make(:book(Booking { appeal: :social, minute: 300 }))
+  expect rehearsal.make(:book(Booking { appeal: :social, minute: 90 }))
+  rehearsal.run_until(90)
+  expect not rehearsal.make(:cancel(:social))
+  expect not rehearsal.make(:book(Booking { appeal: :social, minute: 300 }))
+  expect rehearsal.bookings == [Booking { appeal: :social, minute: 90 }]
+}
+
+test "a sponsor extends once, before closing, and not past midnight" {
+  var rehearsal = until(day.at_hour(13) - 1)
+  expect not rehearsal.make(:extend(0))
+  expect rehearsal.make(:extend(2))
+  expect not rehearsal.make(:extend(2))
+  expect rehearsal.ledger.pools[2].offer.closes == day.at_hour(14)
+  rehearsal.run_until(day.at_hour(13))
+  expect not rehearsal.make(:extend(1))
+}
+
+test "a payment that staff failed isn't confirmed when its time comes" {
+  var rehearsal = until(120)
+  newest = rehearsal.ledger.gifts.size - 1
+  expect rehearsal.make(:fail_gift(newest))
+  expect not rehearsal.make(:fail_gift(newest))
+  rehearsal.run_until(240)
+  expect rehearsal.ledger.gifts[newest].status == :failed
+}
+
+test "any rehearsal plays back from its script" (steps: List<(u8, Move)>) {
+  var rehearsal = until(0)
+  for (wait, move) in steps {
+    rehearsal.run_until(min(rehearsal.now() + wait, day.length))
+    before = rehearsal
+    if not rehearsal.make(move) { expect rehearsal == before }
+  }
+
+  expect Rehearsal(rehearsal.script) == rehearsal
+}
+
+test "rewinding undoes the moves since then" {
+  var rehearsal = until(120)
+  rehearsal.make(:fail_gift(0))
+  rehearsal.run_until(180)
+  expect Rehearsal(rehearsal.script.rewound(120)) == until(120)
+}

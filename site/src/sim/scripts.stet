@@ -1,0 +1,66 @@
+// A script is all that it takes to play a rehearsal again: its seed, its offers and what staff did.
+import ../rules/day { Minute }
+import ../rules/offers { Match, Offer }
+import ../rules/statements { Statement }
+import ./plan { Appeal, Booking }
+
+pub type Move =
+  | book(Booking)
+  | cancel(Appeal)
+  | extend(offer: Size)
+  | fail_gift(id: Size)
+  | publish(Statement)
+  | correct(post: Size)
+
+pub data Turn { minute: Minute, move: Move }
+
+pub data Script {
+  seed: Int = 1,
+  // These are as they stood before the day began, without any extensions.
+  offers: List<Offer> = usual_offers,
+  turns: List<Turn> = [],
+  now: Minute = 0,
+}
+
+// Goes back to the start of this minute, before anything was done in it.
+pub fn Script.rewound(self, to: Minute) -> Script {
+  Script { ..self, turns: @turns.filter(turn => turn.minute < to), now: to }
+}
+
+pub const usual_offers: List<Offer> = [
+  Offer {
+    sponsor: "Alder & Finch",
+    cap: 1_500_000,
+    opens: 0,
+    closes: day.length,
+    terms: :matching(Match { rate: :half, most_per_gift: 25_000 }),
+  },
+  Offer {
+    sponsor: "Okafor Family Fund",
+    cap: 1_400_000,
+    opens: 0,
+    closes: day.at_hour(13),
+    terms: :matching(Match { rate: :double, audience: :first_time }),
+  },
+  Offer {
+    sponsor: "Tidewater Bank",
+    cap: 1_200_000,
+    opens: day.at_hour(12),
+    closes: day.at_hour(13),
+    terms: :matching(Match { most_per_gift: 100_000 }),
+  },
+  Offer {
+    sponsor: "Marlowe Trust",
+    cap: 1_500_000,
+    opens: day.at_hour(19),
+    closes: day.at_hour(21),
+    terms: :matching(Match { audience: :returning, smallest_gift: 10_000, most_per_gift: 200_000 }),
+  },
+  Offer {
+    sponsor: "The Board",
+    cap: 2_000_000,
+    opens: 0,
+    closes: day.at_hour(18),
+    terms: :bonus(500),
+  },
+]
