@@ -1,0 +1,145 @@
+// Predicts how much of each offer will go unused. It's given only what staff can see, which is the
+// ledger and the appeals, and never the seed.
+import ../rules/day { Minute }
+import ../rules/figures
+import ../rules/gifts { Gift, hopeful_donors }
+import ../rules/ledger { Ledger }
+import ../rules/offers { Offer }
+import ./crowd { group_of }
+import ./estimates { Estimate }
+import ./plan { Group, Prompt, failure_rate }
+
+// The amounts are in cents. What goes unused is meant to be from `least` to `most` eight times in
+// ten.
+pub data Forecast { unused: Int, least: Int, most: Int, mean_unused: F64, chance_all_used: F64 }
+
+// What the day has shown so far. It's read once, so that many plans can be tried against it.
+pub type Evidence { now: Minute, turnouts: List<Estimate>, progress: List<Progress> }
+
+// `so_far` is the cents that a match's gifts are due, or else a bonus's people. `people` has how
+// many of each group have given during the offer's hours.
+type Progress { so_far: Estimate, people: List<Int> }
+
+pub fn Evidence.new(ledger: Ledger, prompts: [Prompt], now: Minute) -> Evidence {
+  Evidence {
+    now,
+    turnouts: Group.all.map(group => turnout(group, ledger, prompts, now)),
+    progress: List.filled_by(ledger.pools.size, offer => progress(ledger, offer)),
+  }
+}
+
+// How a group compares with the plan. The plan counts as some gifts' worth of evidence itself, so
+// that a quiet first hour doesn't write off the day.
+fn turnout(group: Group, ledger: Ledger, prompts: [Prompt], now: Minute) -> Estimate {
+  plan_weight = 1.0 / (crowd.turnout_spread * crowd.turnout_spread)
+  seen = plan_weight + F64(ledger.gifts.count(gift => group_of(gift.donor) == group))
+  expected = plan_weight + plan.expected_gifts(group, prompts, 0, now)
+  Estimate { mean: seen / expected, variance: seen / (expected * expected) }
+}
+
+fn progress(ledger: Ledger, id: Size) -> Progress {
+  offer = ledger.pools[id].offer
+  var people = List.filled(Group.all.size, 0)
+  for donor in hopeful_donors(ledger.gifts, offer.opens, offer.closes) {
+    people[Int(group_of(donor))] += 1
+  }
+
+  var so_far = Estimate {}
+  match offer.terms {
+    :matching(_) => for gift in ledger.gifts {
+      so_far = so_far.plus(payment(offer.due(gift), is_pending: gift.status == :pending))
+    }
+    :bonus(_) => {
+      confirmed = figures.donors_toward(ledger, ledger.pools[id])
+      for i in 0..people.sum() { so_far = so_far.plus(payment(1, is_pending: i >= confirmed)) }
+    }
+  }
+
+  Progress { so_far, people }
+}
+
+// An amount that's lost if its payment fails.
+fn payment(amount: Int, is_pending: Bool) -> Estimate {
+  risk = if is_pending { failure_rate } else { 0.0 }
+  worth = F64(amount)
+  Estimate { mean: worth * (1.0 - risk), variance: worth * worth * risk * (1.0 - risk) }
+}
+
+// `offer` is the one with this id, though it may close later, to try out an extension.
+pub fn Evidence.forecast(self, id: Size, offer: Offer, prompts: [Prompt]) -> Forecast {
+  var total = @progress[id].so_far
+  for group in Group.all {
+    planned = plan.expected_gifts(group, prompts, max(@now, offer.opens), offer.closes)
+      * (1.0 - failure_rate)
+    pace = @turnouts[Int(group)]
+    coming = Estimate { mean: planned * pace.mean, variance: planned * planned * pace.variance }
+    total = total.plus(match offer.terms {
+      :matching(_) => match_due(offer, group, coming)
+      :bonus(_) => new_people(group, @progress[id].people[Int(group)], coming)
+    })
+  }
+
+  match offer.terms {
+    :matching(_) => match_forecast(offer.cap, total)
+    // People come whole, so the line is drawn halfway between one short and enough.
+    :bonus(target) => bonus_forecast(offer.cap, total.chance_of_reaching(F64(target) - 0.5))
+  }
+}
+
+// `coming` is the rate of a Poisson process, so the count and the sizes of gifts add to its
+// variance.
+fn match_due(offer: Offer, group: Group, coming: Estimate) -> Estimate {
+  dues = group.gift_sizes().map(cents => {
+    F64(offer.due(Gift {
+      donor: 0,
+      is_first_time: group == :newcomers,
+      cents,
+      minute: offer.opens,
+    }))
+  })
+
+  mean = dues.sum() / F64(dues.size)
+  mean_square = dues.sum(due => due * due) / F64(dues.size)
+  Estimate {
+    mean: coming.mean * mean,
+    variance: coming.mean * mean_square + coming.variance * mean * mean,
+  }
+}
+
+// Some of the coming gifts will be from people who have been counted already.
+fn new_people(group: Group, counted: Int, coming: Estimate) -> Estimate {
+  uncounted = F64(group.people - counted)
+  chance_of_no_gift = (-coming.mean / F64(group.people)).exp()
+  people_per_gift = uncounted / F64(group.people) * chance_of_no_gift
+  Estimate {
+    mean: uncounted * (1.0 - chance_of_no_gift),
+    variance: uncounted * chance_of_no_gift * (1.0 - chance_of_no_gift)
+      + coming.variance * people_per_gift * people_per_gift,
+  }
+}
+
+fn match_forecast(cap: Int, due: Estimate) -> Forecast {
+  Forecast {
+    unused: cap - due.mean.to_int_clamped(0, cap),
+    least: cap - (due.mean + due.margin()).to_int_clamped(0, cap),
+    most: cap - (due.mean - due.margin()).to_int_clamped(0, cap),
+    mean_unused: due.mean_shortfall(F64(cap)),
+    chance_all_used: due.chance_of_reaching(F64(cap)),
+  }
+}
+
+fn bonus_forecast(cap: Int, chance: F64) -> Forecast {
+  Forecast {
+    unused: if chance >= 0.5 { 0 } else { cap },
+    least: if chance >= 0.1 { 0 } else { cap },
+    most: if chance >= 0.9 { 0 } else { cap },
+    mean_unused: F64(cap) * (1.0 - chance),
+    chance_all_used: chance,
+  }
+}
+
+// A forecast for each offer, if staff do nothing more than they've booked.
+pub fn for_offers(ledger: Ledger, prompts: [Prompt], now: Minute) -> List<Forecast> {
+  evidence = Evidence(ledger, prompts, now)
+  List.filled_by(ledger.pools.size, id => evidence.forecast(id, ledger.pools[id].offer, prompts))
+}

@@ -1,0 +1,51 @@
+import ../rules/offers { Match }
+import ../rules/samples { matching }
+import ./plan { Booking }
+import ./rehearsals { Rehearsal }
+import ./scripts { Script }
+
+fn of(rehearsal: Rehearsal) -> List<Forecast> {
+  for_offers(rehearsal.ledger, rehearsal.prompts(rehearsal.bookings), rehearsal.now())
+}
+
+test "before any gift, the forecast is the plan's" {
+  // The plan has 170 first-time gifts that average $43.336, and 96% clear, which makes $7,072.42.
+  ledger = Ledger([matching(1_000_000, Match { audience: :first_time }), matching(100_000)])
+  expect for_offers(ledger, [], 0).map(it => it.unused / 100) == [2_927, 0]
+}
+
+test "at midnight, the forecast is what happened" {
+  rehearsal = Rehearsal(Script { seed: each(1..4), now: day.length })
+  for id, forecast in of(rehearsal) {
+    expect forecast.least
+      == forecast.unused
+      == forecast.most
+      == figures.unclaimed(rehearsal.ledger, id)
+  }
+}
+
+test "over many days, the ranges hold about eight times in ten, and the chances add up" {
+  set_time_limit(120s)
+  var ranges = 0, hits = 0, chances = 0.0, filled = 0
+  for seed in 0..100 {
+    var rehearsal = Rehearsal(Script { seed })
+    rehearsal.make(:book(Booking { appeal: :social, minute: 150 }))
+    rehearsal.make(:book(Booking { appeal: :newsletter, minute: 360 }))
+    rehearsal.make(:book(Booking { appeal: :win_back, minute: 500 }))
+    rehearsal.run_until(seed * 4)
+    predicted = of(rehearsal)
+    rehearsal.run_until(day.length)
+    for id, forecast in predicted {
+      unused = figures.unclaimed(rehearsal.ledger, id)
+      chances += forecast.chance_all_used
+      if unused == 0 { filled += 1 }
+      if 0 < forecast.least < forecast.most {
+        ranges += 1
+        if forecast.least <= unused <= forecast.most { hits += 1 }
+      }
+    }
+  }
+
+  expect ranges > 150 and 72 <= hits * 100 / ranges <= 88
+  expect (chances - F64(filled)).abs() < 15.0
+}
