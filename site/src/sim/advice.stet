@@ -1,0 +1,75 @@
+// Suggests what to do next, by trying each possible move against the forecast.
+import ../rules/day { Minute }
+import ../rules/offers { Offer }
+import ./forecasts { Evidence }
+import ./plan { Appeal, Booking, Prompt }
+import ./rehearsals { Rehearsal }
+
+pub type Idea = book(Booking) | extend(offer: Size, closes: Minute)
+
+// `gain` is the cents of sponsors' money that it saves on average, and `helps` is the offer that
+// gains most.
+pub data Suggestion { idea: Idea, gain: Int, helps: Size }
+
+const least_gain = 10_000
+const booking_step = 30
+
+// The times that an appeal can still be booked for.
+pub fn booking_times(now: Minute) -> List<Minute> {
+  var times = List<Minute>()
+  for minute in (now / booking_step + 1) * booking_step..day.length by booking_step {
+    times.push(minute)
+  }
+
+  times
+}
+
+// The single move that saves most. Appeals that staff have booked are left where they are.
+pub fn best(rehearsal: Rehearsal) -> Suggestion? {
+  prompts = rehearsal.prompts(rehearsal.bookings)
+  evidence = Evidence(rehearsal.ledger, prompts, rehearsal.now())
+  offered = rehearsal.ledger.pools.map(pool => pool.offer)
+  before = unused(evidence, offered, prompts)
+
+  suggestions = ideas(rehearsal).filter_map(idea => {
+    after = match idea {
+      :book(booking) => unused(evidence, offered, rehearsal.prompts(rehearsal.bookings + [booking]))
+      :extend(offer, closes) => unused(evidence, extended(offered, offer, closes), prompts)
+    }
+
+    compare(idea, before, after)
+  })
+
+  suggestions.max_by(suggestion => suggestion.gain)
+}
+
+fn ideas(rehearsal: Rehearsal) -> List<Idea> {
+  var found = List<Idea>()
+  for appeal in Appeal.all {
+    if rehearsal.booked_time(appeal) is not none { continue }
+    for minute in booking_times(rehearsal.now()) { found.push(:book(Booking { appeal, minute })) }
+  }
+
+  for offer in 0..rehearsal.ledger.pools.size {
+    if rehearsal.extension(offer) is some(closes) { found.push(:extend(offer, closes)) }
+  }
+
+  found
+}
+
+fn extended(take offered: List<Offer>, offer: Size, closes: Minute) -> List<Offer> {
+  offered[offer].closes = closes
+  offered
+}
+
+fn unused(evidence: Evidence, offered: [Offer], prompts: [Prompt]) -> List<Int> {
+  List.filled_by(offered.size, id => {
+    evidence.forecast(id, offered[id], prompts).mean_unused.to_int_clamped(0, offered[id].cap)
+  })
+}
+
+fn compare(idea: Idea, before: [Int], after: [Int]) -> Suggestion? {
+  gains = List.filled_by(before.size, id => before[id] - after[id])
+  if gains.sum() < least_gain { return none }
+  Suggestion { idea, gain: gains.sum(), helps: try gains.find(try gains.max()) }
+}

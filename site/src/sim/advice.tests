@@ -1,0 +1,39 @@
+import ../rules/figures
+import ../rules/offers { Match }
+import ../rules/samples { matching }
+import ./scripts { Script }
+
+expect booking_times(day.length - 90) == [day.length - 60, day.length - 30]
+expect best(Rehearsal(Script { offers: [] })) is none
+expect best(Rehearsal(Script { now: day.length })) is none
+
+test "a first-time offer calls for the social push, at the moment it opens" {
+  offer = Offer { ..matching(1_000_000, Match { audience: :first_time }), opens: 240, closes: 300 }
+  suggestion = best(Rehearsal(Script { offers: [matching(100), offer] }))
+  expect suggestion?.idea == :book(Booking { appeal: :social, minute: 240 })
+  expect suggestion?.helps == 1
+}
+
+fn advised_day(seed: Int) -> Rehearsal {
+  var rehearsal = Rehearsal(Script { seed })
+  while best(rehearsal) is some(suggestion) {
+    expect rehearsal.make(match suggestion.idea {
+      :book(booking) => :book(booking)
+      :extend(offer, _) => :extend(offer)
+    })
+  }
+
+  rehearsal.run_until(day.length)
+  rehearsal
+}
+
+test "following the advice beats sending an appeal every three hours" {
+  seed = each(1..6)
+  var evenly = Rehearsal(Script { seed })
+  for appeal in Appeal.all {
+    evenly.make(:book(Booking { appeal, minute: 60 + Int(appeal) * 180 }))
+  }
+
+  evenly.run_until(day.length)
+  expect figures.matched(advised_day(seed).ledger) > figures.matched(evenly.ledger)
+}
