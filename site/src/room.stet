@@ -1,0 +1,44 @@
+// The page's state: the rehearsal that's on screen, and the clock that runs it.
+import ./rules/day
+import ./sim/rehearsals { Rehearsal }
+import ./sim/scripts { Script }
+
+pub table Speed | minutes_per_tick: Int {
+  slow          | 1
+  brisk         | 3
+  fast          | 8
+}
+
+const tick = 250ms
+
+pub var rehearsal = Rehearsal(Script {})
+pub var is_running = false
+pub var speed = Speed.slow
+
+pub live now = @rehearsal.now()
+pub live is_over = @rehearsal.is_over()
+
+task run_clock {
+  run while @is_running
+
+  loop {
+    await sleep(tick)
+    skip_ahead(@speed.minutes_per_tick)
+  }
+}
+
+pub fn toggle_clock() { @is_running = not @is_running and not @is_over }
+
+pub fn set_speed(chosen: Speed) { @speed = chosen }
+
+pub fn skip_ahead(minutes: Int) {
+  @rehearsal.run_until(min(@now + minutes, day.length))
+  if @is_over { @is_running = false }
+}
+
+pub fn rewind(minutes: Int) { play(@rehearsal.script.rewound(max(@now - minutes, 0))) }
+
+fn play(script: Script) {
+  @rehearsal = Rehearsal(script)
+  @is_running = false
+}

@@ -1,0 +1,56 @@
+// The clock and its controls, which stay in view.
+import icons { Icon }
+import ../room { Speed }
+import ../rules/day
+
+pub view TopBar() {
+  <header class="dark">
+    <h1><Icon name={icons.heart_handshake}/>"Giving Day Match Room"</h1>
+    <p role="timer" aria-label="Time of day" class.running={room.is_running}>
+      {day.clock_time(room.now)}
+    </p>
+    <div class="controls">
+      <button
+        class="ghost icon"
+        aria-label="Back an hour"
+        data-tip="Go back an hour, and undo what you did in it"
+        disabled={room.now == 0}
+        on.click={room.rewind(60)}
+      >
+        <Icon name={icons.rewind}/>
+      </button>
+      <PlayButton/>
+      <button
+        class="ghost icon"
+        aria-label="Skip an hour"
+        data-tip="Skip an hour"
+        disabled={room.is_over}
+        on.click={room.skip_ahead(60)}
+      >
+        <Icon name={icons.fast_forward}/>
+      </button>
+      <div class="segmented" role="group" aria-label="Speed">
+        for speed in Speed.all {
+          <button aria-pressed={speed == room.speed} on.click={room.set_speed(speed)}>
+            "{speed.minutes_per_tick}×"
+          </button>
+        }
+      </div>
+    </div>
+  </header>
+}
+
+view PlayButton() {
+  <button class="play" disabled={room.is_over} on.click={room.toggle_clock()}>
+    <Icon name={if room.is_running { icons.pause } else { icons.play }}/>
+    if room.is_running {
+      "Pause"
+    } else if room.now == 0 {
+      "Start the day"
+    } else if room.is_over {
+      "Day over"
+    } else {
+      "Resume"
+    }
+  </button>
+}
