@@ -10,8 +10,9 @@
   --match: light-dark(#d99a1c, #efb948);
 }
 
-body { background: var(--paper); font-variant-numeric: tabular-nums }
-h2 { font-size: 1.3rem }
+html, body { background: var(--paper); font-variant-numeric: tabular-nums }
+h1, h2, h3, p { margin: 0 }
+h2 { font-family: var(--font-heading); font-size: 1.3rem; letter-spacing: 0 }
 h3 { font-family: var(--font-sans); font-size: 1em }
 
 /* Each offer keeps one color wherever it's drawn. */

@@ -1,5 +1,6 @@
 // A console for rehearsing a charity's giving day.
 import widgets/tooltips
+import ./views/offer_list { OfferList }
 import ./views/top_bar { TopBar }
 import ./views/totals { Totals }
 
@@ -8,6 +9,7 @@ view Page() {
     <TopBar/>
     <main>
       <Totals/>
+      <OfferList/>
     </main>
     <tooltips.Tooltips/>
   </div>

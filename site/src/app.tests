@@ -1,6 +1,7 @@
 import test_tabs { css, open_tab, wait }
 import ./reckoning { reckon }
 import ./rules/money { exact, with_cents }
+import ./steps { open_at, skip_hours }
 
 with test_tabs
 
@@ -18,7 +19,7 @@ test "the clock runs, changes speed, pauses and stops at midnight" {
   wait(1100ms)
   expect tab.texts(clock) == ["6:36 am"]
 
-  for _ in 0..17 { tab.click("Skip an hour") }
+  skip_hours(tab, 17)
   wait(5s)
   expect tab.texts(clock) == ["12:00 am"] and tab.is_disabled("Day over")
 
@@ -27,8 +28,7 @@ test "the clock runs, changes speed, pauses and stops at midnight" {
 }
 
 test "the totals agree with a separate reckoning" {
-  tab = open_tab("/")
-  for _ in 0..7 { tab.click("Skip an hour") }
+  tab = open_at(13)
   sums = reckon(420)
   expect tab.texts(css(".totals dd"))[..6] == [
     with_cents(sums.given + sums.owed.sum()),

@@ -1,7 +1,8 @@
 // The page's state: the rehearsal that's on screen, and the clock that runs it.
 import ./rules/day
 import ./sim/rehearsals { Rehearsal }
-import ./sim/scripts { Script }
+import ./sim/scripts { Move, Script }
+import ./sim/forecasts { for_offers }
 
 pub table Speed | minutes_per_tick: Int {
   slow          | 1
@@ -17,6 +18,8 @@ pub var speed = Speed.slow
 
 pub live now = @rehearsal.now()
 pub live is_over = @rehearsal.is_over()
+pub live prompts = @rehearsal.prompts(@rehearsal.bookings)
+pub live outlook = for_offers(@rehearsal.ledger, @prompts, @now)
 
 task run_clock {
   run while @is_running
@@ -26,6 +29,8 @@ task run_clock {
     skip_ahead(@speed.minutes_per_tick)
   }
 }
+
+pub fn make(move: Move) { @rehearsal.make(move) }
 
 pub fn toggle_clock() { @is_running = not @is_running and not @is_over }
 

@@ -10,15 +10,22 @@ import ./estimates { Estimate }
 import ./plan { Group, Prompt, failure_rate }
 
 // The amounts are in cents. What goes unused is meant to be from `least` to `most` eight times in
-// ten.
-pub data Forecast { unused: Int, least: Int, most: Int, mean_unused: F64, chance_all_used: F64 }
+// ten. It's final once no pending or future gift can change it.
+pub data Forecast {
+  unused: Int,
+  least: Int,
+  most: Int,
+  mean_unused: F64,
+  chance_all_used: F64,
+  is_final: Bool,
+}
 
 // What the day has shown so far. It's read once, so that many plans can be tried against it.
 pub type Evidence { now: Minute, turnouts: List<Estimate>, progress: List<Progress> }
 
 // `so_far` is the cents that a match's gifts are due, or else a bonus's people. `people` has how
 // many of each group have given during the offer's hours.
-type Progress { so_far: Estimate, people: List<Int> }
+type Progress { so_far: Estimate, people: List<Int>, is_paid_in_full: Bool }
 
 pub fn Evidence.new(ledger: Ledger, prompts: [Prompt], now: Minute) -> Evidence {
   Evidence {
@@ -55,7 +62,7 @@ fn progress(ledger: Ledger, id: Size) -> Progress {
     }
   }
 
-  Progress { so_far, people }
+  Progress { so_far, people, is_paid_in_full: figures.owed(ledger, id) == offer.cap }
 }
 
 // An amount that's lost if its payment fails.
@@ -79,10 +86,12 @@ pub fn Evidence.forecast(self, id: Size, offer: Offer, prompts: [Prompt]) -> For
     })
   }
 
+  is_final = @progress[id].is_paid_in_full or total.variance == 0.0
   match offer.terms {
-    :matching(_) => match_forecast(offer.cap, total)
+    :matching(_) => match_forecast(offer.cap, total, is_final)
     // People come whole, so the line is drawn halfway between one short and enough.
-    :bonus(target) => bonus_forecast(offer.cap, total.chance_of_reaching(F64(target) - 0.5))
+    :bonus(target) =>
+      bonus_forecast(offer.cap, total.chance_of_reaching(F64(target) - 0.5), is_final)
   }
 }
 
@@ -118,23 +127,25 @@ fn new_people(group: Group, counted: Int, coming: Estimate) -> Estimate {
   }
 }
 
-fn match_forecast(cap: Int, due: Estimate) -> Forecast {
+fn match_forecast(cap: Int, due: Estimate, is_final: Bool) -> Forecast {
   Forecast {
     unused: cap - due.mean.to_int_clamped(0, cap),
     least: cap - (due.mean + due.margin()).to_int_clamped(0, cap),
     most: cap - (due.mean - due.margin()).to_int_clamped(0, cap),
     mean_unused: due.mean_shortfall(F64(cap)),
     chance_all_used: due.chance_of_reaching(F64(cap)),
+    is_final,
   }
 }
 
-fn bonus_forecast(cap: Int, chance: F64) -> Forecast {
+fn bonus_forecast(cap: Int, chance: F64, is_final: Bool) -> Forecast {
   Forecast {
     unused: if chance >= 0.5 { 0 } else { cap },
     least: if chance >= 0.1 { 0 } else { cap },
     most: if chance >= 0.9 { 0 } else { cap },
     mean_unused: F64(cap) * (1.0 - chance),
     chance_all_used: chance,
+    is_final,
   }
 }
 

@@ -5,6 +5,7 @@ dt, dd { margin: 0; color: var(--muted-foreground) }
 dt { font-weight: 600 }
 dt + dd { color: var(--foreground); font-size: clamp(1.35rem, 2.4vw, 2rem); font-weight: 650; line-height: 1.2 }
 .raised dt + dd { color: var(--gifts) }
+.unused dt + dd { color: var(--warning) }
 
 @media (width < 52rem) {
   .totals { grid-template-columns: 1fr 1fr }

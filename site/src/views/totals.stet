@@ -2,6 +2,7 @@
 import ../room
 import ../rules/figures
 import ../rules/money
+import ../words/offer_words { roughly }
 
 pub view Totals() {
   ledger = room.rehearsal.ledger
@@ -26,5 +27,21 @@ pub view Totals() {
       <dd>{figures.donors(ledger).with_commas()}</dd>
       <dd>"{figures.first_time_donors(ledger)} giving for the first time"</dd>
     </div>
+    <Unused/>
   </dl>
+}
+
+view Unused() {
+  unused = room.outlook.sum(forecast => forecast.unused)
+  offered = room.rehearsal.script.offers.sum(offer => Int(offer.cap))
+
+  <div class="unused">
+    <dt>
+      if room.is_over { "Left unused" } else { "Forecast to go unused" }
+    </dt>
+    <dd>
+      {if room.is_over { money.with_cents(unused) } else { roughly(unused) }}
+    </dd>
+    <dd>"of the {money.exact(offered)} that sponsors offered"</dd>
+  </div>
 }

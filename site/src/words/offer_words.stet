@@ -1,0 +1,71 @@
+// Offers and their forecasts, in plain English.
+import ../rules/day { spoken_time }
+import ../rules/money
+import ../rules/offers { Match, Offer }
+import ../sim/forecasts { Forecast }
+
+pub fn hours(offer: Offer) -> Text {
+  if offer.opens > 0 {
+    return "{spoken_time(offer.opens)} to {spoken_time(offer.closes)}"
+  }
+
+  if offer.closes == day.length { "all day" } else { "until {spoken_time(offer.closes)}" }
+}
+
+pub fn terms(offer: Offer) -> Text {
+  match offer.terms {
+    :matching(matching) => match_terms(matching)
+    :bonus(donors) =>
+      "{money.exact(offer.cap)} bonus at {donors.with_noun("confirmed donor", "confirmed donors")}"
+  }
+}
+
+fn match_terms(matching: Match) -> Text {
+  var text = "{matching.rate.label} for {matching.audience.label}"
+  if matching.smallest_gift > 0 {
+    text.add(" giving {money.exact(matching.smallest_gift)} or more")
+  }
+
+  if matching.most_per_gift is some(most) { text.add(", up to {money.exact(most)} a gift") }
+  text
+}
+
+pub data Verdict { headline: Text, detail: Text, is_good: Bool }
+
+pub fn verdict(offer: Offer, forecast: Forecast) -> Verdict {
+  is_good = forecast.unused == 0
+  is_bonus = offer.terms is :bonus(_)
+  if forecast.is_final {
+    headline = if is_good { "Fully claimed" } else { "{money.exact(forecast.unused)} went unused" }
+    return Verdict { headline, detail: "", is_good }
+  }
+
+  if is_bonus or is_good {
+    percent = (forecast.chance_all_used * 100.0).round().to_int_clamped(1, 99)
+    headline = if not is_bonus {
+      "On course to fill"
+    } else if is_good {
+      "On course to unlock"
+    } else {
+      "Likely to be missed"
+    }
+
+    return Verdict { headline, detail: "{percent}% chance of claiming it all", is_good }
+  }
+
+  Verdict {
+    headline: "About {roughly(forecast.unused)} will go unused",
+    detail: "Likely {roughly(forecast.least)} to {roughly(forecast.most)}",
+    is_good,
+  }
+}
+
+// A predicted amount is rounded, so that it can't be mistaken for a figure from the ledger.
+pub fn roughly(cents: Int) -> Text {
+  step = if cents < 100_000 { 1_000 } else { 10_000 }
+  if cents < step {
+    money.whole(cents.round_up(100))
+  } else {
+    money.whole((cents + step / 2) / step * step)
+  }
+}

@@ -1,0 +1,33 @@
+import ../rules/samples { bonus, matching }
+
+expect roughly(0) == "$0"
+expect roughly(1) == "$1"
+expect roughly(45_500) == "$460"
+expect roughly(1_234_999) == "$12,300"
+
+test "a verdict tells a prediction from a result" {
+  short = Forecast {
+    unused: 200_001,
+    least: 0,
+    most: 500_000,
+    mean_unused: 0.0,
+    chance_all_used: 0.254,
+    is_final: false,
+  }
+
+  expect verdict(matching(900_000), short) == Verdict {
+    headline: "About $2,000 will go unused",
+    detail: "Likely $0 to $5,000",
+    is_good: false,
+  }
+
+  expect verdict(bonus(200_001, 5), short) == Verdict {
+    headline: "Likely to be missed",
+    detail: "25% chance of claiming it all",
+    is_good: false,
+  }
+
+  expect verdict(matching(900_000), Forecast { ..short, is_final: true }).headline
+    == "$2,000.01 went unused"
+  expect verdict(matching(900_000), Forecast { ..short, unused: 0 }).headline == "On course to fill"
+}
