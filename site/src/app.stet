@@ -1,6 +1,7 @@
 // A console for rehearsing a charity's giving day.
 import widgets/tooltips
 import ./views/offer_list { OfferList }
+import ./views/timeline { Timeline }
 import ./views/top_bar { TopBar }
 import ./views/totals { Totals }
 
@@ -9,6 +10,7 @@ view Page() {
     <TopBar/>
     <main>
       <Totals/>
+      <Timeline/>
       <OfferList/>
     </main>
     <tooltips.Tooltips/>

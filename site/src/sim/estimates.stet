@@ -8,6 +8,10 @@ pub fn Estimate.plus(self, other: Estimate) -> Estimate {
   Estimate { mean: @mean + other.mean, variance: @variance + other.variance }
 }
 
+pub fn Estimate.times(self, factor: F64) -> Estimate {
+  Estimate { mean: @mean * factor, variance: @variance * factor * factor }
+}
+
 // A logistic curve's scale is its standard deviation times √3 / π.
 fn Estimate.scale(self) -> F64 { @variance.sqrt() * 0.5513 }
 

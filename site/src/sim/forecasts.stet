@@ -72,14 +72,30 @@ fn payment(amount: Int, is_pending: Bool) -> Estimate {
   Estimate { mean: worth * (1.0 - risk), variance: worth * worth * risk * (1.0 - risk) }
 }
 
-// `offer` is the one with this id, though it may close later, to try out an extension.
-pub fn Evidence.forecast(self, id: Size, offer: Offer, prompts: [Prompt]) -> Forecast {
+// How many more gifts a group is expected to make between these times, including any that fail.
+pub fn Evidence.gifts_coming(
+  self,
+  group: Group,
+  prompts: [Prompt],
+  from: Minute,
+  to: Minute,
+) -> Estimate {
+  @turnouts[Int(group)].times(plan.expected_gifts(group, prompts, max(@now, from), to))
+}
+
+// `offer` is the one with this id, though it may close later, to try out an extension. Gifts that
+// would come after `until` are left out.
+pub fn Evidence.forecast(
+  self,
+  id: Size,
+  offer: Offer,
+  prompts: [Prompt],
+  until: Minute = day.length,
+) -> Forecast {
   var total = @progress[id].so_far
+  end = min(offer.closes, until)
   for group in Group.all {
-    planned = plan.expected_gifts(group, prompts, max(@now, offer.opens), offer.closes)
-      * (1.0 - failure_rate)
-    pace = @turnouts[Int(group)]
-    coming = Estimate { mean: planned * pace.mean, variance: planned * planned * pace.variance }
+    coming = @gifts_coming(group, prompts, offer.opens, end).times(1.0 - failure_rate)
     total = total.plus(match offer.terms {
       :matching(_) => match_due(offer, group, coming)
       :bonus(_) => new_people(group, @progress[id].people[Int(group)], coming)

@@ -1,0 +1,73 @@
+// The figures behind the timeline: the day so far, and how the rest of it is expected to go.
+import ../rules/day { Minute }
+import ../rules/figures
+import ./forecasts { Evidence }
+import ./plan { Group }
+import ./rehearsals { Rehearsal, Sample }
+
+pub const period_minutes = 15
+
+// The gifts of one quarter of an hour. `expected` counts only those that are still to come.
+pub data Period {
+  start: Minute,
+  confirmed: Int = 0,
+  pending: Int = 0,
+  failed: Int = 0,
+  expected: F64,
+}
+
+pub fn Period.total(self) -> F64 { F64(@confirmed + @pending + @failed) + @expected }
+
+pub fn periods(rehearsal: Rehearsal) -> List<Period> {
+  prompts = rehearsal.prompts(rehearsal.bookings)
+  evidence = Evidence(rehearsal.ledger, prompts, rehearsal.now())
+  var all = List.filled_by(day.length / period_minutes, i => {
+    start = i * period_minutes
+    expected = Group.all.sum(
+      group => evidence.gifts_coming(group, prompts, start, start + period_minutes).mean
+    )
+    Period { start, expected }
+  })
+
+  for gift in rehearsal.ledger.gifts {
+    edit period = all[gift.minute / period_minutes]
+    match gift.status {
+      :confirmed => period.confirmed += 1
+      :pending => period.pending += 1
+      :failed => period.failed += 1
+    }
+  }
+
+  all
+}
+
+// The expected totals at the end of each period to come, once its payments have settled.
+pub fn totals(rehearsal: Rehearsal) -> List<Sample> {
+  ledger = rehearsal.ledger
+  prompts = rehearsal.prompts(rehearsal.bookings)
+  evidence = Evidence(ledger, prompts, rehearsal.now())
+  (confirmed, pending) = (figures.given(ledger, :confirmed), figures.given(ledger, :pending))
+
+  var samples = List<Sample>()
+  for period in rehearsal.now() / period_minutes..day.length / period_minutes {
+    end = (period + 1) * period_minutes
+    coming =
+      Group.all.sum(group => evidence.gifts_coming(group, prompts, 0, end).mean * mean_gift(group))
+    clearing = (F64(pending) + coming) * (1.0 - plan.failure_rate)
+    given = confirmed + (clearing.round().to_int() else panic("a day's gifts fit in an Int"))
+
+    var matched = 0
+    for id, pool in ledger.pools {
+      matched += pool.offer.cap - evidence.forecast(id, pool.offer, prompts, until: end).unused
+    }
+
+    samples.push(Sample { minute: end, given, matched })
+  }
+
+  samples
+}
+
+fn mean_gift(group: Group) -> F64 {
+  sizes = group.gift_sizes()
+  sizes.sum(cents => F64(cents)) / F64(sizes.size)
+}

@@ -1,0 +1,31 @@
+import test_tabs { css }
+import ../reckoning { pledges_before, reckon }
+import ../steps { open_at }
+
+with test_tabs
+
+test "the running total is drawn from the confirmed figures" {
+  tab = open_at(24)
+  expect tab.texts(css(".running-total .scale")) == ["Total raised, from $0 to $75,000"]
+  for minute in [420, day.length] {
+    sums = reckon(minute)
+    for (layer, cents) in [("given", sums.given), ("matched", sums.given + sums.owed.sum())] {
+      drawn = tab.attribute(css("polygon.{layer}"), "points") else ""
+      expect drawn.contains(" {minute},{(100.0 - F64(cents) / 75_000.0).to_fixed(1)} ")
+    }
+  }
+}
+
+test "a bar is as tall as its quarter hour's gifts" {
+  tab = open_at(24)
+  expect tab.texts(css(".pace .scale")) == ["Gifts every 15 minutes, from 0 to 20"]
+  cleared = pledges_before(375).count(pledge => pledge.gift.minute >= 360 and pledge.will_clear)
+  expect tab.attribute(css("rect.given[x='361']"), "height") == "{cleared * 5}"
+}
+
+test "an offer's lane covers its hours, and grows when it's extended" {
+  tab = open_at(6)
+  tab.click("Extend Tidewater Bank")
+  style = tab.attribute(css(".lane.sponsor-2"), "style") else ""
+  expect style.contains("margin-left: 33.33%") and style.contains("width: 11.11%")
+}
