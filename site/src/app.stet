@@ -1,5 +1,8 @@
 // A console for rehearsing a charity's giving day.
 import widgets/tooltips
+import ./room
+import ./views/desk { Desk }
+import ./views/next_move { NextMove }
 import ./views/offer_list { OfferList }
 import ./views/timeline { Timeline }
 import ./views/top_bar { TopBar }
@@ -10,8 +13,16 @@ view Page() {
     <TopBar/>
     <main>
       <Totals/>
-      <Timeline/>
-      <OfferList/>
+      <div class="console">
+        <div>
+          <Timeline/>
+          <OfferList/>
+        </div>
+        <div>
+          if not room.is_over { <NextMove/> }
+          <Desk/>
+        </div>
+      </div>
     </main>
     <tooltips.Tooltips/>
   </div>

@@ -30,6 +30,8 @@ task run_clock {
   }
 }
 
+pub fn sponsor(offer: Size) -> Text { @rehearsal.script.offers[offer].sponsor }
+
 pub fn make(move: Move) { @rehearsal.make(move) }
 
 pub fn toggle_clock() { @is_running = not @is_running and not @is_over }

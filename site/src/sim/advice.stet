@@ -4,15 +4,23 @@ import ../rules/offers { Offer }
 import ./forecasts { Evidence }
 import ./plan { Appeal, Booking, Prompt }
 import ./rehearsals { Rehearsal }
+import ./scripts { Move }
 
 pub type Idea = book(Booking) | extend(offer: Size, closes: Minute)
+
+pub fn Idea.move(self) -> Move {
+  match self {
+    :book(booking) => :book(booking)
+    :extend(offer, _) => :extend(offer)
+  }
+}
 
 // `gain` is the cents of sponsors' money that it saves on average, and `helps` is the offer that
 // gains most.
 pub data Suggestion { idea: Idea, gain: Int, helps: Size }
 
 const least_gain = 10_000
-const booking_step = 30
+pub const booking_step = 30
 
 // The times that an appeal can still be booked for.
 pub fn booking_times(now: Minute) -> List<Minute> {

@@ -16,12 +16,7 @@ test "a first-time offer calls for the social push, at the moment it opens" {
 
 fn advised_day(seed: Int) -> Rehearsal {
   var rehearsal = Rehearsal(Script { seed })
-  while best(rehearsal) is some(suggestion) {
-    expect rehearsal.make(match suggestion.idea {
-      :book(booking) => :book(booking)
-      :extend(offer, _) => :extend(offer)
-    })
-  }
+  while best(rehearsal) is some(suggestion) { expect rehearsal.make(suggestion.idea.move()) }
 
   rehearsal.run_until(day.length)
   rehearsal

@@ -11,12 +11,12 @@ pub table Group | people: Int | unprompted_gifts: F64 | usual_dollars: u16 {
 }
 
 // Half of those who answer an appeal have done so after `half_life` minutes.
-pub table Appeal | title: Str       | reaches: Str               | half_life: F64 {
-  newsletter     | "Newsletter"     | "Regular donors"           | 25.0
-  social         | "Social push"    | "First-time donors"        | 30.0
-  text_blast     | "Text blast"     | "Everyone, within minutes" | 8.0
-  win_back       | "Win-back email" | "Lapsed donors"            | 25.0
-  calls          | "Personal calls" | "A few large gifts"        | 35.0
+pub table Appeal | title: Str       | reaches: Str           | half_life: F64 {
+  newsletter     | "Newsletter"     | "Regular donors"       | 25.0
+  social         | "Social push"    | "First-time donors"    | 30.0
+  text_blast     | "Text blast"     | "A quick, broad burst" | 8.0
+  win_back       | "Win-back email" | "Lapsed donors"        | 25.0
+  calls          | "Personal calls" | "A few large gifts"    | 35.0
 }
 
 // Something that prompts extra gifts.

@@ -1,4 +1,4 @@
-section { container-type: inline-size; padding-bottom: 0.25rem }
+section.panel { container-type: inline-size; padding-bottom: 0.25rem }
 ul { margin: 0; padding: 0; list-style: none }
 small { display: block; color: var(--muted-foreground) }
 
@@ -7,7 +7,7 @@ small { display: block; color: var(--muted-foreground) }
   grid-template: "terms progress verdict actions" / minmax(0, 1.3fr) minmax(0, 1fr) 13rem 4.25rem;
   align-items: center;
   gap: 0.5rem 1.25rem;
-  min-height: 3.9rem;
+  min-height: 3.6rem;
   padding-block: 0.5rem;
   border-top: 1px solid var(--border);
 }

@@ -29,6 +29,24 @@ polygon, rect { fill: var(--ink) }
 polygon.expected { opacity: 0.4 }
 polyline { fill: none; stroke: var(--muted-foreground); stroke-width: 1.5; stroke-dasharray: 4 4; vector-effect: non-scaling-stroke }
 
+.flags { position: relative; z-index: 1; height: 1.3rem; margin-block: -0.2rem; overflow-x: clip }
+.flags > div { position: absolute; display: flex }
+
+.flag {
+  display: grid;
+  place-items: center;
+  width: 1.3rem;
+  height: 1.3rem;
+  margin-right: -0.5rem;
+  border: 1px solid var(--gifts);
+  border-radius: 0 50% 50%;
+  background: var(--card);
+  color: var(--gifts);
+}
+
+.flag :global(svg) { width: 0.75rem; height: 0.75rem }
+.flag.sent { border-color: var(--card); background: var(--gifts); color: var(--card) }
+
 .lanes { display: grid; grid-template-columns: minmax(0, 1fr); gap: 2px; overflow: hidden }
 
 .lane {

@@ -1,5 +1,7 @@
 // The day from 6 am to midnight: the running total, the pace of gifts, and the offers' hours. The
 // drawings are stretched to fit, so x is in minutes and y runs from 0 to 100.
+import icons { Icon }
+import ./appeals { icon_of }
 import ../room
 import ../rules/day
 import ../rules/money
@@ -22,6 +24,7 @@ pub view Timeline() {
     <div class="plots">
       <RunningTotal/>
       <Pace/>
+      <AppealFlags/>
       <OfferHours/>
       <div class="axis" aria-hidden="true">
         for minute in 0..=day.length by 180 {
@@ -106,6 +109,30 @@ view Bar(period: Period, unit: F64) {
 
 view Layer(start: Int, size: F64, ...rect) {
   <rect x={start + 1} width={period_minutes - 2} y={100.0 - size} height={size} .../>
+}
+
+// Appeals that share a time are drawn side by side.
+view AppealFlags() {
+  bookings = room.rehearsal.bookings
+
+  <div class="flags">
+    for minute in Set.of(bookings.map(booking => booking.minute)) {
+      <div style.left="{across(minute)}%">
+        for booking in bookings.filter(it => it.minute == minute) key booking.appeal {
+          label = "{booking.appeal.title} at {day.spoken_time(minute)}"
+          <span
+            class="flag"
+            class.sent={minute <= room.now}
+            role="img"
+            aria-label={label}
+            data-tip="{label}"
+          >
+            <Icon name={icon_of(booking.appeal)}/>
+          </span>
+        }
+      </div>
+    }
+  </div>
 }
 
 view OfferHours() {

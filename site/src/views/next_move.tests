@@ -1,0 +1,23 @@
+import test_tabs { css, wait }
+import ../steps { open_at }
+
+with test_tabs
+
+test "each suggestion can be taken, until none is left" {
+  tab = open_at(6)
+  expect tab.texts(css(".next-move strong")) == ["Set the social push for noon"]
+  tab.click("Do it")
+  expect tab.value("Time for Social push") == "360"
+  for _ in 0..8 { tab.click("Do it") }
+  expect tab.count(css(".flag")) == 5
+  expect tab.is_visible("No move that's left would claim much more from the sponsors.")
+}
+
+test "a suggestion is withdrawn once its time has come" {
+  tab = open_at(11)
+  expect tab.has_text(css(".next-move strong"), "for noon")
+  tab.click("Resume")
+  wait(15_100ms)
+  expect tab.texts(css("[role=timer]")) == ["12:00 pm"]
+  expect not tab.has_text(css(".next-move strong"), "for noon")
+}
