@@ -7,8 +7,8 @@ main {
   padding: 1rem clamp(0.5rem, 2vw, 1.5rem) 3rem;
 }
 
-.console { display: grid; grid-template-columns: minmax(0, 1fr) 26rem; align-items: start; gap: 1rem }
-.console > div { display: grid; grid-template-columns: minmax(0, 1fr); gap: 1rem }
+.console { display: grid; grid-template-columns: minmax(0, 1fr) 26rem; gap: 1rem }
+.console > div { display: grid; grid-template-rows: auto 1fr; grid-template-columns: minmax(0, 1fr); gap: 1rem }
 
 @media (width < 60rem) {
   .console { grid-template-columns: minmax(0, 1fr) }

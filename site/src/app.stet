@@ -1,4 +1,5 @@
 // A console for rehearsing a charity's giving day.
+import widgets/toasts
 import widgets/tooltips
 import ./room
 import ./views/desk { Desk }
@@ -24,6 +25,7 @@ view Page() {
         </div>
       </div>
     </main>
+    <toasts.ToastList/>
     <tooltips.Tooltips/>
   </div>
 }

@@ -20,6 +20,8 @@ pub live now = @rehearsal.now()
 pub live is_over = @rehearsal.is_over()
 pub live prompts = @rehearsal.prompts(@rehearsal.bookings)
 pub live outlook = for_offers(@rehearsal.ledger, @prompts, @now)
+pub live drafts = @rehearsal.bulletin.drafts(@rehearsal.ledger, @now)
+pub live posts_to_correct = @rehearsal.bulletin.posts_to_correct(@rehearsal.ledger, @now)
 
 task run_clock {
   run while @is_running

@@ -46,6 +46,15 @@ pub fn Post.needs_correction(self, ledger: Ledger, now: Minute) -> Bool {
     and not @statement.is_supported(ledger, now)
 }
 
+pub fn Bulletin.posts_to_correct(self, ledger: Ledger, now: Minute) -> List<Size> {
+  var found = List<Size>()
+  for id, post in @posts {
+    if post.needs_correction(ledger, now) { found.push(id) }
+  }
+
+  found
+}
+
 pub fn Bulletin.correct(edit self, post: Size, ledger: Ledger, now: Minute) -> Bool {
   if post >= @posts.size or not @posts[post].needs_correction(ledger, now) { return false }
   figure = confirmed_figure(@posts[post].statement.topic, ledger, now)

@@ -1,0 +1,42 @@
+import test_tabs { css }
+import ../reckoning { reckon }
+import ../steps { open_at, open_desk, run_minutes }
+
+with test_tabs
+
+test "a draft is published once, and can then be copied" {
+  tab = open_at(13)
+  open_desk(tab, "Announcements")
+  expect tab.texts(css(".draft p")) == [
+    "Together you've raised $25,000 today, counting our sponsors' matches. Thank you!",
+    "100 people have given today. Will you be next?",
+    "As of 1:00 pm, Alder & Finch has at least $4,500 left to match gifts: 50¢ per $1 for everyone, up to $250 a gift.",
+  ]
+  sums = reckon(420)
+  expect sums.people.size / 100 == 1
+    and sums.left[0] / 50_000 == 9
+    and (sums.given + sums.owed.sum()) / 2_500_000 == 1
+
+  tab.click(css(".draft:nth-child(2) button"))
+  expect tab.count(css(".draft")) == 2 and tab.texts(css(".count")) == ["2"]
+  tab.click("Copy")
+  expect tab.copied() == "100 people have given today. Will you be next?"
+}
+
+test "a donor milestone is held back until the minute that it's confirmed" {
+  var minute = 0
+  while reckon(minute + 10).people.size < 100 { minute += 10 }
+  while reckon(minute + 1).people.size < 100 { minute += 1 }
+
+  tab = open_at(6 + minute / 60)
+  run_minutes(tab, minute % 60)
+  open_desk(tab, "Announcements")
+  milestone = "100 people have given today. Will you be next?"
+  expect not tab.is_visible(milestone)
+  expect tab.texts(css(".held p")) == [
+    "100 donors would rely on pending payments. The confirmed figure is {reckon(minute).people.size}.",
+  ]
+
+  run_minutes(tab, 1)
+  expect tab.is_visible(milestone) and tab.count(css(".held")) == 0
+}

@@ -1,0 +1,44 @@
+// The wording of announcements. Each one quotes only the figure in its statement.
+import ../rules/day { Minute }
+import ../rules/ledger { Ledger }
+import ../rules/money
+import ../rules/statements { Statement, Topic }
+import ./offer_words
+
+// `minute` is when it goes out.
+pub fn announcement(statement: Statement, ledger: Ledger, minute: Minute) -> Text {
+  figure = figure_text(statement.topic, statement.figure)
+  match statement.topic {
+    :raised => "Together you've raised {figure} today, counting our sponsors' matches. Thank you!"
+    :donors => "{figure} people have given today. Will you be next?"
+    :first_time_donors => "Welcome to the {figure} people who made their first gift to us today!"
+    :unlocked(id) => {
+      offer = ledger.pools[id].offer
+      kind = if offer.terms is :bonus(_) { "bonus" } else { "match" }
+      "You did it! You've unlocked the whole {figure} {kind} from {offer.sponsor}."
+    }
+    :match_left(id) => {
+      offer = ledger.pools[id].offer
+      "As of {day.clock_time(minute)}, {offer.sponsor} has at least {figure} left to match gifts: {offer_words.terms(offer)}."
+    }
+  }
+}
+
+pub fn correction(statement: Statement, confirmed: Int, ledger: Ledger) -> Text {
+  subject = match statement.topic {
+    :raised => "raised"
+    :donors => "donors"
+    :first_time_donors => "first-time donors"
+    :unlocked(id) | :match_left(id) => "from {ledger.pools[id].offer.sponsor}"
+  }
+
+  announced = figure_text(statement.topic, statement.figure)
+  "Correction: we announced {announced} {subject}. After reversed payments, the confirmed figure is {figure_text(statement.topic, confirmed)}."
+}
+
+pub fn figure_text(topic: Topic, figure: Int) -> Text {
+  match topic {
+    :donors | :first_time_donors => figure.with_commas()
+    :raised | :unlocked(_) | :match_left(_) => money.exact(figure)
+  }
+}
