@@ -3,6 +3,8 @@ import widgets/toasts
 import widgets/tooltips
 import ./room
 import ./views/desk { Desk }
+import ./views/gift_dialog { GiftDialog }
+import ./views/gift_table { GiftTable }
 import ./views/next_move { NextMove }
 import ./views/offer_list { OfferList }
 import ./views/timeline { Timeline }
@@ -24,7 +26,9 @@ view Page() {
           <Desk/>
         </div>
       </div>
+      <GiftTable/>
     </main>
+    if room.inspected is some(id) { <GiftDialog id={id}/> }
     <toasts.ToastList/>
     <tooltips.Tooltips/>
   </div>

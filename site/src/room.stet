@@ -16,6 +16,9 @@ pub var rehearsal = Rehearsal(Script {})
 pub var is_running = false
 pub var speed = Speed.slow
 
+// The gift that's open. The clock waits meanwhile, so that it doesn't change as it's read.
+pub var inspected: Size? = none
+
 pub live now = @rehearsal.now()
 pub live is_over = @rehearsal.is_over()
 pub live prompts = @rehearsal.prompts(@rehearsal.bookings)
@@ -24,7 +27,7 @@ pub live drafts = @rehearsal.bulletin.drafts(@rehearsal.ledger, @now)
 pub live posts_to_correct = @rehearsal.bulletin.posts_to_correct(@rehearsal.ledger, @now)
 
 task run_clock {
-  run while @is_running
+  run while @is_running and @inspected is none
 
   loop {
     await sleep(tick)
@@ -35,6 +38,8 @@ task run_clock {
 pub fn sponsor(offer: Size) -> Text { @rehearsal.script.offers[offer].sponsor }
 
 pub fn make(move: Move) { @rehearsal.make(move) }
+
+pub fn inspect(gift: Size?) { @inspected = gift }
 
 pub fn toggle_clock() { @is_running = not @is_running and not @is_over }
 
@@ -49,5 +54,6 @@ pub fn rewind(minutes: Int) { play(@rehearsal.script.rewound(max(@now - minutes,
 
 fn play(script: Script) {
   @rehearsal = Rehearsal(script)
+  @inspected = none
   @is_running = false
 }

@@ -1,0 +1,33 @@
+import test_tabs { css }
+import ../reckoning { reckon }
+import ../steps { open_at }
+
+with test_tabs
+
+// The day's first gift is $25 from a first-time donor at 6 am.
+const first_gift = "Gift 1, from {donor_name(10_104)}"
+
+test "a gift explains its match, and a chargeback releases just that" {
+  tab = open_at(24)
+  tab.click(css("th button", text: "Gift"))
+  expect tab.texts(css("tbody td:nth-child(5)"))[0] == "$62.50"
+  expect tab.texts(css("tbody tr:first-child .share"))
+    == ["Alder & Finch $12.50", "Okafor Family Fund $50"]
+
+  tab.click(first_gift)
+  expect tab.texts(css("dialog .number")) == ["$12.50", "$50.00", "$0.00", "$0.00", "$0.00"]
+  expect tab.texts(css("dialog li small"))[1..3]
+    == ["Matched in full.", "It came before the offer opened at noon."]
+
+  // Alder & Finch ran out in the evening, and Okafor never did.
+  tab.click("Charge it back")
+  expect tab.texts(css("dialog li small"))[..2]
+    == ["Released $12.50, and all of it went to gifts that the cap had cut short.", "Released $50."]
+  expect not tab.is_visible("Charge it back")
+
+  tab.click("Close")
+  sums = reckon(day.length, failed: [0])
+  expect tab.texts(css(".progress strong"))[..4] == sums.owed.map(money.with_cents)
+  expect tab.texts(css(".raised dd"))[0] == money.with_cents(sums.given + sums.owed.sum())
+  expect tab.texts(css("tbody tr:first-child .badge")) == ["Failed"]
+}
