@@ -3,10 +3,12 @@ import widgets/tabs
 import ../room
 import ./announcements { Announcements }
 import ./appeals { Appeals }
+import ./failures { Failures }
 
 table Job       | title: Str {
   appeals       | "Appeals"
   announcements | "Announcements"
+  failures      | "Failures"
 }
 
 pub view Desk() {
@@ -29,6 +31,7 @@ pub view Desk() {
       match @job {
         :appeals => <Appeals/>
         :announcements => <Announcements/>
+        :failures => <Failures/>
       }
     </tabs.Panel>
   </section>
