@@ -18,6 +18,7 @@ small { color: var(--muted-foreground); font-weight: 600 }
 del { color: var(--muted-foreground) }
 
 .draft { border-color: transparent; background: var(--selected) }
+.draft button { border: 1px solid var(--gifts); background: var(--card) }
 .draft small { color: var(--primary-text) }
 .held { border: 1px dashed var(--input) }
 .held small { color: var(--warning) }

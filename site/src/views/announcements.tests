@@ -8,8 +8,8 @@ test "a draft is published once, and can then be copied" {
   tab = open_at(13)
   open_desk(tab, "Announcements")
   expect tab.texts(css(".draft p")) == [
-    "Together you've raised $25,000 today, counting our sponsors' matches. Thank you!",
-    "100 people have given today. Will you be next?",
+    "Together we've reached $25,000 today, counting our sponsors' matches. Thank you!",
+    "We've reached 100 donors today. Thank you, every one!",
     "As of 1:00 pm, Alder & Finch has at least $4,500 left to match gifts: 50¢ per $1 for everyone, up to $250 a gift.",
   ]
   sums = reckon(420)
@@ -20,7 +20,7 @@ test "a draft is published once, and can then be copied" {
   tab.click(css(".draft:nth-child(2) button"))
   expect tab.count(css(".draft")) == 2 and tab.texts(css(".count")) == ["2"]
   tab.click("Copy")
-  expect tab.copied() == "100 people have given today. Will you be next?"
+  expect tab.copied() == "We've reached 100 donors today. Thank you, every one!"
 }
 
 test "a donor milestone is held back until the minute that it's confirmed" {
@@ -31,7 +31,7 @@ test "a donor milestone is held back until the minute that it's confirmed" {
   tab = open_at(6 + minute / 60)
   run_minutes(tab, minute % 60)
   open_desk(tab, "Announcements")
-  milestone = "100 people have given today. Will you be next?"
+  milestone = "We've reached 100 donors today. Thank you, every one!"
   expect not tab.is_visible(milestone)
   expect tab.texts(css(".held p")) == [
     "100 donors would rely on pending payments. The confirmed figure is {reckon(minute).people.size}.",

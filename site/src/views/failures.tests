@@ -29,14 +29,14 @@ test "stolen cards take back a draft, and call for a correction of what was publ
   tab = open_at(12)
   expect 100 <= reckon(360).people.size < 120
   open_desk(tab, "Announcements")
-  expect tab.texts(css(".draft p"))[0] == "100 people have given today. Will you be next?"
+  expect tab.texts(css(".draft p"))[0] == "We've reached 100 donors today. Thank you, every one!"
   is_published = each(false, true)
   if is_published { tab.click(css(".draft:first-child button")) }
 
   open_desk(tab, "Failures")
   tab.click("Stolen cards")
   open_desk(tab, "Announcements")
-  expect not tab.texts(css(".draft p")).any(text => text.starts_with("100 people"))
+  expect not tab.texts(css(".draft p")).any(text => text.contains("100 donors"))
   expect tab.count(css(".overtaken"))
     == tab.count(css(".count.urgent"))
     == if is_published { 1 } else { 0 }

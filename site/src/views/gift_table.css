@@ -1,3 +1,5 @@
+.ledger { --background: var(--card) }
+
 .share {
   display: inline-block;
   margin: 0.1rem 0.25rem 0.1rem 0;

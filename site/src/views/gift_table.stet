@@ -28,14 +28,16 @@ pub GiftRow is fields.Fields
 
 pub view GiftTable() {
   var query = data_table.Query { page_size: 10 }
+
+  // The widths are set, so that the columns don't shift as gifts arrive.
   live columns = [
-    column("donor", "Donor"),
-    column("number", "Gift"),
-    column("minute", "Time", searchable: false),
-    column("cents", "Amount", searchable: false),
-    column("matched", "Match", searchable: false),
+    column("donor", "Donor", width: 220),
+    column("number", "Gift", width: 80),
+    column("minute", "Time", width: 100, searchable: false),
+    column("cents", "Amount", width: 110, searchable: false),
+    column("matched", "Match", width: 130, searchable: false),
     column("sponsors", "Matched by", cell_class: "wrap", has_data: false),
-    column("status", "Payment", filter: true),
+    column("status", "Payment", filter: true, width: 120),
   ]
   live table = data_table.table(
     rows(room.rehearsal.ledger),

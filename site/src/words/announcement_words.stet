@@ -9,9 +9,9 @@ import ./offer_words
 pub fn announcement(statement: Statement, ledger: Ledger, minute: Minute) -> Text {
   figure = figure_text(statement.topic, statement.figure)
   match statement.topic {
-    :raised => "Together you've raised {figure} today, counting our sponsors' matches. Thank you!"
-    :donors => "{figure} people have given today. Will you be next?"
-    :first_time_donors => "Welcome to the {figure} people who made their first gift to us today!"
+    :raised => "Together we've reached {figure} today, counting our sponsors' matches. Thank you!"
+    :donors => "We've reached {figure} donors today. Thank you, every one!"
+    :first_time_donors => "We've reached {figure} first-time donors today. Welcome!"
     :unlocked(id) => {
       offer = ledger.pools[id].offer
       kind = if offer.terms is :bonus(_) { "bonus" } else { "match" }
