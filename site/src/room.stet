@@ -1,5 +1,6 @@
 // The page's state: the rehearsal that's on screen, and the clock that runs it.
 import ./rules/day
+import ./rules/offers { Offer }
 import ./sim/rehearsals { Rehearsal }
 import ./sim/scripts { Move, Script }
 import ./sim/forecasts { for_offers }
@@ -43,6 +44,8 @@ pub fn inspect(gift: Size?) { @inspected = gift }
 
 pub fn toggle_clock() { @is_running = not @is_running and not @is_over }
 
+pub fn pause() { @is_running = false }
+
 pub fn set_speed(chosen: Speed) { @speed = chosen }
 
 pub fn skip_ahead(minutes: Int) {
@@ -51,6 +54,8 @@ pub fn skip_ahead(minutes: Int) {
 }
 
 pub fn rewind(minutes: Int) { play(@rehearsal.script.rewound(max(@now - minutes, 0))) }
+
+pub fn change_offers(offered: [Offer]) { play(@rehearsal.script.with_offers(offered)) }
 
 fn play(script: Script) {
   @rehearsal = Rehearsal(script)

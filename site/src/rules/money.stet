@@ -5,6 +5,9 @@ pub const max_cents = 1_000_000_000
 // One gift, one cap or one match, up to ten million dollars.
 pub type Cents = Int where 0 <= it <= max_cents
 
+// Money as it's typed or exported.
+pub type Dollars = Decimal(2)
+
 // "$1,250.00", for a column of figures.
 pub fn with_cents(cents: Int) -> Text {
   require cents >= 0

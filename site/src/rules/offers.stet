@@ -26,7 +26,7 @@ pub data Match {
 // A bonus matches no gift. It pays its whole cap once enough people have given during its hours.
 pub type Terms = matching(Match) | bonus(donors: DonorTarget)
 
-pub type DonorTarget = Int where 1 <= it <= 100_000
+pub type DonorTarget = Int where 1 <= it <= 100_000, "Enter from 1 to 100,000."
 
 // An offer is open from the minute `opens` up to, but not including, the minute `closes`.
 pub data Offer { sponsor: Text, cap: Cents, opens: Minute, closes: Minute, terms: Terms }

@@ -27,6 +27,13 @@ pub fn Script.rewound(self, to: Minute) -> Script {
   Script { ..self, turns: @turns.filter(turn => turn.minute < to), now: to }
 }
 
+// Goes back to the start with other offers. Only the appeals are kept, since the other moves name
+// offers by their positions.
+pub fn Script.with_offers(self, offered: [Offer]) -> Script {
+  turns = @turns.filter(turn => turn.minute == 0 and turn.move is :book(_) | :cancel(_))
+  Script { seed: @seed, offers: offered, turns }
+}
+
 pub const usual_offers: List<Offer> = [
   Offer {
     sponsor: "Alder & Finch",

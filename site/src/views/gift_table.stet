@@ -8,11 +8,9 @@ import ../room
 import ../rules/day { Minute }
 import ../rules/gifts { Status }
 import ../rules/ledger { Ledger }
-import ../rules/money
+import ../rules/money { Dollars }
 import ../words/gift_words { donor_name }
 import ./gift_dialog { StatusBadge }
-
-type Dollars = Decimal(2)
 
 data GiftRow {
   number: Int,

@@ -19,6 +19,9 @@ small { display: block; color: var(--muted-foreground) }
 
 h3 { display: inline; margin-inline-end: 0.5rem; color: var(--sponsor) }
 
+.add { margin-block: -0.25rem }
+.revise { margin-inline-start: 0.5rem; font-size: 0.75rem }
+
 .hours {
   padding: 0.1rem 0.45rem;
   border-radius: 1rem;

@@ -1,4 +1,6 @@
 // Each sponsor's offer, how much of it has been claimed, and where it's heading.
+import icons { Icon }
+import ./offer_editor { OfferEditor }
 import ../room
 import ../rules/day
 import ../rules/figures
@@ -7,18 +9,40 @@ import ../rules/money
 import ../rules/offers { Offer }
 import ../words/offer_words
 
+// There's a color for each of this many.
+const most_offers = 8
+
 pub view OfferList() {
+  var editing: Size? = none
+  live count = room.rehearsal.ledger.pools.size
+
+  fn open_editor(id: Size) {
+    room.pause()
+    @editing = id
+  }
+
   <section class="panel" aria-label="Matching offers">
     <header>
       <h2>"Matching offers"</h2>
+      if room.now == 0 and @count < most_offers {
+        <button class="small ghost add" on.click={open_editor(@count)}>
+          <Icon name={icons.plus}/>"Add an offer"
+        </button>
+      }
     </header>
+    if @count == 0 {
+      <p class="muted">"There are no offers, so no gift is matched."</p>
+    }
     <ul>
-      for id, pool in room.rehearsal.ledger.pools key id { <OfferRow id={id} offer={pool.offer}/> }
+      for id, pool in room.rehearsal.ledger.pools key id {
+        <OfferRow id={id} offer={pool.offer} on.revise={open_editor(id)}/>
+      }
     </ul>
   </section>
+  if @editing is some(id) { <OfferEditor id={id} on.close={@editing = none}/> }
 }
 
-view OfferRow(id: Size, offer: Offer) {
+view OfferRow(id: Size, offer: Offer, on.revise) {
   verdict = offer_words.verdict(offer, room.outlook[id])
 
   <li class="offer sponsor-{id}">
@@ -27,6 +51,11 @@ view OfferRow(id: Size, offer: Offer) {
       <span class="hours" class.open={offer.opens <= room.now < offer.closes}>
         {offer_words.hours(offer)}
       </span>
+      if room.now == 0 {
+        <button class="link revise" aria-label="Change {offer.sponsor}" on.click={on.revise()}>
+          "Change"
+        </button>
+      }
       <small>{offer_words.terms(offer)}</small>
     </div>
     <div class="progress">

@@ -1,0 +1,74 @@
+// An offer as it's being typed, which may be half filled in.
+import ./day { Minute }
+import ./money { Cents, Dollars }
+import ./offers { Audience, DonorTarget, Match, Offer, Rate, Terms }
+
+pub type Amount = Dollars where 0.01 <= it <= 10_000_000, "Enter from $0.01 to $10,000,000."
+
+pub table Kind | label: Str {
+  matching     | "Match each gift"
+  bonus        | "Bonus at a number of donors"
+}
+
+pub data OfferForm {
+  sponsor: Text = "",
+  kind: Kind = :matching,
+  cap: Amount? = none,
+  opens: Minute = 0,
+  closes: Minute = day.length,
+  rate: Rate = :even,
+  audience: Audience = :everyone,
+  smallest_gift: Amount? = none,
+  most_per_gift: Amount? = none,
+  donors: DonorTarget? = none,
+}
+
+pub table Problem | message: Str {
+  no_sponsor      | "Name the sponsor."
+  no_cap          | "Say how much the sponsor will give."
+  closes_too_soon | "The offer has to close after it opens."
+  no_donors       | "Say how many donors unlock the bonus."
+}
+
+pub fn OfferForm.new(offer: Offer) -> OfferForm {
+  form = OfferForm {
+    sponsor: offer.sponsor,
+    cap: amount(offer.cap),
+    opens: offer.opens,
+    closes: offer.closes,
+  }
+
+  match offer.terms {
+    :bonus(donors) => OfferForm { ..form, kind: :bonus, donors }
+    :matching(terms) => OfferForm {
+      ..form,
+      rate: terms.rate,
+      audience: terms.audience,
+      smallest_gift: amount(terms.smallest_gift),
+      most_per_gift: amount(terms.most_per_gift),
+    }
+  }
+}
+
+pub fn OfferForm.offer(self) -> Offer fails Problem {
+  if @sponsor.is_blank() { fail Problem.no_sponsor }
+  cap = cents(@cap) else fail Problem.no_cap
+  if @closes <= @opens { fail Problem.closes_too_soon }
+  Offer { sponsor: @sponsor.trim(), cap, opens: @opens, closes: @closes, terms: @terms() }
+}
+
+fn OfferForm.terms(self) -> Terms {
+  match @kind {
+    :bonus => :bonus(@donors else fail Problem.no_donors)
+    :matching => :matching(Match {
+      rate: @rate,
+      audience: @audience,
+      smallest_gift: cents(@smallest_gift) else 0,
+      most_per_gift: cents(@most_per_gift),
+    })
+  }
+}
+
+fn amount(count: Cents?) -> Amount? { Amount.of(Dollars.units(try count)) }
+
+fn cents(typed: Amount?) -> Cents? { (try typed).units }

@@ -1,0 +1,99 @@
+// A form for adding an offer or changing one, before the day starts.
+import widgets/dialog
+import ../room
+import ../rules/day { Minute }
+import ../rules/offer_forms { Kind, OfferForm, Problem }
+import ../rules/offers { Audience, Offer, Rate }
+
+// An id past the end of the offers adds a new one.
+pub view OfferEditor(id: Size, on.close) {
+  live existing: Offer? = room.rehearsal.script.offers.get(id)
+  var form = if @existing is some(offer) { OfferForm(offer) } else { OfferForm {} }
+  var problem: Problem? = none
+
+  fn save() {
+    offer = @form.offer() catch found {
+      @problem = found
+      return
+    }
+
+    var offered = copy room.rehearsal.script.offers
+    if id < offered.size { offered[id] = offer } else { offered.push(offer) }
+    finish(offered)
+  }
+
+  fn remove() {
+    var offered = copy room.rehearsal.script.offers
+    _ = offered.remove(id)
+    finish(offered)
+  }
+
+  fn finish(offered: List<Offer>) {
+    room.change_offers(offered)
+    on.close()
+  }
+
+  <dialog.AlertDialog aria-label="Offer" on.close={on.close()}>
+    <form on.submit={save()} on.input={@problem = none}>
+      <h2>
+        if @existing is none { "Add an offer" } else { "Change this offer" }
+      </h2>
+      <label class="whole">"Sponsor" <input maxlength="40" value={edit @form.sponsor}/></label>
+      <label>
+        "Kind"
+        <select value={edit @form.kind}>
+          for kind in Kind.all { <option value={kind.name}>{kind.label}</option> }
+        </select>
+      </label>
+      <label>"Total in dollars" <input inputmode="decimal" value={edit @form.cap}/></label>
+      <TimeField label="Opens" minute={edit @form.opens}/>
+      <TimeField label="Closes" minute={edit @form.closes}/>
+      match @form.kind {
+        :matching => <MatchFields form={edit @form}/>
+        :bonus => <label>
+          "Donors needed" <input inputmode="numeric" value={edit @form.donors}/>
+        </label>
+      }
+      if @problem is some(problem) { <p class="alert danger" role="alert">{problem.message}</p> }
+      <p class="muted">"Changing the offers undoes any extensions and announcements."</p>
+      <footer>
+        if @existing is not none {
+          <button type="button" class="ghost remove" on.click={remove()}>"Remove"</button>
+        }
+        <button type="button" on.click={on.close()}>"Cancel"</button>
+        <button class="primary">"Save"</button>
+      </footer>
+    </form>
+  </dialog.AlertDialog>
+}
+
+view MatchFields(edit form: OfferForm) {
+  <label>
+    "Rate"
+    <select value={edit @form.rate}>
+      for rate in Rate.all { <option value={rate.name}>{rate.label}</option> }
+    </select>
+  </label>
+  <label>
+    "For"
+    <select value={edit @form.audience}>
+      for audience in Audience.all { <option value={audience.name}>{audience.label}</option> }
+    </select>
+  </label>
+  <label>
+    "Smallest gift" <input inputmode="decimal" placeholder="Any" value={edit @form.smallest_gift}/>
+  </label>
+  <label>
+    "Most per gift"
+    <input inputmode="decimal" placeholder="No limit" value={edit @form.most_per_gift}/>
+  </label>
+}
+
+view TimeField(label: Str, edit minute: Minute) {
+  <label>
+    {label}
+    <select value={edit @minute}>
+      for time in 0..=day.length by 30 { <option value={time}>{day.spoken_time(time)}</option> }
+    </select>
+  </label>
+}

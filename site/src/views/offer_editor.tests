@@ -1,0 +1,61 @@
+import test_tabs { css, role }
+import ../steps { open_at, skip_hours }
+
+with test_tabs
+
+test "a half-filled offer is turned back, and a new cap holds to the cent" {
+  tab = open_at(6)
+  tab.click("Add an offer")
+  tab.type("Sponsor", "Corner Bakery")
+  tab.click("Save")
+  expect tab.texts(css("dialog [role=alert]")) == ["Say how much the sponsor will give."]
+
+  tab.type("Total in dollars", "100.01")
+  tab.click("Save")
+  skip_hours(tab, 2)
+  expect tab.texts(css(".sponsor-5 .progress p")) == ["$100.01 of $100.01"]
+  expect not tab.is_visible("Add an offer") and not tab.is_visible("Change Corner Bakery")
+}
+
+test "canceling a change leaves the offer as it was" {
+  tab = open_at(6)
+  tab.click("Change The Board")
+  tab.type("Donors needed", "7")
+  tab.press("escape")
+  tab.click("Change The Board")
+  expect tab.value("Donors needed") == "500"
+
+  tab.type("Donors needed", "7")
+  tab.click("Save")
+  expect tab.texts(css(".sponsor-4 .verdict strong")) == ["On course to unlock"]
+}
+
+test "removing an offer keeps the appeals, and doesn't hand its extension to the next one" {
+  tab = open_at(6)
+  tab.type("Time for Newsletter", "7:00 pm")
+  tab.click("Extend Tidewater Bank")
+  tab.click("Change Tidewater Bank")
+  tab.click("Remove")
+  expect tab.texts(css(".offer .hours")) == ["all day", "until 1 pm", "7 pm to 9 pm", "until 8 pm"]
+  expect tab.value("Time for Newsletter") == "780"
+}
+
+test "a day can run with no offers" {
+  tab = open_at(6)
+  for sponsor in tab.texts(css(".offer h3")) {
+    tab.click("Change {sponsor}")
+    tab.click("Remove")
+  }
+
+  skip_hours(tab, 18)
+  expect tab.is_visible("There are no offers, so no gift is matched.")
+}
+
+test "opening the form just after the start stops the clock" {
+  tab = open_at(6)
+  tab.click("Start the day")
+  tab.click("Add an offer")
+  test_tabs.wait(5s)
+  tab.click("Cancel")
+  expect tab.texts(css("[role=timer]")) == ["6:00 am"]
+}
