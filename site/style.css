@@ -43,3 +43,13 @@ h3 { font-family: var(--font-sans); font-size: 1em }
   justify-content: space-between;
   gap: 0.25rem 1rem;
 }
+
+/* The top bar and the debrief are dark in both themes. */
+.evergreen {
+  background: #0e302b;
+  color: #f7f3e8;
+  --secondary: #1b463f;
+  --accent: #27574f;
+  --muted-foreground: #b5cbc5;
+  --popover: #0e302b;
+}

@@ -1,7 +1,9 @@
 // A console for rehearsing a charity's giving day.
+import widgets/dialog
 import widgets/toasts
 import widgets/tooltips
 import ./room
+import ./views/debrief { Debrief }
 import ./views/desk { Desk }
 import ./views/gift_dialog { GiftDialog }
 import ./views/gift_table { GiftTable }
@@ -22,13 +24,14 @@ view Page() {
           <OfferList/>
         </div>
         <div>
-          if not room.is_over { <NextMove/> }
+          if room.is_over { <Debrief/> } else { <NextMove/> }
           <Desk/>
         </div>
       </div>
       <GiftTable/>
     </main>
     if room.inspected is some(id) { <GiftDialog id={id}/> }
+    <dialog.ConfirmDialog/>
     <toasts.ToastList/>
     <tooltips.Tooltips/>
   </div>

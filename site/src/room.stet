@@ -11,6 +11,12 @@ pub table Speed | minutes_per_tick: Int {
   fast          | 8
 }
 
+pub table Restart | label: Str                 | loses: Str {
+  same_donors     | "With the same donors"     | "What you've done today"
+  new_donors      | "With new donors"          | "What you've done today"
+  original_offers | "With the original offers" | "Your own offers and what you've done today"
+}
+
 const tick = 250ms
 
 pub var rehearsal = Rehearsal(Script {})
@@ -22,6 +28,7 @@ pub var inspected: Size? = none
 
 pub live now = @rehearsal.now()
 pub live is_over = @rehearsal.is_over()
+pub live offered = @rehearsal.script.offers.sum(offer => Int(offer.cap))
 pub live prompts = @rehearsal.prompts(@rehearsal.bookings)
 pub live outlook = for_offers(@rehearsal.ledger, @prompts, @now)
 pub live drafts = @rehearsal.bulletin.drafts(@rehearsal.ledger, @now)
@@ -55,7 +62,16 @@ pub fn skip_ahead(minutes: Int) {
 
 pub fn rewind(minutes: Int) { play(@rehearsal.script.rewound(max(@now - minutes, 0))) }
 
-pub fn change_offers(offered: [Offer]) { play(@rehearsal.script.with_offers(offered)) }
+pub fn change_offers(chosen: [Offer]) { play(@rehearsal.script.with_offers(chosen)) }
+
+pub fn start_over(how: Restart) {
+  fresh = @rehearsal.script.rewound(0)
+  play(match how {
+    :same_donors => fresh
+    :new_donors => Script { ..fresh, seed: Random.below(1_000_000_000) }
+    :original_offers => Script { seed: fresh.seed }
+  })
+}
 
 fn play(script: Script) {
   @rehearsal = Rehearsal(script)

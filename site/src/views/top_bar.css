@@ -7,11 +7,6 @@ header {
   align-items: center;
   gap: 0.5rem 1.25rem;
   padding: 0.6rem clamp(0.75rem, 2vw, 1.5rem);
-  background: #0e302b;
-  color: #f7f3e8;
-  --secondary: #1b463f;
-  --accent: #27574f;
-  --muted-foreground: #b5cbc5;
 }
 
 h1 { display: flex; align-items: center; gap: 0.5rem; margin-inline-end: auto; font-size: 1.4rem }

@@ -1,10 +1,12 @@
 // The clock and its controls, which stay in view.
 import icons { Icon }
-import ../room { Speed }
+import widgets/dialog
+import widgets/menus
+import ../room { Restart, Speed }
 import ../rules/day
 
 pub view TopBar() {
-  <header class="dark">
+  <header class="dark evergreen">
     <h1><Icon name={icons.heart_handshake}/>"Giving Day Match Room"</h1>
     <p role="timer" aria-label="Time of day" class.running={room.is_running}>
       {day.clock_time(room.now)}
@@ -36,8 +38,26 @@ pub view TopBar() {
           </button>
         }
       </div>
+      <menus.Menu class="ghost" aria-label="Start over">
+        view label() {
+          <Icon name={icons.rotate_ccw}/><span class="wide-only">"Start over"</span>
+        }
+        for how in Restart.all {
+          <menus.MenuItem on.click={ask_to_start_over(how)}>{how.label}</menus.MenuItem>
+        }
+      </menus.Menu>
     </div>
   </header>
+}
+
+action ask_to_start_over(how: Restart) {
+  skip if running
+
+  room.pause()
+  detail = "{how.loses} will be lost."
+  if await dialog.confirm("Start the day over?", detail: detail, accept: "Yes, start over") {
+    room.start_over(how)
+  }
 }
 
 view PlayButton() {

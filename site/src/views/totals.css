@@ -4,11 +4,14 @@
 dt, dd { margin: 0; color: var(--muted-foreground) }
 dt { font-weight: 600 }
 dt + dd { color: var(--foreground); font-size: clamp(1.35rem, 2.4vw, 2rem); font-weight: 650; line-height: 1.2 }
+.briefing { grid-column: 1 / -2 }
+.briefing dt + dd { font-family: var(--font-heading) }
 .raised dt + dd { color: var(--gifts) }
 .unused dt + dd { color: var(--warning) }
 
 @media (width < 52rem) {
   .totals { grid-template-columns: 1fr 1fr }
   .totals > div { padding-inline: 0.75rem }
-  .totals > div:nth-child(odd) { border: 0 }
+  .totals > div:nth-child(odd), .totals > .briefing + div { border: 0 }
+  .briefing, .briefing + div { grid-column: 1 / -1 }
 }

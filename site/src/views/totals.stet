@@ -5,35 +5,48 @@ import ../rules/money
 import ../words/offer_words { roughly }
 
 pub view Totals() {
-  ledger = room.rehearsal.ledger
-  matched = figures.matched(ledger)
-  pending_gifts = ledger.gifts.count(gift => gift.status == :pending)
-
   <dl class="totals">
-    <div class="raised">
-      <dt>"Raised and confirmed"</dt>
-      <dd>{money.with_cents(figures.raised(ledger))}</dd>
-      <dd>
-        "{money.exact(figures.given(ledger, :confirmed))} given + {money.exact(matched)} matched"
-      </dd>
-    </div>
-    <div>
-      <dt>"Pending, not counted yet"</dt>
-      <dd>{money.with_cents(figures.pending(ledger))}</dd>
-      <dd>"{pending_gifts.with_noun("gift", "gifts")} and the match held"</dd>
-    </div>
-    <div>
-      <dt>"Confirmed donors"</dt>
-      <dd>{figures.donors(ledger).with_commas()}</dd>
-      <dd>"{figures.first_time_donors(ledger)} giving for the first time"</dd>
-    </div>
+    if room.now == 0 { <Briefing/> } else { <SoFar/> }
     <Unused/>
   </dl>
 }
 
+view Briefing() {
+  <div class="briefing">
+    <dt>"A rehearsal with simulated donors"</dt>
+    <dd>"Claim the sponsors' money before midnight."</dd>
+    <dd>
+      "Time your appeals to meet the offers, start the day, and see what happens when payments fail."
+    </dd>
+  </div>
+}
+
+view SoFar() {
+  ledger = room.rehearsal.ledger
+  matched = figures.matched(ledger)
+  pending_gifts = ledger.gifts.count(gift => gift.status == :pending)
+
+  <div class="raised">
+    <dt>"Raised and confirmed"</dt>
+    <dd>{money.with_cents(figures.raised(ledger))}</dd>
+    <dd>
+      "{money.exact(figures.given(ledger, :confirmed))} given + {money.exact(matched)} matched"
+    </dd>
+  </div>
+  <div>
+    <dt>"Pending, not counted yet"</dt>
+    <dd>{money.with_cents(figures.pending(ledger))}</dd>
+    <dd>"{pending_gifts.with_noun("gift", "gifts")} and the match held"</dd>
+  </div>
+  <div>
+    <dt>"Confirmed donors"</dt>
+    <dd>{figures.donors(ledger).with_commas()}</dd>
+    <dd>"{figures.first_time_donors(ledger)} giving for the first time"</dd>
+  </div>
+}
+
 view Unused() {
   unused = room.outlook.sum(forecast => forecast.unused)
-  offered = room.rehearsal.script.offers.sum(offer => Int(offer.cap))
 
   <div class="unused">
     <dt>
@@ -42,6 +55,6 @@ view Unused() {
     <dd>
       {if room.is_over { money.with_cents(unused) } else { roughly(unused) }}
     </dd>
-    <dd>"of the {money.exact(offered)} that sponsors offered"</dd>
+    <dd>"of the {money.exact(room.offered)} that sponsors offered"</dd>
   </div>
 }

@@ -1,0 +1,24 @@
+import test_tabs { css }
+import ../reckoning { reckon }
+import ../steps { open_at, skip_hours }
+
+with test_tabs
+
+test "the debrief compares the day with one where staff did nothing" {
+  sums = reckon(day.length)
+  idle_total = money.with_cents(sums.given + sums.owed.sum())
+  tab = open_at(6)
+  tab.click("Do it")
+  skip_hours(tab, 18)
+  raised = tab.texts(css(".raised dd"))[0]
+  expect tab.texts(css(".outcome strong")) == [raised, idle_total] and raised != idle_total
+
+  tab.click("Try the same donors")
+  skip_hours(tab, 18)
+  expect tab.texts(css(".outcome strong")) == [idle_total, idle_total]
+  expect tab.is_visible("You claimed {sums.owed.sum() / 81_000}% of the sponsors' money")
+
+  tab.click("Try new donors")
+  skip_hours(tab, 18)
+  expect not tab.texts(css(".outcome strong")).has(idle_total)
+}
