@@ -1,4 +1,5 @@
 // The page's state: the rehearsal that's on screen, and the clock that runs it.
+import storage
 import ./rules/day
 import ./rules/offers { Offer }
 import ./sim/rehearsals { Rehearsal }
@@ -19,12 +20,19 @@ pub table Restart | label: Str                 | loses: Str {
 
 const tick = 250ms
 
-pub var rehearsal = Rehearsal(Script {})
+// Only the script is saved, so a ledger is always built by the rules and never read from storage.
+// If another tab saves one, this tab stops its own clock and follows.
+live saved = storage.slot("rehearsal", Script {}, on.outside_change: follow_other_tab())
+
+pub var rehearsal = Rehearsal(@saved.value)
 pub var is_running = false
 pub var speed = Speed.slow
 
 // The gift that's open. The clock waits meanwhile, so that it doesn't change as it's read.
 pub var inspected: Size? = none
+
+// The offer whose form is open.
+pub var editing: Size? = none
 
 pub live now = @rehearsal.now()
 pub live is_over = @rehearsal.is_over()
@@ -45,9 +53,16 @@ task run_clock {
 
 pub fn sponsor(offer: Size) -> Text { @rehearsal.script.offers[offer].sponsor }
 
-pub fn make(move: Move) { @rehearsal.make(move) }
+pub fn make(move: Move) {
+  if @rehearsal.make(move) { save() }
+}
 
 pub fn inspect(gift: Size?) { @inspected = gift }
+
+pub fn edit_offer(offer: Size?) {
+  @editing = offer
+  pause()
+}
 
 pub fn toggle_clock() { @is_running = not @is_running and not @is_over }
 
@@ -58,6 +73,7 @@ pub fn set_speed(chosen: Speed) { @speed = chosen }
 pub fn skip_ahead(minutes: Int) {
   @rehearsal.run_until(min(@now + minutes, day.length))
   if @is_over { @is_running = false }
+  save()
 }
 
 pub fn rewind(minutes: Int) { play(@rehearsal.script.rewound(max(@now - minutes, 0))) }
@@ -74,7 +90,17 @@ pub fn start_over(how: Restart) {
 }
 
 fn play(script: Script) {
+  show(script)
+  save()
+}
+
+fn save() { @saved.set(@rehearsal.script) }
+
+fn follow_other_tab() { show(@saved.value) }
+
+fn show(script: Script) {
   @rehearsal = Rehearsal(script)
   @inspected = none
+  @editing = none
   @is_running = false
 }

@@ -1,4 +1,5 @@
 // What a sponsor has offered, and what that is worth to one gift.
+import json { Json }
 import ./day { Minute }
 import ./gifts { Gift }
 import ./money { Cents }
@@ -10,11 +11,15 @@ pub table Rate | percent: u16 | label: Str {
   triple       | 300          | "$3 per $1"
 }
 
+pub Rate is Json
+
 pub table Audience | label: Str {
   everyone         | "everyone"
   first_time       | "first-time donors"
   returning        | "returning donors"
 }
+
+pub Audience is Json
 
 pub data Match {
   rate: Rate = :even,
@@ -23,14 +28,19 @@ pub data Match {
   most_per_gift: Cents? = none,
 }
 
+pub Match is Json
+
 // A bonus matches no gift. It pays its whole cap once enough people have given during its hours.
 pub type Terms = matching(Match) | bonus(donors: DonorTarget)
+pub Terms is Json
 
 pub type DonorTarget = Int where 1 <= it <= 100_000, "Enter from 1 to 100,000."
 
 // An offer is open from the minute `opens` up to, but not including, the minute `closes`.
 pub data Offer { sponsor: Text, cap: Cents, opens: Minute, closes: Minute, terms: Terms }
   where cap > 0 and opens < closes
+
+pub Offer is Json
 
 // Why an offer doesn't match a gift.
 pub type Obstacle = is_bonus | too_early | too_late | not_first_time | not_returning | too_small

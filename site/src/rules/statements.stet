@@ -1,4 +1,5 @@
 // The things that the charity might announce, and whether the confirmed figures support them.
+import json { Json }
 import ./day { Minute }
 import ./figures
 import ./gifts { confirmed_donors, hopeful_donors }
@@ -11,8 +12,11 @@ pub type Topic =
   | unlocked(offer: Size)
   | match_left(offer: Size)
 
+pub Topic is Json
+
 // It says that the topic's figure is at least this.
 pub data Statement { topic: Topic, figure: Int }
+pub Statement is Json
 
 const money_milestone = 2_500_000
 const donor_milestone = 100

@@ -1,5 +1,6 @@
 // The office's planning figures: who gives, how much, at what hours, and how appeals move them.
 // The simulated donors vary at random around these figures, and the forecast starts from them.
+import json { Json }
 import ../rules/day { Minute }
 import ../rules/money { Cents }
 
@@ -18,6 +19,8 @@ pub table Appeal | title: Str       | reaches: Str           | half_life: F64 {
   win_back       | "Win-back email" | "Lapsed donors"        | 25.0
   calls          | "Personal calls" | "A few large gifts"    | 35.0
 }
+
+pub Appeal is Json
 
 // Something that prompts extra gifts.
 pub type Cause = appeal(Appeal) | announcement
@@ -59,6 +62,7 @@ pub const rest_minutes = 90
 pub data Prompt { cause: Cause, minute: Minute, strength: F64 = 1.0 }
 
 pub data Booking { appeal: Appeal, minute: Minute }
+pub Booking is Json
 
 // An appeal is stronger at a busy hour, and down to half as strong right after another.
 pub fn prompts_for(bookings: [Booking]) -> List<Prompt> {

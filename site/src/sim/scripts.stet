@@ -1,4 +1,5 @@
 // A script is all that it takes to play a rehearsal again: its seed, its offers and what staff did.
+import json { Json }
 import ../rules/day { Minute }
 import ../rules/offers { Match, Offer }
 import ../rules/statements { Statement }
@@ -12,7 +13,10 @@ pub type Move =
   | publish(Statement)
   | correct(post: Size)
 
+pub Move is Json
+
 pub data Turn { minute: Minute, move: Move }
+pub Turn is Json
 
 pub data Script {
   seed: Int = 6,
@@ -21,6 +25,8 @@ pub data Script {
   turns: List<Turn> = [],
   now: Minute = 0,
 }
+
+pub Script is Json
 
 // Goes back to the start of this minute, before anything was done in it.
 pub fn Script.rewound(self, to: Minute) -> Script {

@@ -13,19 +13,13 @@ import ../words/offer_words
 const most_offers = 8
 
 pub view OfferList() {
-  var editing: Size? = none
   live count = room.rehearsal.ledger.pools.size
-
-  fn open_editor(id: Size) {
-    room.pause()
-    @editing = id
-  }
 
   <section class="panel" aria-label="Matching offers">
     <header>
       <h2>"Matching offers"</h2>
       if room.now == 0 and @count < most_offers {
-        <button class="small ghost add" on.click={open_editor(@count)}>
+        <button class="small ghost add" on.click={room.edit_offer(@count)}>
           <Icon name={icons.plus}/>"Add an offer"
         </button>
       }
@@ -35,11 +29,11 @@ pub view OfferList() {
     }
     <ul>
       for id, pool in room.rehearsal.ledger.pools key id {
-        <OfferRow id={id} offer={pool.offer} on.revise={open_editor(id)}/>
+        <OfferRow id={id} offer={pool.offer} on.revise={room.edit_offer(id)}/>
       }
     </ul>
   </section>
-  if @editing is some(id) { <OfferEditor id={id} on.close={@editing = none}/> }
+  if room.editing is some(id) { <OfferEditor id={id} on.close={room.edit_offer(none)}/> }
 }
 
 view OfferRow(id: Size, offer: Offer, on.revise) {

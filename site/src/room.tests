@@ -1,0 +1,62 @@
+import test_tabs { css, open_tab, wait }
+import ./steps { open_at, open_desk, run_minutes, skip_hours }
+
+with test_tabs
+
+test "a reload brings back the same day, with every kind of move" {
+  tab = open_at(6)
+  tab.click("Change The Board")
+  tab.type("Donors needed", "50")
+  tab.click("Save")
+  tab.click("Send now: Newsletter")
+  tab.click("Extend Marlowe Trust")
+  skip_hours(tab, 4)
+  open_desk(tab, "Announcements")
+  tab.click(css(".draft:first-child button"))
+  run_minutes(tab, 7)
+  open_desk(tab, "Failures")
+  tab.click("Chargeback")
+  open_desk(tab, "Appeals")
+
+  before = tab.texts(css("main"))
+  tab.reload()
+  expect tab.texts(css("main")) == before
+}
+
+test "two tabs share one day, and only the last to act runs the clock" {
+  (first, second) = (open_tab("/"), open_tab("/"))
+  second.click("Change The Board")
+  first.click("Start the day")
+  wait(1100ms)
+  expect second.count(css("dialog")) == 0
+
+  second.click("Send now: Newsletter")
+  second.click("Resume")
+  wait(1100ms)
+  expect first.texts(css("[role=timer]")) == ["6:08 am"] and first.is_visible("Resume")
+  expect first.texts(css(".totals dd")) == second.texts(css(".totals dd"))
+  expect first.is_visible("Sent at 6:04 am")
+}
+
+test "a damaged save gives a fresh day, and an impossible move is dropped" {
+  tab = open_at(7)
+  tab.store(:local, "rehearsal", `{"now": 99999}`, is_heard: false)
+  tab.reload()
+  expect tab.is_visible("Start the day")
+
+  tab.store(
+    :local,
+    "rehearsal",
+    `{"now": 60, "turns": [{"minute": 0, "move": {"extend": 99}}]}`,
+    is_heard: false,
+  )
+  tab.reload()
+  expect tab.texts(css("[role=timer]")) == ["7:00 am"]
+}
+
+test "the day goes on when storage is full" {
+  tab = open_at(7)
+  tab.set_storage_full(true)
+  run_minutes(tab, 4)
+  expect tab.texts(css("[role=timer]")) == ["7:04 am"]
+}
