@@ -81,7 +81,7 @@ pub fn rewind(minutes: Int) { play(@rehearsal.script.rewound(max(@now - minutes,
 pub fn change_offers(chosen: [Offer]) { play(@rehearsal.script.with_offers(chosen)) }
 
 pub fn start_over(how: Restart) {
-  fresh = @rehearsal.script.rewound(0)
+  fresh = @rehearsal.script.blank()
   play(match how {
     :same_donors => fresh
     :new_donors => Script { ..fresh, seed: Random.below(1_000_000_000) }

@@ -28,7 +28,7 @@ pub type Rehearsal {
 
 // Plays a script from the start of the day.
 pub fn Rehearsal.new(script: Script) -> Rehearsal {
-  var rehearsal = Rehearsal { script: script.rewound(0), ledger: Ledger(script.offers) }
+  var rehearsal = Rehearsal { script: script.blank(), ledger: Ledger(script.offers) }
   for turn in script.turns {
     rehearsal.run_until(turn.minute)
     rehearsal.make(turn.move)

@@ -28,9 +28,13 @@ pub data Script {
 
 pub Script is Json
 
-// Goes back to the start of this minute, before anything was done in it.
+// The same donors and offers, with nothing done yet.
+pub fn Script.blank(self) -> Script { Script { seed: @seed, offers: @offers } }
+
+// Goes back to the start of this minute. The plan that was made before the day began is always
+// kept.
 pub fn Script.rewound(self, to: Minute) -> Script {
-  Script { ..self, turns: @turns.filter(turn => turn.minute < to), now: to }
+  Script { ..self, turns: @turns.filter(turn => turn.minute == 0 or turn.minute < to), now: to }
 }
 
 // Goes back to the start with other offers. Only the appeals are kept, since the other moves name

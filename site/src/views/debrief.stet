@@ -8,7 +8,7 @@ import ../sim/rehearsals { Rehearsal }
 import ../sim/scripts { Script }
 
 pub view Debrief() {
-  live idle = Rehearsal(Script { ..room.rehearsal.script, turns: [], now: day.length }).ledger
+  live idle = Rehearsal(Script { ..room.rehearsal.script.blank(), now: day.length }).ledger
   ledger = room.rehearsal.ledger
   longest = max(max(figures.raised(ledger), figures.raised(@idle)), 1)
   uncorrected = room.posts_to_correct.size

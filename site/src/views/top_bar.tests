@@ -20,3 +20,12 @@ test "starting over asks first, and keeps the offers unless told not to" {
   tab.click("Yes, start over")
   expect tab.count(css(".offer")) == 5
 }
+
+test "going back to 6 am keeps the plan that was made before the start" {
+  tab = open_at(6)
+  tab.type("Time for Newsletter", "7:00 pm")
+  skip_hours(tab, 1)
+  tab.type("Time for Text blast", "7:00 pm")
+  tab.click("Back an hour")
+  expect tab.value("Time for Newsletter") == "780" and tab.value("Time for Text blast") == ""
+}
