@@ -12,4 +12,8 @@ main {
 
 @media (width < 60rem) {
   .console { grid-template-columns: minmax(0, 1fr) }
+  .console > div { display: contents }
+
+  /* The desk comes straight after the timeline that it changes. */
+  .console :global(.offers) { order: 1 }
 }

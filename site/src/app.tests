@@ -39,3 +39,19 @@ test "the totals agree with a separate reckoning" {
     "{sums.newcomers.size} giving for the first time",
   ]
 }
+
+test "random use never breaks the page" {
+  set_time_limit(120s)
+  tab = open_at(each(6, 12, 24))
+  tab.run_random_steps(60)
+  expect tab.count(css("h1")) == 1
+}
+
+test "the page fits a phone and a small laptop" {
+  set_time_limit(120s)
+  tab = open_at(8)
+  for width in [360, 1024] {
+    tab.resize(width, 800)
+    expect not tab.overflows_horizontally(css("html"))
+  }
+}

@@ -8,6 +8,7 @@ select { width: 6.5rem }
   gap: 0.5rem;
   min-height: 4.1rem;
   margin: 0;
+  padding-block: 0.35rem;
   border-top: 1px solid var(--border);
 }
 
@@ -15,3 +16,7 @@ select { width: 6.5rem }
 .picture { display: grid; flex: none; place-items: center; width: 2rem; height: 2rem; border-radius: 50%; background: var(--secondary) }
 .booked .picture { background: var(--gifts); color: var(--card) }
 .strength { color: var(--primary-text) }
+
+@media (width < 28rem) {
+  .picture { display: none }
+}

@@ -9,7 +9,7 @@ import ../words/gift_words { donor_name, reason, release_text }
 
 pub view GiftDialog(id: Size) {
   gift = room.rehearsal.ledger.gifts.get(id) else return
-  failure = room.rehearsal.failures.first_where(it => it.gift == id)
+  failure: read Failure? = room.rehearsal.failures.first_where(it => it.gift == id)
   kind = if gift.is_first_time { "first-time" } else { "returning" }
 
   <dialog.Dialog aria-label="Gift {id + 1}" on.close={room.inspect(none)}>
@@ -35,7 +35,7 @@ pub view GiftDialog(id: Size) {
   </dialog.Dialog>
 }
 
-view Shares(id: Size, gift: Gift, failure: Failure?) {
+view Shares(id: Size, gift: Gift, failure: read Failure?) {
   <ul class="list">
     for offer, pool in room.rehearsal.ledger.pools key offer {
       <li class="sponsor-{offer}">

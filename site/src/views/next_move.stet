@@ -25,7 +25,7 @@ pub view NextMove() {
       <div>
         <p>
           <strong>{describe(suggestion)}</strong>
-          "It claims about {roughly(suggestion.gain)} more on average, led by {room.sponsor(suggestion.helps)}."
+          {benefit(suggestion)}
         </p>
         <button class="primary" on.click={room.make(suggestion.idea.move())}>"Do it"</button>
       </div>
@@ -41,4 +41,10 @@ fn describe(suggestion: Suggestion) -> Text {
       "Set the {booking.appeal.title.lower_ascii()} for {spoken_time(booking.minute)}"
     :extend(offer, closes) => "Extend {room.sponsor(offer)} to {spoken_time(closes)}"
   }
+}
+
+fn benefit(suggestion: Suggestion) -> Text {
+  gain = "On average, that claims {roughly(suggestion.gain)} more."
+  if suggestion.idea is :extend(..) { return gain }
+  "{gain} It does most for the offer from {room.sponsor(suggestion.helps)}."
 }

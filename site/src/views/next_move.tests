@@ -21,3 +21,12 @@ test "a suggestion is withdrawn once its time has come" {
   expect tab.texts(css("[role=timer]")) == ["12:00 pm"]
   expect not tab.has_text(css(".next-move strong"), "for noon")
 }
+
+test "removing the offer that's suggested leaves a suggestion about the others" {
+  tab = open_at(6)
+  for _ in 0..5 { tab.click("Do it") }
+  expect tab.texts(css(".next-move strong")) == ["Extend The Board to 9 pm"]
+  tab.click("Change The Board")
+  tab.click("Remove")
+  expect tab.texts(css(".next-move strong")) == ["Extend Tidewater Bank to 2 pm"]
+}

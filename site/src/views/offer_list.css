@@ -47,6 +47,12 @@ h3 { display: inline; margin-inline-end: 0.5rem; color: var(--sponsor) }
 .confirmed { background: var(--sponsor) }
 .pending { background: repeating-linear-gradient(135deg, var(--sponsor) 0 2px, transparent 2px 4px) }
 
-@container (width < 50rem) {
+@container (width < 54rem) {
+  .offer { grid-template: "terms progress actions" "terms verdict actions" / minmax(0, 1fr) minmax(0, 1.5fr) 4.25rem; gap: 0.2rem 0.75rem }
+  .verdict { display: flex; flex-wrap: wrap; align-items: baseline; justify-content: space-between; gap: 0 0.5rem }
+}
+
+@container (width < 32rem) {
+  .verdict { display: block }
   .offer { grid-template: "terms terms" "progress progress" "verdict actions" / minmax(0, 1fr) auto; padding-block: 0.75rem }
 }

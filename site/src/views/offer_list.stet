@@ -15,7 +15,7 @@ const most_offers = 8
 pub view OfferList() {
   live count = room.rehearsal.ledger.pools.size
 
-  <section class="panel" aria-label="Matching offers">
+  <section class="panel offers" aria-label="Matching offers">
     <header>
       <h2>"Matching offers"</h2>
       if room.now == 0 and @count < most_offers {

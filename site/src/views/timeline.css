@@ -20,7 +20,7 @@
 
 .plots { position: relative; display: grid; grid-template-columns: minmax(0, 1fr); gap: 0.4rem }
 .plot { position: relative; border-bottom: 1px solid var(--border) }
-.scale { position: absolute; left: 0.5rem; display: grid }
+.scale { position: absolute; z-index: 1; left: 0.25rem; display: grid; padding-inline: 0.25rem; border-radius: 4px; background: color-mix(in srgb, var(--card) 88%, transparent) }
 .scale strong { color: var(--foreground); font-size: 0.875rem }
 .plot > svg { display: block; width: 100%; height: 6rem; overflow: visible }
 .pace > svg { height: 3.75rem; margin-top: 1.1rem; shape-rendering: crispEdges }
@@ -72,7 +72,7 @@ polyline { fill: none; stroke: var(--muted-foreground); stroke-width: 1.5; strok
 .axis span { position: absolute; translate: -50%; white-space: nowrap }
 .axis span:first-child { translate: 0 }
 .axis span:last-child { translate: -100% }
-.now { position: absolute; inset-block: 0 1.2rem; width: 2px; margin-left: -1px; background: var(--foreground) }
+.now { position: absolute; inset-block: 0 1.2rem; width: 1px; background: var(--foreground) }
 
 @media (width < 40rem) {
   .axis span:nth-child(even) { display: none }

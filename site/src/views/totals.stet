@@ -36,7 +36,9 @@ view SoFar() {
   <div>
     <dt>"Pending, not counted yet"</dt>
     <dd>{money.with_cents(figures.pending(ledger))}</dd>
-    <dd>"{pending_gifts.with_noun("gift", "gifts")} and the match held"</dd>
+    <dd>
+      if pending_gifts == 0 { "Every payment has settled" } else { "{pending_gifts.with_noun("gift", "gifts")} and the match held" }
+    </dd>
   </div>
   <div>
     <dt>"Confirmed donors"</dt>
