@@ -10,7 +10,7 @@ import ./estimates { Estimate }
 import ./plan { Group, Prompt, failure_rate }
 
 // The amounts are in cents. What goes unused is meant to be from `least` to `most` eight times in
-// ten. It's final once no pending or future gift can change it.
+// ten. It's final once the offer is paid in full, or has closed with nothing pending.
 pub data Forecast {
   unused: Int,
   least: Int,
@@ -25,7 +25,7 @@ pub type Evidence { now: Minute, turnouts: List<Estimate>, progress: List<Progre
 
 // `so_far` is the cents that a match's gifts are due, or else a bonus's people. `people` has how
 // many of each group have given during the offer's hours.
-type Progress { so_far: Estimate, people: List<Int>, is_paid_in_full: Bool }
+type Progress { so_far: Estimate, people: List<Int>, owed: Int }
 
 pub fn Evidence.new(ledger: Ledger, prompts: [Prompt], now: Minute) -> Evidence {
   Evidence {
@@ -62,7 +62,7 @@ fn progress(ledger: Ledger, id: Size) -> Progress {
     }
   }
 
-  Progress { so_far, people, is_paid_in_full: figures.owed(ledger, id) == offer.cap }
+  Progress { so_far, people, owed: figures.owed(ledger, id) }
 }
 
 // An amount that's lost if its payment fails.
@@ -102,9 +102,10 @@ pub fn Evidence.forecast(
     })
   }
 
-  is_final = @progress[id].is_paid_in_full or total.variance == 0.0
+  owed = @progress[id].owed
+  is_final = owed == offer.cap or (@now >= offer.closes and total.variance == 0.0)
   match offer.terms {
-    :matching(_) => match_forecast(offer.cap, total, is_final)
+    :matching(_) => match_forecast(offer.cap, owed, total, is_final)
     // People come whole, so the line is drawn halfway between one short and enough.
     :bonus(target) =>
       bonus_forecast(offer.cap, total.chance_of_reaching(F64(target) - 0.5), is_final)
@@ -143,11 +144,11 @@ fn new_people(group: Group, counted: Int, coming: Estimate) -> Estimate {
   }
 }
 
-fn match_forecast(cap: Int, due: Estimate, is_final: Bool) -> Forecast {
+fn match_forecast(cap: Int, owed: Int, due: Estimate, is_final: Bool) -> Forecast {
   Forecast {
-    unused: cap - due.mean.to_int_clamped(0, cap),
-    least: cap - (due.mean + due.margin()).to_int_clamped(0, cap),
-    most: cap - (due.mean - due.margin()).to_int_clamped(0, cap),
+    unused: cap - due.mean.to_int_clamped(owed, cap),
+    least: cap - (due.mean + due.margin()).to_int_clamped(owed, cap),
+    most: cap - (due.mean - due.margin()).to_int_clamped(owed, cap),
     mean_unused: due.mean_shortfall(F64(cap)),
     chance_all_used: due.chance_of_reaching(F64(cap)),
     is_final,

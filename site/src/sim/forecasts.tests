@@ -24,6 +24,21 @@ test "at midnight, the forecast is what happened" {
   }
 }
 
+test "an offer that no gift is likely to suit isn't final while it's open" {
+  ledger = Ledger([matching(100_000, Match { smallest_gift: 99_000_000 })])
+  expect not for_offers(ledger, [], 0)[0].is_final
+}
+
+test "a range never counts money that's already owed as unused" {
+  var rehearsal = Rehearsal(Script {})
+  for minute in 0..day.length {
+    rehearsal.run_until(minute)
+    for id, forecast in of(rehearsal) {
+      expect forecast.most + figures.owed(rehearsal.ledger, id) <= rehearsal.script.offers[id].cap
+    }
+  }
+}
+
 test "over many days, the ranges hold about eight times in ten, and the chances add up" {
   set_time_limit(120s)
   var ranges = 0, hits = 0, chances = 0.0, filled = 0
