@@ -32,7 +32,7 @@ view Overtaken(id: Size, statement: Statement) {
 
   <li class="overtaken">
     <small>"No longer true"</small>
-    <p>{correction(statement, confirmed_figure(statement.topic, ledger, room.now), ledger)}</p>
+    <p>{correction(statement, confirmed_figure(statement.topic, ledger, room.now), ledger, room.now)}</p>
     <button class="small danger" on.click={room.make(:correct(id))}>"Correct"</button>
   </li>
 }
@@ -62,7 +62,7 @@ view Published(post: Post) {
 
   <li class="published">
     if post.correction is some(corrected) {
-      new_text = correction(post.statement, corrected.figure, ledger)
+      new_text = correction(post.statement, corrected.figure, ledger, corrected.minute)
       <small>"Corrected at {day.clock_time(corrected.minute)}"</small>
       <p><del>{text}</del>" {new_text}"</p>
       <CopyButton text={new_text}/>

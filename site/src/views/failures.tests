@@ -47,6 +47,6 @@ test "stolen cards take back a draft, and call for a correction of what was publ
   tab.click("Copy")
   donors = tab.texts(css(".totals dd"))[4]
   expect tab.copied()
-    == "Correction: we announced 100 donors. After reversed payments, the confirmed figure is {donors}."
+    == "Correction: we announced 100 donors. After reversed payments, the confirmed figure at 12:00 pm is {donors}."
   expect tab.count(css(".overtaken")) == 0
 }

@@ -24,7 +24,8 @@ pub fn announcement(statement: Statement, ledger: Ledger, minute: Minute) -> Tex
   }
 }
 
-pub fn correction(statement: Statement, confirmed: Int, ledger: Ledger) -> Text {
+// It gives the time of its figure, since more payments may be reversed afterward.
+pub fn correction(statement: Statement, confirmed: Int, ledger: Ledger, minute: Minute) -> Text {
   subject = match statement.topic {
     :raised => "raised"
     :donors => "donors"
@@ -33,7 +34,7 @@ pub fn correction(statement: Statement, confirmed: Int, ledger: Ledger) -> Text 
   }
 
   announced = figure_text(statement.topic, statement.figure)
-  "Correction: we announced {announced} {subject}. After reversed payments, the confirmed figure is {figure_text(statement.topic, confirmed)}."
+  "Correction: we announced {announced} {subject}. After reversed payments, the confirmed figure at {day.clock_time(minute)} is {figure_text(statement.topic, confirmed)}."
 }
 
 pub fn figure_text(topic: Topic, figure: Int) -> Text {
