@@ -56,6 +56,8 @@ pub fn Bulletin.posts_to_correct(self, ledger: Ledger, now: Minute) -> List<Size
 }
 
 pub fn Bulletin.correct(edit self, post: Size, ledger: Ledger, now: Minute) -> Bool {
+  claim @posts.map(it => it.statement) == old @posts.map(it => it.statement)
+
   if post >= @posts.size or not @posts[post].needs_correction(ledger, now) { return false }
   figure = confirmed_figure(@posts[post].statement.topic, ledger, now)
   @posts[post].correction = Correction { figure, minute: now }

@@ -74,6 +74,8 @@ pub fn donors_toward(ledger: Ledger, bonus: Pool) -> Size {
 
 // What all the sponsors owe.
 pub fn matched(ledger: Ledger) -> Int {
+  claim result <= ledger.pools.sum(pool => Int(pool.offer.cap))
+
   var total = 0
   for offer in 0..ledger.pools.size { total += owed(ledger, offer) }
   total

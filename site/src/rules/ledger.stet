@@ -11,11 +11,26 @@ pub type Ledger { pub readonly gifts: List<Gift> = [], pub readonly pools: List<
   claim every pool in @pools {
     pool.is_justified_by(@gifts) and pool.is_in_order(@gifts) and pool.withholds_nothing(@gifts)
   }
+  // Nothing about an offer ever changes but its closing time.
+  claim every method {
+    @pools.size == old @pools.size
+      and every i in 0..@pools.size { is_same_deal(old @pools[i].offer, @pools[i].offer) }
+  }
+
+spec fn is_same_deal(was: Offer, now: Offer) -> Bool {
+  now.sponsor == was.sponsor
+    and now.cap == was.cap
+    and now.terms == was.terms
+    and now.opens == was.opens
+    and now.closes >= was.closes
+}
 
 // What one offer got back from a failed gift, and how much of that went straight to other gifts.
 pub data Release { cents: Cents, passed_on: Cents }
 
 pub fn Ledger.new(offered: [Offer]) -> Ledger {
+  claim result.gifts.is_empty() and result.pools.map(pool => pool.offer) == offered
+
   Ledger { pools: offered.map(offer => Pool(offer)) }
 }
 
@@ -32,7 +47,9 @@ pub fn Ledger.receive(edit self, gift: Gift) -> ignorable Size {
 pub fn Ledger.confirm(edit self, id: Size) {
   require id < @gifts.size
   claim @pools == old @pools
-  claim @gifts[id].status == if old @gifts[id].status == :failed { :failed } else { :confirmed }
+  spec was = old @gifts[id]
+  claim @gifts[id] == if was.status == :failed { was } else { Gift { ..was, status: :confirmed } }
+  claim every other in 0..@gifts.size { other == id or @gifts[other] == old @gifts[other] }
 
   if @gifts[id].status == :pending { @gifts[id].status = :confirmed }
 }

@@ -79,6 +79,8 @@ pub fn Offer.due(self, gift: Gift) -> Cents {
 pub fn Match.on(self, cents: Cents) -> Cents {
   claim result * 100 <= cents * @rate.percent
   claim if @most_per_gift is some(most) { result <= most }
+  claim result == (@most_per_gift else money.max_cents)
+    or (result + 1) * 100 > cents * @rate.percent
 
   min(cents * @rate.percent / 100, @most_per_gift else money.max_cents)
 }

@@ -41,7 +41,8 @@ pub fn best(rehearsal: Rehearsal) -> Suggestion? {
 
   suggestions = ideas(rehearsal).filter_map(idea => {
     after = match idea {
-      :book(booking) => unused(evidence, offered, rehearsal.prompts((copy rehearsal.bookings) + [booking]))
+      :book(booking) =>
+        unused(evidence, offered, rehearsal.prompts((copy rehearsal.bookings) + [booking]))
       :extend(offer, closes) => unused(evidence, extended(copy offered, offer, closes), prompts)
     }
 

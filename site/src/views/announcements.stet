@@ -32,7 +32,9 @@ view Overtaken(id: Size, statement: Statement) {
 
   <li class="overtaken">
     <small>"No longer true"</small>
-    <p>{correction(statement, confirmed_figure(statement.topic, ledger, room.now), ledger, room.now)}</p>
+    <p>
+      {correction(statement, confirmed_figure(statement.topic, ledger, room.now), ledger, room.now)}
+    </p>
     <button class="small danger" on.click={room.make(:correct(id))}>"Correct"</button>
   </li>
 }

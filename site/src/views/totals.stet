@@ -37,7 +37,11 @@ view SoFar() {
     <dt>"Pending, not counted yet"</dt>
     <dd>{money.with_cents(figures.pending(ledger))}</dd>
     <dd>
-      if pending_gifts == 0 { "Every payment has settled" } else { "{pending_gifts.with_noun("gift", "gifts")} and the match held" }
+      if pending_gifts == 0 {
+        "Every payment has settled"
+      } else {
+        "{pending_gifts.with_noun("gift", "gifts")} and the match held"
+      }
     </dd>
   </div>
   <div>
