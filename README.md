@@ -47,7 +47,7 @@ These hold after any sequence of gifts, confirmations, failures and extensions, 
 - The wording of announcements, and noticing that one needs a correction.
 - The simulation, the drills, the limit of one extension, the offer form, saving, and going back.
 - The forecast. It never sees the day's seed, and over 100 simulated days its ranges hold about eight times in ten. The suggestions look one move ahead, so they may miss the best plan.
-- All that the page shows. Page tests compare its totals, offers, charts and download with a separate reckoning of the same gifts.
+- What the page shows. Page tests compare its totals, offers, charts and download with a separate reckoning of the same gifts.
 
 ## The code
 

@@ -13,6 +13,7 @@ test "a draft is published once, and can then be copied" {
     "As of 1:00 pm, Alder & Finch has at least $4,500 left to match gifts: 50¢ per $1 for everyone, up to $250 a gift.",
   ]
   sums = reckon(420)
+  expect tab.texts(css(".draft small"))[1] == "Ready · the figure is {sums.people.size}"
   expect sums.people.size / 100 == 1
     and sums.left[0] / 50_000 == 9
     and (sums.given + sums.owed.sum()) / 2_500_000 == 1

@@ -50,3 +50,14 @@ test "stolen cards take back a draft, and call for a correction of what was publ
     == "Correction: we announced 100 donors. After reversed payments, the confirmed figure at 12:00 pm is {donors}."
   expect tab.count(css(".overtaken")) == 0
 }
+
+test "the latest failure heads the list, with the match that it released" {
+  tab = open_at(13)
+  expect reckoning.pledges_before(420).map(it => it.gift.cents).max() == 200_000
+  open_desk(tab, "Failures")
+  tab.click("Chargeback")
+  expect tab.texts(css(".failure button"))[0].starts_with("$2,000 from ")
+  notes = tab.texts(css(".failure small"))
+  expect notes.first() == "Charged back at 1:00 pm. Released $250."
+  expect notes.last() == "Declined at 6:38 am. Released $5."
+}

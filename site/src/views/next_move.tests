@@ -1,4 +1,5 @@
 import test_tabs { css, wait }
+import ../sim/plan { Appeal }
 import ../steps { open_at }
 
 with test_tabs
@@ -29,4 +30,13 @@ test "removing the offer that's suggested leaves a suggestion about the others" 
   tab.click("Change The Board")
   tab.click("Remove")
   expect tab.texts(css(".next-move strong")) == ["Extend Tidewater Bank to 2 pm"]
+}
+
+test "an extension is worth the match that its extra hour would bring" {
+  tab = open_at(6)
+  for appeal in Appeal.all { tab.type("Time for {appeal.title}", "11:30 pm") }
+
+  // With $1,000 as the most for each, the plan's gifts come to $36,545. 1 pm has 1.1 eighteenths.
+  expect tab.texts(css(".next-move strong")) == ["Extend Tidewater Bank to 2 pm"]
+  expect tab.has_text(css(".next-move p"), "On average, that claims $2,200 more.")
 }

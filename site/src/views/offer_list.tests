@@ -61,3 +61,13 @@ test "an extended offer goes on matching, and can't be extended again" {
   expect tab.texts(css(".sponsor-2 .progress strong")) == [money.with_cents(owed)]
   expect tab.texts(css(".offer .actions")) == ["", "Closed", "Closed", "Extend", "Extend"]
 }
+
+test "a bonus shows the people who are pending beyond those who are confirmed" {
+  tab = open_at(13)
+  standing = reckoning.pledges_before(420).filter(it => it.will_clear or it.settles > 420)
+  people = Set.of(standing.map(it => it.gift.donor)).size
+  expect tab.texts(css(".sponsor-4 .progress small"))
+    == ["{people - reckon(420).people.size} pending"]
+  style = tab.attribute(css(".sponsor-4 .meter .pending"), "style") else ""
+  expect style.contains(" {F64(people * 2) / 10.0}%")
+}

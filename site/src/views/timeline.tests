@@ -29,3 +29,21 @@ test "an offer's lane covers its hours, and grows when it's extended" {
   style = tab.attribute(css(".lane.sponsor-2"), "style") else ""
   expect style.contains("margin-left: 33.33%") and style.contains("width: 11.11%")
 }
+
+test "failed gifts are stacked on the others" {
+  tab = open_at(24)
+  made = pledges_before(30).filter(pledge => pledge.gift.minute >= 15)
+  expect made.any(pledge => not pledge.will_clear)
+  expect tab.attribute(css("rect.failed[x='16']"), "height") == "{made.size * 5}"
+}
+
+test "before the start, the timeline shows the plan" {
+  tab = open_at(6)
+
+  // The plan has $40,770 in gifts, and the rest of the $81,000 in match.
+  expect tab.texts(css(".unused dd"))[0] == "$56,700"
+  expect tab.is_visible("Heading for about $65,100")
+
+  // A quarter of an average hour has 449 / 72 gifts, on a scale that goes to 10.
+  expect (tab.attribute(css("rect.expected[x='121']"), "height") else "").starts_with("62.36")
+}
