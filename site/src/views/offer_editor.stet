@@ -38,7 +38,7 @@ pub view OfferEditor(id: Size, on.close) {
       <h2>
         if @existing is none { "Add an offer" } else { "Change this offer" }
       </h2>
-      <label class="whole">"Sponsor" <input maxlength="40" value={edit @form.sponsor}/></label>
+      <label class="whole">"Sponsor" <input value={edit @form.sponsor}/></label>
       <label>
         "Kind"
         <select value={edit @form.kind}>
