@@ -16,6 +16,15 @@ pub type Ledger { pub readonly gifts: List<Gift> = [], pub readonly pools: List<
     @pools.size == old @pools.size
       and every i in 0..@pools.size { is_same_deal(old @pools[i].offer, @pools[i].offer) }
   }
+  // No gift is ever dropped or rewritten, and one that has failed never counts again.
+  claim every method {
+    @gifts.size >= old @gifts.size
+      and every id in 0..old @gifts.size { is_same_gift(old @gifts[id], @gifts[id]) }
+  }
+
+spec fn is_same_gift(was: Gift, now: Gift) -> Bool {
+  now == Gift { ..was, status: now.status } and (was.status != :failed or now.status == :failed)
+}
 
 spec fn is_same_deal(was: Offer, now: Offer) -> Bool {
   now.sponsor == was.sponsor
@@ -25,18 +34,22 @@ spec fn is_same_deal(was: Offer, now: Offer) -> Bool {
     and now.closes >= was.closes
 }
 
+// The offers as they stand, with any extensions.
+pub spec fn Ledger.offers(self) -> [Offer] { @pools.map(pool => pool.offer) }
+
 // What one offer got back from a failed gift, and how much of that went straight to other gifts.
 pub data Release { cents: Cents, passed_on: Cents }
 
 pub fn Ledger.new(offered: [Offer]) -> Ledger {
-  claim result.gifts.is_empty() and result.pools.map(pool => pool.offer) == offered
+  claim result.gifts.is_empty() and result.offers() == offered
 
   Ledger { pools: offered.map(offer => Pool(offer)) }
 }
 
 // Records a gift, matches it from every offer that it qualifies for, and returns its id.
 pub fn Ledger.receive(edit self, gift: Gift) -> ignorable Size {
-  claim @gifts == old @gifts + [gift]
+  claim @gifts == old @gifts + [gift] and result == old @gifts.size
+  claim @offers() == old @offers()
 
   for edit pool in @pools { pool.add(gift) }
   @gifts.push(gift)
@@ -46,7 +59,7 @@ pub fn Ledger.receive(edit self, gift: Gift) -> ignorable Size {
 // A payment that has already failed stays failed.
 pub fn Ledger.confirm(edit self, id: Size) {
   require id < @gifts.size
-  claim @pools == old @pools
+  claim @pools == old @pools and @gifts.size == old @gifts.size
   spec was = old @gifts[id]
   claim @gifts[id] == if was.status == :failed { was } else { Gift { ..was, status: :confirmed } }
   claim every other in 0..@gifts.size { other == id or @gifts[other] == old @gifts[other] }
@@ -88,6 +101,11 @@ pub spec fn is_unwound(was: Pool, now: Pool, id: Size, release: Release) -> Bool
 // that gift was made when there was no match to promise.
 pub fn Ledger.extend(edit self, offer: Size, closes: Minute) -> Bool {
   require offer < @pools.size
+  spec was = old @pools[offer].offer
+  claim result == (closes > was.closes and every gift in @gifts { gift.minute < was.closes })
+  claim if result { @pools[offer].offer.closes == closes } else { identical(self, old self) }
+  claim every other in 0..@pools.size { other == offer or @pools[other] == old @pools[other] }
+  claim @gifts == old @gifts and @pools[offer].shares == old @pools[offer].shares
 
   closed = @pools[offer].offer.closes
   if closes <= closed or @gifts.any(gift => gift.minute >= closed) { return false }

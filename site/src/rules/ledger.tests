@@ -34,6 +34,14 @@ test "an extension matches later gifts, but can't reach back" {
   expect ledger.pools[0].shares == [100, 0]
 }
 
+test "an extension moves one offer's closing time, and never makes it earlier" {
+  morning = Offer { ..matching(10_000), closes: 60 }
+  var ledger = Ledger([morning, morning, morning])
+  expect ledger.extend(1, 61)
+  expect not ledger.extend(1, each(0, 60, 61))
+  expect ledger.pools.map(pool => pool.offer) == [morning, Offer { ..morning, closes: 61 }, morning]
+}
+
 type Step = give(cents: u8, is_first_time: Bool) | confirm(u8) | fail_gift(u8)
 
 test "the shares are always as if the failed gifts had never come" (steps: List<Step>) {
