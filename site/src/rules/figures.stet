@@ -1,12 +1,13 @@
 // The totals that are read from the ledger. None is stored, so a failed gift can't linger in one.
 import ./day
+import ./facts { share_total }
 import ./gifts { Status, confirmed_donors }
 import ./ledger { Ledger }
 import ./pools { Pool }
 
 // The donors' own money, in gifts that have this status.
 pub fn given(ledger: Ledger, status: Status) -> Int {
-  claim result == ledger.gifts.filter(gift => gift.status == status).sum(gift => Int(gift.cents))
+  claim result == facts.given(ledger, status)
 
   var total = 0
   for gift in ledger.gifts {
@@ -20,12 +21,7 @@ pub fn given(ledger: Ledger, status: Status) -> Int {
 pub fn owed(ledger: Ledger, offer: Size) -> Int {
   require offer < ledger.pools.size
   claim 0 <= result <= ledger.pools[offer].offer.cap
-  spec promised = ledger.pools[offer].offer
-  claim if promised.terms is :matching(_) { result == share_total(ledger, offer, :confirmed) }
-  claim if promised.terms is :bonus(target) {
-    people = confirmed_donors(ledger.gifts, promised.opens, promised.closes)
-    result == if people.size < target { 0 } else { promised.cap }
-  }
+  claim result == facts.owed(ledger, offer)
 
   pool = ledger.pools[offer]
   match pool.offer.terms {
@@ -35,7 +31,12 @@ pub fn owed(ledger: Ledger, offer: Size) -> Int {
 }
 
 // What's set aside from an offer for payments that are still pending.
-pub fn held(ledger: Ledger, offer: Size) -> Int { shares_of(ledger, offer, :pending) }
+pub fn held(ledger: Ledger, offer: Size) -> Int {
+  require offer < ledger.pools.size
+  claim result == share_total(ledger, offer, :pending)
+
+  shares_of(ledger, offer, :pending)
+}
 
 fn shares_of(ledger: Ledger, offer: Size, status: Status) -> Int {
   require offer < ledger.pools.size
@@ -53,45 +54,50 @@ fn shares_of(ledger: Ledger, offer: Size, status: Status) -> Int {
   total
 }
 
-pub spec fn share_total(ledger: Ledger, offer: Size, status: Status) -> Int {
-  require offer < ledger.pools.size
-
-  range_list(0, ledger.gifts.size).sum(id => if ledger.gifts[id].status == status {
-    Int(ledger.pools[offer].shares[id])
-  } else {
-    0
-  })
-}
-
 // The part of an offer's cap that's neither owed nor held.
 pub fn unclaimed(ledger: Ledger, offer: Size) -> Int {
   ledger.pools[offer].offer.cap - owed(ledger, offer) - held(ledger, offer)
 }
 
 pub fn donors_toward(ledger: Ledger, bonus: Pool) -> Size {
+  claim result == facts.confirmed_people(ledger.gifts, bonus.offer.opens, bonus.offer.closes)
+
   confirmed_donors(ledger.gifts, bonus.offer.opens, bonus.offer.closes).size
 }
 
 // What all the sponsors owe.
 pub fn matched(ledger: Ledger) -> Int {
   claim result <= ledger.pools.sum(pool => Int(pool.offer.cap))
+  claim result == facts.matched(ledger)
 
   var total = 0
   for offer in 0..ledger.pools.size { total += owed(ledger, offer) }
   total
 }
 
-pub fn raised(ledger: Ledger) -> Int { given(ledger, :confirmed) + matched(ledger) }
+pub fn raised(ledger: Ledger) -> Int {
+  claim result == facts.raised(ledger)
+
+  given(ledger, :confirmed) + matched(ledger)
+}
 
 // Pending gifts, with the match that they hold.
 pub fn pending(ledger: Ledger) -> Int {
+  claim result == facts.pending(ledger)
+
   var total = given(ledger, :pending)
   for offer in 0..ledger.pools.size { total += held(ledger, offer) }
   total
 }
 
-pub fn donors(ledger: Ledger) -> Size { confirmed_donors(ledger.gifts, 0, day.length).size }
+pub fn donors(ledger: Ledger) -> Size {
+  claim result == facts.donors(ledger)
+
+  confirmed_donors(ledger.gifts, 0, day.length).size
+}
 
 pub fn first_time_donors(ledger: Ledger) -> Size {
+  claim result == facts.first_time_donors(ledger)
+
   confirmed_donors(ledger.gifts.filter(gift => gift.is_first_time), 0, day.length).size
 }

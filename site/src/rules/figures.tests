@@ -27,3 +27,18 @@ test "a bonus needs distinct confirmed people, and a chargeback can lock it agai
   ledger.fail_gift(second_person)
   expect matched(ledger) == 0
 }
+
+test "a first-time donor who gives twice counts once, until both gifts have failed" {
+  var ledger = Ledger([])
+  for _ in 0..2 {
+    ledger.confirm(ledger.receive(gift(100, is_first_time: true)))
+  }
+
+  expect first_time_donors(ledger) == 1
+
+  ledger.fail_gift(0)
+  expect first_time_donors(ledger) == 1
+
+  ledger.fail_gift(1)
+  expect first_time_donors(ledger) == 0
+}

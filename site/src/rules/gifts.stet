@@ -1,5 +1,6 @@
 // Gifts, and the people behind them.
 import ./day { Minute }
+import ./facts
 import ./money { Cents }
 
 // A gift starts out pending. Even a confirmed one can fail later, by a chargeback.
@@ -23,6 +24,8 @@ pub fn confirmed_donors(gifts: [Gift], from: Minute, to: Minute) -> Set<Int> {
       gift.donor == person and gift.status == :confirmed and from <= gift.minute < to
     }
   }
+
+  claim result.size == facts.confirmed_people(gifts, from, to)
 
   var people = Set<Int>()
   for gift in gifts {

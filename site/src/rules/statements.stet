@@ -1,6 +1,7 @@
 // The things that the charity might announce, and whether the confirmed figures support them.
 import json { Json }
 import ./day { Minute }
+import ./facts
 import ./figures
 import ./gifts { confirmed_donors, hopeful_donors }
 import ./ledger { Ledger }
@@ -39,6 +40,8 @@ pub fn confirmed_figure(topic: Topic, ledger: Ledger, now: Minute) -> Int {
 
 // Money that's held for a pending payment isn't promised to anyone else.
 fn match_left(ledger: Ledger, offer: Size, now: Minute) -> Int {
+  claim result == facts.match_left(ledger, offer, now)
+
   pool = ledger.pools[offer]
   is_open = pool.offer.opens <= now < pool.offer.closes
   if is_open and pool.offer.terms is :matching(_) { pool.left() } else { 0 }
