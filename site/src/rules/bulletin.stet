@@ -14,7 +14,7 @@ pub fn Bulletin.new() -> Bulletin { Bulletin {} }
 
 // What could be announced now, and hasn't been yet.
 pub fn Bulletin.drafts(self, ledger: Ledger, now: Minute) -> List<Statement> {
-  claim every draft in result { draft.is_supported(ledger, now) }
+  claim every draft in result { draft.is_true(ledger, now) }
 
   statements.supported(ledger, now).filter(statement => @is_news(statement))
 }
@@ -30,7 +30,7 @@ pub fn Bulletin.is_news(self, statement: Statement) -> Bool {
 
 // The figures are read again here, since a payment may have failed since the draft was written.
 pub fn Bulletin.publish(edit self, statement: Statement, ledger: Ledger, now: Minute) -> Bool {
-  claim result == (statement.is_supported(ledger, now) and (old self).is_news(statement))
+  claim result == (statement.is_true(ledger, now) and (old self).is_news(statement))
   claim @posts == if result { old @posts + [Post { statement, minute: now }] } else { old @posts }
 
   if not statement.is_supported(ledger, now) or not @is_news(statement) { return false }

@@ -50,6 +50,7 @@ pub fn Ledger.new(offered: [Offer]) -> Ledger {
 pub fn Ledger.receive(edit self, gift: Gift) -> ignorable Size {
   claim @gifts == old @gifts + [gift] and result == old @gifts.size
   claim @offers() == old @offers()
+  claim every i in 0..@pools.size { @pools[i].shares[..result] == old @pools[i].shares }
 
   for edit pool in @pools { pool.add(gift) }
   @gifts.push(gift)

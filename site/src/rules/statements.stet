@@ -3,8 +3,10 @@ import json { Json }
 import ./day { Minute }
 import ./facts
 import ./figures
-import ./gifts { confirmed_donors, hopeful_donors }
+import ./gifts { Gift, hopeful_donors }
 import ./ledger { Ledger }
+
+part harms
 
 pub type Topic =
   | raised
@@ -23,11 +25,29 @@ const money_milestone = 2_500_000
 const donor_milestone = 100
 const match_left_step = 50_000
 
+pub spec fn Statement.is_true(self, ledger: Ledger, now: Minute) -> Bool {
+  0 < @figure <= true_figure(@topic, ledger, now)
+}
+
+pub spec fn true_figure(topic: Topic, ledger: Ledger, now: Minute) -> Int {
+  match topic {
+    :raised => facts.raised(ledger)
+    :donors => facts.donors(ledger)
+    :first_time_donors => facts.first_time_donors(ledger)
+    :unlocked(offer) => facts.owed(ledger, offer)
+    :match_left(offer) => facts.match_left(ledger, offer, now)
+  }
+}
+
 pub fn Statement.is_supported(self, ledger: Ledger, now: Minute) -> Bool {
+  claim result == @is_true(ledger, now)
+
   0 < @figure <= confirmed_figure(@topic, ledger, now)
 }
 
 pub fn confirmed_figure(topic: Topic, ledger: Ledger, now: Minute) -> Int {
+  claim result == true_figure(topic, ledger, now)
+
   match topic {
     :raised => figures.raised(ledger)
     :donors => figures.donors(ledger)
@@ -49,7 +69,7 @@ fn match_left(ledger: Ledger, offer: Size, now: Minute) -> Int {
 
 // The best round figure that can be announced on each topic.
 pub fn supported(ledger: Ledger, now: Minute) -> List<Statement> {
-  claim every statement in result { statement.is_supported(ledger, now) }
+  claim every statement in result { statement.is_true(ledger, now) }
 
   var found = List<Statement>()
   for topic in topics(ledger) {
@@ -90,15 +110,4 @@ fn milestone(topic: Topic, figure: Int, ledger: Ledger) -> Int {
   }
 
   figure - figure % step
-}
-
-// A donor milestone needs that many different people, who each have a confirmed gift.
-pub proof fn milestones_count_confirmed_people(statement: Statement, ledger: Ledger, now: Minute) {
-  require statement.topic == :donors and statement.is_supported(ledger, now)
-
-  spec people = confirmed_donors(ledger.gifts, 0, day.length)
-  claim people.size >= statement.figure
-  claim every person in people {
-    any gift in ledger.gifts { gift.donor == person and gift.status == :confirmed }
-  }
 }
