@@ -67,3 +67,13 @@ test "nothing is published about an offer that doesn't exist" {
   expect not bulletin.publish(Statement { topic: :match_left(1), figure: 1 }, one_short(), 0)
   expect not bulletin.publish(Statement { topic: :unlocked(1), figure: 1 }, one_short(), 0)
 }
+
+test "part of a match isn't published as the whole of it" {
+  var ledger = Ledger([matching(1_000)]), bulletin = Bulletin()
+  ledger.confirm(ledger.receive(gift(999)))
+  expect not bulletin.publish(Statement { topic: :unlocked(0), figure: 999 }, ledger, 0)
+
+  ledger.confirm(ledger.receive(gift(1)))
+  expect not bulletin.publish(Statement { topic: :unlocked(0), figure: 999 }, ledger, 0)
+  expect bulletin.publish(Statement { topic: :unlocked(0), figure: 1_000 }, ledger, 0)
+}

@@ -46,6 +46,13 @@ proof fn no_fewer_names_than_people(gifts: [Gift], roll: [Int]) {
   }
 }
 
+// An offer isn't called unlocked while any of its money is unclaimed, or waits on a payment.
+pub proof fn unlocked_means_all_of_it(offer: Size, figure: Int, ledger: Ledger, now: Minute) {
+  require Statement { topic: :unlocked(offer), figure }.is_true(ledger, now)
+
+  claim facts.owed(ledger, offer) >= ledger.pools[offer].offer.cap
+}
+
 // Until its payment clears, a gift adds nothing to any figure that can be announced.
 pub fn a_pending_gift_adds_nothing(
   take ledger: Ledger,

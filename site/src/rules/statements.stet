@@ -17,7 +17,8 @@ pub type Topic =
 
 pub Topic is Json
 
-// It says that the topic's figure is at least this.
+// It says that the topic's figure is at least this. For an offer that's unlocked, it also says that
+// this is the whole cap.
 pub data Statement { topic: Topic, figure: Int }
 pub Statement is Json
 
@@ -27,6 +28,7 @@ const match_left_step = 50_000
 
 pub spec fn Statement.is_true(self, ledger: Ledger, now: Minute) -> Bool {
   0 < @figure <= true_figure(@topic, ledger, now)
+    and if @topic is :unlocked(offer) { ledger.pools.get(offer)?.offer.cap == @figure }
 }
 
 pub spec fn true_figure(topic: Topic, ledger: Ledger, now: Minute) -> Int {
@@ -42,7 +44,8 @@ pub spec fn true_figure(topic: Topic, ledger: Ledger, now: Minute) -> Int {
 pub fn Statement.is_supported(self, ledger: Ledger, now: Minute) -> Bool {
   claim result == @is_true(ledger, now)
 
-  0 < @figure <= confirmed_figure(@topic, ledger, now)
+  if not (0 < @figure <= confirmed_figure(@topic, ledger, now)) { return false }
+  if @topic is :unlocked(offer) { @figure == ledger.pools[offer].offer.cap } else { true }
 }
 
 pub fn confirmed_figure(topic: Topic, ledger: Ledger, now: Minute) -> Int {
