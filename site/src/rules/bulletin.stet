@@ -15,12 +15,21 @@ pub fn Bulletin.new() -> Bulletin { Bulletin {} }
 // What could be announced now, and hasn't been yet.
 pub fn Bulletin.drafts(self, ledger: Ledger, now: Minute) -> List<Statement> {
   claim every draft in result { draft.is_true(ledger, now) }
+  claim every statement: Statement {
+    result.has(statement) == (statement.is_best_milestone(ledger, now) and @is_news(statement))
+  }
 
   statements.supported(ledger, now).filter(statement => @is_news(statement))
 }
 
 // A corrected milestone is news again when it's regained. An offer gets only one call to action.
 pub fn Bulletin.is_news(self, statement: Statement) -> Bool {
+  claim result == every post in @posts {
+    if post.statement.topic == statement.topic and post.correction is none {
+      statement.topic is not :match_left(_) and statement.figure > post.statement.figure
+    }
+  }
+
   not @posts.any(post => {
     post.statement.topic == statement.topic
       and post.correction is none

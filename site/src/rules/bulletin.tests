@@ -77,3 +77,22 @@ test "part of a match isn't published as the whole of it" {
   expect not bulletin.publish(Statement { topic: :unlocked(0), figure: 999 }, ledger, 0)
   expect bulletin.publish(Statement { topic: :unlocked(0), figure: 1_000 }, ledger, 0)
 }
+
+test "the next milestone is news, but a lower one and a second call to action aren't" {
+  var ledger = Ledger([matching(200_000)]), bulletin = Bulletin()
+  for donor in 0..200 { ledger.confirm(ledger.receive(gift(1, donor: donor))) }
+  large = ledger.receive(gift(100_000))
+  expect bulletin.publish(Statement { topic: :donors, figure: 200 }, ledger, 0)
+  expect bulletin.publish(Statement { topic: :match_left(0), figure: 50_000 }, ledger, 0)
+  expect not bulletin.publish(hundred_donors, ledger, 0)
+
+  ledger.fail_gift(large)
+  for donor in 200..300 {
+    ledger.confirm(ledger.receive(gift(1, donor: donor, is_first_time: true)))
+  }
+
+  expect bulletin.drafts(ledger, 0) == [
+    Statement { topic: :donors, figure: 300 },
+    Statement { topic: :first_time_donors, figure: 100 },
+  ]
+}

@@ -70,12 +70,33 @@ fn match_left(ledger: Ledger, offer: Size, now: Minute) -> Int {
   if is_open and pool.offer.terms is :matching(_) { pool.left() } else { 0 }
 }
 
+// It's true, it's a round figure, and the next round figure hasn't been reached.
+pub spec fn Statement.is_best_milestone(self, ledger: Ledger, now: Minute) -> Bool {
+  if not @is_true(ledger, now) { return false }
+  step = match @topic {
+    :raised => 25_000 * 100
+    :donors | :first_time_donors => 100
+    :match_left(_) => 500 * 100
+    :unlocked(_) => return true
+  }
+
+  @figure == true_figure(@topic, ledger, now) / step * step
+}
+
 // The best round figure that can be announced on each topic.
 pub fn supported(ledger: Ledger, now: Minute) -> List<Statement> {
-  claim every statement in result { statement.is_true(ledger, now) }
+  claim every statement: Statement {
+    result.has(statement) == statement.is_best_milestone(ledger, now)
+  }
 
   var found = List<Statement>()
-  for topic in topics(ledger) {
+  candidates = topics(ledger)
+  for at, topic in candidates {
+    invariant every statement: Statement {
+      found.has(statement)
+        == (candidates[..at].has(statement.topic) and statement.is_best_milestone(ledger, now))
+    }
+
     figure = milestone(topic, confirmed_figure(topic, ledger, now), ledger)
     if figure > 0 { found.push(Statement { topic, figure }) }
   }
@@ -85,6 +106,8 @@ pub fn supported(ledger: Ledger, now: Minute) -> List<Statement> {
 
 // The milestones that would be passed if the pending payments cleared.
 pub fn premature(ledger: Ledger, now: Minute) -> List<Statement> {
+  claim every statement in result { not statement.is_true(ledger, now) }
+
   hopes = [
     (Topic.raised, figures.raised(ledger) + figures.pending(ledger)),
     (Topic.donors, hopeful_donors(ledger.gifts, 0, day.length).size),
@@ -95,10 +118,15 @@ pub fn premature(ledger: Ledger, now: Minute) -> List<Statement> {
 }
 
 fn topics(ledger: Ledger) -> List<Topic> {
-  var all: List<Topic> = [:raised, :donors, :first_time_donors]
-  for offer in 0..ledger.pools.size { all.push(:unlocked(offer)) }
-  for offer in 0..ledger.pools.size { all.push(:match_left(offer)) }
-  all
+  claim every topic: Topic {
+    result.has(topic)
+      == if topic is :unlocked(offer) | :match_left(offer) { offer < ledger.pools.size }
+  }
+
+  whole_day: List<Topic> = [:raised, :donors, :first_time_donors]
+  whole_day
+    + List.filled_by(ledger.pools.size, offer => Topic.unlocked(offer))
+    + List.filled_by(ledger.pools.size, offer => Topic.match_left(offer))
 }
 
 // Rounds a figure down to one that's worth announcing, or to 0 if there isn't one yet.
