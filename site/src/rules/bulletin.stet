@@ -1,7 +1,7 @@
 // The announcements that have gone out.
 import ./day { Minute }
 import ./ledger { Ledger }
-import ./statements { Statement, confirmed_figure }
+import ./statements { Statement, confirmed_figure, true_figure }
 
 pub data Post { statement: Statement, minute: Minute, correction: Correction? = none }
 
@@ -9,8 +9,20 @@ pub data Post { statement: Statement, minute: Minute, correction: Correction? = 
 pub data Correction { figure: Int, minute: Minute }
 
 pub type Bulletin { pub readonly posts: List<Post> = [] }
+  // What has gone out can't be taken back or reworded, and neither can its correction.
+  claim every method {
+    @posts.size >= old @posts.size and every id, was in old @posts {
+      @posts[id] == was or was == Post { ..@posts[id], correction: none }
+    }
+  }
+  // Nothing goes out without the check that `publish` makes.
+  claim every method except [publish] { @posts.size == old @posts.size }
 
-pub fn Bulletin.new() -> Bulletin { Bulletin {} }
+pub fn Bulletin.new() -> Bulletin {
+  claim result.posts.is_empty()
+
+  Bulletin {}
+}
 
 // What could be announced now, and hasn't been yet.
 pub fn Bulletin.drafts(self, ledger: Ledger, now: Minute) -> List<Statement> {
@@ -49,13 +61,24 @@ pub fn Bulletin.publish(edit self, statement: Statement, ledger: Ledger, now: Mi
 
 // Whether a chargeback has taken away what this post relied on. A call to action gives the time
 // that its figure was read, so it stays true as the money is claimed.
+pub spec fn Post.is_misleading(self, ledger: Ledger, now: Minute) -> Bool {
+  if @correction is not none or @statement.topic is :match_left(_) { return false }
+  not @statement.is_true(ledger, now)
+}
+
 pub fn Post.needs_correction(self, ledger: Ledger, now: Minute) -> Bool {
+  claim result == @is_misleading(ledger, now)
+
   @correction is none
     and @statement.topic is not :match_left(_)
     and not @statement.is_supported(ledger, now)
 }
 
 pub fn Bulletin.posts_to_correct(self, ledger: Ledger, now: Minute) -> List<Size> {
+  claim every id: Size {
+    result.has(id) == (id < @posts.size and @posts[id].is_misleading(ledger, now))
+  }
+
   var found = List<Size>()
   for id, post in @posts {
     if post.needs_correction(ledger, now) { found.push(id) }
@@ -66,9 +89,29 @@ pub fn Bulletin.posts_to_correct(self, ledger: Ledger, now: Minute) -> List<Size
 
 pub fn Bulletin.correct(edit self, post: Size, ledger: Ledger, now: Minute) -> Bool {
   claim @posts.map(it => it.statement) == old @posts.map(it => it.statement)
+  claim result == (post < @posts.size and (old @posts[post]).is_misleading(ledger, now))
+  claim if result {
+    figure = true_figure(@posts[post].statement.topic, ledger, now)
+    @posts[post].correction is some(correction)
+      and correction.figure == figure
+      and correction.minute == now
+  } else {
+    identical(self, old self)
+  }
+
+  claim every other in 0..@posts.size { other == post or @posts[other] == old @posts[other] }
 
   if post >= @posts.size or not @posts[post].needs_correction(ledger, now) { return false }
   figure = confirmed_figure(@posts[post].statement.topic, ledger, now)
   @posts[post].correction = Correction { figure, minute: now }
   true
+}
+
+// A post that was true is flagged only because its figure has fallen, so a correction never owns up
+// to a mistake that wasn't one.
+pub proof fn only_a_fall_is_flagged(post: Post, then: Ledger, ledger: Ledger, now: Minute) {
+  require post.statement.is_true(then, post.minute) and post.is_misleading(ledger, now)
+  require ledger.offers().map(offer => offer.cap) == then.offers().map(offer => offer.cap)
+
+  claim true_figure(post.statement.topic, ledger, now) < post.statement.figure
 }

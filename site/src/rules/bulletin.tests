@@ -96,3 +96,19 @@ test "the next milestone is news, but a lower one and a second call to action ar
     Statement { topic: :first_time_donors, figure: 100 },
   ]
 }
+
+test "every kind of milestone is flagged when it's lost, and a call to action never is" {
+  var ledger = Ledger([bonus(5_000, donors: 100), matching(2_000_000)]), bulletin = Bulletin()
+  expect bulletin.publish(Statement { topic: :match_left(1), figure: 2_000_000 }, ledger, 0)
+  for donor in 0..100 {
+    ledger.confirm(ledger.receive(gift(12_475, donor: donor, is_first_time: true)))
+  }
+
+  for draft in bulletin.drafts(ledger, 0) { expect bulletin.publish(draft, ledger, 0) }
+  expect bulletin.posts_to_correct(ledger, 0) == []
+
+  ledger.fail_gift(0)
+  expect bulletin.posts_to_correct(ledger, 1) == [1, 2, 3, 4]
+  for post in 0..6 { expect bulletin.correct(post, ledger, 1) == (1 <= post <= 4) }
+  expect bulletin.posts.filter_map(post => post.correction?.figure) == [2_470_050, 99, 99, 0]
+}
