@@ -26,7 +26,7 @@ spec fn is_same_gift(was: Gift, now: Gift) -> Bool {
   now == Gift { ..was, status: now.status } and (was.status != :failed or now.status == :failed)
 }
 
-spec fn is_same_deal(was: Offer, now: Offer) -> Bool {
+pub spec fn is_same_deal(was: Offer, now: Offer) -> Bool {
   now.sponsor == was.sponsor
     and now.cap == was.cap
     and now.terms == was.terms

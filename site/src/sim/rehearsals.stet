@@ -1,9 +1,11 @@
 // One run of the giving day. It feeds the simulated gifts to the ledger, and carries out staff's
 // moves.
-import ../rules/bulletin { Bulletin }
+import ../rules/bulletin { Bulletin, Post }
 import ../rules/day { Minute }
 import ../rules/figures
-import ../rules/ledger { Ledger, Release }
+import ../rules/ledger { Ledger, Release, is_same_deal, is_unwound }
+import ../rules/offers { Offer }
+import ../rules/statements { true_figure }
 import ./crowd { Pledge }
 import ./plan { Appeal, Booking, Prompt }
 import ./scripts { Move, Script, Turn }
@@ -24,6 +26,15 @@ pub type Rehearsal {
   pub readonly failures: List<Failure> = [],
   samples: List<Sample> = [],
   unsettled: List<(Size, Pledge)> = [],
+}
+  claim @ledger.pools.size == @script.offers.size
+  claim every i, pool in @ledger.pools { is_as_agreed(@script.offers[i], pool.offer) }
+  claim every gift in @ledger.gifts { gift.minute < @script.now }
+
+// A sponsor is held to what it offered before the day, or to that with one more hour.
+spec fn is_as_agreed(offered: Offer, now: Offer) -> Bool {
+  is_same_deal(offered, now)
+    and (now.closes == offered.closes or now.closes == min(offered.closes + 60, day.length))
 }
 
 // Plays a script from the start of the day.
@@ -53,6 +64,10 @@ fn Rehearsal.sample(self) -> Sample {
 }
 
 pub fn Rehearsal.run_until(edit self, end: Minute) {
+  claim @script == Script { ..old @script, now: max(old @now(), end) }
+  claim @ledger.offers() == old @ledger.offers()
+  claim @bulletin == old @bulletin and @bookings == old @bookings
+
   prompts = @prompts(@bookings)
   while @now() < end {
     if @now() % minutes_per_sample == 0 { @samples.push(@sample()) }
@@ -86,6 +101,9 @@ fn Rehearsal.settle_payments(edit self) {
 
 // Returns false, and changes nothing, if the move can't be made now.
 pub fn Rehearsal.make(edit self, move: Move) -> ignorable Bool {
+  claim result == (old self).allows(move)
+  claim if result { has_made(old self, self, move) } else { identical(self, old self) }
+
   now = @now()
   is_made = match move {
     :book(booking) => @book(booking)
@@ -98,6 +116,55 @@ pub fn Rehearsal.make(edit self, move: Move) -> ignorable Bool {
 
   if is_made { @script.turns.push(Turn { minute: now, move }) }
   is_made
+}
+
+pub spec fn Rehearsal.allows(self, move: Move) -> Bool {
+  match move {
+    :book(booking) => @now() <= booking.minute < day.length and not @has_sent(booking.appeal)
+    :cancel(appeal) => not @has_sent(appeal)
+    :extend(offer) => offer < @ledger.pools.size
+      and @ledger.pools[offer].offer.closes == @script.offers[offer].closes
+      and @now() < @script.offers[offer].closes < day.length
+    :fail_gift(id) => id < @ledger.gifts.size and @ledger.gifts[id].status != :failed
+    :publish(statement) => statement.is_true(@ledger, @now()) and @bulletin.is_news(statement)
+    :correct(post) =>
+      post < @bulletin.posts.size and @bulletin.posts[post].is_misleading(@ledger, @now())
+  }
+}
+
+// The move is in the script, it did what it's for, and it left the rest alone.
+pub spec fn has_made(was: Rehearsal, now: Rehearsal, move: Move) -> Bool {
+  minute = was.now()
+  has_effect = match move {
+    :book(booking) =>
+      now.bookings == was.bookings.filter(it => it.appeal != booking.appeal) + [booking]
+    :cancel(appeal) => now.bookings == was.bookings.filter(it => it.appeal != appeal)
+    :extend(offer) => now.ledger.gifts == was.ledger.gifts and every i, pool in was.ledger.pools {
+      closes = if i == offer { min(pool.offer.closes + 60, day.length) } else { pool.offer.closes }
+      now.ledger.pools.get(i) is some(after)
+        and after.offer.closes == closes
+        and after.shares == pool.shares
+    }
+    :fail_gift(id) => now.ledger.gifts.get(id)?.status == :failed
+      and now.failures.last() is some(failure)
+      and failure.gift == id
+      and failure.releases.size == now.ledger.pools.size == was.ledger.pools.size
+      and every i, pool in was.ledger.pools {
+        is_unwound(pool, now.ledger.pools[i], id, failure.releases[i])
+      }
+    :publish(statement) => now.bulletin.posts == was.bulletin.posts + [Post { statement, minute }]
+    :correct(id) => now.bulletin.posts.get(id) is some(post)
+      and post.correction is some(correction)
+      and correction.figure == true_figure(post.statement.topic, was.ledger, minute)
+      and correction.minute == minute
+  }
+
+  has_effect
+    and now.script.turns == was.script.turns + [Turn { minute, move }]
+    and now.script == Script { ..was.script, turns: now.script.turns }
+    and (move is :extend(_) | :fail_gift(_) or now.ledger == was.ledger)
+    and (move is :publish(_) | :correct(_) or now.bulletin == was.bulletin)
+    and (move is :book(_) | :cancel(_) or now.bookings == was.bookings)
 }
 
 pub fn Rehearsal.booked_time(self, appeal: Appeal) -> Minute? {

@@ -27,6 +27,13 @@ test "a sponsor extends once, before closing, and not past midnight" {
   expect not rehearsal.make(:extend(1))
 }
 
+test "an offer that closes in the last hour is extended only to midnight" {
+  late = Offer { ..scripts.usual_offers[0], closes: day.length - 30 }
+  var rehearsal = Rehearsal(Script { offers: [late] })
+  expect rehearsal.make(:extend(0))
+  expect rehearsal.ledger.pools[0].offer.closes == day.length
+}
+
 test "a payment that staff failed isn't confirmed when its time comes" {
   var rehearsal = until(120)
   newest = rehearsal.ledger.gifts.size - 1
