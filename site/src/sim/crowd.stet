@@ -18,6 +18,7 @@ pub fn group_of(donor: Int) -> Group { Group.all[donor / numbers_per_group - 1] 
 // The gifts that are made during one minute.
 pub fn pledges(seed: Int, minute: Minute, prompts: [Prompt]) -> List<Pledge> {
   require minute < day.length
+  claim every made in result { made.gift.minute == minute and made.gift.status == :pending }
 
   var made = List<Pledge>()
   for group in Group.all {

@@ -10,6 +10,8 @@ import ./crowd { Pledge }
 import ./plan { Appeal, Booking, Prompt }
 import ./scripts { Move, Script, Turn }
 
+part replays
+
 pub const extension_minutes = 60
 pub const minutes_per_sample = 5
 
@@ -30,6 +32,10 @@ pub type Rehearsal {
   claim @ledger.pools.size == @script.offers.size
   claim every i, pool in @ledger.pools { is_as_agreed(@script.offers[i], pool.offer) }
   claim every gift in @ledger.gifts { gift.minute < @script.now }
+  // Nothing happens in a rehearsal that playing its script wouldn't do again.
+  claim every pub method {
+    if (old self).is_replayable() { @is_replayable() }
+  }
 
 // A sponsor is held to what it offered before the day, or to that with one more hour.
 spec fn is_as_agreed(offered: Offer, now: Offer) -> Bool {
@@ -39,14 +45,25 @@ spec fn is_as_agreed(offered: Offer, now: Offer) -> Bool {
 
 // Plays a script from the start of the day.
 pub fn Rehearsal.new(script: Script) -> Rehearsal {
-  var rehearsal = Rehearsal { script: script.blank(), ledger: Ledger(script.offers) }
-  for turn in script.turns {
+  claim identical(played(script), some(result))
+  claim result.is_replayable()
+
+  var rehearsal = Rehearsal.begin(script.blank())
+  spec start = rehearsal
+  for at, turn in script.turns {
+    invariant identical(after_turns(start, script.turns[..at]), some(rehearsal))
+    invariant rehearsal.is_replayable()
+
     rehearsal.run_until(turn.minute)
     rehearsal.make(turn.move)
   }
 
   rehearsal.run_until(script.now)
   rehearsal
+}
+
+fn Rehearsal.begin(script: Script) -> Rehearsal {
+  Rehearsal { script, ledger: Ledger(script.offers) }
 }
 
 pub fn Rehearsal.now(self) -> Minute { @script.now }
@@ -64,20 +81,36 @@ fn Rehearsal.sample(self) -> Sample {
 }
 
 pub fn Rehearsal.run_until(edit self, end: Minute) {
-  claim @script == Script { ..old @script, now: max(old @now(), end) }
-  claim @ledger.offers() == old @ledger.offers()
-  claim @bulletin == old @bulletin and @bookings == old @bookings
+  claim @now() == max(old @now(), end) and has_only_waited(old self, self)
+  claim identical(after_waiting(old self, end), some(self))
 
   prompts = @prompts(@bookings)
   while @now() < end {
-    if @now() % minutes_per_sample == 0 { @samples.push(@sample()) }
-    for pledge in crowd.pledges(@script.seed, @now(), prompts) {
-      @unsettled.push((@ledger.receive(pledge.gift), pledge))
-    }
+    invariant identical(after_waiting(old self, @now()), some(self))
 
-    @script.now += 1
-    @settle_payments()
+    @run_minute(prompts)
   }
+}
+
+fn Rehearsal.run_minute(edit self, prompts: [Prompt]) {
+  require @now() < day.length
+  claim @now() == old @now() + 1 and has_only_waited(old self, self)
+
+  if @now() % minutes_per_sample == 0 { @samples.push(@sample()) }
+  for pledge in crowd.pledges(@script.seed, @now(), prompts) {
+    @unsettled.push((@ledger.receive(pledge.gift), pledge))
+  }
+
+  @script.now += 1
+  @settle_payments()
+}
+
+// Time alone extends no offer, books no appeal and publishes nothing.
+pub spec fn has_only_waited(was: Rehearsal, now: Rehearsal) -> Bool {
+  now.script == Script { ..was.script, now: now.now() }
+    and now.ledger.offers() == was.ledger.offers()
+    and now.bulletin == was.bulletin
+    and now.bookings == was.bookings
 }
 
 // All that would prompt gifts, if these were the bookings.
@@ -87,6 +120,8 @@ pub fn Rehearsal.prompts(self, bookings: [Booking]) -> List<Prompt> {
 }
 
 fn Rehearsal.settle_payments(edit self) {
+  claim @now() == old @now() and has_only_waited(old self, self)
+
   now = @now()
   for (id, pledge) in replace(edit @unsettled, []) {
     if pledge.settles > now {
@@ -104,6 +139,11 @@ pub fn Rehearsal.make(edit self, move: Move) -> ignorable Bool {
   claim result == (old self).allows(move)
   claim if result { has_made(old self, self, move) } else { identical(self, old self) }
 
+  @take_turn(move)
+}
+
+// This is apart from `make`, whose claims speak of replaying it.
+fn Rehearsal.take_turn(edit self, move: Move) -> Bool {
   now = @now()
   is_made = match move {
     :book(booking) => @book(booking)

@@ -1,3 +1,6 @@
+import json
+import ./drills { Drill }
+
 fn until(now: Minute) -> Rehearsal { Rehearsal(Script { now }) }
 
 test "every payment has settled by midnight" {
@@ -52,6 +55,44 @@ test "any rehearsal plays back from its script" (steps: List<(u8, Move)>) {
   }
 
   expect Rehearsal(rehearsal.script) == rehearsal
+}
+
+// A generated Move is seldom one that can be made, so these pick from what the page would offer.
+type Choice =
+  | wait(u8)
+  | book(Appeal, delay: u8)
+  | cancel(Appeal)
+  | extend(pick: u8)
+  | drill(Drill)
+  | publish_all
+  | correct_all
+
+type Choices = List<Choice> where it.size <= 16
+
+fn choose(edit rehearsal: Rehearsal, choice: Choice) {
+  (now, ledger) = (rehearsal.now(), copy rehearsal.ledger)
+  moves: List<Move> = match choice {
+    :wait(minutes) => return rehearsal.run_until(min(now + minutes, day.length))
+    :book(appeal, delay) => [:book(Booking { appeal, minute: min(now + delay, day.length) })]
+    :cancel(appeal) => [:cancel(appeal)]
+    :extend(pick) => [:extend(pick % ledger.pools.size)]
+    :drill(drill) => drill.targets(ledger.gifts).map(id => Move.fail_gift(id))
+    :publish_all => rehearsal.bulletin.drafts(ledger, now).map(draft => Move.publish(draft))
+    :correct_all => rehearsal.bulletin.posts_to_correct(ledger, now).map(id => Move.correct(id))
+  }
+
+  for move in moves { rehearsal.make(move) }
+}
+
+test "a day with posts and corrections comes back from its saved text" (choices: Choices) {
+  var rehearsal = until(day.at_hour(12))
+  for choice in [Choice.publish_all, :drill(:stolen_cards), :correct_all] {
+    choose(edit rehearsal, choice)
+  }
+
+  for choice in choices { choose(edit rehearsal, choice) }
+  expect rehearsal.bulletin.posts[0].correction is not none
+  expect Rehearsal(json.decode<Script>(json.encode(rehearsal.script))) == rehearsal
 }
 
 test "rewinding undoes the moves since then" {

@@ -28,6 +28,10 @@ pub data Script {
 
 pub Script is Json
 
+pub proof fn a_saved_script_reads_back(script: Script) {
+  claim json.try_decode<Script>(json.encode(script)) == script
+}
+
 // The same donors and offers, with nothing done yet.
 pub fn Script.blank(self) -> Script { Script { seed: @seed, offers: @offers } }
 
