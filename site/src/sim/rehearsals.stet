@@ -32,6 +32,7 @@ pub type Rehearsal {
   claim @ledger.pools.size == @script.offers.size
   claim every i, pool in @ledger.pools { is_as_agreed(@script.offers[i], pool.offer) }
   claim every gift in @ledger.gifts { gift.minute < @script.now }
+  claim every turn in @script.turns { turn.minute <= @script.now }
   // Nothing happens in a rehearsal that playing its script wouldn't do again.
   claim every pub method {
     if (old self).is_replayable() { @is_replayable() }
@@ -48,7 +49,7 @@ pub fn Rehearsal.new(script: Script) -> Rehearsal {
   claim identical(played(script), some(result))
   claim result.is_replayable()
 
-  var rehearsal = Rehearsal.begin(script.blank())
+  var rehearsal = Rehearsal.begin(script)
   spec start = rehearsal
   for at, turn in script.turns {
     invariant identical(after_turns(start, script.turns[..at]), some(rehearsal))
@@ -63,7 +64,7 @@ pub fn Rehearsal.new(script: Script) -> Rehearsal {
 }
 
 fn Rehearsal.begin(script: Script) -> Rehearsal {
-  Rehearsal { script, ledger: Ledger(script.offers) }
+  Rehearsal { script: script.blank(), ledger: Ledger(script.offers) }
 }
 
 pub fn Rehearsal.now(self) -> Minute { @script.now }

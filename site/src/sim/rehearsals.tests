@@ -95,6 +95,19 @@ test "a day with posts and corrections comes back from its saved text" (choices:
   expect Rehearsal(json.decode<Script>(json.encode(rehearsal.script))) == rehearsal
 }
 
+test "going back gives the day as it was when the clock got there" (choices: Choices) {
+  var rehearsal = until(0), arrivals = List<Rehearsal>()
+  for choice in choices {
+    before = rehearsal.now()
+    choose(edit rehearsal, choice)
+    if rehearsal.now() > before { arrivals.push(rehearsal) }
+  }
+
+  for earlier in arrivals {
+    expect Rehearsal(rehearsal.script.rewound(earlier.now())) == earlier
+  }
+}
+
 test "rewinding undoes the moves since then" {
   var rehearsal = until(120)
   rehearsal.make(:fail_gift(0))

@@ -41,3 +41,63 @@ pub fn a_reload_changes_nothing(rehearsal: Rehearsal) -> ProofOnly<Bool> {
   reloaded = Rehearsal(rehearsal.script)
   proof_only(identical(reloaded, rehearsal))
 }
+
+// Whatever staff do after the clock reaches a minute, going back to it gives the day as it was
+// then.
+pub fn going_back_restores_the_day(
+  take rehearsal: Rehearsal,
+  to: Minute,
+  since: [Turn],
+  end: Minute,
+) -> ProofOnly<Bool> {
+  proved require rehearsal.is_replayable() and rehearsal.now() < to
+  claim result
+
+  rehearsal.run_until(to)
+  later = carried_on(rehearsal, since, end)
+  prove rehearsal.script.turns.filter(turn => turn.minute < to) == rehearsal.script.turns
+  prove later.script.turns.filter(turn => turn.minute < to) == rehearsal.script.turns
+  prove later.script.turns.filter(turn => turn.minute == 0 or turn.minute < to)
+    == rehearsal.script.turns
+  restored = Rehearsal(later.script.rewound(to))
+  proof_only(identical(restored, rehearsal))
+}
+
+// Going back to 6 am gives the plan as it was when the day started.
+pub fn going_back_keeps_the_plan(
+  planned: Rehearsal,
+  since: [Turn],
+  end: Minute,
+) -> ProofOnly<Bool> {
+  proved require planned.is_replayable() and planned.now() == 0
+  claim result
+
+  var started = copy planned
+  started.run_until(1)
+  later = carried_on(started, since, end)
+  restored = Rehearsal(later.script.rewound(0))
+  proof_only(identical(restored, planned))
+}
+
+fn carried_on(start: Rehearsal, turns: [Turn], end: Minute) -> Rehearsal {
+  claim continues(start.script, result.script)
+
+  var rehearsal = copy start
+  for turn in turns {
+    invariant continues(start.script, rehearsal.script)
+
+    rehearsal.run_until(turn.minute)
+    rehearsal.make(turn.move)
+  }
+
+  rehearsal.run_until(end)
+  rehearsal
+}
+
+spec fn continues(earlier: Script, later: Script) -> Bool {
+  later.seed == earlier.seed
+    and later.offers == earlier.offers
+    and later.now >= earlier.now
+    and later.turns.filter(turn => turn.minute < earlier.now)
+      == earlier.turns.filter(turn => turn.minute < earlier.now)
+}
