@@ -23,3 +23,10 @@ pub fn open_desk(tab: BrowserTab, title: Str) {
     else panic("no such tab")
   tab.click(css("[role=tab]:nth-child({position + 1})"))
 }
+
+// Runs a drill, and comes back to the announcements.
+pub fn run_drill(tab: BrowserTab, title: Str) {
+  open_desk(tab, "Failures")
+  tab.click(title)
+  open_desk(tab, "Announcements")
+}

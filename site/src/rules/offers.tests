@@ -29,3 +29,10 @@ expect matching(100_000, Match { rate: :half }).due(gift(2_575)) == 1_287
 expect matching(100_000, Match { rate: :triple }).due(gift(101)) == 303
 expect matching(100_000).due(Gift { ..gift(500), status: :failed }) == 0
 expect bonus(100_000, 1).due(gift(500)) == 0
+
+test "each rate's label says what it pays on a dollar" {
+  for rate in Rate.all {
+    cents = Match { rate }.on(100)
+    expect rate.label == if cents < 100 { "{cents}¢ per $1" } else { "{money.exact(cents)} per $1" }
+  }
+}

@@ -1,6 +1,6 @@
 import test_tabs { css }
 import ../reckoning { reckon }
-import ../steps { open_at, open_desk, run_minutes }
+import ../steps { open_at, open_desk, run_drill, run_minutes, skip_hours }
 
 with test_tabs
 
@@ -40,4 +40,31 @@ test "a donor milestone is held back until the minute that it's confirmed" {
 
   run_minutes(tab, 1)
   expect tab.is_visible(milestone) and tab.count(css(".held")) == 0
+}
+
+test "a call to action keeps the time and the figure that it went out with" {
+  tab = open_at(13)
+  open_desk(tab, "Announcements")
+  call = tab.texts(css(".draft p"))[2]
+  tab.click(css(".draft:nth-child(3) button"))
+  skip_hours(tab, 3)
+  expect call.starts_with("As of 1:00 pm") and tab.texts(css(".published p")) == [call]
+}
+
+test "a correction goes to the post that's untrue, and keeps its own time and figure" {
+  tab = open_at(12)
+  open_desk(tab, "Announcements")
+  tab.click(css(".draft:nth-child(2) button"))
+  tab.click(css(".draft:first-child button"))
+  run_drill(tab, "Stolen cards")
+  donors = tab.texts(css(".totals dd"))[4]
+  text = "Correction: we announced 100 donors. After reversed payments, the confirmed figure at 12:00 pm is {donors}."
+  expect tab.texts(css(".overtaken p")) == [text]
+
+  tab.click("Correct")
+  run_minutes(tab, 5)
+  run_drill(tab, "Stolen cards")
+  expect tab.texts(css(".published small")) == ["Corrected at 12:00 pm", "Published at 12:00 pm"]
+  expect tab.texts(css(".published p"))[0]
+    == "We've reached 100 donors today. Thank you, every one! {text}"
 }

@@ -1,6 +1,6 @@
 import test_tabs { css }
 import ../reckoning { reckon }
-import ../steps { open_at, skip_hours }
+import ../steps { open_at, open_desk, run_drill, skip_hours }
 
 with test_tabs
 
@@ -22,4 +22,20 @@ test "the debrief compares the day with one where staff did nothing" {
   tab.click("Try new donors")
   skip_hours(tab, 18)
   expect not tab.texts(css(".outcome strong")).has(idle_total)
+}
+
+test "the debrief warns of an untrue announcement until it's corrected" {
+  tab = open_at(24)
+  open_desk(tab, "Announcements")
+  tab.click(css(".draft:nth-child(2) button"))
+  announced = reckon(day.length).people.size / 100 * 100
+  warning = "1 announcement still needs correcting."
+  while (tab.texts(css(".totals dd"))[4].to_int() else panic("not a count")) >= announced {
+    expect not tab.is_visible(warning)
+    run_drill(tab, "Stolen cards")
+  }
+
+  expect tab.is_visible(warning)
+  tab.click("Correct")
+  expect not tab.is_visible(warning)
 }

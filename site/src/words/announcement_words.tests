@@ -1,0 +1,31 @@
+import ../rules/offers { Match, Offer }
+import ../rules/samples { bonus, matching }
+
+fn three_sponsors() -> Ledger {
+  welcome = matching(70_001, Match { rate: :triple, audience: :first_time, smallest_gift: 1_050 })
+  Ledger([matching(100), bonus(500_000, donors: 9), Offer { ..welcome, sponsor: "Birch" }])
+}
+
+fn announced(topic: Topic, figure: Int) -> Text {
+  announcement(Statement { topic, figure }, three_sponsors(), 65)
+}
+
+fn corrected(topic: Topic, figure: Int, confirmed: Int) -> Text {
+  correction(Statement { topic, figure }, confirmed, three_sponsors(), 65)
+}
+
+test announced {
+  :raised, 5_000_000      => "Together we've reached $50,000 today, counting our sponsors' matches. Thank you!"
+  :donors, 1_000          => "We've reached 1,000 donors today. Thank you, every one!"
+  :first_time_donors, 200 => "We've reached 200 first-time donors today. Welcome!"
+  :unlocked(1), 500_000   => "You did it! You've unlocked the whole $5,000 bonus from The Board."
+  :unlocked(2), 70_001    => "You did it! You've unlocked the whole $700.01 match from Birch."
+  :match_left(2), 50_000  => "As of 7:05 am, Birch has at least $500 left to match gifts: $3 per $1 for first-time donors giving $10.50 or more."
+}
+
+test corrected {
+  :raised, 2_500_000, 2_499_999 => "Correction: we announced $25,000 raised. After reversed payments, the confirmed figure at 7:05 am is $24,999.99."
+  :donors, 100, 99              => "Correction: we announced 100 donors. After reversed payments, the confirmed figure at 7:05 am is 99."
+  :first_time_donors, 200, 175  => "Correction: we announced 200 first-time donors. After reversed payments, the confirmed figure at 7:05 am is 175."
+  :unlocked(1), 500_000, 0      => "Correction: we announced $5,000 from The Board. After reversed payments, the confirmed figure at 7:05 am is $0."
+}
