@@ -51,6 +51,11 @@ pub fn OfferForm.new(offer: Offer) -> OfferForm {
 }
 
 pub fn OfferForm.offer(self) -> Offer fails Problem {
+  // The cap that the ledger keeps to is the one that was typed, to the cent.
+  claim if succeeds {
+    @cap?.units == result.cap and result.opens == @opens and result.closes == @closes
+  }
+
   if @sponsor.is_blank() { fail Problem.no_sponsor }
   cap = cents(@cap) else fail Problem.no_cap
   if @closes <= @opens { fail Problem.closes_too_soon }

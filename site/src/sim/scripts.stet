@@ -44,6 +44,11 @@ pub fn Script.rewound(self, to: Minute) -> Script {
 // Goes back to the start with other offers. Only the appeals are kept, since the other moves name
 // offers by their positions.
 pub fn Script.with_offers(self, offered: [Offer]) -> Script {
+  claim result.offers == offered and result.now == 0 and result.seed == @seed
+  claim every turn: Turn {
+    result.turns.has(turn) == (@turns.has(turn) and turn.minute == 0 and turn.move is :book(_) | :cancel(_))
+  }
+
   turns = @turns.filter(turn => turn.minute == 0 and turn.move is :book(_) | :cancel(_))
   Script { seed: @seed, offers: offered, turns }
 }

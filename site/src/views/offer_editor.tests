@@ -1,4 +1,5 @@
 import test_tabs { css, role }
+import ../reckoning
 import ../steps { open_at, skip_hours }
 
 with test_tabs
@@ -58,4 +59,33 @@ test "opening the form just after the start stops the clock" {
   test_tabs.wait(5s)
   tab.click("Cancel")
   expect tab.texts(css("[role=timer]")) == ["6:00 am"]
+}
+
+test "each field of the form sets its own term" {
+  tab = open_at(6)
+  tab.click("Add an offer")
+  tab.type("Sponsor", "Corner Bakery")
+  tab.type("Total in dollars", "900")
+  tab.type("Opens", "7:30 am")
+  tab.type("Closes", "noon")
+  tab.type("Rate", "$3 per $1")
+  tab.type("For", "returning donors")
+  tab.type("Smallest gift", "20.01")
+  tab.type("Most per gift", "75")
+  tab.click("Save")
+  expect tab.texts(css(".sponsor-5 .hours")) == ["7:30 am to noon"]
+  expect tab.texts(css(".sponsor-5 .terms small"))
+    == ["$3 per $1 for returning donors giving $20.01 or more, up to $75 a gift"]
+}
+
+test "a bonus for one hour shows only the people who gave in it" {
+  tab = open_at(6)
+  tab.click("Change The Board")
+  tab.type("Opens", "7 am")
+  tab.type("Closes", "8 am")
+  tab.click("Save")
+  skip_hours(tab, 4)
+  counted = reckoning.pledges_before(120).filter(it => it.gift.minute >= 60 and it.will_clear)
+  people = Set.of(counted.map(it => it.gift.donor)).size
+  expect tab.texts(css(".sponsor-4 .progress p")) == ["{people} of 500 people"]
 }
