@@ -1,5 +1,5 @@
 import test_tabs { css, open_tab, wait }
-import ./steps { open_at, open_desk, run_minutes, skip_hours }
+import ./steps { open_at, open_desk, run_drill, run_minutes, skip_hours }
 
 with test_tabs
 
@@ -21,6 +21,42 @@ test "a reload brings back the same day, with every kind of move" {
   before = tab.texts(css("main"))
   tab.reload()
   expect tab.texts(css("main")) == before
+}
+
+test "going back undoes the hour's posts, failures and extensions, and a reload agrees" {
+  tab = open_at(12)
+  open_desk(tab, "Announcements")
+  at_noon = tab.texts(css("main"))
+  tab.click(css(".draft:first-child button"))
+  run_drill(tab, "Stolen cards")
+  tab.click("Correct")
+  skip_hours(tab, 1)
+  tab.click("Extend Marlowe Trust")
+
+  tab.click("Back an hour")
+  expect tab.texts(css("main")) == at_noon
+
+  tab.reload()
+  open_desk(tab, "Announcements")
+  expect tab.texts(css("main")) == at_noon
+}
+
+test "a save that's been edited can't publish what the figures don't support" {
+  tab = open_at(6)
+  turns = [
+    `{"topic": "donors", "figure": 100}`,
+    `{"topic": "donors", "figure": 200}`,
+    `{"topic": {"unlocked": 0}, "figure": 100}`,
+  ].map(statement => `{"minute": 360, "move": {"publish": ` + statement + "}}")
+  tab.store(
+    :local,
+    "rehearsal",
+    `{"now": 360, "turns": [` + turns.join(",") + "]}",
+    is_heard: false,
+  )
+  tab.reload()
+  open_desk(tab, "Announcements")
+  expect tab.texts(css(".published p")) == ["We've reached 100 donors today. Thank you, every one!"]
 }
 
 test "two tabs share one day, and only the last to act runs the clock" {
