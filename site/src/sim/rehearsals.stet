@@ -3,6 +3,7 @@
 import ../rules/bulletin { Bulletin, Post }
 import ../rules/day { Minute }
 import ../rules/figures
+import ../rules/gifts { Gift }
 import ../rules/ledger { Ledger, Release, is_same_deal, is_unwound }
 import ../rules/offers { Offer }
 import ../rules/statements { true_figure }
@@ -31,6 +32,7 @@ pub type Rehearsal {
 }
   claim @ledger.pools.size == @script.offers.size
   claim every i, pool in @ledger.pools { is_as_agreed(@script.offers[i], pool.offer) }
+  // So no gift stands in the way of extending an offer that's still open.
   claim every gift in @ledger.gifts { gift.minute < @script.now }
   claim every turn in @script.turns { turn.minute <= @script.now }
   // Nothing happens in a rehearsal that playing its script wouldn't do again.
@@ -46,6 +48,7 @@ spec fn is_as_agreed(offered: Offer, now: Offer) -> Bool {
 
 // Plays a script from the start of the day.
 pub fn Rehearsal.new(script: Script) -> Rehearsal {
+  claim result.script.seed == script.seed and result.script.offers == script.offers
   claim identical(played(script), some(result))
   claim result.is_replayable()
 
@@ -186,7 +189,10 @@ pub spec fn has_made(was: Rehearsal, now: Rehearsal, move: Move) -> Bool {
         and after.offer.closes == closes
         and after.shares == pool.shares
     }
-    :fail_gift(id) => now.ledger.gifts.get(id)?.status == :failed
+    :fail_gift(id) => now.ledger.gifts.size == was.ledger.gifts.size
+      and every i, gift in was.ledger.gifts {
+        now.ledger.gifts[i] == if i == id { Gift { ..gift, status: :failed } } else { gift }
+      }
       and now.failures.last() is some(failure)
       and failure.gift == id
       and failure.releases.size == now.ledger.pools.size == was.ledger.pools.size
@@ -194,9 +200,11 @@ pub spec fn has_made(was: Rehearsal, now: Rehearsal, move: Move) -> Bool {
         is_unwound(pool, now.ledger.pools[i], id, failure.releases[i])
       }
     :publish(statement) => now.bulletin.posts == was.bulletin.posts + [Post { statement, minute }]
-    :correct(id) => now.bulletin.posts.get(id) is some(post)
-      and post.correction is some(correction)
-      and correction.figure == true_figure(post.statement.topic, was.ledger, minute)
+    :correct(id) => now.bulletin.posts.size == was.bulletin.posts.size
+      and every i, post in was.bulletin.posts { i == id or now.bulletin.posts[i] == post }
+      and was.bulletin.posts.get(id) is some(untrue)
+      and now.bulletin.posts[id].correction is some(correction)
+      and correction.figure == true_figure(untrue.statement.topic, was.ledger, minute)
       and correction.minute == minute
   }
 
@@ -204,6 +212,7 @@ pub spec fn has_made(was: Rehearsal, now: Rehearsal, move: Move) -> Bool {
     and now.script.turns == was.script.turns + [Turn { minute, move }]
     and now.script == Script { ..was.script, turns: now.script.turns }
     and (move is :extend(_) | :fail_gift(_) or now.ledger == was.ledger)
+    and (move is :fail_gift(_) or now.failures == was.failures)
     and (move is :publish(_) | :correct(_) or now.bulletin == was.bulletin)
     and (move is :book(_) | :cancel(_) or now.bookings == was.bookings)
 }
