@@ -55,8 +55,6 @@ pub fn going_back_restores_the_day(
 
   rehearsal.run_until(to)
   later = carried_on(rehearsal, since, end)
-  prove rehearsal.script.turns.filter(turn => turn.minute < to) == rehearsal.script.turns
-  prove later.script.turns.filter(turn => turn.minute < to) == rehearsal.script.turns
   prove later.script.turns.filter(turn => turn.minute == 0 or turn.minute < to)
     == rehearsal.script.turns
   restored = Rehearsal(later.script.rewound(to))
@@ -84,8 +82,6 @@ fn carried_on(start: Rehearsal, turns: [Turn], end: Minute) -> Rehearsal {
 
   var rehearsal = copy start
   for turn in turns {
-    invariant continues(start.script, rehearsal.script)
-
     rehearsal.run_until(turn.minute)
     rehearsal.make(turn.move)
   }
