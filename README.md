@@ -25,36 +25,66 @@ The owner may want to decide these differently.
 - **An offer's hours** include its opening minute and not its closing one. What counts is when a gift was made, and not when it cleared.
 - **A bonus is all or nothing,** and a chargeback that takes it below its target locks it again.
 - **A sponsor extends once,** by up to an hour, if it's asked before closing. Other changes to offers have to be made before the day starts.
-- **If a chargeback undoes a published milestone,** the page flags it and drafts a correction.
+- **Milestones** come at each $25,000 raised, each 100 donors or first-time donors, and each offer that's wholly claimed.
+- **If a chargeback undoes a published milestone,** the page flags it and drafts a correction. Once that's out, the milestone can be announced again if it's regained.
+- **A call to action** says what's left to match, rounded down to $500. Each offer gets one. It gives its time, so it's never corrected.
 - **The rehearsal is saved in the browser,** and its tabs share it. Going back an hour undoes that hour's moves, but keeps the plan made before the start.
 
 The donors' habits, in site/src/sim/plan.stet, are made up. They answer appeals and announcements, but an open match doesn't draw them by itself. So the forecast is about this simulation, and not about real donors.
 
 ## What's proved
 
-These hold after any sequence of gifts, confirmations, failures and extensions, for calls that return.
+These hold after any sequence of gifts, payments and moves by staff.
 
-- No sponsor's cap is exceeded by a cent, counting the money that's held for pending gifts. Extending an offer changes only its closing time.
+**Matching**
+
+- No sponsor's cap is exceeded by a cent, counting the money that's held for pending gifts.
 - A gift is matched only by offers that it qualifies for. It gets the full match that their terms give it unless the cap has been reached, and earlier gifts come first.
-- A failed gift releases exactly the match that it held, and holds none afterward. No more than that is passed on, and no other gift loses a cent.
+- A failed gift releases exactly the match that it held, holds none afterward, and is never confirmed. No more than that match is passed on, and no other gift loses a cent.
 - A sponsor owes only the match on confirmed gifts. A bonus is owed just when enough different people have confirmed gifts from its hours.
-- A milestone of all the day's donors is drafted or published only if that many different people have a confirmed gift.
-- No statement is drafted or published with a figure above the one that's read from the ledger at that moment.
+- An offer can be extended just once, before it closes, by an hour or until midnight if that's sooner. That changes its closing time, and nothing else in the ledger.
+
+**Announcements**
+
+- The total raised is exactly the confirmed gifts plus what the sponsors owe. A new gift adds nothing to a figure that can be announced while it's pending.
+- The counts of donors and of first-time donors are exactly the different people who have such a confirmed gift.
+- What's left to match is the cap, less what's owed and what's held, and is nothing outside the offer's hours. A qualifying gift that's made next is matched up to that figure.
+- A statement is published only if those figures support it at that moment. An offer is called unlocked only when all of it is owed.
+- The drafts are exactly the highest milestone that's been reached on each topic, less those that have already been announced.
+- An uncorrected milestone is flagged just when the figures don't support it, and its correction records the confirmed figure and the time. A post's figure and time never change, and nor do its correction's.
+
+**Moves, reloading and going back**
+
+- A refused move changes nothing. Time alone extends no offer and publishes nothing.
+- What's saved reads back unchanged, and playing it gives the same rehearsal, with the same ledger, posts, appeals and payments still to settle.
+- Going back gives the rehearsal as it was when the clock reached that minute, whatever was done since. Going back to 6 am gives the plan as it was at the start.
+
+## Where the proofs stop
+
+- They cover calls that return. None says that the page can't panic or run out of memory.
+- `stet prove` lists as assumed that `after_minute` and `after_move` return. Those two are how the proof of replaying names a step that the page has already taken: each runs that step on a copy. The claims about matching and announcements assume nothing.
+- They take each gift's donor number and first-time mark as given.
+- They end at values. room.stet, which calls the rules and saves, has no claims, and nor do the words and the views.
 
 ## What's only tested
 
-- Adding up the grand total, counting first-time donors, and working out what's left in an open offer. Announcements of those figures rest on this.
-- The wording of announcements, and noticing that one needs a correction.
-- The simulation, the drills, the limit of one extension, the offer form, saving, and going back.
+- The wording of announcements and corrections, their order, and which milestones are shown as waiting on pending payments.
+- That the page saves after a change, that its tabs follow each other, and that its button goes back sixty minutes.
+- The simulation, including when each payment settles, the drills, and telling whether an appeal has gone out.
+- The offer form, though it's proved to pass on the cap and the hours that its fields hold.
 - The forecast. It never sees the day's seed, and over 100 simulated days its ranges hold about eight times in ten. The suggestions look one move ahead, so they may miss the best plan.
 - What the page shows. Page tests compare its totals, offers, charts and download with a separate reckoning of the same gifts.
+
+## What's checked as it runs
+
+A save is checked as it's read. If a time or an amount in it is out of range, the page starts a fresh day. Its moves are then made again by the proved rules, and any that they refuse is dropped.
 
 ## The code
 
 | In site/src | |
 |-|-|
-| rules/ | Offers, the ledger and announcements, with their claims. Start at ledger.stet. |
-| sim/ | The simulated donors, the rehearsal, the forecast and the advice |
+| rules/ | Offers, the ledger and announcements, with their claims. Start at ledger.stet. facts.stet says what each figure means, and harms.stet what an announcement must never do. |
+| sim/ | The simulated donors, the rehearsal, the forecast and the advice. replays.stet proves reloading and going back. |
 | words/ | The sentences that describe offers, gifts and announcements |
 | room.stet | The page's state and its clock |
 | views/ | What's drawn, with a style sheet for each part |
