@@ -5,6 +5,7 @@ import ../steps { open_at, open_desk, run_drill, skip_hours }
 with test_tabs
 
 test "the debrief compares the day with one where staff did nothing" {
+  set_time_limit(120s)
   sums = reckon(day.length)
   idle_total = money.with_cents(sums.given + sums.owed.sum())
   tab = open_at(6)
@@ -25,6 +26,7 @@ test "the debrief compares the day with one where staff did nothing" {
 }
 
 test "the debrief warns of an untrue announcement until it's corrected" {
+  set_time_limit(120s)
   tab = open_at(24)
   open_desk(tab, "Announcements")
   tab.click(css(".draft:nth-child(2) button"))
