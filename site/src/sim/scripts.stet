@@ -46,7 +46,8 @@ pub fn Script.rewound(self, to: Minute) -> Script {
 pub fn Script.with_offers(self, offered: [Offer]) -> Script {
   claim result.offers == offered and result.now == 0 and result.seed == @seed
   claim every turn: Turn {
-    result.turns.has(turn) == (@turns.has(turn) and turn.minute == 0 and turn.move is :book(_) | :cancel(_))
+    result.turns.has(turn)
+      == (@turns.has(turn) and turn.minute == 0 and turn.move is :book(_) | :cancel(_))
   }
 
   turns = @turns.filter(turn => turn.minute == 0 and turn.move is :book(_) | :cancel(_))
