@@ -68,3 +68,11 @@ test "a correction goes to the post that's untrue, and keeps its own time and fi
   expect tab.texts(css(".published p"))[0]
     == "We've reached 100 donors today. Thank you, every one! {text}"
 }
+
+test "a call to action in an offer's last minute says when it closes" {
+  tab = open_at(12)
+  run_minutes(tab, 59)
+  open_desk(tab, "Announcements")
+  expect tab.texts(css(".draft p")).last()
+    == "As of 12:59 pm, Tidewater Bank has at least $11,000 left to match gifts until 1 pm: $1 per $1 for everyone, up to $1,000 a gift."
+}
