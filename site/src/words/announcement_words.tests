@@ -1,4 +1,4 @@
-import ../rules/offers { Match, Offer }
+import ../rules/offers { Audience, Match, Offer, Rate }
 import ../rules/samples { bonus, matching }
 
 fn three_sponsors() -> Ledger {
@@ -28,4 +28,29 @@ test corrected {
   :donors, 100, 99              => "Correction: we announced 100 donors. After reversed payments, the confirmed figure at 7:05 am is 99."
   :first_time_donors, 200, 175  => "Correction: we announced 200 first-time donors. After reversed payments, the confirmed figure at 7:05 am is 175."
   :unlocked(1), 500_000, 0      => "Correction: we announced $5,000 from The Board. After reversed payments, the confirmed figure at 7:05 am is $0."
+}
+
+// Each term takes a few values, including the one that the wording may leave unsaid.
+fn every_kind_of_match() -> List<Offer> {
+  var offered = List<Offer>()
+  for rate in Rate.all {
+    for audience in Audience.all {
+      for (smallest_gift, most_per_gift) in [
+        (0, none), (0, some(500)), (500, none), (500, some(900)),
+      ] {
+        offer = matching(50_000, Match { rate, audience, smallest_gift, most_per_gift })
+        for closes in [66, 360, 780, day.length] { offered.push(Offer { ..offer, closes }) }
+      }
+    }
+  }
+
+  offered
+}
+
+// Otherwise a reader couldn't tell from it whether their gift will be matched, or by how much.
+test "offers that would treat a later gift differently never share a call to action" {
+  call = Statement { topic: :match_left(0), figure: 50_000 }
+  offered = every_kind_of_match()
+  texts = Set.of(offered.map(offer => announcement(call, Ledger([offer]), 65)))
+  expect texts.size == offered.size
 }
