@@ -27,7 +27,7 @@ The owner may want to decide these differently.
 - **A sponsor extends once,** by up to an hour, if it's asked before closing. Other changes to offers have to be made before the day starts.
 - **Milestones** come at each $25,000 raised, each 100 donors or first-time donors, and each offer that's wholly claimed.
 - **If a chargeback undoes a published milestone,** the page flags it and drafts a correction. Once that's out, the milestone can be announced again if it's regained.
-- **A call to action** says what's left to match, rounded down to $500. Each offer gets one. It gives its time, so it's never corrected.
+- **A call to action** says what's left to match, rounded down to $500, on what terms and until when. Each offer gets one. It gives its time, so it's never corrected, and a later extension doesn't reword it.
 - **The rehearsal is saved in the browser,** and its tabs share it. Going back an hour undoes that hour's moves, but keeps the plan made before the start.
 
 The donors' habits, in site/src/sim/plan.stet, are made up. They answer appeals and announcements, but an open match doesn't draw them by itself. So the forecast is about this simulation, and not about real donors.
@@ -48,7 +48,7 @@ These hold after any sequence of gifts, payments and moves by staff.
 
 - The total raised is exactly the confirmed gifts plus what the sponsors owe. A new gift adds nothing to a figure that can be announced while it's pending.
 - The counts of donors and of first-time donors are exactly the different people who have such a confirmed gift.
-- What's left to match is the cap, less what's owed and what's held, and is nothing outside the offer's hours. A qualifying gift that's made next is matched up to that figure.
+- What's left to match is the cap, less what's owed and what's held, and is nothing outside the offer's hours. A qualifying gift that's made next is matched up to that figure. A call to action records the closing time that the offer had when it went out.
 - A statement is published only if those figures support it at that moment. An offer is called unlocked only when all of it is owed.
 - The drafts are exactly the highest milestone that's been reached on each topic, less those that have already been announced.
 - An uncorrected milestone is flagged just when the figures don't support it, and its correction records the confirmed figure and the time. A post's figure and time never change, and nor do its correction's.

@@ -3,7 +3,28 @@ import ./day { Minute }
 import ./ledger { Ledger }
 import ./statements { Statement, confirmed_figure, true_figure }
 
-pub data Post { statement: Statement, minute: Minute, correction: Correction? = none }
+pub data Post {
+  statement: Statement,
+  minute: Minute,
+  // The closing time that a call to action gave. A later extension doesn't reword it.
+  deadline: Minute?,
+  correction: Correction? = none,
+}
+
+// The post that this statement would make if it went out now.
+pub fn Post.new(statement: Statement, ledger: Ledger, now: Minute) -> Post {
+  claim result.statement == statement and result.minute == now and result.correction is none
+  claim if statement.topic is :match_left(offer) and statement.is_true(ledger, now) {
+    result.deadline == ledger.pools[offer].offer.closes
+  }
+
+  deadline: Minute? = match statement.topic {
+    :match_left(offer) => ledger.pools.get(offer)?.offer.closes
+    else => none
+  }
+
+  Post { statement, minute: now, deadline }
+}
 
 // The confirmed figure at the time that a post was corrected.
 pub data Correction { figure: Int, minute: Minute }
@@ -52,10 +73,10 @@ pub fn Bulletin.is_news(self, statement: Statement) -> Bool {
 // The figures are read again here, since a payment may have failed since the draft was written.
 pub fn Bulletin.publish(edit self, statement: Statement, ledger: Ledger, now: Minute) -> Bool {
   claim result == (statement.is_true(ledger, now) and (old self).is_news(statement))
-  claim @posts == if result { old @posts + [Post { statement, minute: now }] } else { old @posts }
+  claim @posts == if result { old @posts + [Post(statement, ledger, now)] } else { old @posts }
 
   if not statement.is_supported(ledger, now) or not @is_news(statement) { return false }
-  @posts.push(Post { statement, minute: now })
+  @posts.push(Post(statement, ledger, now))
   true
 }
 

@@ -199,7 +199,8 @@ pub spec fn has_made(was: Rehearsal, now: Rehearsal, move: Move) -> Bool {
       and every i, pool in was.ledger.pools {
         is_unwound(pool, now.ledger.pools[i], id, failure.releases[i])
       }
-    :publish(statement) => now.bulletin.posts == was.bulletin.posts + [Post { statement, minute }]
+    :publish(statement) =>
+      now.bulletin.posts == was.bulletin.posts + [Post(statement, was.ledger, minute)]
     :correct(id) => now.bulletin.posts.size == was.bulletin.posts.size
       and every i, post in was.bulletin.posts { i == id or now.bulletin.posts[i] == post }
       and was.bulletin.posts.get(id) is some(untrue)

@@ -40,9 +40,11 @@ view Overtaken(id: Size, statement: Statement) {
 }
 
 view Draft(statement: Statement) {
+  ledger = room.rehearsal.ledger
+
   <li class="draft">
     <small>"Ready · the figure is {confirmed_text(statement)}"</small>
-    <p>{announcement(statement, room.rehearsal.ledger, room.now)}</p>
+    <p>{announcement(Post(statement, ledger, room.now), ledger)}</p>
     <button class="small" on.click={room.make(:publish(statement))}>"Publish"</button>
   </li>
 }
@@ -60,7 +62,7 @@ view Held(statement: Statement) {
 
 view Published(post: Post) {
   ledger = room.rehearsal.ledger
-  text = announcement(post.statement, ledger, post.minute)
+  text = announcement(post, ledger)
 
   <li class="published">
     if post.correction is some(corrected) {

@@ -10,7 +10,7 @@ test "a draft is published once, and can then be copied" {
   expect tab.texts(css(".draft p")) == [
     "Together we've reached $25,000 today, counting our sponsors' matches. Thank you!",
     "We've reached 100 donors today. Thank you, every one!",
-    "As of 1:00 pm, Alder & Finch has at least $4,500 left to match gifts: 50¢ per $1 for everyone, up to $250 a gift.",
+    "As of 1:00 pm, Alder & Finch has at least $4,500 left to match gifts until midnight: 50¢ per $1 for everyone, up to $250 a gift.",
   ]
   sums = reckon(420)
   expect tab.texts(css(".draft small"))[1] == "Ready · the figure is {sums.people.size}"
@@ -67,6 +67,19 @@ test "a correction goes to the post that's untrue, and keeps its own time and fi
   expect tab.texts(css(".published small")) == ["Corrected at 12:00 pm", "Published at 12:00 pm"]
   expect tab.texts(css(".published p"))[0]
     == "We've reached 100 donors today. Thank you, every one! {text}"
+}
+
+test "an extension changes the deadline in a draft, but not in what has gone out" {
+  tab = open_at(12)
+  open_desk(tab, "Announcements")
+  tab.click("Extend Okafor Family Fund")
+  expect tab.texts(css(".draft p")).count(text => text.contains(" until 2 pm: $2 per $1")) == 1
+
+  call = tab.texts(css(".draft p"))[3]
+  expect call.contains("Tidewater Bank") and call.contains(" until 1 pm: ")
+  tab.click(css(".draft:nth-child(4) button"))
+  tab.click("Extend Tidewater Bank")
+  expect tab.texts(css(".published p")) == [call]
 }
 
 test "a call to action in an offer's last minute says when it closes" {

@@ -1,12 +1,13 @@
 // The wording of announcements. Each one quotes only the figure in its statement.
+import ../rules/bulletin { Post }
 import ../rules/day { Minute }
 import ../rules/ledger { Ledger }
 import ../rules/money
 import ../rules/statements { Statement, Topic }
 import ./offer_words
 
-// `minute` is when it goes out.
-pub fn announcement(statement: Statement, ledger: Ledger, minute: Minute) -> Text {
+pub fn announcement(post: Post, ledger: Ledger) -> Text {
+  statement = post.statement
   figure = figure_text(statement.topic, statement.figure)
   match statement.topic {
     :raised => "Together we've reached {figure} today, counting our sponsors' matches. Thank you!"
@@ -19,7 +20,8 @@ pub fn announcement(statement: Statement, ledger: Ledger, minute: Minute) -> Tex
     }
     :match_left(id) => {
       offer = ledger.pools[id].offer
-      "As of {day.clock_time(minute)}, {offer.sponsor} has at least {figure} left to match gifts: {offer_words.terms(offer)}."
+      deadline = post.deadline else panic("a call to action has a deadline")
+      "As of {day.clock_time(post.minute)}, {offer.sponsor} has at least {figure} left to match gifts until {day.spoken_time(deadline)}: {offer_words.terms(offer)}."
     }
   }
 }

@@ -6,8 +6,12 @@ fn three_sponsors() -> Ledger {
   Ledger([matching(100), bonus(500_000, donors: 9), Offer { ..welcome, sponsor: "Birch" }])
 }
 
+fn worded(statement: Statement, ledger: Ledger) -> Text {
+  announcement(Post(statement, ledger, 65), ledger)
+}
+
 fn announced(topic: Topic, figure: Int) -> Text {
-  announcement(Statement { topic, figure }, three_sponsors(), 65)
+  worded(Statement { topic, figure }, three_sponsors())
 }
 
 fn corrected(topic: Topic, figure: Int, confirmed: Int) -> Text {
@@ -20,7 +24,7 @@ test announced {
   :first_time_donors, 200 => "We've reached 200 first-time donors today. Welcome!"
   :unlocked(1), 500_000   => "You did it! You've unlocked the whole $5,000 bonus from The Board."
   :unlocked(2), 70_001    => "You did it! You've unlocked the whole $700.01 match from Birch."
-  :match_left(2), 50_000  => "As of 7:05 am, Birch has at least $500 left to match gifts: $3 per $1 for first-time donors giving $10.50 or more."
+  :match_left(2), 50_000  => "As of 7:05 am, Birch has at least $500 left to match gifts until midnight: $3 per $1 for first-time donors giving $10.50 or more."
 }
 
 test corrected {
@@ -51,6 +55,6 @@ fn every_kind_of_match() -> List<Offer> {
 test "offers that would treat a later gift differently never share a call to action" {
   call = Statement { topic: :match_left(0), figure: 50_000 }
   offered = every_kind_of_match()
-  texts = Set.of(offered.map(offer => announcement(call, Ledger([offer]), 65)))
+  texts = Set.of(offered.map(offer => worded(call, Ledger([offer]))))
   expect texts.size == offered.size
 }
