@@ -32,3 +32,10 @@ test "following the advice beats sending an appeal every three hours" {
   evenly.run_until(day.length)
   expect figures.matched(advised_day(seed).ledger) > figures.matched(evenly.ledger)
 }
+
+test "nothing is suggested once the only offer is wholly claimed" {
+  large_gifts = matching(200_000, Match { smallest_gift: 100_000 })
+  rehearsal = Rehearsal(Script { seed: 1, offers: [large_gifts], now: day.at_hour(18) })
+  expect figures.owed(rehearsal.ledger, 0) == large_gifts.cap
+  expect best(rehearsal) is none
+}

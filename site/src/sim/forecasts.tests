@@ -64,3 +64,8 @@ test "over many days, the ranges hold about eight times in ten, and the chances 
   expect ranges > 150 and 72 <= hits * 100 / ranges <= 88
   expect (chances - F64(filled)).abs() < 15.0
 }
+
+test "a closed offer's range doesn't count on gifts that can no longer come" {
+  rehearsal = Rehearsal(Script { now: day.at_hour(21) })
+  expect of(rehearsal)[3].least == figures.unclaimed(rehearsal.ledger, 3)
+}

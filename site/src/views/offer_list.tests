@@ -71,3 +71,9 @@ test "a bonus shows the people who are pending beyond those who are confirmed" {
   style = tab.attribute(css(".sponsor-4 .meter .pending"), "style") else ""
   expect style.contains(" {F64(people * 2) / 10.0}%")
 }
+
+test "a bonus that has closed out of reach is given no chance, though payments are pending" {
+  tab = open_at(20)
+  expect tab.texts(css(".sponsor-4 .progress p")) == ["316 of 500 people 8 pending"]
+  expect tab.texts(css(".sponsor-4 .verdict")) == ["$20,000 went unused"]
+}
