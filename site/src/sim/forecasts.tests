@@ -1,5 +1,5 @@
 import ../rules/offers { Match }
-import ../rules/samples { matching }
+import ../rules/samples { bonus, matching }
 import ./plan { Booking }
 import ./rehearsals { Rehearsal }
 import ./scripts { Script }
@@ -68,4 +68,42 @@ test "over many days, the ranges hold about eight times in ten, and the chances 
 test "a closed offer's range doesn't count on gifts that can no longer come" {
   rehearsal = Rehearsal(Script { now: day.at_hour(21) })
   expect of(rehearsal)[3].least == figures.unclaimed(rehearsal.ledger, 3)
+}
+
+// The most that the sponsor could still come to owe.
+fn best_case(rehearsal: Rehearsal, id: Size) -> Int {
+  var ledger = copy rehearsal.ledger
+  if rehearsal.now() < ledger.pools[id].offer.closes { return ledger.pools[id].offer.cap }
+  for gift in 0..ledger.gifts.size { ledger.confirm(gift) }
+  figures.owed(ledger, id)
+}
+
+// An hour brings some 25 gifts, so some of these just fill and some just miss. Those for large
+// gifts vary most.
+fn close_calls(closes: Minute) -> List<Offer> {
+  hours = closes / 60
+  [
+    matching(hours * 200_000),
+    matching(hours * 30_000, Match { smallest_gift: 100_000 }),
+    matching(hours * 50_000, Match { audience: :first_time, most_per_gift: 5_000 }),
+    bonus(100_000, donors: hours * 20),
+    bonus(100_000, donors: 1),
+  ].map(offer => Offer { ..offer, closes })
+}
+
+test "no forecast is outside what can still happen" (seed: u16, hour: u8) {
+  closes = (hour % 18 + 1) * 60
+  var rehearsal = Rehearsal(Script { seed, offers: close_calls(closes) })
+  for minute in 0..=day.length by 20 {
+    rehearsal.run_until(minute)
+    for id, forecast in of(rehearsal) {
+      cap = rehearsal.script.offers[id].cap
+      (least, most) = (cap - best_case(rehearsal, id), cap - figures.owed(rehearsal.ledger, id))
+      expect least <= forecast.least <= forecast.unused <= forecast.most <= most
+      expect least <= forecast.mean_unused.to_int_clamped() <= most
+      expect forecast.is_final == (least == most)
+      if least > 0 { expect forecast.chance_all_used == 0.0 }
+      if most == 0 { expect forecast.chance_all_used == 1.0 }
+    }
+  }
 }
