@@ -72,9 +72,7 @@ fn extended(take offered: List<Offer>, offer: Size, closes: Minute) -> List<Offe
 }
 
 fn unused(evidence: Evidence, offered: [Offer], prompts: [Prompt]) -> List<Int> {
-  List.filled_by(offered.size, id => {
-    evidence.forecast(id, offered[id], prompts).mean_unused.to_int_clamped(0, offered[id].cap)
-  })
+  List.filled_by(offered.size, id => evidence.forecast(id, offered[id], prompts).mean_unused)
 }
 
 fn compare(idea: Idea, before: [Int], after: [Int]) -> Suggestion? {

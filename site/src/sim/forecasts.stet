@@ -10,12 +10,12 @@ import ./estimates { Estimate }
 import ./plan { Group, Prompt, failure_rate }
 
 // The amounts are in cents. What goes unused is meant to be from `least` to `most` eight times in
-// ten. It's final once the offer is paid in full, or has closed with nothing pending.
+// ten. It's final once no coming gift or pending payment could change it.
 pub data Forecast {
   unused: Int,
   least: Int,
   most: Int,
-  mean_unused: F64,
+  mean_unused: Int,
   chance_all_used: F64,
   is_final: Bool,
 }
@@ -24,8 +24,9 @@ pub data Forecast {
 pub type Evidence { now: Minute, turnouts: List<Estimate>, progress: List<Progress> }
 
 // `so_far` is the cents that a match's gifts are due, or else a bonus's people. `people` has how
-// many of each group have given during the offer's hours.
-type Progress { so_far: Estimate, people: List<Int>, owed: Int }
+// many of each group have given during the offer's hours. `owed_if_cleared` counts the pending
+// payments too.
+type Progress { so_far: Estimate, people: List<Int>, owed: Int, owed_if_cleared: Int }
 
 pub fn Evidence.new(ledger: Ledger, prompts: [Prompt], now: Minute) -> Evidence {
   Evidence {
@@ -62,7 +63,12 @@ fn progress(ledger: Ledger, id: Size) -> Progress {
     }
   }
 
-  Progress { so_far, people, owed: figures.owed(ledger, id) }
+  owed_if_cleared = match offer.terms {
+    :matching(_) => ledger.pools[id].used
+    :bonus(target) => if people.sum() >= target { offer.cap } else { 0 }
+  }
+
+  Progress { so_far, people, owed: figures.owed(ledger, id), owed_if_cleared }
 }
 
 // An amount that's lost if its payment fails.
@@ -92,6 +98,10 @@ pub fn Evidence.forecast(
   prompts: [Prompt],
   until: Minute = day.length,
 ) -> Forecast {
+  owed = @progress[id].owed
+  most_owed = if @now < offer.closes { offer.cap } else { @progress[id].owed_if_cleared }
+  if owed == most_owed { return final_forecast(offer.cap - owed) }
+
   var total = @progress[id].so_far
   end = min(offer.closes, until)
   for group in Group.all {
@@ -102,13 +112,10 @@ pub fn Evidence.forecast(
     })
   }
 
-  owed = @progress[id].owed
-  is_final = owed == offer.cap or (@now >= offer.closes and total.variance == 0.0)
   match offer.terms {
-    :matching(_) => match_forecast(offer.cap, owed, total, is_final)
+    :matching(_) => match_forecast(offer.cap, owed, most_owed, total)
     // People come whole, so the line is drawn halfway between one short and enough.
-    :bonus(target) =>
-      bonus_forecast(offer.cap, total.chance_of_reaching(F64(target) - 0.5), is_final)
+    :bonus(target) => bonus_forecast(offer.cap, total.chance_of_reaching(F64(target) - 0.5))
   }
 }
 
@@ -144,25 +151,38 @@ fn new_people(group: Group, counted: Int, coming: Estimate) -> Estimate {
   }
 }
 
-fn match_forecast(cap: Int, owed: Int, due: Estimate, is_final: Bool) -> Forecast {
+fn final_forecast(unused: Int) -> Forecast {
   Forecast {
-    unused: cap - due.mean.to_int_clamped(owed, cap),
-    least: cap - (due.mean + due.margin()).to_int_clamped(owed, cap),
-    most: cap - (due.mean - due.margin()).to_int_clamped(owed, cap),
-    mean_unused: due.mean_shortfall(F64(cap)),
-    chance_all_used: due.chance_of_reaching(F64(cap)),
-    is_final,
+    unused,
+    least: unused,
+    most: unused,
+    mean_unused: unused,
+    chance_all_used: if unused == 0 { 1.0 } else { 0.0 },
+    is_final: true,
   }
 }
 
-fn bonus_forecast(cap: Int, chance: F64, is_final: Bool) -> Forecast {
+// An estimate's curve has no ends, but the sponsor will pay from `owed` to `most_owed`.
+fn match_forecast(cap: Int, owed: Int, most_owed: Int, due: Estimate) -> Forecast {
+  mean_paid = F64(most_owed) - due.mean_shortfall(F64(most_owed)) + due.mean_shortfall(F64(owed))
+  Forecast {
+    unused: cap - due.mean.to_int_clamped(owed, most_owed),
+    least: cap - (due.mean + due.margin()).to_int_clamped(owed, most_owed),
+    most: cap - (due.mean - due.margin()).to_int_clamped(owed, most_owed),
+    mean_unused: cap - mean_paid.to_int_clamped(owed, most_owed),
+    chance_all_used: if most_owed < cap { 0.0 } else { due.chance_of_reaching(F64(cap)) },
+    is_final: false,
+  }
+}
+
+fn bonus_forecast(cap: Int, chance: F64) -> Forecast {
   Forecast {
     unused: if chance >= 0.5 { 0 } else { cap },
     least: if chance >= 0.1 { 0 } else { cap },
     most: if chance >= 0.9 { 0 } else { cap },
-    mean_unused: F64(cap) * (1.0 - chance),
+    mean_unused: (F64(cap) * (1.0 - chance)).to_int_clamped(0, cap),
     chance_all_used: chance,
-    is_final,
+    is_final: false,
   }
 }
 

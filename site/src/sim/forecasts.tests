@@ -92,7 +92,7 @@ fn close_calls(closes: Minute) -> List<Offer> {
 }
 
 test "no forecast is outside what can still happen" (seed: u16, hour: u8) {
-  closes = (hour % 18 + 1) * 60
+  closes = (Int(hour) % 18 + 1) * 60
   var rehearsal = Rehearsal(Script { seed, offers: close_calls(closes) })
   for minute in 0..=day.length by 20 {
     rehearsal.run_until(minute)
@@ -100,7 +100,7 @@ test "no forecast is outside what can still happen" (seed: u16, hour: u8) {
       cap = rehearsal.script.offers[id].cap
       (least, most) = (cap - best_case(rehearsal, id), cap - figures.owed(rehearsal.ledger, id))
       expect least <= forecast.least <= forecast.unused <= forecast.most <= most
-      expect least <= forecast.mean_unused.to_int_clamped() <= most
+      expect least <= forecast.mean_unused <= most
       expect forecast.is_final == (least == most)
       if least > 0 { expect forecast.chance_all_used == 0.0 }
       if most == 0 { expect forecast.chance_all_used == 1.0 }
