@@ -89,3 +89,12 @@ test "a bonus for one hour shows only the people who gave in it" {
   people = Set.of(counted.map(it => it.gift.donor)).size
   expect tab.texts(css(".sponsor-4 .progress p")) == ["{people} of 500 people"]
 }
+
+test "no more of an offer is forecast to go unused than was offered" {
+  tab = open_at(6)
+  tab.click("Change Marlowe Trust")
+  tab.type("Total in dollars", "1250")
+  tab.type("Smallest gift", "6000")
+  tab.click("Save")
+  expect tab.texts(css(".sponsor-3 .verdict strong")) == ["About $1,250 will go unused"]
+}
