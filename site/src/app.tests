@@ -1,6 +1,10 @@
+import json
 import test_tabs { css, open_tab, wait }
 import ./reckoning { reckon }
 import ./rules/money { exact, with_cents }
+import ./rules/offers { Match, Offer }
+import ./rules/samples { bonus, matching }
+import ./sim/scripts { Script }
 import ./steps { open_at, skip_hours }
 
 with test_tabs
@@ -38,6 +42,27 @@ test "the totals agree with a separate reckoning" {
     "{sums.people.size}",
     "{sums.newcomers.size} giving for the first time",
   ]
+}
+
+// The cents in each amount such as "$1,250.50" that the text has.
+fn amounts_in(text: Str) -> List<Int> {
+  text.split('$').list()[1..].map(rest => {
+    digits = rest.cut(' ').0.replace(",", "")
+    money.Dollars.read(digits)?.units else panic("not an amount")
+  })
+}
+
+test "no prediction on the page names more money than was offered" {
+  cap = each(1, 50, 1_500, 99_999, 109_999, 125_000, 999_999_999)
+  offer = each(
+    matching(cap, Match { smallest_gift: 600_000 }),
+    matching(cap, Match { smallest_gift: 200_000 }),
+    Offer { ..bonus(cap, donors: 30), opens: 360, closes: 390 },
+  )
+  tab = open_tab("/")
+  tab.store(:local, "rehearsal", json.encode(Script { offers: [offer] }))
+  shown = tab.texts(css(".verdict > *, .unused dd, .next-move p")).flat_map(it => amounts_in(it))
+  expect shown.size >= 2 and shown.max() == cap
 }
 
 test "random use never breaks the page" {
