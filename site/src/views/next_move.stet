@@ -3,7 +3,7 @@ import icons { Icon }
 import ../room
 import ../rules/day { spoken_time }
 import ../sim/advice { Suggestion }
-import ../words/offer_words { roughly }
+import ../words/offer_words { roughly_of }
 
 pub view NextMove() {
   // The best move can change at any tick. While the clock runs, the one on screen is kept for a
@@ -44,7 +44,7 @@ fn describe(suggestion: Suggestion) -> Text {
 }
 
 fn benefit(suggestion: Suggestion) -> Text {
-  gain = "On average, that claims {roughly(suggestion.gain)} more."
+  gain = "On average, that claims {roughly_of(suggestion.gain, room.offered)} more."
   if suggestion.idea is :extend(..) { return gain }
   "{gain} It does most for the offer from {room.sponsor(suggestion.helps)}."
 }

@@ -2,7 +2,7 @@
 import ../room
 import ../rules/figures
 import ../rules/money
-import ../words/offer_words { roughly }
+import ../words/offer_words { roughly_of }
 
 pub view Totals() {
   <dl class="totals">
@@ -59,7 +59,7 @@ view Unused() {
       if room.is_over { "Left unused" } else { "Forecast to go unused" }
     </dt>
     <dd>
-      {if room.is_over { money.with_cents(unused) } else { roughly(unused) }}
+      {if room.is_over { money.with_cents(unused) } else { roughly_of(unused, room.offered) }}
     </dd>
     <dd>"of the {money.exact(room.offered)} that sponsors offered"</dd>
   </div>

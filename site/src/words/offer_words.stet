@@ -54,18 +54,19 @@ pub fn verdict(offer: Offer, forecast: Forecast) -> Verdict {
   }
 
   Verdict {
-    headline: "About {roughly(forecast.unused)} will go unused",
-    detail: "Likely {roughly(forecast.least)} to {roughly(forecast.most)}",
+    headline: "About {roughly_of(forecast.unused, offer.cap)} will go unused",
+    detail: "Likely {roughly_of(forecast.least, offer.cap)} to {roughly_of(forecast.most, offer.cap)}",
     is_good,
   }
 }
 
 // A predicted amount is rounded, so that it can't be mistaken for a figure from the ledger.
-pub fn roughly(cents: Int) -> Text {
+pub fn roughly(cents: Int) -> Text { money.whole(rounded(cents)) }
+
+// A predicted part of what was offered, which rounding mustn't take past the whole of it.
+pub fn roughly_of(cents: Int, offered: Int) -> Text { money.exact(min(rounded(cents), offered)) }
+
+fn rounded(cents: Int) -> Int {
   step = if cents < 100_000 { 1_000 } else { 10_000 }
-  if cents < step {
-    money.whole(cents.round_up(100))
-  } else {
-    money.whole((cents + step / 2) / step * step)
-  }
+  if cents < step { cents.round_up(100) } else { (cents + step / 2) / step * step }
 }
