@@ -41,3 +41,14 @@ test "the debrief warns of an untrue announcement until it's corrected" {
   tab.click("Correct")
   expect not tab.is_visible(warning)
 }
+
+test "trying again asks first, and the day is kept if the answer is no" {
+  set_time_limit(120s)
+  tab = open_at(24)
+  tab.click(each("Try the same donors", "Try new donors"))
+  expect tab.is_visible("Start the day over?")
+
+  tab.click("Cancel")
+  tab.reload()
+  expect tab.is_visible("Day over")
+}
