@@ -13,6 +13,9 @@ import ./views/timeline { Timeline }
 import ./views/top_bar { TopBar }
 import ./views/totals { Totals }
 
+// Starting over can't be undone, so no control may do it without asking.
+claim before room.start_over(_) { dialog.confirm returned true }
+
 view Page() {
   <div>
     <TopBar/>
