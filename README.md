@@ -58,6 +58,7 @@ These hold after any sequence of gifts, payments and moves by staff.
 - A refused move changes nothing. Time alone extends no offer and publishes nothing.
 - What's saved reads back unchanged, and playing it gives the same rehearsal, with the same ledger, posts, appeals and payments still to settle.
 - Going back gives the rehearsal as it was when the clock reached that minute, whatever was done since. Going back to 6 am gives the plan as it was at the start.
+- The day is started over only after staff have been asked, and have said yes.
 
 ## Where the proofs stop
 

@@ -6,6 +6,7 @@ import ../rules/ledger { Ledger }
 import ../rules/money
 import ../sim/rehearsals { Rehearsal }
 import ../sim/scripts { Script }
+import ./top_bar
 
 pub view Debrief() {
   live idle = Rehearsal(Script { ..room.rehearsal.script.blank(), now: day.length }).ledger
@@ -29,8 +30,8 @@ pub view Debrief() {
       </p>
     }
     <div class="row">
-      <button on.click={room.start_over(:same_donors)}>"Try the same donors"</button>
-      <button on.click={room.start_over(:new_donors)}>"Try new donors"</button>
+      <button on.click={top_bar.ask_to_start_over(:same_donors)}>"Try the same donors"</button>
+      <button on.click={top_bar.ask_to_start_over(:new_donors)}>"Try new donors"</button>
     </div>
   </section>
 }

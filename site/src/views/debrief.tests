@@ -15,12 +15,14 @@ test "the debrief compares the day with one where staff did nothing" {
   expect tab.texts(css(".outcome strong")) == [raised, idle_total] and raised != idle_total
 
   tab.click("Try the same donors")
+  tab.click("Yes, start over")
   skip_hours(tab, 18)
   expect tab.texts(css(".outcome strong")) == [idle_total, idle_total]
   expect tab.texts(css(".outcome small"))[1] == "{sums.people.size} donors"
   expect tab.is_visible("You claimed {sums.owed.sum() / 81_000}% of the sponsors' money")
 
   tab.click("Try new donors")
+  tab.click("Yes, start over")
   skip_hours(tab, 18)
   expect not tab.texts(css(".outcome strong")).has(idle_total)
 }

@@ -50,7 +50,7 @@ pub view TopBar() {
   </header>
 }
 
-action ask_to_start_over(how: Restart) {
+pub action ask_to_start_over(how: Restart) {
   skip if running
 
   room.pause()
