@@ -74,6 +74,19 @@ test "two tabs share one day, and only the last to act runs the clock" {
   expect first.is_visible("Sent at 6:04 am")
 }
 
+test "a second tab can take over a running clock, and keep a gift open" {
+  (first, second) = (open_at(9), open_tab("/"))
+  first.click("Resume")
+  wait(1100ms)
+  second.click("Resume")
+  wait(1100ms)
+  expect second.is_visible("Pause") and first.is_visible("Resume")
+
+  first.click(css("tbody tr:first-child button"))
+  wait(5s)
+  expect first.count(css("dialog")) == 1 and second.texts(css("[role=timer]")) == ["9:08 am"]
+}
+
 test "a damaged save gives a fresh day, and an impossible move is dropped" {
   tab = open_at(7)
   tab.store(:local, "rehearsal", `{"now": 99999}`, is_heard: false)
