@@ -1,4 +1,4 @@
-import test_tabs { css, open_tab, wait }
+import test_tabs { BrowserTab, css, open_tab, wait }
 import ./steps { open_at, open_desk, run_drill, run_minutes, skip_hours }
 
 with test_tabs
@@ -85,6 +85,43 @@ test "a second tab can take over a running clock, and keep a gift open" {
   first.click(css("tbody tr:first-child button"))
   wait(5s)
   expect first.count(css("dialog")) == 1 and second.texts(css("[role=timer]")) == ["9:08 am"]
+}
+
+type Act = play | open_gift | ask_to_start_over | skip_hour | go_back | fail_payment
+type Acts = List<(Bool, Act)> where it.size <= 6
+
+// Leaves open any dialog that it brings up.
+fn act_in(tab: BrowserTab, act: Act) {
+  match act {
+    :play => tab.click(css(".play"))
+    :open_gift => tab.click(css("tbody tr:first-child button"))
+    :ask_to_start_over => {
+      tab.click("Start over")
+      tab.click("With new donors")
+    }
+    :skip_hour => tab.click("Skip an hour")
+    :go_back => tab.click("Back an hour")
+    :fail_payment => run_drill(tab, "Chargeback")
+  }
+}
+
+test "the tab that acted last is in charge, whatever the other was doing" (acts: Acts) {
+  set_time_limit(120s)
+  tabs = [open_at(15), open_tab("/")]
+  clock = css("[role=timer]")
+  tabs[0].click("Resume")
+  for (is_second, act) in acts {
+    (tab, other) = if is_second { (tabs[1], tabs[0]) } else { (tabs[0], tabs[1]) }
+    wait(100ms)
+    act_in(tab, act)
+    (time, button, dialogs) = (tab.texts(clock), tab.texts(css(".play")), tab.count(css("dialog")))
+    wait(600ms)
+    expect tab.texts(css(".play")) == button and tab.count(css("dialog")) == dialogs
+    expect (tab.texts(clock) != time) == (button == ["Pause"] and dialogs == 0)
+    expect other.texts(css(".play")) == ["Resume"]
+    expect other.texts(css(".totals dd")) == tab.texts(css(".totals dd"))
+    if dialogs > 0 { tab.press("escape") }
+  }
 }
 
 test "a damaged save gives a fresh day, and an impossible move is dropped" {
