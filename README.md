@@ -28,7 +28,7 @@ The owner may want to decide these differently.
 - **Milestones** come at each $25,000 raised, each 100 donors or first-time donors, and each offer that's wholly claimed.
 - **If a chargeback undoes a published milestone,** the page flags it and drafts a correction. Once that's out, the milestone can be announced again if it's regained.
 - **A call to action** says what's left to match, rounded down to $500, on what terms and until when. Each offer gets one. It gives its time, so it's never corrected, and a later extension doesn't reword it.
-- **The rehearsal is saved in the browser,** and its tabs share it. Going back an hour undoes that hour's moves, but keeps the plan made before the start.
+- **The rehearsal is saved in the browser,** and its tabs share it. Acting in one tab stops the clock in the others. Going back an hour undoes that hour's moves, but keeps the plan made before the start.
 
 The donors' habits, in site/src/sim/plan.stet, are made up. They answer appeals and announcements, but an open match doesn't draw them by itself. So the forecast is about this simulation, and not about real donors.
 

@@ -24,6 +24,10 @@ const tick = 250ms
 // If another tab saves one, this tab stops its own clock and follows.
 live saved = storage.slot("rehearsal", Script {}, on.outside_change: follow_other_tab())
 
+// A tab adds to this to stop the others' clocks when it has no change of its own to save.
+live takeovers =
+  storage.slot("takeovers", u32(0), shows_notice: false, on.outside_change: @is_running = false)
+
 pub var rehearsal = Rehearsal(@saved.value)
 pub var is_running = false
 pub var speed = Speed.slow
@@ -57,16 +61,25 @@ pub fn make(move: Move) {
   if @rehearsal.make(move) { save() }
 }
 
-pub fn inspect(gift: Size?) { @inspected = gift }
+pub fn inspect(gift: Size?) {
+  @inspected = gift
+  take_over()
+}
 
 pub fn edit_offer(offer: Size?) {
   @editing = offer
   pause()
 }
 
-pub fn toggle_clock() { @is_running = not @is_running and not @is_over }
+pub fn toggle_clock() {
+  @is_running = not @is_running and not @is_over
+  take_over()
+}
 
-pub fn pause() { @is_running = false }
+pub fn pause() {
+  @is_running = false
+  take_over()
+}
 
 pub fn set_speed(chosen: Speed) { @speed = chosen }
 
@@ -95,6 +108,8 @@ fn play(script: Script) {
 }
 
 fn save() { @saved.set(@rehearsal.script) }
+
+fn take_over() { @takeovers.change(count => count = count +% 1) }
 
 fn follow_other_tab() { show(@saved.value) }
 

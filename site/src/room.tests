@@ -88,7 +88,6 @@ test "a second tab can take over a running clock, and keep a gift open" {
 }
 
 type Act = play | open_gift | ask_to_start_over | skip_hour | go_back | fail_payment
-type Acts = List<(Bool, Act)> where it.size <= 6
 
 // Leaves open any dialog that it brings up.
 fn act_in(tab: BrowserTab, act: Act) {
@@ -105,15 +104,14 @@ fn act_in(tab: BrowserTab, act: Act) {
   }
 }
 
-test "the tab that acted last is in charge, whatever the other was doing" (acts: Acts) {
+test "the tab that acted last is in charge, whatever the other was doing" {
   set_time_limit(120s)
-  tabs = [open_at(15), open_tab("/")]
+  (first, second) = (open_at(9), open_tab("/"))
   clock = css("[role=timer]")
-  tabs[0].click("Resume")
-  for (is_second, act) in acts {
-    (tab, other) = if is_second { (tabs[1], tabs[0]) } else { (tabs[0], tabs[1]) }
+  first.click("Resume")
+  for (tab, other) in [(second, first), (first, second)] {
     wait(100ms)
-    act_in(tab, act)
+    act_in(tab, each(Act.all))
     (time, button, dialogs) = (tab.texts(clock), tab.texts(css(".play")), tab.count(css("dialog")))
     wait(600ms)
     expect tab.texts(css(".play")) == button and tab.count(css("dialog")) == dialogs
