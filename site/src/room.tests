@@ -122,6 +122,19 @@ test "the tab that acted last is in charge, whatever the other was doing" {
   }
 }
 
+test "a half-typed offer survives an appeal that's booked in another tab" {
+  (first, second) = (open_tab("/"), open_tab("/"))
+  second.click("Add an offer")
+  second.type("Sponsor", "Corner Bakery")
+  first.type("Time for Newsletter", "7:00 pm")
+  expect second.count(css("dialog")) == 1 and second.value("Sponsor") == "Corner Bakery"
+
+  second.type("Total in dollars", "900")
+  second.click("Save")
+  expect first.texts(css(".sponsor-5 h3")) == ["Corner Bakery"]
+  expect first.value("Time for Newsletter") == "780"
+}
+
 test "a damaged save gives a fresh day, and an impossible move is dropped" {
   tab = open_at(7)
   tab.store(:local, "rehearsal", `{"now": 99999}`, is_heard: false)
