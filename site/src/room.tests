@@ -135,6 +135,26 @@ test "a half-typed offer survives an appeal that's booked in another tab" {
   expect first.value("Time for Newsletter") == "780"
 }
 
+// The form names its offer by position, and saving it goes back to 6 am. So it has to close if the
+// offers have changed or the day has started.
+test "a form stays open for as long as it can safely be saved" {
+  (first, second) = (open_tab("/"), open_tab("/"))
+  second.click(each("Add an offer", "Change Tidewater Bank"))
+  second.type("Sponsor", "Corner Bakery")
+  (clicks, can_be_saved): (List<Text>, Bool) = each(
+    (["Do it"], true),
+    (["Send now: Newsletter"], true),
+    (["Extend The Board"], true),
+    (["Change The Board", "Cancel"], true),
+    (["Start over", "With new donors", "Yes, start over"], true),
+    (["Change Alder & Finch", "Remove"], false),
+    (["Skip an hour"], false),
+  )
+  for label in clicks { first.click(label) }
+  expect (second.count(css("dialog")) == 1) == can_be_saved
+  if can_be_saved { expect second.value("Sponsor") == "Corner Bakery" }
+}
+
 test "a damaged save gives a fresh day, and an impossible move is dropped" {
   tab = open_at(7)
   tab.store(:local, "rehearsal", `{"now": 99999}`, is_heard: false)
