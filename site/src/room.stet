@@ -111,7 +111,12 @@ fn save() { @saved.set(@rehearsal.script) }
 
 fn take_over() { @takeovers.change(count => count = count +% 1) }
 
-fn follow_other_tab() { show(@saved.value) }
+// An open form is kept unless its offer may have moved, or saving it would undo a day in progress.
+fn follow_other_tab() {
+  form = if @saved.value.offers == @rehearsal.script.offers { @editing } else { none }
+  show(@saved.value)
+  if @rehearsal.now() == 0 { @editing = form }
+}
 
 fn show(script: Script) {
   @rehearsal = Rehearsal(script)
