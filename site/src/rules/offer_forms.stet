@@ -51,9 +51,30 @@ pub fn OfferForm.new(offer: Offer) -> OfferForm {
 }
 
 pub fn OfferForm.offer(self) -> Offer fails Problem {
-  // The cap that the ledger keeps to is the one that was typed, to the cent.
+  claim succeeds
+    == (not @sponsor.is_blank()
+      and @cap is not none
+      and @opens < @closes
+      and (@kind == :matching or @donors is not none))
+
+  // The cap that the ledger keeps to is the one that was typed, to the cent, and so are the terms.
   claim if succeeds {
     @cap?.units == result.cap and result.opens == @opens and result.closes == @closes
+  }
+
+  claim if succeeds {
+    match result.terms {
+      :bonus(donors) => @kind == :bonus and @donors == donors
+      :matching(terms) => @kind == :matching
+        and terms.rate == @rate
+        and terms.audience == @audience
+        and terms.smallest_gift == (@smallest_gift?.units else 0)
+        and if @most_per_gift is some(most) {
+          terms.most_per_gift is some(limit) and limit == most.units
+        } else {
+          terms.most_per_gift is none
+        }
+    }
   }
 
   if @sponsor.is_blank() { fail Problem.no_sponsor }
