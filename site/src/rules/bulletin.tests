@@ -112,3 +112,13 @@ test "every kind of milestone is flagged when it's lost, and a call to action ne
   for post in 0..6 { expect bulletin.correct(post, ledger, 1) == (1 <= post <= 4) }
   expect bulletin.posts.filter_map(post => post.correction?.figure) == [2_470_050, 99, 99, 0]
 }
+
+test "a total is shown as waiting when pending gifts and their match would reach it" {
+  var ledger = Ledger([matching(1_250_000)])
+  ledger.confirm(ledger.receive(gift(1_000_000)))
+  ledger.receive(gift(249_999))
+  expect statements.premature(ledger, 0) == []
+
+  ledger.receive(gift(1))
+  expect statements.premature(ledger, 0) == [Statement { topic: :raised, figure: 2_500_000 }]
+}

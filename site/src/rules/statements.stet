@@ -104,7 +104,8 @@ pub fn supported(ledger: Ledger, now: Minute) -> List<Statement> {
   found
 }
 
-// The milestones that would be passed if the pending payments cleared.
+// The milestones in money raised and in donors that the pending gifts and their matches would pass.
+// A bonus that they'd unlock isn't counted.
 pub fn premature(ledger: Ledger, now: Minute) -> List<Statement> {
   claim every statement in result { not statement.is_true(ledger, now) }
 

@@ -1,6 +1,7 @@
 import ../rules/figures
 import ../rules/offers { Match }
 import ../rules/samples { matching }
+import ../words/offer_words
 import ./scripts { Script }
 
 expect booking_times(day.length - 90) == [day.length - 60, day.length - 30]
@@ -38,4 +39,21 @@ test "nothing is suggested once the only offer is wholly claimed" {
   rehearsal = Rehearsal(Script { seed: 1, offers: [large_gifts], now: day.at_hour(18) })
   expect figures.owed(rehearsal.ledger, 0) == large_gifts.cap
   expect best(rehearsal) is none
+}
+
+type FewOffers = List<Offer> where it.size <= 3
+
+test "any offers can be forecast and worded, and no move gains more than is left" (
+  seed: Int,
+  offered: FewOffers,
+  now: Minute,
+) {
+  rehearsal = Rehearsal(Script { seed, offers: offered, now })
+  ledger = rehearsal.ledger
+  for id, forecast in forecasts.for_offers(ledger, [], now) {
+    expect not offer_words.verdict(offered[id], forecast).headline.is_empty()
+  }
+
+  left = offered.sum(offer => Int(offer.cap)) - figures.matched(ledger)
+  expect (best(rehearsal)?.gain else 0) <= left
 }

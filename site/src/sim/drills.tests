@@ -12,3 +12,8 @@ test "each drill picks the gifts that it names" {
   ]
   expect Drill.all.map(drill => drill.targets(given)) == [[0], [3, 0], [1], [4, 1]]
 }
+
+test "stolen cards fail the latest 25 confirmed gifts" {
+  given = List.filled(30, Gift { ..gift(100), status: :confirmed })
+  expect Drill.stolen_cards.targets(given) == List.filled_by(25, i => Size(29 - i))
+}
