@@ -14,6 +14,17 @@ It's written in Stet, whose pages are experimental. It has only been tried in Ch
     stet prove
     stet release        # writes the site to site/dist
 
+## Questions for the owner
+
+Each of these is how the page works today, and each could hurt someone.
+
+- **Should a first-time donor's second gift be matched as first-time?** It is, so a sponsor who meant "first gifts" pays for the same person again. The alternative is to match only their earliest gift that hasn't failed.
+- **Should a closed offer pass released money on?** It does, so its sponsor pays for gifts that were told the cap had been reached. The alternative is to return the money once the offer has closed.
+- **Should a bonus show in the download and in a failure's record?** It's in neither, since it belongs to no one gift. So the download's columns fall short of the total raised by any bonus, and a chargeback that locks a bonus again reports only that gift's own match. The alternative is a row and a sentence for each bonus.
+- **Should changing one offer keep the other offers' extensions and announcements?** Saving the form undoes them all, as it warns, even if nothing was changed. The alternative is to undo only that offer's.
+- **Should the Announcements tab show every milestone that waits on a payment?** It shows those for money raised and for donors, and counts no bonus that's about to unlock. The alternative is to add first-time donors, offers and bonuses.
+- **Is it enough that the latest save wins?** If two tabs save within a few milliseconds, one's move can be lost, and a browser that's killed can lose its last minute. A half-typed offer is lost if another tab changes the offers or starts the day. The alternative is to let only one tab make changes.
+
 ## Where the brief was silent
 
 The owner may want to decide these differently.
@@ -43,6 +54,7 @@ These hold after any sequence of gifts, payments and moves by staff.
 - A failed gift releases exactly the match that it held, holds none afterward, and is never confirmed. No more than that match is passed on, and no other gift loses a cent.
 - A sponsor owes only the match on confirmed gifts. A bonus is owed just when enough different people have confirmed gifts from its hours.
 - An offer can be extended just once, before it closes, by an hour or until midnight if that's sooner. That changes its closing time, and nothing else in the ledger.
+- The offer form accepts just the offers that are complete, and passes on the cap, the hours and every term that its fields hold.
 
 **Announcements**
 
@@ -50,7 +62,7 @@ These hold after any sequence of gifts, payments and moves by staff.
 - The counts of donors and of first-time donors are exactly the different people who have such a confirmed gift.
 - What's left to match is the cap, less what's owed and what's held, and is nothing outside the offer's hours. A qualifying gift that's made next is matched up to that figure. A call to action records the closing time that the offer had when it went out.
 - A statement is published only if those figures support it at that moment. An offer is called unlocked only when all of it is owed.
-- The drafts are exactly the highest milestone that's been reached on each topic, less those that have already been announced.
+- The drafts are exactly the highest milestone that's been reached on each topic, less any that an uncorrected post has already reached. The same goes for calls to action, one for each offer.
 - An uncorrected milestone is flagged just when the figures don't support it, and its correction records the confirmed figure and the time. A post's figure and time never change, and nor do its correction's.
 
 **Moves, reloading and going back**
@@ -64,21 +76,22 @@ These hold after any sequence of gifts, payments and moves by staff.
 
 - They cover calls that return. None says that the page can't panic or run out of memory.
 - `stet prove` lists as assumed that `after_minute` and `after_move` return. Those two are how the proof of replaying names a step that the page has already taken: each runs that step on a copy. The claims about matching and announcements assume nothing.
-- They take each gift's donor number and first-time mark as given.
-- They end at values. room.stet, which calls the rules and saves, has no claims, and nor do the words and the views.
+- The claim about starting over assumes Stet's experimental model of a page. It covers the one function that starts over, and not going back or changing the offers.
+- They take each gift's donor number and first-time mark as given, and whether its payment has cleared. They also take each rate's percentage as given, so only tests tie "$3 per $1" to 300%.
+- Otherwise they end at values. room.stet, which calls the rules and saves, has no claims, and nor do the words and the views.
 
 ## What's only tested
 
 - The wording of announcements and corrections, their order, and which milestones are shown as waiting on pending payments.
-- That the page saves after a change, that its tabs follow each other, and that its button goes back sixty minutes.
+- That the page saves after a change, that its tabs follow each other and hand over the clock, and that its button goes back sixty minutes.
 - The simulation, including when each payment settles, the drills, and telling whether an appeal has gone out.
-- The offer form, though it's proved to pass on the cap and the hours that its fields hold.
-- The forecast. It never sees the day's seed, and over 100 simulated days its ranges hold about eight times in ten. The suggestions look one move ahead, so they may miss the best plan.
+- That each of the offer form's controls sets its own field, and that the form opens with the offer's terms.
+- The forecast. It never sees the day's seed, and stays between what's owed and what could still be. Over 100 simulated days with the usual offers, its ranges hold about eight times in ten. The suggestions look one move ahead, so they may miss the best plan.
 - What the page shows. Page tests compare its totals, offers, charts and download with a separate reckoning of the same gifts.
 
 ## What's checked as it runs
 
-A save is checked as it's read. If a time or an amount in it is out of range, the page starts a fresh day. Its moves are then made again by the proved rules, and any that they refuse is dropped.
+A save is checked as it's read. If a time or an amount in it is out of range, the page starts a fresh day, and doesn't say why. Its moves are then made again by the proved rules, and any that they refuse is dropped.
 
 ## The code
 
