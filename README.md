@@ -19,7 +19,7 @@ It's written in Stet, whose pages are experimental. It has only been tried in Ch
 Each of these is how the page works today, and each could hurt someone.
 
 - **Should a first-time donor's second gift be matched as first-time?** It is, so a sponsor who meant "first gifts" pays for the same person again. The alternative is to match only their earliest gift that hasn't failed.
-- **Should a closed offer pass released money on?** It does, so its sponsor pays for gifts that were told the cap had been reached. The alternative is to return the money once the offer has closed.
+- **Should a closed offer pass released money on?** It does, so its sponsor can pay for gifts that were past the cap when it closed. The alternative is to return the money once the offer has closed.
 - **Should a bonus show in the download and in a failure's record?** It's in neither, since it belongs to no one gift. So the download's columns fall short of the total raised by any bonus, and a chargeback that locks a bonus again reports only that gift's own match. The alternative is a row and a sentence for each bonus.
 - **Should changing one offer keep the other offers' extensions and announcements?** Saving the form undoes them all, as it warns, even if nothing was changed. The alternative is to undo only that offer's.
 - **Should the Announcements tab show every milestone that waits on a payment?** It shows those for money raised and for donors, and counts no bonus that's about to unlock. The alternative is to add first-time donors, offers and bonuses.
