@@ -30,3 +30,36 @@ pub fn run_drill(tab: BrowserTab, title: Str) {
   tab.click(title)
   open_desk(tab, "Announcements")
 }
+
+// Adds an all-day bonus.
+pub fn add_bonus(tab: BrowserTab, sponsor: Str, dollars: Int, donors: Int) {
+  tab.click("Add an offer")
+  tab.type("Sponsor", sponsor)
+  tab.type("Kind", "Bonus at a number of donors")
+  tab.type("Total in dollars", "{dollars}")
+  tab.type("Donors needed", "{donors}")
+  tab.click("Save")
+}
+
+// Opens the page, adds a bonus of $1,000 from Early Birds, and skips to an hour.
+pub fn open_with_early_birds(donors: Int, hour: Int) -> BrowserTab {
+  tab = open_tab("/")
+  add_bonus(tab, "Early Birds", 1_000, donors)
+  skip_hours(tab, hour - 6)
+  tab
+}
+
+// Finds a gift in the ledger, and opens it.
+pub fn open_gift(tab: BrowserTab, number: Int, donor: Str) {
+  tab.type("Search", donor)
+  wait(1s)
+  tab.click("Gift {number}, from {donor}")
+}
+
+pub fn charge_back(tab: BrowserTab, number: Int, donor: Str) {
+  open_gift(tab, number, donor)
+  tab.click("Charge it back")
+  tab.click("Close")
+}
+
+pub fn total_raised(tab: BrowserTab) -> Text { tab.texts(css(".raised dd"))[0] }

@@ -1,6 +1,8 @@
 import test_tabs { css }
 import ../reckoning { reckon }
-import ../steps { open_at, open_desk }
+import ../steps {
+  add_bonus, charge_back, open_at, open_desk, open_with_early_birds, skip_hours, total_raised,
+}
 
 with test_tabs
 
@@ -60,4 +62,76 @@ test "the latest failure heads the list, with the match that it released" {
   notes = tab.texts(css(".failure small"))
   expect notes.first() == "Charged back at 1:00 pm. Released $250."
   expect notes.last() == "Declined at 6:38 am. Released $5."
+}
+
+const took_back = "That took back the $1,000 bonus from Early Birds."
+
+test "only the failure that cost a bonus names it, even once it's earned again" {
+  tab = open_with_early_birds(donors: 9, hour: 7)
+  expect total_raised(tab) == "$1,652.25"
+
+  charge_back(tab, 10, "Noor Vance")
+  expect total_raised(tab) == "$637.25"
+
+  open_desk(tab, "Failures")
+  tab.click("Chargeback")
+  expect tab.is_visible("1 payment failed. Released $50.")
+  records: List<Text> = [
+    "Charged back at 7:00 am. Released $50.",
+    "Charged back at 7:00 am. Released $5. {took_back}",
+    "Declined at 6:38 am. Released $5.",
+  ]
+  expect tab.texts(css(".failure small")) == records
+
+  skip_hours(tab, 1)
+  expect total_raised(tab) == "$2,288.49" and tab.texts(css(".totals dd"))[4] == "19"
+  expect tab.texts(css(".failure small")) == records
+
+  tab.reload()
+  open_desk(tab, "Failures")
+  expect tab.texts(css(".failure small")) == records
+}
+
+test "a drill names the bonus that it took back, and so does just one of its records" {
+  tab = open_with_early_birds(donors: 9, hour: 7)
+  open_desk(tab, "Failures")
+  tab.click("Stolen cards")
+  expect tab.is_visible("9 payments failed. Released $290.75. {took_back}")
+  expect tab.texts(css(".failure button"))[8] == "$10 from Noor Vance"
+  expect tab.texts(css(".failure small")).map(text => text.contains("bonus"))
+    == List.filled_by(10, row => row == 8)
+}
+
+test "a bonus is lost only with a donor's last confirmed gift" {
+  tab = open_with_early_birds(donors: 69, hour: 10)
+  expect tab.texts(css(".totals dd"))[4] == "69"
+
+  open_desk(tab, "Failures")
+  charge_back(tab, 55, "Hana Kowalski")
+  expect not tab.texts(css(".failure small")).any(text => text.contains("bonus"))
+  expect total_raised(tab) == "$11,103.05"
+
+  charge_back(tab, 26, "Hana Kowalski")
+  expect tab.texts(css(".failure small"))[0].ends_with(". {took_back}")
+  expect total_raised(tab) == "$9,953.05"
+}
+
+test "bonuses are named in the offers' order, even by a gift that held no match" {
+  tab = open_at(6)
+  for sponsor in ["Alder & Finch", "Okafor Family Fund"] {
+    tab.click("Change {sponsor}")
+    tab.click("Remove")
+  }
+
+  add_bonus(tab, "Larks", 20, donors: 2)
+  add_bonus(tab, "Wrens", 30, donors: 9)
+  add_bonus(tab, "Early Birds", 1_000, donors: 9)
+  skip_hours(tab, 1)
+  open_desk(tab, "Failures")
+  tab.click("Stolen cards")
+  both = "That took back the $30 bonus from Wrens. {took_back}"
+  expect tab.texts(css(".failure small"))[8] == "Charged back at 7:00 am. No match was held. {both}"
+  expect tab.is_visible(
+    "9 payments failed. No match was held. That took back the $20 bonus from Larks. {both}"
+  )
 }

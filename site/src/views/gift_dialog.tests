@@ -1,6 +1,6 @@
 import test_tabs { css }
 import ../reckoning { reckon }
-import ../steps { open_at }
+import ../steps { open_at, open_gift, open_with_early_birds }
 
 with test_tabs
 
@@ -30,4 +30,19 @@ test "a gift explains its match, and a chargeback releases just that" {
   expect tab.texts(css(".progress strong"))[..4] == sums.owed.map(money.with_cents)
   expect tab.texts(css(".raised dd"))[0] == money.with_cents(sums.given + sums.owed.sum())
   expect tab.texts(css("tbody tr:first-child .badge")) == ["Failed"]
+}
+
+test "the gift that cost a bonus says so beside that sponsor, and no other gift does" {
+  tab = open_with_early_birds(donors: 9, hour: 7)
+  no_match = "A bonus counts people, and matches no gift."
+  open_gift(tab, 10, "Noor Vance")
+  tab.click("Charge it back")
+  expect tab.texts(css("dialog .sponsor-0 small")) == ["Released $5."]
+  expect tab.texts(css("dialog li small"))[4..]
+    == [no_match, "That took back the $1,000 bonus from Early Birds."]
+
+  tab.click("Close")
+  open_gift(tab, 4, "Noor Patel")
+  tab.click("Charge it back")
+  expect tab.texts(css("dialog li small"))[4..] == [no_match, no_match]
 }
