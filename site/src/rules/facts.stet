@@ -47,6 +47,11 @@ pub spec fn owed(ledger: Ledger, offer: Int) -> Int {
   }
 }
 
+pub spec fn is_owed_bonus(ledger: Ledger, offer: Int) -> Bool {
+  promised = ledger.pools.get(offer)?.offer else return false
+  promised.terms is :bonus(_) and owed(ledger, offer) > 0
+}
+
 pub spec fn matched(ledger: Ledger) -> Int {
   range_list(0, ledger.pools.size).sum(offer => owed(ledger, offer))
 }

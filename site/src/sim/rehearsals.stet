@@ -2,6 +2,7 @@
 // moves.
 import ../rules/bulletin { Bulletin, Post }
 import ../rules/day { Minute }
+import ../rules/facts
 import ../rules/figures
 import ../rules/gifts { Gift }
 import ../rules/ledger { Ledger, Release, is_same_deal, is_unwound }
@@ -16,7 +17,14 @@ part replays
 pub const extension_minutes = 60
 pub const minutes_per_sample = 5
 
-pub data Failure { gift: Size, minute: Minute, is_chargeback: Bool, releases: List<Release> }
+pub data Failure {
+  gift: Size,
+  minute: Minute,
+  is_chargeback: Bool,
+  releases: List<Release>,
+  // The bonuses that it took back, in the offers' order.
+  lost_bonuses: List<Size> = [],
+}
 
 // The confirmed figures as they stood at one time.
 pub data Sample { minute: Minute, given: Int, matched: Int }
@@ -35,6 +43,10 @@ pub type Rehearsal {
   // So no gift stands in the way of extending an offer that's still open.
   claim every gift in @ledger.gifts { gift.minute < @script.now }
   claim every turn in @script.turns { turn.minute <= @script.now }
+  // A failure's record never changes, even if a bonus that it took back is earned again.
+  claim every method {
+    @failures.size >= old @failures.size and every id, was in old @failures { @failures[id] == was }
+  }
   // Nothing happens in a rehearsal that playing its script wouldn't do again.
   claim every pub method {
     if (old self).is_replayable() { @is_replayable() }
@@ -195,6 +207,7 @@ pub spec fn has_made(was: Rehearsal, now: Rehearsal, move: Move) -> Bool {
       }
       and now.failures.last() is some(failure)
       and failure.gift == id
+      and names_lost_bonuses(failure, was.ledger, now.ledger)
       and failure.releases.size == now.ledger.pools.size == was.ledger.pools.size
       and every i, pool in was.ledger.pools {
         is_unwound(pool, now.ledger.pools[i], id, failure.releases[i])
@@ -249,7 +262,14 @@ pub fn Rehearsal.extension(self, offer: Size) -> Minute? {
   min(closes + extension_minutes, day.length)
 }
 
+// Every failure goes through here, whether or not staff caused it.
 fn Rehearsal.fail_gift(edit self, id: Size) -> Bool {
+  claim if result {
+    @failures.last() is some(failure)
+      and names_lost_bonuses(failure, old @ledger, @ledger)
+      and explains_the_fall(failure, old @ledger, @ledger)
+  }
+
   status = @ledger.gifts.get(id)?.status else return false
   if status == :failed { return false }
   releases = @ledger.fail_gift(id)
@@ -261,4 +281,20 @@ fn Rehearsal.fail_gift(edit self, id: Size) -> Bool {
   })
 
   true
+}
+
+// It names a bonus just when the bonus was owed before it and isn't after it.
+pub spec fn names_lost_bonuses(failure: Failure, was: Ledger, now: Ledger) -> Bool {
+  named = failure.lost_bonuses
+  (every offer: Size {
+    named.has(offer) == (facts.is_owed_bonus(was, offer) and not facts.is_owed_bonus(now, offer))
+  }) and every i in 1..named.size { named[i - 1] < named[i] }
+}
+
+// No sponsor's money leaves the total unless the record accounts for it.
+spec fn explains_the_fall(failure: Failure, was: Ledger, now: Ledger) -> Bool {
+  every offer, release in failure.releases {
+    failure.lost_bonuses.has(offer)
+      or facts.owed(was, offer) - facts.owed(now, offer) <= release.cents
+  }
 }
