@@ -30,6 +30,19 @@ pub fn owed(ledger: Ledger, offer: Size) -> Int {
   }
 }
 
+// The bonuses that are owed, in the offers' order.
+pub fn owed_bonuses(ledger: Ledger) -> List<Size> {
+  claim every offer: Size { result.has(offer) == facts.is_owed_bonus(ledger, offer) }
+  claim facts.is_in_offer_order(result)
+
+  var found = List<Size>()
+  for offer, pool in ledger.pools {
+    if pool.offer.terms is :bonus(_) and owed(ledger, offer) > 0 { found.push(offer) }
+  }
+
+  found
+}
+
 // What's set aside from an offer for payments that are still pending.
 pub fn held(ledger: Ledger, offer: Size) -> Int {
   require offer < ledger.pools.size

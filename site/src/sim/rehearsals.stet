@@ -23,7 +23,7 @@ pub data Failure {
   is_chargeback: Bool,
   releases: List<Release>,
   // The bonuses that it took back, in the offers' order.
-  lost_bonuses: List<Size> = [],
+  lost_bonuses: List<Size>,
 }
 
 // The confirmed figures as they stood at one time.
@@ -272,12 +272,14 @@ fn Rehearsal.fail_gift(edit self, id: Size) -> Bool {
 
   status = @ledger.gifts.get(id)?.status else return false
   if status == :failed { return false }
+  bonuses = figures.owed_bonuses(@ledger)
   releases = @ledger.fail_gift(id)
   @failures.push(Failure {
     gift: id,
     minute: @now(),
     is_chargeback: status == :confirmed,
     releases,
+    lost_bonuses: bonuses.filter(offer => figures.owed(@ledger, offer) == 0),
   })
 
   true
@@ -285,10 +287,10 @@ fn Rehearsal.fail_gift(edit self, id: Size) -> Bool {
 
 // It names a bonus just when the bonus was owed before it and isn't after it.
 pub spec fn names_lost_bonuses(failure: Failure, was: Ledger, now: Ledger) -> Bool {
-  named = failure.lost_bonuses
-  (every offer: Size {
-    named.has(offer) == (facts.is_owed_bonus(was, offer) and not facts.is_owed_bonus(now, offer))
-  }) and every i in 1..named.size { named[i - 1] < named[i] }
+  facts.is_in_offer_order(failure.lost_bonuses) and every offer: Size {
+    failure.lost_bonuses.has(offer)
+      == (facts.is_owed_bonus(was, offer) and not facts.is_owed_bonus(now, offer))
+  }
 }
 
 // No sponsor's money leaves the total unless the record accounts for it.

@@ -4,7 +4,7 @@ import ../room
 import ../rules/money
 import ../sim/drills { Drill }
 import ../sim/rehearsals { Failure }
-import ../words/gift_words { donor_name, release_text }
+import ../words/gift_words { donor_name, lost_bonus_text, release_text }
 import ./gift_dialog { failure_text }
 
 const most_listed = 30
@@ -52,7 +52,7 @@ fn run(drill: Drill) {
   for id in drill.targets(room.rehearsal.ledger.gifts) { room.make(:fail_gift(id)) }
   caused = room.rehearsal.failures[earlier..]
   toasts.show(
-    "{caused.size.with_noun("payment", "payments")} failed. {released_text(caused)}",
+    "{caused.size.with_noun("payment", "payments")} failed. {cost_text(caused)}",
     kind: :warning,
   )
 }
@@ -64,8 +64,17 @@ view Unwound(failure: Failure) {
     <button class="link" on.click={room.inspect(failure.gift)}>
       "{money.exact(gift.cents)} from {donor_name(gift.donor)}"
     </button>
-    <small>"{failure_text(failure)}. {released_text([failure])}"</small>
+    <small>"{failure_text(failure)}. {cost_text([failure])}"</small>
   </li>
+}
+
+fn cost_text(failures: [Failure]) -> Text {
+  var text = released_text(failures)
+  for offer in failures.flat_map(failure => failure.lost_bonuses).sorted() {
+    text.add(" {lost_bonus_text(room.rehearsal.script.offers[offer])}")
+  }
+
+  text
 }
 
 fn released_text(failures: [Failure]) -> Text {

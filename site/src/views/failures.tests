@@ -76,7 +76,7 @@ test "only the failure that cost a bonus names it, even once it's earned again" 
   open_desk(tab, "Failures")
   tab.click("Chargeback")
   expect tab.is_visible("1 payment failed. Released $50.")
-  records: List<Text> = [
+  var records: List<Text> = [
     "Charged back at 7:00 am. Released $50.",
     "Charged back at 7:00 am. Released $5. {took_back}",
     "Declined at 6:38 am. Released $5.",
@@ -84,6 +84,7 @@ test "only the failure that cost a bonus names it, even once it's earned again" 
   expect tab.texts(css(".failure small")) == records
 
   skip_hours(tab, 1)
+  records.insert(0, "Declined at 7:22 am. Released $10.")
   expect total_raised(tab) == "$2,288.49" and tab.texts(css(".totals dd"))[4] == "19"
   expect tab.texts(css(".failure small")) == records
 

@@ -5,7 +5,7 @@ import ../rules/day
 import ../rules/gifts { Gift, Status }
 import ../rules/money
 import ../sim/rehearsals { Failure }
-import ../words/gift_words { donor_name, reason, release_text }
+import ../words/gift_words { donor_name, lost_bonus_text, reason, release_text }
 
 pub view GiftDialog(id: Size) {
   gift = room.rehearsal.ledger.gifts.get(id) else return
@@ -44,6 +44,8 @@ view Shares(id: Size, gift: Gift, failure: read Failure?) {
           <small>
             if failure?.releases.get(offer) is some(release) and release.cents > 0 {
               {release_text(release.cents, release.passed_on)}
+            } else if failure is some(failed) and failed.lost_bonuses.any(lost => lost == offer) {
+              {lost_bonus_text(pool.offer)}
             } else {
               {reason(pool.offer, gift, pool.shares[id])}
             }

@@ -46,3 +46,7 @@ pub fn release_text(cents: Int, passed_on: Int) -> Text {
   part = if passed_on == cents { "all of it" } else { money.exact(passed_on) }
   "{released}, and {part} went to gifts that the cap had cut short."
 }
+
+pub fn lost_bonus_text(bonus: Offer) -> Text {
+  "That took back the {money.exact(bonus.cap)} bonus from {bonus.sponsor}."
+}
