@@ -1,6 +1,6 @@
-import test_tabs { css, wait }
+import test_tabs { BrowserTab, css, wait }
 import ../reckoning { pledges_before, reckon }
-import ../steps { open_at }
+import ../steps { charge_back, open_at, open_desk, open_with_early_birds, skip_hours }
 
 with test_tabs
 
@@ -27,6 +27,37 @@ test "the download has every gift, and its columns add up to each sponsor's tota
   for offer, owed in sums.owed {
     expect lines[1..].sum(line => cents_in(line[6 + offer])) == owed
   }
+}
+
+fn download(tab: BrowserTab) -> Text {
+  tab.click("Download CSV")
+  tab.downloads().last()?.text() else panic("nothing was downloaded")
+}
+
+fn confirmed_total(text: Str) -> Int {
+  csv.rows(text, ',')
+    .filter(line => line[5] == "confirmed")
+    .sum(line => cents_in(line[4]) + line[6..].sum(cell => cents_in(cell)))
+}
+
+test "the download has a row for a bonus while it's owed, and adds up to the total raised" {
+  tab = open_with_early_birds(donors: 9, hour: 7)
+  bonus_row = ",,,Bonus,0.00,confirmed,0.00,0.00,0.00,0.00,0.00,1000.00"
+  owed = download(tab)
+  expect confirmed_total(owed) == 165_225
+  expect owed.lines()[0].ends_with(",Marlowe Trust,The Board,Early Birds")
+  expect owed.lines()[10..]
+    == ["10,6:45 am,30212,Noor Vance,10.00,confirmed,5.00,0.00,0.00,0.00,0.00,0.00", bonus_row]
+
+  charge_back(tab, 10, "Noor Vance")
+  lost = download(tab)
+  expect confirmed_total(lost) == 63_725 and not lost.contains("Bonus")
+
+  open_desk(tab, "Failures")
+  tab.click("Chargeback")
+  skip_hours(tab, 1)
+  regained = download(tab)
+  expect confirmed_total(regained) == 228_849 and regained.lines().last() == bonus_row
 }
 
 fn cents_in(cell: Str) -> Int { Dollars.read(cell)?.units else panic("not an amount") }
