@@ -6,6 +6,7 @@ import icons { Icon }
 import extra/data_table { DataTable, column }
 import ../room
 import ../rules/day { Minute }
+import ../rules/downloads
 import ../rules/gifts { Status }
 import ../rules/ledger { Ledger }
 import ../rules/money { Dollars }
@@ -113,14 +114,15 @@ fn spreadsheet(ledger: Ledger) -> Text {
   headings: List<Text> = ["Gift", "Time", "Donor number", "Donor", "Amount", "Payment"]
   var out = csv.Writer.for_people(',')
   out.write_row(headings + matches.map(pool => pool.offer.sponsor))
-  for id, gift in ledger.gifts {
+  for row in downloads.rows(ledger) {
+    (id, gift) = (row.gift, ledger.gifts[row.gift])
     cells: List<Text> = [
       "{id + 1}",
       day.clock_time(gift.minute),
       "{gift.donor}",
       donor_name(gift.donor),
-      Dollars.units(gift.cents).text(),
-      gift.status.name,
+      Dollars.units(row.cents).text(),
+      row.status.name,
     ]
     out.write_row(cells + matches.map(pool => Dollars.units(pool.shares[id]).text()))
   }

@@ -1,5 +1,8 @@
 import test_tabs { BrowserTab, css, wait }
 import ../reckoning { pledges_before, reckon }
+import ../rules/figures
+import ../rules/offers { Offer }
+import ../rules/samples { bonus, matching }
 import ../steps { charge_back, open_at, open_desk, open_with_early_birds, skip_hours }
 
 with test_tabs
@@ -58,6 +61,37 @@ test "the download has a row for a bonus while it's owed, and adds up to the tot
   skip_hours(tab, 1)
   regained = download(tab)
   expect confirmed_total(regained) == 228_849 and regained.lines().last() == bonus_row
+}
+
+type Few = Int where 1 <= it <= 3
+data Offered { sponsor: Text, cap: u8, donors_needed: Few? }
+data Given { donor: Few, cents: u8, status: Status }
+
+test "any ledger's download adds up, column by column" (
+  offered: List<Offered>,
+  given: List<Given>,
+) {
+  var ledger = Ledger(offered.map(it => {
+    cap = Int(it.cap) + 1
+    offer = if it.donors_needed is some(donors) { bonus(cap, donors) } else { matching(cap) }
+    Offer { ..offer, sponsor: it.sponsor }
+  }))
+
+  for it in given {
+    id = ledger.receive(samples.gift(it.cents, donor: it.donor))
+    if it.status != :pending { ledger.confirm(id) }
+    if it.status == :failed { ledger.fail_gift(id) }
+  }
+
+  text = spreadsheet(ledger)
+  expect confirmed_total(text) == figures.raised(ledger)
+
+  lines = csv.rows(text, ',')
+  expect lines.all(line => line.size == 6 + offered.size)
+  confirmed = lines.filter(line => line[5] == "confirmed")
+  for offer in 0..offered.size {
+    expect confirmed.sum(line => cents_in(line[6 + offer])) == figures.owed(ledger, offer)
+  }
 }
 
 fn cents_in(cell: Str) -> Int { Dollars.read(cell)?.units else panic("not an amount") }
