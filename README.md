@@ -20,7 +20,6 @@ Each of these is how the page works today, and each could hurt someone.
 
 - **Should a first-time donor's second gift be matched as first-time?** It is, so a sponsor who meant "first gifts" pays for the same person again. The alternative is to match only their earliest gift that hasn't failed.
 - **Should a closed offer pass released money on?** It does, so its sponsor can pay for gifts that were past the cap when it closed. The alternative is to return the money once the offer has closed.
-- **Should a bonus show in the download?** It doesn't, since it belongs to no one gift. So the download's columns fall short of the total raised by any bonus. The alternative is a row for each bonus.
 - **Should changing one offer keep the other offers' extensions and announcements?** Saving the form undoes them all, as it warns, even if nothing was changed. The alternative is to undo only that offer's.
 - **Should the Announcements tab show every milestone that waits on a payment?** It shows those for money raised and for donors, and counts no bonus that's about to unlock. The alternative is to add first-time donors, offers and bonuses.
 - **Is it enough that the latest save wins?** If two tabs save within a few milliseconds, one's move can be lost, and a browser that's killed can lose its last minute. A half-typed offer is lost if another tab changes the offers or starts the day. The alternative is to let only one tab make changes.
@@ -36,6 +35,7 @@ The owner may want to decide these differently.
 - **An offer's hours** include its opening minute and not its closing one. What counts is when a gift was made, and not when it cleared.
 - **A bonus is all or nothing,** and a chargeback that takes it below its target locks it again.
 - **A failure that takes a bonus back says so,** in its record, in its gift's dialog and in a drill's message, with a sentence for each bonus in the offers' order. Only the failure that crossed the line says it, and it still does if the bonus is earned again. "Released" is just the gift's own match.
+- **The download has a column for every offer,** in the offers' order, and a gift has 0.00 under a bonus. After the gifts, each bonus that's owed at that moment has a confirmed row, with "Bonus" as its donor and its total in its own column.
 - **A sponsor extends once,** by up to an hour, if it's asked before closing. Other changes to offers have to be made before the day starts.
 - **Milestones** come at each $25,000 raised, each 100 donors or first-time donors, and each offer that's wholly claimed.
 - **If a chargeback undoes a published milestone,** the page flags it and drafts a correction. Once that's out, the milestone can be announced again if it's regained.
@@ -55,6 +55,7 @@ These hold after any sequence of gifts, payments and moves by staff.
 - A failed gift releases exactly the match that it held, holds none afterward, and is never confirmed. No more than that match is passed on, and no other gift loses a cent.
 - A sponsor owes only the match on confirmed gifts. A bonus is owed just when enough different people have confirmed gifts from its hours.
 - A failure's record lists a bonus just when it was owed before the failure and isn't after it. No other sponsor's total falls by more than the match that the record says was released, and a record never changes.
+- In the download's confirmed rows, each sponsor's column adds up to exactly what that sponsor owes, and those columns and the amounts add up to exactly the total raised.
 - An offer can be extended just once, before it closes, by an hour or until midnight if that's sooner. That changes its closing time, and nothing else in the ledger.
 - The offer form accepts just the offers that are complete, and passes on the cap, the hours and every term that its fields hold.
 
@@ -86,6 +87,7 @@ These hold after any sequence of gifts, payments and moves by staff.
 
 - The wording of announcements and corrections, their order, and which milestones are shown as waiting on pending payments.
 - The sentences that a failure's record becomes, in the Failures tab, the gift's dialog and a drill's message.
+- The order of the download's rows, and writing them out as CSV. Tests read the file back, and add it up for generated offers and gifts.
 - That the page saves after a change, that its tabs follow each other and hand over the clock, and that its button goes back sixty minutes.
 - The simulation, including when each payment settles, the drills, and telling whether an appeal has gone out.
 - That each of the offer form's controls sets its own field, and that the form opens with the offer's terms.
@@ -100,7 +102,7 @@ A save is checked as it's read. If a time or an amount in it is out of range, th
 
 | In site/src | |
 |-|-|
-| rules/ | Offers, the ledger and announcements, with their claims. Start at ledger.stet. facts.stet says what each figure means, and harms.stet what an announcement must never do. |
+| rules/ | Offers, the ledger, its download and announcements, with their claims. Start at ledger.stet. facts.stet says what each figure means, and harms.stet what an announcement must never do. |
 | sim/ | The simulated donors, the rehearsal, the forecast and the advice. replays.stet proves reloading and going back. |
 | words/ | The sentences that describe offers, gifts and announcements |
 | room.stet | The page's state and its clock |

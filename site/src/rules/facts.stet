@@ -54,7 +54,9 @@ pub spec fn is_owed_bonus(ledger: Ledger, offer: Int) -> Bool {
 
 // Each of these offers comes after the one before, so none is listed twice.
 pub spec fn is_in_offer_order(listed: [Size]) -> Bool {
-  every later in 0..listed.size { every i in 0..later { listed[i] < listed[later] } }
+  every later in 0..listed.size {
+    every i in 0..later { listed[i] < listed[later] }
+  }
 }
 
 pub spec fn matched(ledger: Ledger) -> Int {

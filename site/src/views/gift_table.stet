@@ -108,23 +108,20 @@ fn rows(ledger: Ledger) -> List<GiftRow> {
   })
 }
 
-// A bonus has no column, since it belongs to no one gift.
 fn spreadsheet(ledger: Ledger) -> Text {
-  matches = ledger.pools.filter(pool => pool.offer.terms is :matching(_))
   headings: List<Text> = ["Gift", "Time", "Donor number", "Donor", "Amount", "Payment"]
   var out = csv.Writer.for_people(',')
-  out.write_row(headings + matches.map(pool => pool.offer.sponsor))
+  out.write_row(headings + ledger.pools.map(pool => pool.offer.sponsor))
   for row in downloads.rows(ledger) {
-    (id, gift) = (row.gift, ledger.gifts[row.gift])
-    cells: List<Text> = [
-      "{id + 1}",
-      day.clock_time(gift.minute),
-      "{gift.donor}",
-      donor_name(gift.donor),
-      Dollars.units(row.cents).text(),
-      row.status.name,
-    ]
-    out.write_row(cells + matches.map(pool => Dollars.units(pool.shares[id]).text()))
+    var cells: List<Text> = if row.gift is some(id) {
+      gift = ledger.gifts[id]
+      ["{id + 1}", day.clock_time(gift.minute), "{gift.donor}", donor_name(gift.donor)]
+    } else {
+      ["", "", "", "Bonus"]
+    }
+
+    cells.append([Dollars.units(row.cents).text(), row.status.name])
+    out.write_row(cells + row.shares.map(share => Dollars.units(share).text()))
   }
 
   out.take_text()

@@ -23,6 +23,7 @@ test "the download has every gift, and its columns add up to each sponsor's tota
   expect lines.size == pledges_before(day.length).size + 1
   expect lines[0][4..] == [
     "Amount", "Payment", "Alder & Finch", "Okafor Family Fund", "Tidewater Bank", "Marlowe Trust",
+    "The Board",
   ]
 
   sums = reckon(day.length)
@@ -88,6 +89,12 @@ test "any ledger's download adds up, column by column" (
 
   lines = csv.rows(text, ',')
   expect lines.all(line => line.size == 6 + offered.size)
+
+  // Each row after the gifts is one bonus, whose column comes later than the last one's.
+  columns = lines[1 + given.size..].map(line => line[6..].find_where(cell => cell != "0.00"))
+  expect columns.filter_map(it => it) == figures.owed_bonuses(ledger)
+    and columns.all(it => it is not none)
+
   confirmed = lines.filter(line => line[5] == "confirmed")
   for offer in 0..offered.size {
     expect confirmed.sum(line => cents_in(line[6 + offer])) == figures.owed(ledger, offer)
