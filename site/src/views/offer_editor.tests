@@ -1,6 +1,6 @@
-import test_tabs { css, role }
+import test_tabs { BrowserTab, css, role }
 import ../reckoning
-import ../steps { open_at, skip_hours }
+import ../steps { add_bonus, open_at, open_desk, skip_hours }
 
 with test_tabs
 
@@ -97,4 +97,79 @@ test "no more of an offer is forecast to go unused than was offered" {
   tab.type("Smallest gift", "6000")
   tab.click("Save")
   expect tab.texts(css(".sponsor-3 .verdict strong")) == ["About $1,250 will go unused"]
+}
+
+const alder_call = "As of 6:00 am, Alder & Finch has at least $12,000 left to match gifts until midnight: 50¢ per $1 for everyone, up to $250 a gift."
+const okafor_call = "As of 6:00 am, Okafor Family Fund has at least $16,000 left to match gifts until 2 pm: $2 per $1 for first-time donors."
+
+// Each offer's hours, and then the announcements that have gone out.
+fn plan_in(tab: BrowserTab) -> List<Text> {
+  open_desk(tab, "Announcements")
+  tab.texts(css(".offer .hours")) + tab.texts(css(".published p"))
+}
+
+fn change_total(tab: BrowserTab, sponsor: Str, dollars: Int) {
+  tab.click("Change {sponsor}")
+  tab.type("Total in dollars", "{dollars}")
+  tab.click("Save")
+}
+
+test "saving an offer unchanged, changing another and adding one all keep the plan" {
+  tab = open_at(6)
+  tab.click("Extend Tidewater Bank")
+  open_desk(tab, "Announcements")
+  tab.click(css(".draft:first-child button"))
+  hours: List<Text> = ["all day", "until 1 pm", "noon to 2 pm", "7 pm to 9 pm", "until 8 pm"]
+
+  for sponsor in ["Tidewater Bank", "Alder & Finch", "Marlowe Trust"] {
+    tab.click("Change {sponsor}")
+    tab.click("Save")
+    expect plan_in(tab) == hours + [alder_call]
+  }
+
+  change_total(tab, "Marlowe Trust", 9_000)
+  expect plan_in(tab) == hours + [alder_call]
+  expect tab.texts(css(".sponsor-3 .progress p")) == ["$0.00 of $9,000"]
+
+  add_bonus(tab, "Early Birds", 1_000, donors: 9)
+  expect plan_in(tab) == hours + ["all day", alder_call]
+}
+
+test "removing or changing an offer undoes only its own extension and announcement" {
+  tab = open_at(6)
+  tab.click("Extend Tidewater Bank")
+  tab.click("Extend Okafor Family Fund")
+  open_desk(tab, "Announcements")
+  for _ in 0..2 { tab.click(css(".draft:first-child button")) }
+  expect tab.texts(css(".published p")) == [okafor_call, alder_call]
+
+  tab.click("Change Alder & Finch")
+  tab.click("Remove")
+  kept: List<Text> = ["until 2 pm", "noon to 2 pm", "7 pm to 9 pm", "until 8 pm", okafor_call]
+  expect plan_in(tab) == kept
+
+  tab.reload()
+  expect plan_in(tab) == kept
+
+  tab.click("Skip an hour")
+  tab.click("Back an hour")
+  expect plan_in(tab) == kept
+
+  change_total(tab, "Okafor Family Fund", 8_000)
+  expect plan_in(tab) == ["until 1 pm", "noon to 2 pm", "7 pm to 9 pm", "until 8 pm"]
+  expect tab.is_visible("Extend Okafor Family Fund") and not tab.is_visible("Extend Tidewater Bank")
+  expect tab.texts(css(".draft p")) == [
+    "As of 6:00 am, Okafor Family Fund has at least $8,000 left to match gifts until 1 pm: $2 per $1 for first-time donors.",
+  ]
+}
+
+test "the form warns of what it undoes only for an offer that exists" {
+  tab = open_at(6)
+  tab.click("Add an offer")
+  expect tab.texts(css("dialog p")) == []
+
+  tab.click("Cancel")
+  tab.click("Change Marlowe Trust")
+  expect tab.texts(css("dialog p"))
+    == ["Changing or removing this offer undoes its own extension and announcements."]
 }
