@@ -1,9 +1,8 @@
 // The page's state: the rehearsal that's on screen, and the clock that runs it.
 import storage
 import ./rules/day
-import ./rules/offers { Offer }
 import ./sim/rehearsals { Rehearsal }
-import ./sim/scripts { Move, Script }
+import ./sim/scripts { Move, Revision, Script }
 import ./sim/forecasts { for_offers }
 
 pub table Speed | minutes_per_tick: Int {
@@ -91,7 +90,7 @@ pub fn skip_ahead(minutes: Int) {
 
 pub fn rewind(minutes: Int) { play(@rehearsal.script.rewound(max(@now - minutes, 0))) }
 
-pub fn change_offers(chosen: [Offer]) { play(@rehearsal.script.with_offers(chosen)) }
+pub fn revise_offers(revision: Revision) { play(@rehearsal.script.revised(revision)) }
 
 pub fn start_over(how: Restart) {
   fresh = @rehearsal.script.blank()

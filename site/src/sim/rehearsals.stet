@@ -7,12 +7,13 @@ import ../rules/figures
 import ../rules/gifts { Gift }
 import ../rules/ledger { Ledger, Release, is_same_deal, is_unwound }
 import ../rules/offers { Offer }
-import ../rules/statements { true_figure }
+import ../rules/statements { Statement, true_figure }
 import ./crowd { Pledge }
 import ./plan { Appeal, Booking, Prompt }
-import ./scripts { Move, Script, Turn }
+import ./scripts { Move, Revision, Script, Turn }
 
 part replays
+part revisions
 
 pub const extension_minutes = 60
 pub const minutes_per_sample = 5

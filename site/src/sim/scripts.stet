@@ -41,13 +41,34 @@ pub fn Script.rewound(self, to: Minute) -> Script {
   Script { ..self, turns: @turns.filter(turn => turn.minute == 0 or turn.minute < to), now: to }
 }
 
-// Goes back to the start with other offers. Only the appeals are kept, since the other moves name
-// offers by their positions.
-pub fn Script.with_offers(self, offered: [Offer]) -> Script {
-  claim result.offers == offered and result.now == 0 and result.seed == @seed
+// What the offer form can do to the list of offers.
+pub type Revision = add(Offer) | change(id: Size, offer: Offer) | remove(id: Size)
+
+pub fn Revision.fits(self, offered: [Offer]) -> Bool {
+  if self is :change(id, _) | :remove(id) { id < offered.size } else { true }
+}
+
+// Goes back to the start with one offer added, changed or removed. Only the appeals are kept.
+pub fn Script.revised(self, revision: Revision) -> Script {
+  require revision.fits(@offers)
+  claim result.now == 0 and result.seed == @seed
+  claim result.offers == match revision {
+    :add(offer) => @offers + [offer]
+    :change(id, offer) => @offers[..id] + [offer] + @offers[id + 1..]
+    :remove(id) => @offers[..id] + @offers[id + 1..]
+  }
+
   claim every turn: Turn {
-    result.turns.has(turn)
-      == (@turns.has(turn) and turn.minute == 0 and turn.move is :book(_) | :cancel(_))
+    if turn.move is :book(_) | :cancel(_) {
+      result.turns.has(turn) == (@turns.has(turn) and turn.minute == 0)
+    }
+  }
+
+  var offered = copy @offers
+  match revision {
+    :add(offer) => offered.push(offer)
+    :change(id, offer) => offered[id] = offer
+    :remove(id) => _ = offered.remove(id)
   }
 
   turns = @turns.filter(turn => turn.minute == 0 and turn.move is :book(_) | :cancel(_))

@@ -4,6 +4,7 @@ import ../room
 import ../rules/day { Minute }
 import ../rules/offer_forms { Kind, OfferForm, Problem }
 import ../rules/offers { Audience, Offer, Rate }
+import ../sim/scripts { Revision }
 
 // An id past the end of the offers adds a new one.
 pub view OfferEditor(id: Size, on.close) {
@@ -17,19 +18,11 @@ pub view OfferEditor(id: Size, on.close) {
       return
     }
 
-    var offered = copy room.rehearsal.script.offers
-    if id < offered.size { offered[id] = offer } else { offered.push(offer) }
-    finish(offered)
+    finish(if @existing is none { :add(offer) } else { :change(id, offer) })
   }
 
-  fn remove() {
-    var offered = copy room.rehearsal.script.offers
-    _ = offered.remove(id)
-    finish(offered)
-  }
-
-  fn finish(offered: List<Offer>) {
-    room.change_offers(offered)
+  fn finish(revision: Revision) {
+    room.revise_offers(revision)
     on.close()
   }
 
@@ -58,7 +51,9 @@ pub view OfferEditor(id: Size, on.close) {
       <p class="muted">"Changing the offers undoes any extensions and announcements."</p>
       <footer>
         if @existing is not none {
-          <button type="button" class="ghost remove" on.click={remove()}>"Remove"</button>
+          <button type="button" class="ghost remove" on.click={finish(:remove(id))}>
+            "Remove"
+          </button>
         }
         <button type="button" on.click={on.close()}>"Cancel"</button>
         <button class="primary">"Save"</button>
