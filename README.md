@@ -20,7 +20,6 @@ Each of these is how the page works today, and each could hurt someone.
 
 - **Should a first-time donor's second gift be matched as first-time?** It is, so a sponsor who meant "first gifts" pays for the same person again. The alternative is to match only their earliest gift that hasn't failed.
 - **Should a closed offer pass released money on?** It does, so its sponsor can pay for gifts that were past the cap when it closed. The alternative is to return the money once the offer has closed.
-- **Should changing one offer keep the other offers' extensions and announcements?** Saving the form undoes them all, as it warns, even if nothing was changed. The alternative is to undo only that offer's.
 - **Should the Announcements tab show every milestone that waits on a payment?** It shows those for money raised and for donors, and counts no bonus that's about to unlock. The alternative is to add first-time donors, offers and bonuses.
 - **Is it enough that the latest save wins?** If two tabs save within a few milliseconds, one's move can be lost, and a browser that's killed can lose its last minute. A half-typed offer is lost if another tab changes the offers or starts the day. The alternative is to let only one tab make changes.
 
@@ -37,6 +36,7 @@ The owner may want to decide these differently.
 - **A failure that takes a bonus back says so,** in its record, in its gift's dialog and in a drill's message, with a sentence for each bonus in the offers' order. Only the failure that crossed the line says it, and it still does if the bonus is earned again. "Released" is just the gift's own match.
 - **The download has a column for every offer,** in the offers' order, and a gift has 0.00 under a bonus. After the gifts, each bonus that's owed at that moment has a confirmed row, with "Bonus" as its donor and its total in its own column.
 - **A sponsor extends once,** by up to an hour, if it's asked before closing. Other changes to offers have to be made before the day starts.
+- **Changing or removing an offer undoes only its own extension and announcements.** Every other offer keeps its own, word for word, wherever it now stands in the list. Saving an offer unchanged, or adding one, undoes nothing, and appeals are always kept.
 - **Milestones** come at each $25,000 raised, each 100 donors or first-time donors, and each offer that's wholly claimed.
 - **If a chargeback undoes a published milestone,** the page flags it and drafts a correction. Once that's out, the milestone can be announced again if it's regained.
 - **A call to action** says what's left to match, rounded down to $500, on what terms and until when. Each offer gets one. It gives its time, so it's never corrected, and a later extension doesn't reword it.
@@ -73,6 +73,7 @@ These hold after any sequence of gifts, payments and moves by staff.
 - A refused move changes nothing. Time alone extends no offer and publishes nothing.
 - What's saved reads back unchanged, and playing it gives the same rehearsal, with the same ledger, posts, appeals and payments still to settle.
 - Going back gives the rehearsal as it was when the clock reached that minute, whatever was done since. Going back to 6 am gives the plan as it was at the start.
+- Adding, changing or removing an offer before the start keeps the appeals. Every other offer, and one that's saved unchanged, keeps its terms, its closing time and just its own announcements, with their figures and times. A new or changed offer has no extension and no announcement.
 - The day is started over only after staff have been asked, and have said yes.
 
 ## Where the proofs stop
@@ -90,7 +91,7 @@ These hold after any sequence of gifts, payments and moves by staff.
 - The order of the download's rows, and writing them out as CSV. Tests read the file back, and add it up for generated offers and gifts.
 - That the page saves after a change, that its tabs follow each other and hand over the clock, and that its button goes back sixty minutes.
 - The simulation, including when each payment settles, the drills, and telling whether an appeal has gone out.
-- That each of the offer form's controls sets its own field, and that the form opens with the offer's terms.
+- That each of the offer form's controls sets its own field, that the form opens with the offer's terms, so that saving it untouched changes nothing, and that its buttons act on that offer.
 - The forecast. It never sees the day's seed, and stays between what's owed and what could still be. Over 100 simulated days with the usual offers, its ranges hold about eight times in ten. The suggestions look one move ahead, so they may miss the best plan.
 - What the page shows. Page tests compare its totals, offers, charts and download with a separate reckoning of the same gifts.
 
@@ -103,7 +104,7 @@ A save is checked as it's read. If a time or an amount in it is out of range, th
 | In site/src | |
 |-|-|
 | rules/ | Offers, the ledger, its download and announcements, with their claims. Start at ledger.stet. facts.stet says what each figure means, and harms.stet what an announcement must never do. |
-| sim/ | The simulated donors, the rehearsal, the forecast and the advice. replays.stet proves reloading and going back. |
+| sim/ | The simulated donors, the rehearsal, the forecast and the advice. replays.stet proves reloading and going back, and revisions.stet saving an offer. |
 | words/ | The sentences that describe offers, gifts and announcements |
 | room.stet | The page's state and its clock |
 | views/ | What's drawn, with a style sheet for each part |

@@ -48,7 +48,8 @@ pub fn Revision.fits(self, offered: [Offer]) -> Bool {
   if self is :change(id, _) | :remove(id) { id < offered.size } else { true }
 }
 
-// Goes back to the start with one offer added, changed or removed. Only the appeals are kept.
+// Goes back to the start with one offer added, changed or removed. The plan that was made before
+// the day began is kept, but for the moves about an offer that's no longer as it was.
 pub fn Script.revised(self, revision: Revision) -> Script {
   require revision.fits(@offers)
   claim result.now == 0 and result.seed == @seed
@@ -71,8 +72,33 @@ pub fn Script.revised(self, revision: Revision) -> Script {
     :remove(id) => _ = offered.remove(id)
   }
 
-  turns = @turns.filter(turn => turn.minute == 0 and turn.move is :book(_) | :cancel(_))
+  turns = @turns.filter_map(turn => revision.carry_over(turn, @offers))
   Script { seed: @seed, offers: offered, turns }
+}
+
+// Moves name offers by their positions, so each has to follow its offer.
+pub fn Revision.carry_over(self, turn: Turn, offered: [Offer]) -> Turn? {
+  if turn.minute > 0 { return none }
+  move: Move = match turn.move {
+    :book(_) | :cancel(_) => turn.move
+    :extend(offer) => :extend(try @new_position(offer, offered))
+    :publish(Statement { topic: :match_left(offer), figure }) =>
+      :publish(Statement { topic: :match_left(try @new_position(offer, offered)), figure })
+    // These all need a gift, so none can be made before the start.
+    :publish(_) | :fail_gift(_) | :correct(_) => return none
+  }
+
+  Turn { minute: 0, move }
+}
+
+// Where an offer stands afterward, unless it was changed or removed.
+fn Revision.new_position(self, offer: Size, offered: [Offer]) -> Size? {
+  match self {
+    :change(id, saved) if id == offer and offered.get(id) != saved => none
+    :remove(id) if id == offer => none
+    :remove(id) if id < offer => offer - 1
+    else => offer
+  }
 }
 
 pub const usual_offers: List<Offer> = [

@@ -48,7 +48,11 @@ pub view OfferEditor(id: Size, on.close) {
         </label>
       }
       if @problem is some(problem) { <p class="alert danger" role="alert">{problem.message}</p> }
-      <p class="muted">"Changing the offers undoes any extensions and announcements."</p>
+      if @existing is not none {
+        <p class="muted">
+          "Changing or removing this offer undoes its own extension and announcements."
+        </p>
+      }
       <footer>
         if @existing is not none {
           <button type="button" class="ghost remove" on.click={finish(:remove(id))}>

@@ -173,3 +173,30 @@ test "the form warns of what it undoes only for an offer that exists" {
   expect tab.texts(css("dialog p"))
     == ["Changing or removing this offer undoes its own extension and announcements."]
 }
+
+test "twin offers keep their own plans as they move up, in another tab too" {
+  (tab, other) = (open_at(6), open_at(6))
+  for _ in 0..2 {
+    tab.click("Add an offer")
+    tab.type("Sponsor", "Twin")
+    tab.type("Total in dollars", "900")
+    tab.type("Closes", "noon")
+    tab.click("Save")
+  }
+
+  // The call goes out before the extension, so it has to go on saying noon.
+  open_desk(tab, "Announcements")
+  tab.click(css(".draft:nth-child(4) button"))
+  tab.click(css(".sponsor-6 .actions button"))
+  call =
+    "As of 6:00 am, Twin has at least $500 left to match gifts until noon: $1 per $1 for everyone."
+  expect plan_in(other)[5..] == ["until noon", "until 1 pm", call]
+
+  tab.click(css(".sponsor-5 .revise"))
+  tab.click("Remove")
+  expect plan_in(tab)[5..] == ["until 1 pm", call] and plan_in(other) == plan_in(tab)
+
+  other.click("Change Twin")
+  other.click("Remove")
+  expect plan_in(tab).size == 5 and plan_in(other) == plan_in(tab)
+}
