@@ -54,9 +54,6 @@ pub fn a_revision_keeps_the_rest(saved: Script, revision: Revision) -> ProofOnly
   spec start = was
   for at, turn in turns {
     invariant identical(after_turns(start, turns[..at]), some(was))
-    invariant was.script.offers == planned.script.offers
-      and now.script.offers == script.offers
-      and now.script.seed == script.seed
     invariant are_in_step(was, now, revision) and keeps_the_rest(was, now, revision)
 
     prove identical(after_turns(start, turns[..at + 1]), after_move(was, turn.move))
@@ -72,10 +69,10 @@ pub fn a_revision_keeps_the_rest(saved: Script, revision: Revision) -> ProofOnly
     }
   }
 
-  prove identical(was, planned)
-  prove now.script == script
   revised = Rehearsal(script)
-  prove identical(revised, now)
+
+  // The two that were played side by side are the real ones, before and after the revision.
+  prove identical(was, planned) and identical(now, revised)
   proof_only(keeps_the_rest(planned, revised, revision))
 }
 
@@ -108,7 +105,6 @@ proof fn only_calls_are_true_at_first(rehearsal: Rehearsal, statement: Statement
   require rehearsal.now() == 0 and statement.is_true(rehearsal.ledger, 0)
   claim statement.topic is :match_left(offer) and offer < rehearsal.ledger.pools.size
 
-  prove rehearsal.ledger.gifts.size == 0
   prove every offer in 0..rehearsal.ledger.pools.size { facts.owed(rehearsal.ledger, offer) == 0 }
 }
 
