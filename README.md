@@ -14,18 +14,9 @@ It's written in Stet, whose pages are experimental. It has only been tried in Ch
     stet prove
     stet release        # writes the site to site/dist
 
-## Questions for the owner
+## Rules
 
-Each of these is how the page works today, and each could hurt someone.
-
-- **Should a first-time donor's second gift be matched as first-time?** It is, so a sponsor who meant "first gifts" pays for the same person again. The alternative is to match only their earliest gift that hasn't failed.
-- **Should a closed offer pass released money on?** It does, so its sponsor can pay for gifts that were past the cap when it closed. The alternative is to return the money once the offer has closed.
-- **Should the Announcements tab show every milestone that waits on a payment?** It shows those for money raised and for donors, and counts no bonus that's about to unlock. The alternative is to add first-time donors, offers and bonuses.
-- **Is it enough that the latest save wins?** If two tabs save within a few milliseconds, one's move can be lost, and a browser that's killed can lose its last minute. A half-typed offer is lost if another tab changes the offers or starts the day. The alternative is to let only one tab make changes.
-
-## Where the brief was silent
-
-The owner may want to decide these differently.
+These settle what the brief leaves open.
 
 - **Released money is passed on.** It goes at once to qualifying gifts that the cap had cut short, oldest first, even if the offer has closed since. The rest returns to the offer.
 - **Offers stack.** Each one matches the gift itself, and never another offer's match. Half a cent stays with the sponsor.
@@ -41,6 +32,12 @@ The owner may want to decide these differently.
 - **If a chargeback undoes a published milestone,** the page flags it and drafts a correction. Once that's out, the milestone can be announced again if it's regained.
 - **A call to action** says what's left to match, rounded down to $500, on what terms and until when. Each offer gets one. It gives its time, so it's never corrected, and a later extension doesn't reword it.
 - **The rehearsal is saved in the browser,** and its tabs share it. Acting in one tab stops the clock in the others. Going back an hour undoes that hour's moves, but keeps the plan made before the start.
+
+## Limits
+
+- **The "Not yet" list** shows the milestones in money raised and in donors that wait on a payment. It leaves out first-time donors, offers and bonuses, and counts no bonus that's about to unlock.
+- **The latest save wins.** If two tabs save within a few milliseconds, one's move can be lost, and a browser that's killed can lose its last minute. A half-typed offer is lost if another tab changes the offers or starts the day.
+- **A damaged save starts a fresh day,** and the page doesn't say why.
 
 The donors' habits, in site/src/sim/plan.stet, are made up. They answer appeals and announcements, but an open match doesn't draw them by itself. So the forecast is about this simulation, and not about real donors.
 
@@ -97,7 +94,7 @@ These hold after any sequence of gifts, payments and moves by staff.
 
 ## What's checked as it runs
 
-A save is checked as it's read. If a time or an amount in it is out of range, the page starts a fresh day, and doesn't say why. Its moves are then made again by the proved rules, and any that they refuse is dropped.
+A save is checked as it's read. If a time or an amount in it is out of range, it counts as damaged. Otherwise its moves are made again by the proved rules, and any that they refuse is dropped.
 
 ## The code
 
