@@ -177,3 +177,26 @@ test "the day goes on when storage is full" {
   run_minutes(tab, 4)
   expect tab.texts(css("[role=timer]")) == ["7:04 am"]
 }
+
+// The page wrote this, and showed these figures, before an office could enter its own donors.
+const save_without_office: [u8] = embed "save_without_office.json"
+
+test "a rehearsal that was saved with no donors' figures opens unchanged" {
+  tab = open_at(6)
+  tab.store(:local, "rehearsal", save_without_office.utf8_lossy(), is_heard: false)
+  tab.reload()
+  expect tab.texts(css(".totals dd")) == [
+    "$59,955.30",
+    "$23,869.69 given + $36,085.61 matched",
+    "$2,459.36",
+    "5 gifts and the match held",
+    "297",
+    "172 giving for the first time",
+    "$40,500",
+    "of the $81,000 that sponsors offered",
+  ]
+  expect tab.is_visible("Heading for about $87,700")
+  expect tab.texts(css(".next-move p")) == [
+    "Set the newsletter for 7 pm On average, that claims $11,300 more. It does most for the offer from Marlowe Trust.",
+  ]
+}

@@ -1,4 +1,4 @@
-import ./plan { Booking }
+import ./plan { Appeal, Booking }
 
 fn whole_day(seed: Int, bookings: [Booking] = []) -> List<Pledge> {
   prompts = plan.prompts_for(bookings)
@@ -27,4 +27,22 @@ test "days average the plan's 449 gifts" {
   var total = 0
   for seed in 0..40 { total += whole_day(seed).size }
   expect 425 < total / 40 < 475
+}
+
+fn fingerprint(made: [Pledge]) -> Int {
+  var hash = 0
+  for it in made {
+    for number in [it.gift.donor, it.gift.cents, it.gift.minute, it.settles, Int(it.will_clear)] {
+      hash = (hash * 31 + number) % 1_000_000_007
+    }
+  }
+
+  hash
+}
+
+// A save holds only its seed, so it would open as another day if these changed.
+test "the sample's days never change" {
+  bookings = Appeal.all.map(appeal => Booking { appeal, minute: 60 + Int(appeal) * 180 })
+  expect [1, 6, 999_999_999].map(seed => fingerprint(whole_day(seed, bookings)))
+    == [509_958_349, 334_516_842, 63_893_229]
 }
