@@ -18,7 +18,10 @@ pub data Reckoning {
 
 pub fn pledges_before(now: Minute) -> List<Pledge> {
   var made = List<Pledge>()
-  for minute in 0..now { made.append(crowd.pledges(Script {}.seed, minute, [])) }
+  for minute in 0..now {
+    made.append(crowd.pledges(Script {}.seed, Script {}.office, minute, []))
+  }
+
   made
 }
 

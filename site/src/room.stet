@@ -39,9 +39,10 @@ pub var editing: Size? = none
 
 pub live now = @rehearsal.now()
 pub live is_over = @rehearsal.is_over()
+pub live office = @rehearsal.script.office
 pub live offered = @rehearsal.script.offers.sum(offer => Int(offer.cap))
 pub live prompts = @rehearsal.prompts(@rehearsal.bookings)
-pub live outlook = for_offers(@rehearsal.ledger, @prompts, @now)
+pub live outlook = for_offers(@office, @rehearsal.ledger, @prompts, @now)
 pub live drafts = @rehearsal.bulletin.drafts(@rehearsal.ledger, @now)
 pub live posts_to_correct = @rehearsal.bulletin.posts_to_correct(@rehearsal.ledger, @now)
 
@@ -97,7 +98,7 @@ pub fn start_over(how: Restart) {
   play(match how {
     :same_donors => fresh
     :new_donors => Script { ..fresh, seed: Random.below(1_000_000_000) }
-    :original_offers => Script { seed: fresh.seed }
+    :original_offers => Script { ..fresh, offers: scripts.usual_offers }
   })
 }
 

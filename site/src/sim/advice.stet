@@ -35,7 +35,7 @@ pub fn booking_times(now: Minute) -> List<Minute> {
 // The single move that saves most. Appeals that staff have booked are left where they are.
 pub fn best(rehearsal: Rehearsal) -> Suggestion? {
   prompts = rehearsal.prompts(rehearsal.bookings)
-  evidence = Evidence(rehearsal.ledger, prompts, rehearsal.now())
+  evidence = Evidence(rehearsal.script.office, rehearsal.ledger, prompts, rehearsal.now())
   offered = rehearsal.ledger.pools.map(pool => pool.offer)
   before = unused(evidence, offered, prompts)
 

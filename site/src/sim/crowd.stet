@@ -3,7 +3,8 @@
 import random { Rng }
 import ../rules/day { Minute }
 import ../rules/gifts { Gift }
-import ./plan { Group, Prompt }
+import ./offices { Group, GroupFigures, Office }
+import ./plan { Prompt }
 
 // A gift, with what will become of its payment unless staff make it fail first.
 pub data Pledge { gift: Gift, settles: Minute, will_clear: Bool }
@@ -11,20 +12,41 @@ pub data Pledge { gift: Gift, settles: Minute, will_clear: Bool }
 // How far a group's turnout typically is from the plan, as a share of it.
 pub const turnout_spread = 0.2
 
-const numbers_per_group = 10_000
+const numbers_per_group = offices.most_people
 
 pub fn group_of(donor: Int) -> Group { Group.all[donor / numbers_per_group - 1] }
 
 // The gifts that are made during one minute.
-pub fn pledges(seed: Int, minute: Minute, prompts: [Prompt]) -> List<Pledge> {
+pub fn pledges(seed: Int, office: Office, minute: Minute, prompts: [Prompt]) -> List<Pledge> {
   require minute < day.length
   claim every made in result { made.gift.minute == minute and made.gift.status == :pending }
 
   var made = List<Pledge>()
   for group in Group.all {
-    var rng = random.stream(seed, (minute + 1) * Group.all.size + Int(group))
-    mean = plan.expected_gifts(group, prompts, minute, minute + 1) * turnout(seed, group)
-    for _ in 0..poisson(mean, rng.float()) { made.push(pledge(group, minute, edit rng)) }
+    made.append(
+      pledges_from(group, office.figures(group), office.failure_rate(), seed, minute, prompts)
+    )
+  }
+
+  made
+}
+
+// It isn't given the other groups' figures, so they can't change its gifts.
+fn pledges_from(
+  group: Group,
+  figures: GroupFigures,
+  failure_rate: F64,
+  seed: Int,
+  minute: Minute,
+  prompts: [Prompt],
+) -> List<Pledge> {
+  var made = List<Pledge>()
+  if figures.people == 0 { return made }
+
+  var rng = random.stream(seed, (minute + 1) * Group.all.size + Int(group))
+  mean = plan.expected_gifts(group, figures, prompts, minute, minute + 1) * turnout(seed, group)
+  for _ in 0..poisson(mean, rng.float()) {
+    made.push(pledge(group, figures, failure_rate, minute, edit rng))
   }
 
   made
@@ -48,15 +70,21 @@ fn poisson(mean: F64, draw: F64) -> Int {
   count
 }
 
-fn pledge(group: Group, minute: Minute, edit rng: Rng) -> Pledge {
-  donor = (Int(group) + 1) * numbers_per_group + rng.below(group.people)
-  cents = rng.choice(group.gift_sizes()) else panic("every group has gift sizes")
+fn pledge(
+  group: Group,
+  figures: GroupFigures,
+  failure_rate: F64,
+  minute: Minute,
+  edit rng: Rng,
+) -> Pledge {
+  donor = (Int(group) + 1) * numbers_per_group + rng.below(figures.people)
+  cents = rng.choice(figures.gift_sizes()) else panic("every group has gift sizes")
 
   // Patrons pay by bank transfer, which is slower than a card.
   wait = if group == :patrons { rng.between(30, 60) } else { rng.between(4, 25) }
   Pledge {
     gift: Gift { donor, is_first_time: group == :newcomers, cents, minute },
     settles: min(minute + wait, day.length),
-    will_clear: not rng.chance(plan.failure_rate),
+    will_clear: not rng.chance(failure_rate),
   }
 }

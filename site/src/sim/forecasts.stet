@@ -1,5 +1,5 @@
-// Predicts how much of each offer will go unused. It's given only what staff can see, which is the
-// ledger and the appeals, and never the seed.
+// Predicts how much of each offer will go unused. It's given only what staff can see, which is
+// their donors' figures, the ledger and the appeals, and never the seed.
 import ../rules/day { Minute }
 import ../rules/figures
 import ../rules/gifts { Gift, hopeful_donors }
@@ -7,7 +7,8 @@ import ../rules/ledger { Ledger }
 import ../rules/offers { Offer }
 import ./crowd { group_of }
 import ./estimates { Estimate }
-import ./plan { Group, Prompt, failure_rate }
+import ./offices { Group, GroupFigures, Office }
+import ./plan { Prompt }
 
 // The amounts are in cents. What goes unused is meant to be from `least` to `most` eight times in
 // ten. It's final once no coming gift or pending payment could change it.
@@ -21,31 +22,46 @@ pub data Forecast {
 }
 
 // What the day has shown so far. It's read once, so that many plans can be tried against it.
-pub type Evidence { now: Minute, turnouts: List<Estimate>, progress: List<Progress> }
+pub type Evidence {
+  office: Office,
+  now: Minute,
+  turnouts: List<Estimate>,
+  progress: List<Progress>,
+}
 
 // `so_far` is the cents that a match's gifts are due, or else a bonus's people. `people` has how
 // many of each group have given during the offer's hours. `owed_if_cleared` counts the pending
 // payments too.
 type Progress { so_far: Estimate, people: List<Int>, owed: Int, owed_if_cleared: Int }
 
-pub fn Evidence.new(ledger: Ledger, prompts: [Prompt], now: Minute) -> Evidence {
+pub fn Evidence.new(office: Office, ledger: Ledger, prompts: [Prompt], now: Minute) -> Evidence {
   Evidence {
+    office,
     now,
-    turnouts: Group.all.map(group => turnout(group, ledger, prompts, now)),
-    progress: List.filled_by(ledger.pools.size, offer => progress(ledger, offer)),
+    turnouts: Group.all.map(group => turnout(group, office.figures(group), ledger, prompts, now)),
+    progress: List.filled_by(
+      ledger.pools.size,
+      offer => progress(ledger, offer, office.failure_rate()),
+    ),
   }
 }
 
 // How a group compares with the plan. The plan counts as some gifts' worth of evidence itself, so
 // that a quiet first hour doesn't write off the day.
-fn turnout(group: Group, ledger: Ledger, prompts: [Prompt], now: Minute) -> Estimate {
+fn turnout(
+  group: Group,
+  planned: GroupFigures,
+  ledger: Ledger,
+  prompts: [Prompt],
+  now: Minute,
+) -> Estimate {
   plan_weight = 1.0 / (crowd.turnout_spread * crowd.turnout_spread)
   seen = plan_weight + F64(ledger.gifts.count(gift => group_of(gift.donor) == group))
-  expected = plan_weight + plan.expected_gifts(group, prompts, 0, now)
+  expected = plan_weight + plan.expected_gifts(group, planned, prompts, 0, now)
   Estimate { mean: seen / expected, variance: seen / (expected * expected) }
 }
 
-fn progress(ledger: Ledger, id: Size) -> Progress {
+fn progress(ledger: Ledger, id: Size, failure_rate: F64) -> Progress {
   offer = ledger.pools[id].offer
   var people = List.filled(Group.all.size, 0)
   for donor in hopeful_donors(ledger.gifts, offer.opens, offer.closes) {
@@ -55,11 +71,14 @@ fn progress(ledger: Ledger, id: Size) -> Progress {
   var so_far = Estimate {}
   match offer.terms {
     :matching(_) => for gift in ledger.gifts {
-      so_far = so_far.plus(payment(offer.due(gift), is_pending: gift.status == :pending))
+      so_far =
+        so_far.plus(payment(offer.due(gift), failure_rate, is_pending: gift.status == :pending))
     }
     :bonus(_) => {
       confirmed = figures.donors_toward(ledger, ledger.pools[id])
-      for i in 0..people.sum() { so_far = so_far.plus(payment(1, is_pending: i >= confirmed)) }
+      for i in 0..people.sum() {
+        so_far = so_far.plus(payment(1, failure_rate, is_pending: i >= confirmed))
+      }
     }
   }
 
@@ -72,7 +91,7 @@ fn progress(ledger: Ledger, id: Size) -> Progress {
 }
 
 // An amount that's lost if its payment fails.
-fn payment(amount: Int, is_pending: Bool) -> Estimate {
+fn payment(amount: Int, failure_rate: F64, is_pending: Bool) -> Estimate {
   risk = if is_pending { failure_rate } else { 0.0 }
   worth = F64(amount)
   Estimate { mean: worth * (1.0 - risk), variance: worth * worth * risk * (1.0 - risk) }
@@ -86,7 +105,8 @@ pub fn Evidence.gifts_coming(
   from: Minute,
   to: Minute,
 ) -> Estimate {
-  @turnouts[Int(group)].times(plan.expected_gifts(group, prompts, max(@now, from), to))
+  expected = plan.expected_gifts(group, @office.figures(group), prompts, max(@now, from), to)
+  @turnouts[Int(group)].times(expected)
 }
 
 // `offer` is the one with this id, though it may close later, to try out an extension. Gifts that
@@ -105,10 +125,12 @@ pub fn Evidence.forecast(
   var total = @progress[id].so_far
   end = min(offer.closes, until)
   for group in Group.all {
-    coming = @gifts_coming(group, prompts, offer.opens, end).times(1.0 - failure_rate)
+    planned = @office.figures(group)
+    if planned.people == 0 { continue }
+    coming = @gifts_coming(group, prompts, offer.opens, end).times(1.0 - @office.failure_rate())
     total = total.plus(match offer.terms {
-      :matching(_) => match_due(offer, group, coming)
-      :bonus(_) => new_people(group, @progress[id].people[Int(group)], coming)
+      :matching(_) => match_due(offer, group, planned, coming)
+      :bonus(_) => new_people(planned.people, @progress[id].people[Int(group)], coming)
     })
   }
 
@@ -121,8 +143,8 @@ pub fn Evidence.forecast(
 
 // `coming` is the rate of a Poisson process, so the count and the sizes of gifts add to its
 // variance.
-fn match_due(offer: Offer, group: Group, coming: Estimate) -> Estimate {
-  dues = group.gift_sizes().map(cents => {
+fn match_due(offer: Offer, group: Group, planned: GroupFigures, coming: Estimate) -> Estimate {
+  dues = planned.gift_sizes().map(cents => {
     F64(offer.due(Gift {
       donor: 0,
       is_first_time: group == :newcomers,
@@ -140,10 +162,10 @@ fn match_due(offer: Offer, group: Group, coming: Estimate) -> Estimate {
 }
 
 // Some of the coming gifts will be from people who have been counted already.
-fn new_people(group: Group, counted: Int, coming: Estimate) -> Estimate {
-  uncounted = F64(group.people - counted)
-  chance_of_no_gift = (-coming.mean / F64(group.people)).exp()
-  people_per_gift = uncounted / F64(group.people) * chance_of_no_gift
+fn new_people(people: Int, counted: Int, coming: Estimate) -> Estimate {
+  uncounted = F64(people - counted)
+  chance_of_no_gift = (-coming.mean / F64(people)).exp()
+  people_per_gift = uncounted / F64(people) * chance_of_no_gift
   Estimate {
     mean: uncounted * (1.0 - chance_of_no_gift),
     variance: uncounted * chance_of_no_gift * (1.0 - chance_of_no_gift)
@@ -187,7 +209,12 @@ fn bonus_forecast(cap: Int, chance: F64) -> Forecast {
 }
 
 // A forecast for each offer, if staff do nothing more than they've booked.
-pub fn for_offers(ledger: Ledger, prompts: [Prompt], now: Minute) -> List<Forecast> {
-  evidence = Evidence(ledger, prompts, now)
+pub fn for_offers(
+  office: Office,
+  ledger: Ledger,
+  prompts: [Prompt],
+  now: Minute,
+) -> List<Forecast> {
+  evidence = Evidence(office, ledger, prompts, now)
   List.filled_by(ledger.pools.size, id => evidence.forecast(id, ledger.pools[id].offer, prompts))
 }

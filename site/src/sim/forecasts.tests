@@ -2,16 +2,36 @@ import ../rules/offers { Match }
 import ../rules/samples { bonus, matching }
 import ./plan { Booking }
 import ./rehearsals { Rehearsal }
+import ./sample_offices { sample_with }
 import ./scripts { Script }
 
 fn of(rehearsal: Rehearsal) -> List<Forecast> {
-  for_offers(rehearsal.ledger, rehearsal.prompts(rehearsal.bookings), rehearsal.now())
+  for_offers(
+    rehearsal.script.office,
+    rehearsal.ledger,
+    rehearsal.prompts(rehearsal.bookings),
+    rehearsal.now(),
+  )
 }
 
 test "before any gift, the forecast is the plan's" {
   // The plan has 170 first-time gifts that average $43.336, and 96% clear, which makes $7,072.42.
   ledger = Ledger([matching(1_000_000, Match { audience: :first_time }), matching(100_000)])
-  expect for_offers(ledger, [], 0).map(it => it.unused / 100) == [2_927, 0]
+  expect for_offers(offices.sample, ledger, [], 0).map(it => it.unused / 100) == [2_927, 0]
+}
+
+test "the forecast starts from the office's own figures" {
+  // 100 first-time gifts average $173.34375, and 70% clear, which makes $12,134.06.
+  office = Office { ..sample_with(:newcomers, 500, 100, 100), failing_percent: 30 }
+  ledger = Ledger([matching(2_000_000, Match { audience: :first_time })])
+  expect for_offers(office, ledger, [], 0)[0].unused / 100 == 7_865
+}
+
+test "a group with no people leaves a bonus to the others" {
+  // The other three groups are expected to bring 244 people.
+  ledger = Ledger([bonus(100, donors: 100), bonus(100, donors: 400)])
+  expect for_offers(sample_with(:newcomers, 0, 0, 25), ledger, [], 0).map(it => it.unused)
+    == [0, 100]
 }
 
 test "at midnight, the forecast is what happened" {
@@ -26,7 +46,7 @@ test "at midnight, the forecast is what happened" {
 
 test "an offer that no gift is likely to suit isn't final while it's open" {
   ledger = Ledger([matching(100_000, Match { smallest_gift: 99_000_000 })])
-  expect not for_offers(ledger, [], 0)[0].is_final
+  expect not for_offers(offices.sample, ledger, [], 0)[0].is_final
 }
 
 test "a range never counts money that's already owed as unused" {

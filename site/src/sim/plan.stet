@@ -1,15 +1,8 @@
-// The office's planning figures: who gives, how much, at what hours, and how appeals move them.
-// The simulated donors vary at random around these figures, and the forecast starts from them.
+// The donors' habits: at what hours they give, and how appeals move them. The simulated donors vary
+// at random around these and the office's figures, and the forecast starts from both.
 import json { Json }
 import ../rules/day { Minute }
-import ../rules/money { Cents }
-
-pub table Group | people: Int | unprompted_gifts: F64 | usual_dollars: u16 {
-  newcomers     | 2400        | 170.0                 | 25
-  regulars      | 900         | 220.0                 | 50
-  lapsed        | 1200        | 45.0                  | 50
-  patrons       | 60          | 14.0                  | 500
-}
+import ./offices { Group, GroupFigures }
 
 // Half of those who answer an appeal have done so after `half_life` minutes.
 pub table Appeal | title: Str       | reaches: Str           | half_life: F64 {
@@ -25,7 +18,7 @@ pub Appeal is Json
 // Something that prompts extra gifts.
 pub type Cause = appeal(Appeal) | announcement
 
-// How many gifts it brings at full strength.
+// How many gifts it brings at full strength, from as many people as the sample has.
 table response(cause: Cause, group: Group) -> F64 {
   :appeal(:newsletter) | :regulars               => 75.0
   :appeal(:newsletter) | :newcomers or :lapsed   => 6.0
@@ -37,18 +30,6 @@ table response(cause: Cause, group: Group) -> F64 {
   :appeal(:calls)      | :patrons                => 7.0
   :announcement        | :newcomers or :regulars => 1.5
   _                    | _                       => 0.0
-}
-
-pub const failure_rate = 0.04
-
-// Each of these thousandths of a group's usual gift is equally likely. The uneven ones are from
-// people who add 3% to cover the card fee.
-const size_ladder: List<u16> = [
-  200, 400, 400, 500, 515, 600, 1000, 1000, 1000, 1030, 1030, 2000, 2000, 2060, 4000, 10_000,
-]
-
-pub fn Group.gift_sizes(self) -> List<Cents> {
-  size_ladder.map(thousandths => Cents(Int(@usual_dollars) * thousandths / 10))
 }
 
 // How busy each hour is, from 6 am on. They average 1.
@@ -82,14 +63,21 @@ pub fn prompts_for(bookings: [Booking]) -> List<Prompt> {
 }
 
 // How many gifts the plan expects from a group, from the minute `from` up to the minute `to`.
-pub fn expected_gifts(group: Group, prompts: [Prompt], from: Minute, to: Minute) -> F64 {
+pub fn expected_gifts(
+  group: Group,
+  figures: GroupFigures,
+  prompts: [Prompt],
+  from: Minute,
+  to: Minute,
+) -> F64 {
   if to <= from { return 0.0 }
   prompted = prompts.sum(prompt => {
     response(prompt.cause, group) * prompt.strength
       * (prompt.unanswered(from) - prompt.unanswered(to))
   })
 
-  group.unprompted_gifts * share_of_day(from, to) + prompted
+  audience = F64(figures.people) / F64(offices.sample.figures(group).people)
+  F64(figures.gifts) * share_of_day(from, to) + prompted * audience
 }
 
 // The share of its gifts that are still to come at this minute.

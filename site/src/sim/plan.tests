@@ -1,5 +1,5 @@
 fn gifts_text(group: Group, bookings: [Booking], from: Minute, to: Minute) -> Text {
-  expected_gifts(group, prompts_for(bookings), from, to).to_fixed(2)
+  expected_gifts(group, offices.sample.figures(group), prompts_for(bookings), from, to).to_fixed(2)
 }
 
 expect gifts_text(:regulars, [], 0, day.length) == "220.00"
@@ -22,4 +22,10 @@ test "an appeal is weakened by the one before it, whichever was booked first" {
     Booking { appeal: :calls, minute: 780 },
   ])
   expect prompts.map(prompt => prompt.strength) == [1.0, 0.75, 1.25]
+}
+
+test "twice the people answer an appeal with twice the gifts, and give no more without one" {
+  at_eight = prompts_for([Booking { appeal: :win_back, minute: 120 }])
+  doubled = GroupFigures { people: 2_400, gifts: 45, usual_dollars: 50 }
+  expect expected_gifts(:lapsed, doubled, at_eight, 120, 145).to_fixed(2) == "51.04"
 }

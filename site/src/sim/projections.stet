@@ -2,7 +2,7 @@
 import ../rules/day { Minute }
 import ../rules/figures
 import ./forecasts { Evidence }
-import ./plan { Group }
+import ./offices { Group }
 import ./rehearsals { Rehearsal, Sample }
 
 pub const period_minutes = 15
@@ -20,7 +20,7 @@ pub fn Period.total(self) -> F64 { F64(@confirmed + @pending + @failed) + @expec
 
 pub fn periods(rehearsal: Rehearsal) -> List<Period> {
   prompts = rehearsal.prompts(rehearsal.bookings)
-  evidence = Evidence(rehearsal.ledger, prompts, rehearsal.now())
+  evidence = Evidence(rehearsal.script.office, rehearsal.ledger, prompts, rehearsal.now())
   var all = List.filled_by(day.length / period_minutes, i => {
     start = i * period_minutes
     expected = Group.all.sum(
@@ -43,17 +43,19 @@ pub fn periods(rehearsal: Rehearsal) -> List<Period> {
 
 // The expected totals at the end of each period to come, once its payments have settled.
 pub fn totals(rehearsal: Rehearsal) -> List<Sample> {
-  ledger = rehearsal.ledger
+  (office, ledger) = (rehearsal.script.office, rehearsal.ledger)
   prompts = rehearsal.prompts(rehearsal.bookings)
-  evidence = Evidence(ledger, prompts, rehearsal.now())
+  evidence = Evidence(office, ledger, prompts, rehearsal.now())
   (confirmed, pending) = (figures.given(ledger, :confirmed), figures.given(ledger, :pending))
 
   var samples = List<Sample>()
   for period in rehearsal.now() / period_minutes..day.length / period_minutes {
     end = (period + 1) * period_minutes
-    coming =
-      Group.all.sum(group => evidence.gifts_coming(group, prompts, 0, end).mean * mean_gift(group))
-    clearing = (F64(pending) + coming) * (1.0 - plan.failure_rate)
+    coming = Group.all.sum(group => {
+      evidence.gifts_coming(group, prompts, 0, end).mean * office.figures(group).mean_gift()
+    })
+
+    clearing = (F64(pending) + coming) * (1.0 - office.failure_rate())
     given = confirmed + (clearing.round().to_int() else panic("a day's gifts fit in an Int"))
 
     var matched = 0
@@ -65,9 +67,4 @@ pub fn totals(rehearsal: Rehearsal) -> List<Sample> {
   }
 
   samples
-}
-
-fn mean_gift(group: Group) -> F64 {
-  sizes = group.gift_sizes()
-  sizes.sum(cents => F64(cents)) / F64(sizes.size)
 }

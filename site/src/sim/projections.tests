@@ -1,3 +1,5 @@
+import ./offices { Office }
+import ./sample_offices { sample_with }
 import ./scripts { Script }
 
 test "before the day, the projection is the plan's 449 gifts" {
@@ -11,7 +13,17 @@ test "before the day, the projection is the plan's 449 gifts" {
 
 test "the projection ends where the offers' forecasts do" {
   rehearsal = Rehearsal(Script { now: 400 })
-  unused = forecasts.for_offers(rehearsal.ledger, [], 400).sum(forecast => forecast.unused)
+  unused =
+    forecasts.for_offers(offices.sample, rehearsal.ledger, [], 400).sum(forecast => forecast.unused)
   expect totals(rehearsal).first()?.minute == 405
   expect totals(rehearsal).last()?.matched == 8_100_000 - unused
+}
+
+test "the projection follows the office's gifts, sizes and failure rate" {
+  office = Office { ..sample_with(:patrons, 60, 114, 1_000), failing_percent: 25 }
+  rehearsal = Rehearsal(Script { office })
+  expect periods(rehearsal).sum(period => period.total()).to_fixed(1) == "549.0"
+
+  // The usual gifts come to $131,500, the sizes average 1.7334375 of usual, and 75% clear.
+  expect (totals(rehearsal).last()?.given else 0) / 100 == 170_960
 }

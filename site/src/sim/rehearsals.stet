@@ -62,6 +62,7 @@ spec fn is_as_agreed(offered: Offer, now: Offer) -> Bool {
 // Plays a script from the start of the day.
 pub fn Rehearsal.new(script: Script) -> Rehearsal {
   claim result.script.seed == script.seed and result.script.offers == script.offers
+  claim result.script.office == script.office
   claim identical(played(script), some(result))
   claim result.is_replayable()
 
@@ -114,7 +115,7 @@ fn Rehearsal.run_minute(edit self, prompts: [Prompt]) {
   claim @now() == old @now() + 1 and has_only_waited(old self, self)
 
   if @now() % minutes_per_sample == 0 { @samples.push(@sample()) }
-  for pledge in crowd.pledges(@script.seed, @now(), prompts) {
+  for pledge in crowd.pledges(@script.seed, @script.office, @now(), prompts) {
     @unsettled.push((@ledger.receive(pledge.gift), pledge))
   }
 

@@ -92,6 +92,7 @@ fn carried_on(start: Rehearsal, turns: [Turn], end: Minute) -> Rehearsal {
 
 spec fn continues(earlier: Script, later: Script) -> Bool {
   later.seed == earlier.seed
+    and later.office == earlier.office
     and later.offers == earlier.offers
     and later.now >= earlier.now
     and later.turns.filter(turn => turn.minute < earlier.now)

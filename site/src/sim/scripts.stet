@@ -1,8 +1,10 @@
-// A script is all that it takes to play a rehearsal again: its seed, its offers and what staff did.
+// A script is all that it takes to play a rehearsal again: its seed, its donors, its offers and
+// what staff did.
 import json { Json }
 import ../rules/day { Minute }
 import ../rules/offers { Match, Offer }
 import ../rules/statements { Statement }
+import ./offices { Office }
 import ./plan { Appeal, Booking }
 
 pub type Move =
@@ -20,6 +22,7 @@ pub Turn is Json
 
 pub data Script {
   seed: Int = 6,
+  office: Office = offices.sample,
   // These are as they stood before the day began, without any extensions.
   offers: List<Offer> = usual_offers,
   turns: List<Turn> = [],
@@ -33,7 +36,7 @@ pub proof fn a_saved_script_reads_back(script: Script) {
 }
 
 // The same donors and offers, with nothing done yet.
-pub fn Script.blank(self) -> Script { Script { seed: @seed, offers: @offers } }
+pub fn Script.blank(self) -> Script { Script { seed: @seed, office: @office, offers: @offers } }
 
 // Goes back to the start of this minute. The plan that was made before the day began is always
 // kept.
@@ -52,7 +55,7 @@ pub fn Revision.fits(self, offered: [Offer]) -> Bool {
 // the day began is kept, but for the moves about an offer that's no longer as it was.
 pub fn Script.revised(self, revision: Revision) -> Script {
   require revision.fits(@offers)
-  claim result.now == 0 and result.seed == @seed
+  claim result.now == 0 and result.seed == @seed and result.office == @office
   claim result.offers == match revision {
     :add(offer) => @offers + [offer]
     :change(id, offer) => @offers[..id] + [offer] + @offers[id + 1..]
@@ -73,7 +76,7 @@ pub fn Script.revised(self, revision: Revision) -> Script {
   }
 
   turns = @turns.filter_map(turn => revision.carry_over(turn, @offers))
-  Script { seed: @seed, offers: offered, turns }
+  Script { seed: @seed, office: @office, offers: offered, turns }
 }
 
 // Moves name offers by their positions, so each has to follow its offer.
