@@ -1,9 +1,28 @@
 // An offer as it's being typed, which may be half filled in.
 import ./day { Minute }
 import ./money { Cents, Dollars }
-import ./offers { Audience, DonorTarget, Match, Offer, Rate, Terms }
+import ./offers { Audience, Match, Offer, Rate, Terms }
+import ./typed_numbers
 
-pub type Amount = Dollars where 0.01 <= it <= 10_000_000, "Enter from $0.01 to $10,000,000."
+pub type Amount = Dollars where 0.01 <= it <= 10_000_000
+
+// A field that's tied to one of these is read by its `read`.
+pub Amount is Shown, FromText {
+  misfit = "Enter from $0.01 to $10,000,000."
+
+  fn text(self) -> Text { Dollars.units(@units).text() }
+  fn read(text: Str) -> Amount? { Amount.of(try typed_numbers.dollars(text)) }
+}
+
+// This is apart from DonorTarget, which is saved as a number and not as its text.
+pub type Headcount = Int where 1 <= it <= 100_000
+
+pub Headcount is Shown, FromText {
+  misfit = "Enter from 1 to 100,000."
+
+  fn text(self) -> Text { "{Int(self)}" }
+  fn read(text: Str) -> Headcount? { Headcount.of(try typed_numbers.whole(text)) }
+}
 
 pub table Kind | label: Str {
   matching     | "Match each gift"
@@ -20,7 +39,7 @@ pub data OfferForm {
   audience: Audience = :everyone,
   smallest_gift: Amount? = none,
   most_per_gift: Amount? = none,
-  donors: DonorTarget? = none,
+  donors: Headcount? = none,
 }
 
 pub table Problem | message: Str {

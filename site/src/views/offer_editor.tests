@@ -200,3 +200,31 @@ test "twin offers keep their own plans as they move up, in another tab too" {
   other.click("Remove")
   expect plan_in(tab).size == 5 and plan_in(other) == plan_in(tab)
 }
+
+test "the form takes thousands commas, and a dollar sign on dollars" {
+  tab = test_tabs.open_blank_tab()
+  tab.set_language(each("en-US", "de"))
+  tab.visit("/")
+  tab.click("Change Marlowe Trust")
+  tab.type("Total in dollars", "$5,000")
+  tab.type("Smallest gift", "$1,000.50")
+  tab.type("Most per gift", "1,500")
+  tab.click("Save")
+  expect tab.texts(css(".sponsor-3 .progress p")) == ["$0.00 of $5,000"]
+  expect tab.texts(css(".sponsor-3 .terms small"))
+    == ["$1 per $1 for returning donors giving $1,000.50 or more, up to $1,500 a gift"]
+
+  tab.click("Change The Board")
+  tab.type("Donors needed", "1,200")
+  tab.click("Save")
+  expect tab.texts(css(".sponsor-4 .progress p")) == ["0 of 1,200 people"]
+}
+
+test "an amount that can't be read stops the form, and isn't taken as a blank" {
+  tab = open_at(6)
+  tab.click("Change Marlowe Trust")
+  tab.type("Most per gift", each("5,00", "$0", "$10,000,001"))
+  tab.click("Save")
+  expect tab.count(css("dialog")) == 1
+  expect tab.has_text(css(".sponsor-3 .terms small"), "up to $2,000 a gift")
+}
