@@ -9,6 +9,7 @@ import ./views/gift_dialog { GiftDialog }
 import ./views/gift_table { GiftTable }
 import ./views/next_move { NextMove }
 import ./views/offer_list { OfferList }
+import ./views/office_dialog { OfficeDialog }
 import ./views/timeline { Timeline }
 import ./views/top_bar { TopBar }
 import ./views/totals { Totals }
@@ -34,6 +35,7 @@ view Page() {
       <GiftTable/>
     </main>
     if room.inspected is some(id) { <GiftDialog id={id}/> }
+    if room.is_office_open { <OfficeDialog/> }
     <dialog.ConfirmDialog/>
     <toasts.ToastList/>
     <tooltips.Tooltips/>

@@ -37,6 +37,9 @@ pub var inspected: Size? = none
 // The offer whose form is open.
 pub var editing: Size? = none
 
+// Whether Our donors is open. The clock waits for it too, so the day can't start under its form.
+pub var is_office_open = false
+
 pub live now = @rehearsal.now()
 pub live is_over = @rehearsal.is_over()
 pub live office = @rehearsal.script.office
@@ -47,7 +50,7 @@ pub live drafts = @rehearsal.bulletin.drafts(@rehearsal.ledger, @now)
 pub live posts_to_correct = @rehearsal.bulletin.posts_to_correct(@rehearsal.ledger, @now)
 
 task run_clock {
-  run while @is_running and @inspected is none
+  run while @is_running and @inspected is none and not @is_office_open
 
   loop {
     await sleep(tick)
@@ -71,6 +74,11 @@ pub fn edit_offer(offer: Size?) {
   pause()
 }
 
+pub fn show_office(is_open: Bool) {
+  @is_office_open = is_open
+  take_over()
+}
+
 pub fn toggle_clock() {
   @is_running = not @is_running and not @is_over
   take_over()
@@ -91,7 +99,7 @@ pub fn skip_ahead(minutes: Int) {
 
 pub fn rewind(minutes: Int) { play(@rehearsal.script.rewound(max(@now - minutes, 0))) }
 
-pub fn revise_offers(revision: Revision) { play(@rehearsal.script.revised(revision)) }
+pub fn revise(revision: Revision) { play(@rehearsal.script.revised(revision)) }
 
 pub fn start_over(how: Restart) {
   fresh = @rehearsal.script.blank()
@@ -112,9 +120,12 @@ fn save() { @saved.set(@rehearsal.script) }
 fn take_over() { @takeovers.change(count => count = count +% 1) }
 
 // An open form is kept unless its offer may have moved, or saving it would undo a day in progress.
+// Our donors is kept unless its figures have changed, since it turns read-only once the day starts.
 fn follow_other_tab() {
   form = if @saved.value.offers == @rehearsal.script.offers { @editing } else { none }
+  keeps_office = @is_office_open and @saved.value.office == @office
   show(@saved.value)
+  @is_office_open = keeps_office
   if @rehearsal.now() == 0 { @editing = form }
 }
 
@@ -122,5 +133,6 @@ fn show(script: Script) {
   @rehearsal = Rehearsal(script)
   @inspected = none
   @editing = none
+  @is_office_open = false
   @is_running = false
 }

@@ -1,5 +1,6 @@
 // Steps that the page tests share.
 import test_tabs { BrowserTab, css, open_tab, wait }
+import ./sim/offices { Group }
 
 // Opens the page, and skips to an hour on the 24-hour clock.
 pub fn open_at(hour: Int) -> BrowserTab {
@@ -63,3 +64,28 @@ pub fn charge_back(tab: BrowserTab, number: Int, donor: Str) {
 }
 
 pub fn total_raised(tab: BrowserTab) -> Text { tab.texts(css(".raised dd"))[0] }
+
+pub fn people(group: Group) -> Text { "{group.title}: people" }
+
+pub fn gifts(group: Group) -> Text { "{group.title}: gifts expected without appeals" }
+
+pub fn usual_gift(group: Group) -> Text { "{group.title}: usual gift" }
+
+// Types into fields of Our donors, by their labels, and saves it.
+pub fn save_figures(tab: BrowserTab, entries: [(Text, Str)]) {
+  tab.click("Our donors")
+  for (label, text) in entries { tab.type(label, text) }
+  tab.click("Save")
+  expect tab.count(css("dialog")) == 0
+}
+
+pub fn start_over(tab: BrowserTab, how: Str) {
+  for label in ["Start over", how, "Yes, start over"] { tab.click(label) }
+}
+
+// The rows of the downloaded ledger that are gifts, each as its cells.
+pub fn downloaded_gifts(tab: BrowserTab) -> List<List<Text>> {
+  tab.click("Download CSV")
+  file = tab.downloads().last() else panic("nothing was downloaded")
+  file.text().lines()[1..].filter(line => not line.starts_with(",")).map(line => line.split(',').list().map(cell => Text(cell)))
+}

@@ -21,7 +21,7 @@ pub fn OfficeForm.new(office: Office) -> OfficeForm {
   [a, b, c, d] = office.groups
   OfficeForm {
     groups: [GroupForm(a), GroupForm(b), GroupForm(c), GroupForm(d)],
-    failing_percent: "{office.failing_percent}",
+    failing_percent: "{office.failing_percent}%",
   }
 }
 
@@ -30,6 +30,15 @@ fn GroupForm.new(figures: GroupFigures) -> GroupForm {
     people: figures.people.with_commas(),
     gifts: figures.gifts.with_commas(),
     usual_dollars: "${figures.usual_dollars.with_commas()}",
+  }
+}
+
+pub fn OfficeForm.typed(self, field: Field) -> edit Text {
+  match field {
+    :people(group) => @groups[Int(group)].people
+    :gifts(group) => @groups[Int(group)].gifts
+    :usual_gift(group) => @groups[Int(group)].usual_dollars
+    :failing => @failing_percent
   }
 }
 
@@ -54,6 +63,12 @@ pub fn OfficeForm.problem(self, field: Field) -> Problem? {
     :failing if @read_failing() is none => :bad_failing
     else => none
   }
+}
+
+// In the order that the form shows its fields.
+pub fn OfficeForm.first_mistake(self) -> Field? {
+  fields = Group.all.flat_map(group => [Field.people(group), :gifts(group), :usual_gift(group)])
+  (fields + [Field.failing]).first_where(field => @problem(field) is not none)
 }
 
 // Any group that expects gifts could bring the total down, so each is told when it's too high.

@@ -1,4 +1,4 @@
-// The proof that adding, changing or removing one offer leaves the rest of the plan alone.
+// The proof that saving one offer, or the donors' figures, leaves the rest of the plan alone.
 part of rehearsals
 
 // Which of the earlier offers stands at this position afterward, just as it was.
@@ -7,6 +7,7 @@ spec fn origin(revision: Revision, offered: [Offer], at: Int) -> Int? {
     :add(_) => if at < offered.size { at } else { none }
     :change(id, saved) => if at != id or offered.get(id) == saved { at } else { none }
     :remove(id) => if at < id { at } else { at + 1 }
+    :set_office(_) => at
   }
 }
 
@@ -93,7 +94,7 @@ spec fn is_revised(was: Rehearsal, now: Rehearsal, revision: Revision) -> Bool {
     and now.script.offers.size
       == offered.size + match revision {
         :add(_) => 1
-        :change(..) => 0
+        :change(..) | :set_office(_) => 0
         :remove(_) => -1
       }
     and every at, offer in now.script.offers {

@@ -44,22 +44,29 @@ pub fn Script.rewound(self, to: Minute) -> Script {
   Script { ..self, turns: @turns.filter(turn => turn.minute == 0 or turn.minute < to), now: to }
 }
 
-// What the offer form can do to the list of offers.
-pub type Revision = add(Offer) | change(id: Size, offer: Offer) | remove(id: Size)
+// What the forms can change before the day starts.
+pub type Revision =
+  | add(Offer)
+  | change(id: Size, offer: Offer)
+  | remove(id: Size)
+  | set_office(Office)
 
 pub fn Revision.fits(self, offered: [Offer]) -> Bool {
   if self is :change(id, _) | :remove(id) { id < offered.size } else { true }
 }
 
-// Goes back to the start with one offer added, changed or removed. The plan that was made before
-// the day began is kept, but for the moves about an offer that's no longer as it was.
+// Goes back to the start with one offer added, changed or removed, or with other donors' figures.
+// The plan that was made before the day began is kept, but for the moves about an offer that's no
+// longer as it was.
 pub fn Script.revised(self, revision: Revision) -> Script {
   require revision.fits(@offers)
-  claim result.now == 0 and result.seed == @seed and result.office == @office
+  claim result.now == 0 and result.seed == @seed
+  claim result.office == if revision is :set_office(office) { office } else { @office }
   claim result.offers == match revision {
     :add(offer) => @offers + [offer]
     :change(id, offer) => @offers[..id] + [offer] + @offers[id + 1..]
     :remove(id) => @offers[..id] + @offers[id + 1..]
+    :set_office(_) => @offers
   }
 
   claim every turn: Turn {
@@ -68,15 +75,16 @@ pub fn Script.revised(self, revision: Revision) -> Script {
     }
   }
 
-  var offered = copy @offers
+  var office = @office, offered = copy @offers
   match revision {
     :add(offer) => offered.push(offer)
     :change(id, offer) => offered[id] = offer
     :remove(id) => _ = offered.remove(id)
+    :set_office(saved) => office = saved
   }
 
   turns = @turns.filter_map(turn => revision.carry_over(turn, @offers))
-  Script { seed: @seed, office: @office, offers: offered, turns }
+  Script { seed: @seed, office, offers: offered, turns }
 }
 
 // Moves name offers by their positions, so each has to follow its offer.

@@ -1,5 +1,6 @@
 import ../words/announcement_words { announcement }
 import ./rehearsals { Rehearsal }
+import ./sample_offices { sample_with }
 
 // The offers are drawn from the usual five, so that twins and unchanged saves are common.
 type Step =
@@ -8,6 +9,7 @@ type Step =
   | add(usual: u8)
   | change(pick: u8, usual: u8)
   | remove(pick: u8)
+  | set_office(regulars: u8)
   | skip_and_go_back
 
 type Steps = List<Step> where it.size <= 24
@@ -28,6 +30,11 @@ fn take_step(edit rehearsal: Rehearsal, edit model: List<Planned>, step: Step) {
       offer = usual_offers[usual % 5]
       model.push(unplanned(offer))
       rehearsal = Rehearsal(rehearsal.script.revised(:add(offer)))
+    }
+    :set_office(regulars) => {
+      office = sample_with(:regulars, regulars, regulars, 50)
+      rehearsal = Rehearsal(rehearsal.script.revised(:set_office(office)))
+      expect rehearsal.script.office == office
     }
     :skip_and_go_back => {
       rehearsal.run_until(60)

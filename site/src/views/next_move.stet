@@ -14,7 +14,7 @@ pub view NextMove() {
   live offered = room.rehearsal.script.offers
 
   task reconsider {
-    restart on @occasion, @turns, @offered
+    restart on @occasion, @turns, @offered, room.office
 
     @shown = advice.best(room.rehearsal)
   }

@@ -1,6 +1,6 @@
 import test_tabs { css, wait }
 import ../sim/plan { Appeal }
-import ../steps { open_at }
+import ../steps { gifts, open_at, people, save_figures }
 
 with test_tabs
 
@@ -39,4 +39,10 @@ test "an extension is worth the match that its extra hour would bring" {
   // With $1,000 as the most for each, the plan's gifts come to $36,545. 1 pm has 1.1 eighteenths.
   expect tab.texts(css(".next-move strong")) == ["Extend Tidewater Bank to 2 pm"]
   expect tab.has_text(css(".next-move p"), "On average, that claims $2,200 more.")
+}
+
+test "the suggestion follows the office's figures as soon as they're saved" {
+  tab = open_at(6)
+  save_figures(tab, [(people(:newcomers), "0"), (gifts(:newcomers), "0")])
+  expect tab.texts(css(".next-move strong")) == ["Set the newsletter for noon"]
 }

@@ -22,7 +22,7 @@ pub view OfferEditor(id: Size, on.close) {
   }
 
   fn finish(revision: Revision) {
-    room.revise_offers(revision)
+    room.revise(revision)
     on.close()
   }
 

@@ -4,6 +4,7 @@
 .failed { --ink: light-dark(#d6453a, #f2796e) }
 .expected { --ink: color-mix(in srgb, var(--foreground) 14%, var(--card)) }
 
+.office { margin-block: -0.25rem; margin-inline-end: auto }
 .legend { display: flex; flex-wrap: wrap; gap: 0 0.8rem; margin: 0; padding: 0; list-style: none }
 .legend li { margin: 0 }
 .legend, .scale, .axis { color: var(--muted-foreground); font-size: 0.75rem }

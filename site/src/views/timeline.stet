@@ -2,6 +2,7 @@
 // drawings are stretched to fit, so x is in minutes and y runs from 0 to 100.
 import icons { Icon }
 import ./appeals { icon_of }
+import ./office_dialog { OfficeButton }
 import ../room
 import ../rules/day
 import ../rules/money
@@ -13,6 +14,7 @@ pub view Timeline() {
   <section class="panel" aria-label="The day">
     <header>
       <h2>"The day"</h2>
+      if room.now > 0 { <OfficeButton class="small ghost office"/> }
       <ul class="legend">
         <li class="given">"Gifts"</li>
         <li class="matched">"Match"</li>

@@ -36,3 +36,9 @@ h1 :global(svg) { color: #efb948 }
   .controls { order: 1; flex-basis: 100% }
   .play { flex: 1; min-width: 0 }
 }
+
+/* "Start the day" is the longest label, and has to fit a small phone too. */
+@media (width < 24.5rem) {
+  .controls { gap: 0.15rem }
+  .play, .segmented button { padding-inline: 0.45rem }
+}

@@ -6,6 +6,8 @@ dt { font-weight: 600 }
 dt + dd { color: var(--foreground); font-size: clamp(1.35rem, 2.4vw, 2rem); font-weight: 650; line-height: 1.2 }
 .briefing { grid-column: 1 / -2 }
 .briefing dt + dd { font-family: var(--font-heading) }
+.office { display: flex; align-items: center; gap: 0.6rem; margin-top: 0.5rem }
+.open { border: 1px solid var(--primary-text); background: var(--card); color: var(--primary-text) }
 .raised dt + dd { color: var(--gifts) }
 .unused dt + dd { color: var(--warning) }
 

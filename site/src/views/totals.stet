@@ -2,7 +2,9 @@
 import ../room
 import ../rules/figures
 import ../rules/money
+import ../sim/offices
 import ../words/offer_words { roughly_of }
+import ./office_dialog { OfficeButton }
 
 pub view Totals() {
   <dl class="totals">
@@ -17,6 +19,14 @@ view Briefing() {
     <dd>"Claim the sponsors' money before midnight."</dd>
     <dd>
       "Time your appeals to meet the offers, start the day, and see what happens when payments fail."
+    </dd>
+    <dd class="office">
+      <OfficeButton class="open"/>
+      if room.office == offices.sample {
+        "Using the sample's figures"
+      } else {
+        "Using your figures"
+      }
     </dd>
   </div>
 }
