@@ -4,6 +4,8 @@ import ./reckoning { reckon }
 import ./rules/money { exact, with_cents }
 import ./rules/offers { Match, Offer }
 import ./rules/samples { bonus, matching }
+import ./sim/offices
+import ./sim/sample_offices { sample_with }
 import ./sim/scripts { Script }
 import ./steps { open_at, skip_hours }
 
@@ -54,13 +56,14 @@ fn amounts_in(text: Str) -> List<Int> {
 
 test "no prediction on the page names more money than was offered" {
   cap = each(1, 50, 1_500, 99_999, 109_999, 125_000, 999_999_999)
-  offer = each(
-    matching(cap, Match { smallest_gift: 600_000 }),
-    matching(cap, Match { smallest_gift: 200_000 }),
-    Offer { ..bonus(cap, donors: 30), opens: 360, closes: 390 },
+  (office, offer) = each(
+    (sample_with(:patrons, 60, 0, 600), matching(cap, Match { smallest_gift: 600_000 })),
+    (offices.sample, matching(cap, Match { smallest_gift: 200_000 })),
+    (offices.sample, Offer { ..bonus(cap, donors: 30), opens: 360, closes: 390 }),
+    (offices.sample, bonus(cap, donors: 5_000)),
   )
   tab = open_tab("/")
-  tab.store(:local, "rehearsal", json.encode(Script { offers: [offer] }))
+  tab.store(:local, "rehearsal", json.encode(Script { office, offers: [offer] }))
   shown = tab.texts(css(".verdict > *, .unused dd, .next-move p")).flat_map(it => amounts_in(it))
   expect shown.size >= 2 and shown.max() == cap
 }

@@ -87,5 +87,8 @@ pub fn start_over(tab: BrowserTab, how: Str) {
 pub fn downloaded_gifts(tab: BrowserTab) -> List<List<Text>> {
   tab.click("Download CSV")
   file = tab.downloads().last() else panic("nothing was downloaded")
-  file.text().lines()[1..].filter(line => not line.starts_with(",")).map(line => line.split(',').list().map(cell => Text(cell)))
+  file.text()
+    .lines()[1..]
+    .filter(line => not line.starts_with(","))
+    .map(line => line.split(',').list().map(cell => Text(cell)))
 }

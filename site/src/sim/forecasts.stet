@@ -9,6 +9,7 @@ import ./crowd { group_of }
 import ./estimates { Estimate }
 import ./offices { Group, GroupFigures, Office }
 import ./plan { Prompt }
+import ./reach { Shortfall }
 
 // The amounts are in cents. What goes unused is meant to be from `least` to `most` eight times in
 // ten. It's final once no coming gift or pending payment could change it.
@@ -19,6 +20,7 @@ pub data Forecast {
   mean_unused: Int,
   chance_all_used: F64,
   is_final: Bool,
+  out_of_reach: Shortfall? = none,
 }
 
 // What the day has shown so far. It's read once, so that many plans can be tried against it.
@@ -118,6 +120,14 @@ pub fn Evidence.forecast(
   prompts: [Prompt],
   until: Minute = day.length,
 ) -> Forecast {
+  if reach.shortfall(@office, offer) is some(reason) {
+    return Forecast {
+      ..final_forecast(offer.cap),
+      is_final: @now >= offer.closes,
+      out_of_reach: reason,
+    }
+  }
+
   owed = @progress[id].owed
   most_owed = if @now < offer.closes { offer.cap } else { @progress[id].owed_if_cleared }
   if owed == most_owed { return final_forecast(offer.cap - owed) }

@@ -44,6 +44,10 @@ pub const sample = Office {
 
 pub fn Office.figures(self, group: Group) -> GroupFigures { @groups[Int(group)] }
 
+pub fn Office.people(self) -> Int {
+  @groups[0].people + @groups[1].people + @groups[2].people + @groups[3].people
+}
+
 pub fn Office.failure_rate(self) -> F64 { F64(@failing_percent) / 100.0 }
 
 // Each of these thousandths of a group's usual gift is equally likely. The uneven ones are from
@@ -55,6 +59,8 @@ const size_ladder: List<u16> = [
 pub fn GroupFigures.gift_sizes(self) -> List<Cents> {
   size_ladder.map(thousandths => Cents(@usual_dollars * thousandths / 10))
 }
+
+pub fn GroupFigures.largest_gift(self) -> Cents { @usual_dollars * 100 * 10 }
 
 // In cents.
 pub fn GroupFigures.mean_gift(self) -> F64 {

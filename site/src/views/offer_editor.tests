@@ -1,6 +1,6 @@
 import test_tabs { BrowserTab, css, role }
 import ../reckoning
-import ../steps { add_bonus, open_at, open_desk, skip_hours }
+import ../steps { add_bonus, gifts, open_at, open_desk, save_figures, skip_hours, usual_gift }
 
 with test_tabs
 
@@ -92,6 +92,9 @@ test "a bonus for one hour shows only the people who gave in it" {
 
 test "no more of an offer is forecast to go unused than was offered" {
   tab = open_at(6)
+
+  // That puts the offer within reach, though no gift is expected to suit it.
+  save_figures(tab, [(gifts(:patrons), "0"), (usual_gift(:patrons), "600")])
   tab.click("Change Marlowe Trust")
   tab.type("Total in dollars", "1250")
   tab.type("Smallest gift", "6000")

@@ -1,6 +1,9 @@
-import test_tabs { css }
+import test_tabs { BrowserTab, css }
 import ../reckoning { reckon }
-import ../steps { open_at, skip_hours }
+import ../steps {
+  downloaded_gifts, gifts, open_at, people, save_figures, skip_hours, start_over, total_raised,
+  usual_gift,
+}
 
 with test_tabs
 
@@ -76,4 +79,56 @@ test "a bonus that has closed out of reach is given no chance, though payments a
   tab = open_at(20)
   expect tab.texts(css(".sponsor-4 .progress p")) == ["316 of 500 people 8 pending"]
   expect tab.texts(css(".sponsor-4 .verdict")) == ["$20,000 went unused"]
+}
+
+const out_of_reach = "Out of reach with these donors"
+
+fn verdict_in(tab: BrowserTab, offer: Int) -> List<Text> {
+  tab.texts(css(".sponsor-{offer} .verdict > *"))
+}
+
+test "with no first-time prospects, their offer is out of reach and no appeal finds one" {
+  tab = open_at(6)
+  save_figures(tab, [(people(:newcomers), "0"), (gifts(:newcomers), "0")])
+  expect verdict_in(tab, 1)
+    == [out_of_reach, "There are no first-time prospects. All $16,000 will go unused."]
+
+  skip_hours(tab, 18)
+  expect downloaded_gifts(tab).size == 274 and total_raised(tab) == "$57,074.75"
+  expect tab.texts(css(".totals dd"))[4..6] == ["244", "0 giving for the first time"]
+  expect verdict_in(tab, 1)
+    == ["$16,000 went unused", "{out_of_reach}. There are no first-time prospects."]
+
+  start_over(tab, "With the same donors")
+  tab.click("Send now: Social push")
+  skip_hours(tab, 18)
+  given = downloaded_gifts(tab)
+  expect given.size > 274 and given.all(row => not row[2].starts_with("1"))
+  expect tab.texts(css(".totals dd"))[5] == "0 giving for the first time"
+}
+
+test "one person, or one dollar, brings an offer within reach" {
+  tab = open_at(6)
+  save_figures(tab, [
+    (people(:newcomers), "300"), (people(:regulars), "150"), (people(:lapsed), "45"),
+    (people(:patrons), "4"),
+  ])
+  expect verdict_in(tab, 4)
+    == [out_of_reach, "It needs 500 people, and there are 499. All $20,000 will go unused."]
+  expect tab.is_visible("Extend The Board")
+
+  save_figures(tab, [(people(:patrons), "5")])
+  expect verdict_in(tab, 4) == ["Likely to be missed", "1% chance of claiming it all"]
+
+  save_figures(tab, [
+    (people(:patrons), "0"), (gifts(:patrons), "0"), (usual_gift(:regulars), "$9"),
+    (usual_gift(:lapsed), "$9"),
+  ])
+  expect verdict_in(tab, 3) == [
+    out_of_reach,
+    "It needs a gift of $100, and those it's for give at most $90. All $18,000 will go unused.",
+  ]
+
+  save_figures(tab, [(usual_gift(:regulars), "$10")])
+  expect verdict_in(tab, 3)[0] == "About $17,800 will go unused"
 }

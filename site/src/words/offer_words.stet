@@ -3,6 +3,7 @@ import ../rules/day { spoken_time }
 import ../rules/money
 import ../rules/offers { Match, Offer }
 import ../sim/forecasts { Forecast }
+import ../sim/reach { Shortfall }
 
 pub fn hours(offer: Offer) -> Text {
   if offer.opens > 0 {
@@ -33,6 +34,10 @@ fn match_terms(matching: Match) -> Text {
 pub data Verdict { headline: Text, detail: Text, is_good: Bool }
 
 pub fn verdict(offer: Offer, forecast: Forecast) -> Verdict {
+  if forecast.out_of_reach is some(shortfall) {
+    return out_of_reach(offer, shortfall, forecast.is_final)
+  }
+
   is_good = forecast.unused == 0
   is_bonus = offer.terms is :bonus(_)
   if forecast.is_final {
@@ -57,6 +62,30 @@ pub fn verdict(offer: Offer, forecast: Forecast) -> Verdict {
     headline: "About {roughly_of(forecast.unused, offer.cap)} will go unused",
     detail: "Likely {roughly_of(forecast.least, offer.cap)} to {roughly_of(forecast.most, offer.cap)}",
     is_good,
+  }
+}
+
+// Once the offer has closed it gives its result, as any other does, and still says why.
+fn out_of_reach(offer: Offer, shortfall: Shortfall, is_final: Bool) -> Verdict {
+  (warning, reason, cap) =
+    ("Out of reach with these donors", shortfall_text(shortfall), money.exact(offer.cap))
+  if is_final {
+    Verdict { headline: "{cap} went unused", detail: "{warning}. {reason}", is_good: false }
+  } else {
+    Verdict { headline: warning, detail: "{reason} All {cap} will go unused.", is_good: false }
+  }
+}
+
+fn shortfall_text(shortfall: Shortfall) -> Text {
+  match shortfall {
+    :too_few_people(needed, people) => {
+      verb = if people == 1 { "is" } else { "are" }
+      "It needs {needed.with_noun("person", "people")}, and there {verb} {people.with_commas()}."
+    }
+    :nobody_in(:everyone) => "No group has any people."
+    :nobody_in(:first_time) => "There are no first-time prospects."
+    :nobody_in(:returning) => "There are no regular, lapsed or major donors."
+    :gifts_too_small(smallest_matched, largest) => "It needs a gift of {money.exact(smallest_matched)}, and those it's for give at most {money.exact(largest)}."
   }
 }
 
