@@ -4,10 +4,10 @@ import ./reckoning { reckon }
 import ./rules/money { exact, with_cents }
 import ./rules/offers { Match, Offer }
 import ./rules/samples { bonus, matching }
-import ./sim/offices
+import ./sim/offices { Group }
 import ./sim/sample_offices { sample_with }
 import ./sim/scripts { Script }
-import ./steps { open_at, skip_hours }
+import ./steps { gifts, open_at, open_desk, people, save_figures, skip_hours, start_over }
 
 with test_tabs
 
@@ -66,6 +66,32 @@ test "no prediction on the page names more money than was offered" {
   tab.store(:local, "rehearsal", json.encode(Script { office, offers: [offer] }))
   shown = tab.texts(css(".verdict > *, .unused dd, .next-move p")).flat_map(it => amounts_in(it))
   expect shown.size >= 2 and shown.max() == cap
+}
+
+test "a day when nobody gives reads sensibly" {
+  tab = open_at(6)
+  save_figures(tab, Group.all.map(group => (gifts(group), "0")))
+  expect tab.is_visible("Heading for about $0")
+
+  skip_hours(tab, 1)
+  expect tab.is_visible("Nobody has given yet.")
+
+  skip_hours(tab, 17)
+  open_desk(tab, "Failures")
+  expect tab.is_visible("Nobody gave today.") and tab.is_visible("No payment failed today.")
+  expect tab.is_visible("You claimed 0% of the sponsors' money")
+  expect tab.texts(css(".outcome p"))
+    == ["Your day 0 donors $0.00", "If you'd done nothing 0 donors $0.00"]
+  expect tab.texts(css(".totals dt + dd")) == ["$0.00", "$0.00", "0", "$81,000.00"]
+
+  start_over(tab, "With the same donors")
+  save_figures(tab, Group.all.map(group => (people(group), "0")) + [("Payments that fail", "0")])
+  expect tab.texts(css(".verdict strong")) == List.filled(5, Text("Out of reach with these donors"))
+  expect tab.is_visible("No move that's left would claim much more from the sponsors.")
+  expect tab.has_text(
+    css(".job"),
+    "None will by itself, but you can fail any gift from the ledger.",
+  )
 }
 
 test "random use never breaks the page" {

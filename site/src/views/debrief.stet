@@ -39,7 +39,7 @@ pub view Debrief() {
 view Outcome(label: Str, ledger: Ledger, longest: Int) {
   <div class="outcome">
     <p>
-      <span>"{label} " <small>"{figures.donors(ledger)} donors"</small></span>
+      <span>"{label} " <small>{figures.donors(ledger).with_noun("donor", "donors")}</small></span>
       <strong>{money.with_cents(figures.raised(ledger))}</strong>
     </p>
     <div class="bar" aria-hidden="true">

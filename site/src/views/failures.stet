@@ -16,9 +16,7 @@ pub view Failures() {
     for drill in Drill.all { <DrillButton drill={drill}/> }
   </div>
   if failures.is_empty() {
-    <p class="muted">
-      "No payment has failed yet. A few will by themselves, and you can fail any gift from the ledger."
-    </p>
+    <p class="muted">{no_failures_text()}</p>
   } else {
     <h3>{failures.size.with_noun("failed payment", "failed payments")}</h3>
     <ul>
@@ -28,6 +26,17 @@ pub view Failures() {
     </ul>
     if failures.size > most_listed { <p class="muted">"The earlier ones are in the ledger."</p> }
   }
+}
+
+fn no_failures_text() -> Text {
+  if room.is_over { return "No payment failed today." }
+  outlook = if room.office.failing_percent == 0 {
+    "None will by itself, but"
+  } else {
+    "A few will by themselves, and"
+  }
+
+  "No payment has failed yet. {outlook} you can fail any gift from the ledger."
 }
 
 view DrillButton(drill: Drill) {

@@ -58,7 +58,7 @@ pub view GiftTable() {
         <Icon name={icons.download}/>"Download CSV"
       </button>
     </header>
-    <DataTable table={@table} label="Gifts" empty="Gifts will appear here once the day starts.">
+    <DataTable table={@table} label="Gifts" empty={empty_text()}>
       view cell(row, field) {
         match field {
           "donor" => <Donor row={row}/>
@@ -72,6 +72,11 @@ pub view GiftTable() {
       }
     </DataTable>
   </section>
+}
+
+fn empty_text() -> Str {
+  if room.now == 0 { return "Gifts will appear here once the day starts." }
+  if room.is_over { "Nobody gave today." } else { "Nobody has given yet." }
 }
 
 view Donor(row: GiftRow) {

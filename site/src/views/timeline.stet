@@ -43,7 +43,7 @@ view RunningTotal() {
   ahead = history[history.size - 1..] + projections.totals(room.rehearsal)
   final_total = total(ahead[ahead.size - 1])
   highest = (history + ahead).map(total).max() else 0
-  top = (highest + 1).round_up(2_500_000)
+  top = (highest + 1).round_up(scale_step(highest))
 
   <div class="plot running-total">
     <p class="scale">
@@ -68,6 +68,12 @@ view RunningTotal() {
       <polyline points={points(ahead, top, total)}/>
     </svg>
   </div>
+}
+
+// A small office's day would lie flat on a scale of $25,000.
+fn scale_step(highest: Int) -> Int {
+  if highest >= 1_000_000 { return 2_500_000 }
+  if highest >= 100_000 { 250_000 } else { 25_000 }
 }
 
 fn total(sample: Sample) -> Int { sample.given + sample.matched }

@@ -1,6 +1,7 @@
 import test_tabs { css }
 import ../reckoning { pledges_before, reckon }
-import ../steps { open_at }
+import ../sim/offices { Group }
+import ../steps { gifts, open_at, save_figures }
 
 with test_tabs
 
@@ -46,4 +47,16 @@ test "before the start, the timeline shows the plan" {
 
   // A quarter of an average hour has 449 / 72 gifts, on a scale that goes to 10.
   expect (tab.attribute(css("rect.expected[x='121']"), "height") else "").starts_with("62.36")
+}
+
+test "a small office's day fills the chart" {
+  tab = open_at(6)
+  save_figures(
+    tab,
+    Group.all.map(group => (gifts(group), if group == :regulars { "20" } else { "0" })),
+  )
+
+  // Twenty gifts that average $86.67 come to $1,664 once 4% have failed, and draw $1,162 in match.
+  expect tab.texts(css(".running-total .scale > *"))
+    == ["Total raised, from $0 to $5,000", "Heading for about $2,800"]
 }

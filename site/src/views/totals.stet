@@ -57,7 +57,7 @@ view SoFar() {
   <div>
     <dt>"Confirmed donors"</dt>
     <dd>{figures.donors(ledger).with_commas()}</dd>
-    <dd>"{figures.first_time_donors(ledger)} giving for the first time"</dd>
+    <dd>"{figures.first_time_donors(ledger).with_commas()} giving for the first time"</dd>
   </div>
 }
 
