@@ -1,7 +1,7 @@
 // The announcements that have gone out.
 import ./day { Minute }
 import ./ledger { Ledger }
-import ./statements { Statement, confirmed_figure, true_figure }
+import ./statements { Statement, Topic, confirmed_figure, true_figure }
 
 pub data Post {
   statement: Statement,
@@ -100,8 +100,12 @@ pub fn Bulletin.posts_to_correct(self, ledger: Ledger, now: Minute) -> List<Size
     result.has(id) == (id < @posts.size and @posts[id].is_misleading(ledger, now))
   }
 
-  var found = List<Size>()
+  // A large day has many posts on each topic, so a topic's figure is read once to clear them.
+  var found = List<Size>(), confirmed = Map<Topic, Int>()
   for id, post in @posts {
+    (topic, figure) = (post.statement.topic, post.statement.figure)
+    if not confirmed.has(topic) { confirmed[topic] = confirmed_figure(topic, ledger, now) }
+    if topic is not :unlocked(_) and 0 < figure <= confirmed[topic] { continue }
     if post.needs_correction(ledger, now) { found.push(id) }
   }
 

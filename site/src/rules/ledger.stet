@@ -79,8 +79,11 @@ pub fn Ledger.fail_gift(edit self, id: Size) -> ignorable List<Release> {
   @gifts[id].status = :failed
   var releases = List<Release>()
   for edit pool in @pools {
+    // Only a full pool has gifts that it cut short, so the others needn't go through the day's.
+    was_full = pool.left() == 0
     cents = pool.release(id)
-    releases.push(Release { cents, passed_on: pool.top_up(@gifts) })
+    passed_on = if was_full and cents > 0 { pool.top_up(@gifts) } else { 0 }
+    releases.push(Release { cents, passed_on })
   }
 
   releases

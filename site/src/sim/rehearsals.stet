@@ -274,7 +274,9 @@ fn Rehearsal.fail_gift(edit self, id: Size) -> Bool {
 
   status = @ledger.gifts.get(id)?.status else return false
   if status == :failed { return false }
-  bonuses = figures.owed_bonuses(@ledger)
+
+  // A pending gift counts toward no bonus, and counting a large day's donors is slow.
+  bonuses: List<Size> = if status == :confirmed { figures.owed_bonuses(@ledger) } else { [] }
   releases = @ledger.fail_gift(id)
   @failures.push(Failure {
     gift: id,

@@ -23,7 +23,9 @@ pub view Announcements() {
     if room.drafts.is_empty() {
       <li class="muted">"There's nothing new that the confirmed figures support."</li>
     }
-    for id, post in reverse bulletin.posts key id { <Published post={post}/> }
+    for id, post in reverse bulletin.posts key id {
+      <Published post={post} is_untrue={room.posts_to_correct.has(Size(id))}/>
+    }
   </ul>
 }
 
@@ -60,7 +62,7 @@ view Held(statement: Statement) {
   </li>
 }
 
-view Published(post: Post) {
+view Published(post: Post, is_untrue: Bool) {
   ledger = room.rehearsal.ledger
   text = announcement(post, ledger)
 
@@ -73,7 +75,7 @@ view Published(post: Post) {
     } else {
       <small>"Published at {day.clock_time(post.minute)}"</small>
       <p>{text}</p>
-      if not post.needs_correction(ledger, room.now) { <CopyButton text={text}/> }
+      if not is_untrue { <CopyButton text={text}/> }
     }
   </li>
 }

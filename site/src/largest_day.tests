@@ -1,0 +1,67 @@
+// The largest day that the forms allow. `stet profile site/src/largest_day.tests --only largest`
+// times it.
+import json
+import test_tabs { css, open_tab, wait }
+import ./rules/day
+import ./rules/figures
+import ./rules/money
+import ./rules/offers { Match }
+import ./rules/samples { bonus, matching }
+import ./sim/offices { GroupFigures, Office }
+import ./sim/plan { Appeal, Booking }
+import ./sim/rehearsals { Rehearsal }
+import ./sim/scripts { Script }
+import ./steps { open_desk, total_raised }
+
+with test_tabs
+
+// Its matches fill and its bonuses unlock late in the day, which is when that costs most. Staff
+// send every appeal, and publish every draft three times an hour.
+fn largest_until(end: Int) -> Rehearsal {
+  crowded = GroupFigures { people: 10_000, gifts: 1_250, usual_dollars: 10_000 }
+  office = Office { groups: [crowded, crowded, crowded, crowded], failing_percent: 30 }
+  offered = List.filled_by(4, i => bonus(money.max_cents, donors: 2_000 + i * 1_000))
+    + List.filled_by(4, i => matching(money.max_cents, Match {
+      most_per_gift: 160_000 + i * 20_000,
+    }))
+
+  var rehearsal = Rehearsal(Script { office, offers: offered })
+  for appeal in Appeal.all {
+    rehearsal.make(:book(Booking { appeal, minute: 360 + Int(appeal) * 120 }))
+  }
+
+  for minute in 0..=end by 20 {
+    rehearsal.run_until(minute)
+    for draft in rehearsal.bulletin.drafts(rehearsal.ledger, minute) {
+      rehearsal.make(:publish(draft))
+    }
+  }
+
+  rehearsal
+}
+
+test "the largest day can be played, reloaded and gone back in" {
+  set_time_limit(120s)
+  late = largest_until(day.at_hour(23))
+  expect late.ledger.gifts.size > 10_000 and late.bulletin.posts.size > 100
+  raised = money.with_cents(figures.raised(late.ledger))
+  tab = open_tab("/")
+  tab.store(:local, "rehearsal", json.encode(late.script), is_heard: false)
+  tab.reload()
+  expect total_raised(tab) == raised
+
+  open_desk(tab, "Announcements")
+  tab.click("Resume")
+  wait(1100ms)
+  expect tab.texts(css("[role=timer]")) == ["11:04 pm"]
+
+  open_desk(tab, "Failures")
+  for label in ["Processor outage", "Stolen cards", "Skip an hour"] {
+    before = tab.texts(css(".totals dd"))
+    tab.click(label)
+    expect tab.texts(css(".totals dd")) != before
+  }
+
+  tab.click("Back an hour")
+  expect total_raised(tab) == raised
+}
