@@ -1,4 +1,4 @@
-// The largest day that the forms allow. `stet profile site/src/largest_day.tests --only largest`
+// The largest day that the forms allow. `stet profile site/src/largest_day.tests --only reloaded`
 // times it.
 import json
 import test_tabs { css, open_tab, wait }
@@ -64,4 +64,21 @@ test "the largest day can be played, reloaded and gone back in" {
 
   tab.click("Back an hour")
   expect total_raised(tab) == raised
+}
+
+test "a second tab keeps up with the largest day" {
+  set_time_limit(120s)
+  first = open_tab("/")
+  first.store(
+    :local,
+    "rehearsal",
+    json.encode(largest_until(day.at_hour(23)).script),
+    is_heard: false,
+  )
+  first.reload()
+  second = open_tab("/")
+  first.click("Resume")
+  wait(1100ms)
+  expect second.texts(css("[role=timer]")) == ["11:04 pm"]
+  expect second.texts(css(".totals dd")) == first.texts(css(".totals dd"))
 }

@@ -1,7 +1,7 @@
 // The page's state: the rehearsal that's on screen, and the clock that runs it.
 import storage
 import ./rules/day
-import ./sim/rehearsals { Rehearsal }
+import ./sim/rehearsals { Rehearsal, caught_up }
 import ./sim/scripts { Move, Revision, Script }
 import ./sim/forecasts { for_offers }
 
@@ -129,8 +129,9 @@ fn follow_other_tab() {
   if @rehearsal.now() == 0 { @editing = form }
 }
 
+// Another tab's clock saves at every tick, and a large day takes longer than that to play again.
 fn show(script: Script) {
-  @rehearsal = Rehearsal(script)
+  @rehearsal = caught_up(@rehearsal, script)
   @inspected = none
   @editing = none
   @is_office_open = false

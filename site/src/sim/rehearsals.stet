@@ -80,6 +80,18 @@ pub fn Rehearsal.new(script: Script) -> Rehearsal {
   rehearsal
 }
 
+// Gives what playing the script would, without starting again if only the clock has moved on.
+pub fn caught_up(take rehearsal: Rehearsal, script: Script) -> Rehearsal {
+  claim if (old rehearsal).is_replayable() { identical(played(script), some(result)) }
+
+  if script.now < rehearsal.now() or rehearsal.script != Script { ..script, now: rehearsal.now() } {
+    return Rehearsal(script)
+  }
+
+  rehearsal.run_until(script.now)
+  rehearsal
+}
+
 fn Rehearsal.begin(script: Script) -> Rehearsal {
   Rehearsal { script: script.blank(), ledger: Ledger(script.offers) }
 }
