@@ -103,6 +103,11 @@ pub fn Bulletin.posts_to_correct(self, ledger: Ledger, now: Minute) -> List<Size
   // A large day has many posts on each topic, so a topic's figure is read once to clear them.
   var found = List<Size>(), confirmed = Map<Topic, Int>()
   for id, post in @posts {
+    invariant every known, amount in confirmed { amount == true_figure(known, ledger, now) }
+    invariant every seen: Size {
+      found.has(seen) == (seen < id and @posts[seen].is_misleading(ledger, now))
+    }
+
     (topic, figure) = (post.statement.topic, post.statement.figure)
     if not confirmed.has(topic) { confirmed[topic] = confirmed_figure(topic, ledger, now) }
     if topic is not :unlocked(_) and 0 < figure <= confirmed[topic] { continue }

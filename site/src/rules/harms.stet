@@ -31,7 +31,7 @@ pub proof fn milestones_count_confirmed_people(
   )
 }
 
-proof fn no_fewer_names_than_people(gifts: [Gift], roll: [Int]) {
+pub proof fn no_fewer_names_than_people(gifts: [Gift], roll: [Int]) {
   require every gift in gifts { roll.has(gift.donor) }
 
   claim roll.size >= facts.people(gifts)

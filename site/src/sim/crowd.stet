@@ -16,16 +16,58 @@ const numbers_per_group = offices.most_people
 
 pub fn group_of(donor: Int) -> Group { Group.all[donor / numbers_per_group - 1] }
 
+pub spec fn first_number(group: Group) -> Int { (Int(group) + 1) * 10_000 }
+
+// It's from one of the group's people, and is from a fifth of their usual gift to ten times it.
+pub spec fn is_from(gift: Gift, group: Group, figures: GroupFigures) -> Bool {
+  first_number(group) <= gift.donor < first_number(group) + figures.people
+    and gift.is_first_time == (group == :newcomers)
+    and figures.usual_dollars * 20 <= gift.cents <= figures.usual_dollars * 1_000
+}
+
+pub spec fn is_from_office(gift: Gift, office: Office) -> Bool {
+  10_000 <= gift.donor < 50_000
+    and is_from(gift, group_of(gift.donor), office.figures(group_of(gift.donor)))
+}
+
 // The gifts that are made during one minute.
 pub fn pledges(seed: Int, office: Office, minute: Minute, prompts: [Prompt]) -> List<Pledge> {
   require minute < day.length
   claim every made in result { made.gift.minute == minute and made.gift.status == :pending }
+  claim every made in result { is_from_office(made.gift, office) }
+  claim every group: Group {
+    result.filter(made => group_of(made.gift.donor) == group)
+      == pledges_from(group, office.figures(group), office.failure_rate(), seed, minute, prompts)
+  }
 
   var made = List<Pledge>()
-  for group in Group.all {
-    made.append(
-      pledges_from(group, office.figures(group), office.failure_rate(), seed, minute, prompts)
-    )
+  for at, group in Group.all {
+    invariant every it in made {
+      is_from_office(it.gift, office) and Int(group_of(it.gift.donor)) < at
+    }
+
+    invariant every it in made { it.gift.minute == minute and it.gift.status == :pending }
+    invariant every done: Group {
+      if Int(done) < at {
+        made.filter(it => group_of(it.gift.donor) == done)
+          == pledges_from(done, office.figures(done), office.failure_rate(), seed, minute, prompts)
+      }
+    }
+
+    drawn = pledges_from(group, office.figures(group), office.failure_rate(), seed, minute, prompts)
+    spec before = made
+    prove drawn.filter(it => group_of(it.gift.donor) == group) == drawn
+    prove before.filter(it => group_of(it.gift.donor) == group).is_empty()
+    prove every other: Group {
+      other == group or drawn.filter(it => group_of(it.gift.donor) == other).is_empty()
+    }
+
+    made.extend(drawn)
+    prove every any_group: Group {
+      made.filter(it => group_of(it.gift.donor) == any_group)
+        == before.filter(it => group_of(it.gift.donor) == any_group)
+          + drawn.filter(it => group_of(it.gift.donor) == any_group)
+    }
   }
 
   made
@@ -40,6 +82,12 @@ fn pledges_from(
   minute: Minute,
   prompts: [Prompt],
 ) -> List<Pledge> {
+  claim every made in result {
+    is_from(made.gift, group, figures) and group_of(made.gift.donor) == group
+  }
+
+  claim every made in result { made.gift.minute == minute and made.gift.status == :pending }
+
   var made = List<Pledge>()
   if figures.people == 0 { return made }
 
@@ -50,6 +98,21 @@ fn pledges_from(
   }
 
   made
+}
+
+// Changing the other groups' figures never changes who gives in this one, when, or how much.
+pub proof fn groups_give_independently(
+  seed: Int,
+  one: Office,
+  other: Office,
+  group: Group,
+  minute: Minute,
+  prompts: [Prompt],
+) {
+  require minute < day.length and one.failing_percent == other.failing_percent
+  require one.figures(group) == other.figures(group)
+  claim pledges(seed, one, minute, prompts).filter(made => group_of(made.gift.donor) == group)
+    == pledges(seed, other, minute, prompts).filter(made => group_of(made.gift.donor) == group)
 }
 
 // Staff never see this, so the forecast has to learn it from the gifts.

@@ -120,6 +120,11 @@ pub fn Evidence.forecast(
   prompts: [Prompt],
   until: Minute = day.length,
 ) -> Forecast {
+  claim result.out_of_reach == reach.shortfall(@office, offer)
+  claim if result.out_of_reach is not none {
+    result.least == result.unused == result.most == result.mean_unused == offer.cap
+  }
+
   if reach.shortfall(@office, offer) is some(reason) {
     return Forecast {
       ..final_forecast(offer.cap),

@@ -43,11 +43,38 @@ pub fn OfficeForm.typed(self, field: Field) -> edit Text {
 }
 
 pub fn OfficeForm.office(self) -> Office? {
+  claim (result is not none) == @is_allowed()
+  claim if result is some(office) {
+    whole_percent(@failing_percent) == Int(office.failing_percent) and every i, typed in @groups {
+      whole(typed.people) == Int(office.groups[i].people)
+        and whole(typed.gifts) == Int(office.groups[i].gifts)
+        and whole_dollars(typed.usual_dollars) == Int(office.groups[i].usual_dollars)
+    }
+  }
+
   [a, b, c, d] = @groups
   groups = [try a.figures(), try b.figures(), try c.figures(), try d.figures()]
   if @total_gifts() > offices.most_gifts { return none }
   Office { groups, failing_percent: try @read_failing() }
 }
+
+// The limits are written out again here, so that a slip in one of the constants would show.
+pub spec fn OfficeForm.is_allowed(self) -> Bool {
+  whole_percent(@failing_percent) is some(percent)
+    and 0 <= percent <= 30
+    and gifts_in(@groups[0]) + gifts_in(@groups[1]) + gifts_in(@groups[2]) + gifts_in(@groups[3])
+      <= 5_000
+    and every typed in @groups {
+      whole(typed.people) is some(people)
+        and whole(typed.gifts) is some(gifts)
+        and whole_dollars(typed.usual_dollars) is some(dollars)
+        and 0 <= people <= 10_000
+        and 0 <= gifts <= 5 * people
+        and 1 <= dollars <= 10_000
+    }
+}
+
+spec fn gifts_in(typed: GroupForm) -> Int { whole(typed.gifts) else 0 }
 
 fn GroupForm.figures(self) -> GroupFigures? {
   (people, gifts) = (try @read_people(), try @read_gifts())
@@ -56,6 +83,8 @@ fn GroupForm.figures(self) -> GroupFigures? {
 }
 
 pub fn OfficeForm.problem(self, field: Field) -> Problem? {
+  claim if @is_allowed() { result is none }
+
   match field {
     :people(group) if @groups[Int(group)].read_people() is none => :bad_people
     :gifts(group) => @gifts_problem(@groups[Int(group)])
@@ -73,6 +102,8 @@ pub fn OfficeForm.first_mistake(self) -> Field? {
 
 // Any group that expects gifts could bring the total down, so each is told when it's too high.
 fn OfficeForm.gifts_problem(self, typed: GroupForm) -> Problem? {
+  claim if @is_allowed() and @groups.has(typed) { result is none }
+
   gifts = typed.read_gifts() else return :bad_gifts
   if typed.read_people() is some(people) and gifts > offices.most_gifts_each * people {
     return :too_many_each(offices.most_gifts_each * people)

@@ -57,6 +57,9 @@ const size_ladder: List<u16> = [
 ]
 
 pub fn GroupFigures.gift_sizes(self) -> List<Cents> {
+  claim every cents in result { @usual_dollars * 20 <= cents <= @largest_gift() }
+  claim result.has(@largest_gift())
+
   size_ladder.map(thousandths => Cents(@usual_dollars * thousandths / 10))
 }
 

@@ -10,6 +10,15 @@ pub type Shortfall =
 
 // Why the offer is out of reach, if it is.
 pub fn shortfall(office: Office, offer: Offer) -> Shortfall? {
+  claim (result is not none) == match offer.terms {
+    :bonus(needed) => needed > office.groups.sum(group => Int(group.people))
+    :matching(terms) => not any group: Group {
+      (terms.audience == :everyone or (terms.audience == :first_time) == (group == :newcomers))
+        and office.figures(group).people > 0
+        and office.figures(group).usual_dollars * 1_000 >= terms.smallest_gift
+    }
+  }
+
   match offer.terms {
     :bonus(needed) => if needed > office.people() {
       :too_few_people(needed, office.people())

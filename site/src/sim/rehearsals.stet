@@ -6,12 +6,14 @@ import ../rules/facts
 import ../rules/figures
 import ../rules/gifts { Gift }
 import ../rules/ledger { Ledger, Release, is_same_deal, is_unwound }
-import ../rules/offers { Offer }
+import ../rules/offers { Offer, qualifies }
 import ../rules/statements { Statement, true_figure }
 import ./crowd { Pledge }
+import ./offices { Group }
 import ./plan { Appeal, Booking, Prompt }
 import ./scripts { Move, Revision, Script, Turn }
 
+part limits
 part replays
 part revisions
 
@@ -43,6 +45,7 @@ pub type Rehearsal {
   claim every i, pool in @ledger.pools { is_as_agreed(@script.offers[i], pool.offer) }
   // So no gift stands in the way of extending an offer that's still open.
   claim every gift in @ledger.gifts { gift.minute < @script.now }
+  claim every gift in @ledger.gifts { crowd.is_from_office(gift, @script.office) }
   claim every turn in @script.turns { turn.minute <= @script.now }
   // A failure's record never changes, even if a bonus that it took back is earned again.
   claim every method {
