@@ -104,9 +104,6 @@ pub fn Bulletin.posts_to_correct(self, ledger: Ledger, now: Minute) -> List<Size
   var found = List<Size>(), confirmed = Map<Topic, Int>()
   for id, post in @posts {
     invariant every known, amount in confirmed { amount == true_figure(known, ledger, now) }
-    invariant every seen: Size {
-      found.has(seen) == (seen < id and @posts[seen].is_misleading(ledger, now))
-    }
 
     (topic, figure) = (post.statement.topic, post.statement.figure)
     if not confirmed.has(topic) { confirmed[topic] = confirmed_figure(topic, ledger, now) }

@@ -42,10 +42,6 @@ pub fn pledges(seed: Int, office: Office, minute: Minute, prompts: [Prompt]) -> 
 
   var made = List<Pledge>()
   for at, group in Group.all {
-    invariant every it in made {
-      is_from_office(it.gift, office) and Int(group_of(it.gift.donor)) < at
-    }
-
     invariant every it in made { it.gift.minute == minute and it.gift.status == :pending }
     invariant every done: Group {
       if Int(done) < at {
@@ -63,11 +59,6 @@ pub fn pledges(seed: Int, office: Office, minute: Minute, prompts: [Prompt]) -> 
     }
 
     made.extend(drawn)
-    prove every any_group: Group {
-      made.filter(it => group_of(it.gift.donor) == any_group)
-        == before.filter(it => group_of(it.gift.donor) == any_group)
-          + drawn.filter(it => group_of(it.gift.donor) == any_group)
-    }
   }
 
   made

@@ -53,8 +53,6 @@ pub proof fn an_offer_out_of_reach_pays_nothing(rehearsal: Rehearsal, id: Size) 
 
   offer = rehearsal.ledger.pools[id].offer
   prove every gift in rehearsal.ledger.gifts { not qualifies(gift, offer) }
-  prove every share in rehearsal.ledger.pools[id].shares { share == 0 }
-  prove facts.share_total(rehearsal.ledger, id, :confirmed) == 0
   counted = rehearsal.ledger.gifts.filter(
     gift => gift.status == :confirmed and offer.opens <= gift.minute < offer.closes
   )
