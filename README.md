@@ -41,10 +41,26 @@ These settle what the brief leaves open.
 ## Limits
 
 - **The "Not yet" list** shows the milestones in money raised and in donors that wait on a payment. It leaves out first-time donors, offers and bonuses, and counts no bonus that's about to unlock.
-- **The latest save wins.** If two tabs save within a few milliseconds, one's move can be lost, and a browser that's killed can lose its last minute. A half-typed offer is lost if another tab changes the offers or starts the day.
+- **The latest save wins.** If two tabs save within a few milliseconds, one's move can be lost, and a browser that's killed can lose its last minute. A half-typed offer is lost if another tab changes the offers or starts the day, and half-typed donors' figures if it changes those or starts the day.
 - **A damaged save starts a fresh day,** and the page doesn't say why.
 
-The donors' habits, in site/src/sim/plan.stet, are made up. They answer appeals and announcements, but an open match doesn't draw them by itself. So the forecast is about this simulation, and not about real donors.
+The donors' hours, the spread of their gifts and how they answer appeals are made up, whatever figures an office enters. They answer appeals and announcements, but an open match doesn't draw them by itself. So the forecast is about this simulation, and not about real donors.
+
+## How often the forecast holds
+
+A range is meant to hold eight times in ten. Each row is 1,000 simulated days with three appeals, and the usual offers with their caps and the bonus's target scaled to suit. The forecast was read once a day, between 6 am and 12:36 pm, and every range that didn't start at $0 was compared with what went unused.
+
+| Office | People | Gifts expected | Ranges | Held | Offers forecast to be wholly claimed | That were |
+|-|-|-|-|-|-|-|
+| A tenth of the sample | 456 | 45 | 1,524 | 89% | 1,905 | 1,923 |
+| The sample | 4,560 | 449 | 2,839 | 78% | 1,662 | 1,658 |
+| Ten times the sample | 29,600 | 4,490 | 2,999 | 76% | 1,177 | 1,176 |
+
+So a small office's ranges are on the wide side. The large one has 10,000 prospects and 10,000 lapsed donors, which is the most that a group can have. `record_over` in site/src/sim/forecasts.tests takes these measurements, and the tests repeat the first 100 days.
+
+## The largest day
+
+With 40,000 people, 5,000 expected gifts, 30% failing, eight offers, every appeal and over 100 announcements, a day has more than 10,000 gifts. Late in it, in Chromium on a four-core machine, a reload took about 0.6 s, going back an hour 0.4 s, and each quarter-second tick of the clock 0.1 s. Each Stolen cards drill adds about 0.06 s to a reload. It hasn't been timed on a phone. site/src/largest_day.tests plays it.
 
 ## What's proved
 
@@ -61,6 +77,13 @@ These hold after any sequence of gifts, payments and moves by staff.
 - An offer can be extended just once, before it closes, by an hour or until midnight if that's sooner. That changes its closing time, and nothing else in the ledger.
 - The offer form accepts just the offers that are complete, and passes on the cap, the hours and every term that its fields hold.
 
+**The office's donors**
+
+- A group never has more different donors than it has people, nobody is in two groups, and a group with no people never gives. Each gift is from a fifth of its group's usual gift to ten times it.
+- An offer is out of reach in just the two situations under "Rules". Then it never owes or holds a cent, and its forecast has all of it unused.
+- In any minute, with the same appeals, announcements and failure rate, the other groups' figures make no difference to who gives in a group, or how much.
+- Our donors accepts just the figures that are within the limits, passes each on as it was read, and then marks none as wrong. Reading a number from what's typed is only tested.
+
 **Announcements**
 
 - The total raised is exactly the confirmed gifts plus what the sponsors owe. A new gift adds nothing to a figure that can be announced while it's pending.
@@ -76,14 +99,15 @@ These hold after any sequence of gifts, payments and moves by staff.
 - What's saved reads back unchanged, and playing it gives the same rehearsal, with the same ledger, posts, appeals and payments still to settle.
 - Going back gives the rehearsal as it was when the clock reached that minute, whatever was done since. Going back to 6 am gives the plan as it was at the start.
 - Adding, changing or removing an offer before the start keeps the appeals. Every other offer, and one that's saved unchanged, keeps its terms, its closing time and just its own announcements, with their figures and times. A new or changed offer has no extension and no announcement.
+- Saving the donors' figures keeps the appeals, and every offer with its closing time and its announcements. Going back and saving an offer keep the figures.
 - The day is started over only after staff have been asked, and have said yes.
 
 ## Where the proofs stop
 
 - They cover calls that return. None says that the page can't panic or run out of memory.
-- `stet prove` lists as assumed that `after_minute` and `after_move` return. Those two are how the proof of replaying names a step that the page has already taken: each runs that step on a copy. The claims about matching and announcements assume nothing.
-- The claim about starting over assumes Stet's experimental model of a page. It covers the one function that starts over, and not going back or changing the offers.
-- They take each gift's donor number and first-time mark as given, and whether its payment has cleared. They also take each rate's percentage as given, so only tests tie "$3 per $1" to 300%.
+- `stet prove` lists as assumed that `after_minute`, `after_move`, `pledges`, `pledges_from` and `group_of` return. The first two are how the proof of replaying names a step that the page has already taken: each runs that step on a copy. The others are how the claims about the groups name a minute's gifts, and a donor's group. The claims about matching and announcements assume nothing.
+- The claim about starting over assumes Stet's experimental model of a page. It covers the one function that starts over, and not going back or changing the offers or the donors.
+- The claims about matching and announcements take each gift's donor number and first-time mark as given, and whether its payment has cleared. They also take each rate's percentage as given, so only tests tie "$3 per $1" to 300%.
 - Otherwise they end at values. room.stet, which calls the rules and saves, has no claims, and nor do the words and the views.
 
 ## What's only tested
@@ -94,7 +118,10 @@ These hold after any sequence of gifts, payments and moves by staff.
 - That the page saves after a change, that its tabs follow each other and hand over the clock, and that its button goes back sixty minutes.
 - The simulation, including when each payment settles, the drills, and telling whether an appeal has gone out.
 - That each of the offer form's controls sets its own field, that the form opens with the offer's terms, so that saving it untouched changes nothing, and that its buttons act on that offer.
-- The forecast. It never sees the day's seed, and stays between what's owed and what could still be. Over 100 simulated days with the usual offers, its ranges hold about eight times in ten. The suggestions look one move ahead, so they may miss the best plan.
+- Reading commas, "$" and "%" in both forms. In Our donors, that each field sets its own figure, that a refused one says why, what the figures come to, that they can be changed only at 6 am, and that starting over keeps them.
+- That the sample gives the same days as it always has, that appeals draw in proportion to people, and that the failure rate decides only which payments fail.
+- The forecast of an offer that's within reach. It never sees the day's seed, and stays between what's owed and what could still be.
+- The suggestions, and that none is made for an offer that's out of reach. They look one move ahead, so they may miss the best plan.
 - What the page shows. Page tests compare its totals, offers, charts and download with a separate reckoning of the same gifts.
 
 ## What's checked as it runs
@@ -106,9 +133,9 @@ A save is checked as it's read. If a time or an amount in it is out of range, it
 | In site/src | |
 |-|-|
 | rules/ | Offers, the ledger, its download and announcements, with their claims. Start at ledger.stet. facts.stet says what each figure means, and harms.stet what an announcement must never do. |
-| sim/ | The simulated donors, the rehearsal, the forecast and the advice. replays.stet proves reloading and going back, and revisions.stet saving an offer. |
-| words/ | The sentences that describe offers, gifts and announcements |
+| sim/ | The office's figures and their form, the simulated donors, the rehearsal, the forecast and the advice. replays.stet proves reloading and going back, revisions.stet saving an offer or the figures, and limits.stet what the donors can never do. |
+| words/ | The sentences that describe offers, gifts, announcements and the office's figures |
 | room.stet | The page's state and its clock |
 | views/ | What's drawn, with a style sheet for each part |
 
-The page uses Stet's look, icons, data table, dialogs, tabs, menus, toasts and tooltips. It leaves out sortable, since offers stack and so have no order, and panes, since the page scrolls as a whole. It leaves out the range slider, since two lists of times are easier to set exactly, and it has no shortcuts. The timeline is drawn by hand, because this copy of Stet has no part for charts.
+The page uses Stet's look, icons, data table, dialogs, tabs, menus, toasts and tooltips. It leaves out sortable, since offers stack and so have no order, and panes, since the page scrolls as a whole. It leaves out the range slider, since two lists of times are easier to set exactly, and it has no shortcuts. Our donors is a data table with a plain field in each cell, and not its grid, since twelve figures need no cell cursor and each shows its own mistake. The timeline is drawn by hand, because this copy of Stet has no part for charts.

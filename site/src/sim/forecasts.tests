@@ -1,4 +1,4 @@
-import ../rules/offers { Match }
+import ../rules/offers { Match, Terms }
 import ../rules/samples { bonus, matching }
 import ./plan { Booking }
 import ./rehearsals { Rehearsal }
@@ -59,30 +59,72 @@ test "a range never counts money that's already owed as unused" {
   }
 }
 
-test "over many days, the ranges hold about eight times in ten, and the chances add up" {
-  set_time_limit(120s)
-  var ranges = 0, hits = 0, chances = 0.0, filled = 0
-  for seed in 0..100 {
-    var rehearsal = Rehearsal(Script { seed })
+// The sample and the usual offers, with their people, gifts, caps and target times `tenths` / 10.
+// No group can have more than 10,000 people.
+fn scaled(seed: Int, tenths: Int) -> Script {
+  var groups = offices.sample.groups
+  for edit group in groups {
+    group = GroupFigures {
+      ..group,
+      people: min(group.people * tenths / 10, 10_000),
+      gifts: (group.gifts * tenths + 5) / 10,
+    }
+  }
+
+  offered = scripts.usual_offers.map(offer => {
+    terms: Terms = if offer.terms is :bonus(target) {
+      :bonus(target * tenths / 10)
+    } else {
+      offer.terms
+    }
+
+    Offer { ..offer, cap: offer.cap * tenths / 10, terms }
+  })
+
+  Script { seed, office: Office { ..offices.sample, groups }, offers: offered }
+}
+
+data Record { ranges: Int = 0, hits: Int = 0, chances: F64 = 0.0, filled: Int = 0 }
+
+// Each day's forecast is read once, at some time up to 12:36 pm, and compared with its midnight.
+fn record_over(days: Int, tenths: Int) -> Record {
+  var record = Record {}
+  for seed in 0..days {
+    var rehearsal = Rehearsal(scaled(seed, tenths))
     rehearsal.make(:book(Booking { appeal: :social, minute: 150 }))
     rehearsal.make(:book(Booking { appeal: :newsletter, minute: 360 }))
     rehearsal.make(:book(Booking { appeal: :win_back, minute: 500 }))
-    rehearsal.run_until(seed * 4)
+    rehearsal.run_until(seed % 100 * 4)
     predicted = of(rehearsal)
     rehearsal.run_until(day.length)
     for id, forecast in predicted {
       unused = figures.unclaimed(rehearsal.ledger, id)
-      chances += forecast.chance_all_used
-      if unused == 0 { filled += 1 }
+      record.chances += forecast.chance_all_used
+      if unused == 0 { record.filled += 1 }
       if 0 < forecast.least < forecast.most {
-        ranges += 1
-        if forecast.least <= unused <= forecast.most { hits += 1 }
+        record.ranges += 1
+        if forecast.least <= unused <= forecast.most { record.hits += 1 }
       }
     }
   }
 
-  expect ranges > 150 and 72 <= hits * 100 / ranges <= 88
-  expect (chances - F64(filled)).abs() < 15.0
+  record
+}
+
+test "over many days, the ranges hold about eight times in ten, and the chances add up" {
+  set_time_limit(120s)
+  record = record_over(100, tenths: 10)
+  expect record.ranges > 150 and 72 <= record.hits * 100 / record.ranges <= 88
+  expect (record.chances - F64(record.filled)).abs() < 15.0
+}
+
+// README.md gives these shares, measured over 1,000 days.
+test "the ranges hold for offices a tenth and ten times the sample's size" {
+  set_time_limit(120s)
+  (tenths, percent) = each((1, 89), (100, 76))
+  record = record_over(100, tenths: tenths)
+  expect record.ranges > 150 and (record.hits * 100 / record.ranges - percent).abs() <= 3
+  expect (record.chances - F64(record.filled)).abs() < 15.0
 }
 
 test "a closed offer's range doesn't count on gifts that can no longer come" {
