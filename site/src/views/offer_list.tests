@@ -126,7 +126,7 @@ test "one person, or one dollar, brings an offer within reach" {
   ])
   expect verdict_in(tab, 3) == [
     out_of_reach,
-    "It needs a gift of $100, and those it's for give at most $90. All $18,000 will go unused.",
+    "It needs a gift of $100, and its donors give at most $90. All $18,000 will go unused.",
   ]
 
   save_figures(tab, [(usual_gift(:regulars), "$10")])

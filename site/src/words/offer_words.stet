@@ -85,7 +85,7 @@ fn shortfall_text(shortfall: Shortfall) -> Text {
     :nobody_in(:everyone) => "No group has any people."
     :nobody_in(:first_time) => "There are no first-time prospects."
     :nobody_in(:returning) => "There are no regular, lapsed or major donors."
-    :gifts_too_small(smallest_matched, largest) => "It needs a gift of {money.exact(smallest_matched)}, and those it's for give at most {money.exact(largest)}."
+    :gifts_too_small(smallest_matched, largest) => "It needs a gift of {money.exact(smallest_matched)}, and its donors give at most {money.exact(largest)}."
   }
 }
 
