@@ -60,7 +60,7 @@ So a small office's ranges are on the wide side. The large one has 10,000 prospe
 
 ## The largest day
 
-With 40,000 people, 5,000 expected gifts, 30% failing, eight offers, every appeal and over 100 announcements, a day has more than 10,000 gifts. Late in it, in Chromium on a four-core machine, a reload took about 0.6 s, going back an hour 0.4 s, and each quarter-second tick of the clock 0.1 s. Each Stolen cards drill adds about 0.06 s to a reload. It hasn't been timed on a phone. site/src/largest_day.tests plays it.
+With 40,000 people, 5,000 expected gifts, 30% failing, eight offers, every appeal and over 100 announcements, a day has more than 10,000 gifts. Late in it, in Chromium on a four-core machine, a reload took about 0.6 s, going back an hour 0.4 s, and each quarter-second tick of the clock 0.1 s. Each Stolen cards drill adds about 0.06 s to a reload. That's with four bonuses, and with seven they all take about half as long again. It hasn't been timed on a phone. site/src/largest_day.tests plays it.
 
 ## What's proved
 
