@@ -3,7 +3,7 @@
 A console for rehearsing a charity's giving day. Simulated donors give from 6 am to midnight, sponsors' overlapping offers match them, and you try to leave none of the sponsors' money unused. It runs in the browser with no server, and sends nothing anywhere.
 
 1. **Plan.** Enter your own figures under Our donors, change the offers or add your own, and set times for five appeals. The forecast follows each choice, and the page suggests a next move.
-2. **Start the day.** Extend offers, and publish announcements as the figures come to support them. You can pause, speed up, skip an hour or take one back.
+2. **Start the day.** Extend offers, ring in the lead gifts that you've been promised, and publish announcements as the figures come to support them. You can pause, speed up, skip an hour or take one back.
 3. **Break something.** The Failures tab has four drills. Open any gift in the ledger to see why each offer did or didn't match it, and to fail it.
 4. **At midnight,** compare your day with the one that the same donors would have had without you, and download the ledger.
 
@@ -13,6 +13,10 @@ It's written in Stet, whose pages are experimental. It has only been tried in Ch
     stet test
     stet prove
     stet release        # writes the site to site/dist
+
+## Open question
+
+**Should a lead gift be able to claim an offer that's out of reach?** With the sample's donors, a match for gifts of $6,000 or more is out of reach, and yet an $8,000 lead gift would qualify for it. An offer that's called out of reach must never owe or hold a cent, so for now that gift is refused while the offer is open. To rehearse it, raise the major donors' usual gift to a tenth of the offer's smallest gift. Allowing it would mean changing that rule, or what "out of reach" means.
 
 ## Rules
 
@@ -30,9 +34,13 @@ These settle what the brief leaves open.
 - **Changing or removing an offer undoes only its own extension and announcements.** Every other offer keeps its own, word for word, wherever it now stands in the list. Saving an offer unchanged, or adding one, undoes nothing, and appeals are always kept.
 - **Our donors** has each group's people, its gifts expected without appeals and its usual gift, and the share of payments that fail. All are whole numbers. A group has 0 to 10,000 people, at most five gifts a person and a usual gift of $1 to $10,000. The groups expect at most 5,000 gifts together, and 0% to 30% of payments fail. Too many gifts together is said beside each group that expects any.
 - **In both forms, a comma only separates thousands,** and dollars may begin with "$". So "$5,000" is taken and "5,00" isn't, whatever the browser's language. "$25.00" counts as whole dollars, and the share that fails may end in "%".
-- **The day follows those figures.** Gifts run from a fifth of the usual gift to ten times it. An appeal or announcement draws from a group in proportion to its people, even if it expects no gifts without one. The failure rate decides only which payments fail by themselves, and one group's figures never change another's gifts.
+- **The day follows those figures.** Simulated gifts run from a fifth of the usual gift to ten times it. An appeal or announcement draws from a group in proportion to its people, even if it expects no gifts without one. The failure rate decides only which payments fail by themselves, and one group's figures never change another's gifts.
 - **The figures can be changed only at 6 am,** and read at any time. The clock waits while they're open. Saving them keeps the whole plan, and every way of starting over keeps them. A rehearsal that was saved without any has the sample's.
-- **An offer is out of reach** if it's a bonus that needs more people than there are, or a match whose smallest gift no group that it's for can make. All of it is forecast as unused, and nothing is suggested for its sake. It can still be extended and announced. Once it has closed, it says what went unused, and still says why.
+- **An offer is out of reach** if it's a bonus that needs more people than there are, or a match whose smallest gift no group that it's for can make in the simulation. All of it is forecast as unused, and nothing is suggested for its sake. It can still be extended and announced. Once it has closed, it says what went unused, and still says why.
+- **A lead gift** can be rung in after 6 am and before midnight, for $1 to $100,000, whatever the major donors' usual gift. Its amount is typed as in the other forms, and the clock waits meanwhile. It comes from the lowest-numbered major donor who has no gift in the ledger, not even a failed one. It's made at the time on the clock, ahead of that minute's simulated gifts, and is confirmed at once. From then on it's like any other gift, and its dialog says "Rung in by staff."
+- **A lead gift is refused, with the reason,** if there's no such major donor, or if an offer that's out of reach would match it.
+- **Ringing in a gift takes no match from a gift that's already in the ledger, and changes nothing in the simulation.** So its donor may still give later, and counts as one person. Later gifts may find less of a cap left.
+- **The forecast counts a lead gift and its match,** but not as a sign that more major donors will give. "If you'd done nothing" leaves it out, and the page never suggests one.
 - **Milestones** come at each $25,000 raised, each 100 donors or first-time donors, and each offer that's wholly claimed.
 - **If a chargeback undoes a published milestone,** the page flags it and drafts a correction. Once that's out, the milestone can be announced again if it's regained.
 - **A call to action** says what's left to match, rounded down to $500, on what terms and until when. Each offer gets one. It gives its time, so it's never corrected, and a later extension doesn't reword it.
