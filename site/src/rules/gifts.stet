@@ -3,7 +3,7 @@ import ./day { Minute }
 import ./facts
 import ./money { Cents }
 
-// A gift starts out pending. Even a confirmed one can fail later, by a chargeback.
+// A simulated gift starts out pending. Even a confirmed one can fail later, by a chargeback.
 pub type Status = pending | confirmed | failed
 
 pub data Gift {
@@ -15,6 +15,8 @@ pub data Gift {
   cents: Cents,
   minute: Minute,
   status: Status = :pending,
+  // Whether staff rang it in, as a lead gift.
+  is_rung_in: Bool = false,
 }
 
 // The people who have a confirmed gift that was made at `from` or later, and before `to`.

@@ -14,15 +14,24 @@ pub const turnout_spread = 0.2
 
 const numbers_per_group = offices.most_people
 
+pub fn donor_number(group: Group, person: Int) -> Int {
+  (Int(group) + 1) * numbers_per_group + person
+}
+
 pub fn group_of(donor: Int) -> Group { Group.all[donor / numbers_per_group - 1] }
 
 pub spec fn first_number(group: Group) -> Int { (Int(group) + 1) * 10_000 }
 
-// It's from one of the group's people, and is from a fifth of their usual gift to ten times it.
+// It's from one of the group's people. Unless it's a major donor's lead gift, it's from a fifth of
+// their usual gift to ten times it.
 pub spec fn is_from(gift: Gift, group: Group, figures: GroupFigures) -> Bool {
   first_number(group) <= gift.donor < first_number(group) + figures.people
     and gift.is_first_time == (group == :newcomers)
-    and figures.usual_dollars * 20 <= gift.cents <= figures.usual_dollars * 1_000
+    and if gift.is_rung_in {
+      group == :patrons and 100 <= gift.cents <= 100_000 * 100
+    } else {
+      figures.usual_dollars * 20 <= gift.cents <= figures.usual_dollars * 1_000
+    }
 }
 
 pub spec fn is_from_office(gift: Gift, office: Office) -> Bool {
@@ -34,7 +43,10 @@ pub spec fn is_from_office(gift: Gift, office: Office) -> Bool {
 pub fn pledges(seed: Int, office: Office, minute: Minute, prompts: [Prompt]) -> List<Pledge> {
   require minute < day.length
   claim every made in result { made.gift.minute == minute and made.gift.status == :pending }
-  claim every made in result { is_from_office(made.gift, office) }
+  claim every made in result {
+    is_from_office(made.gift, office) and not made.gift.is_rung_in
+  }
+
   claim every group: Group {
     result.filter(made => group_of(made.gift.donor) == group)
       == pledges_from(group, office.figures(group), office.failure_rate(), seed, minute, prompts)
@@ -74,7 +86,9 @@ fn pledges_from(
   prompts: [Prompt],
 ) -> List<Pledge> {
   claim every made in result {
-    is_from(made.gift, group, figures) and group_of(made.gift.donor) == group
+    is_from(made.gift, group, figures)
+      and group_of(made.gift.donor) == group
+      and not made.gift.is_rung_in
   }
 
   claim every made in result { made.gift.minute == minute and made.gift.status == :pending }
@@ -131,7 +145,7 @@ fn pledge(
   minute: Minute,
   edit rng: Rng,
 ) -> Pledge {
-  donor = (Int(group) + 1) * numbers_per_group + rng.below(figures.people)
+  donor = donor_number(group, rng.below(figures.people))
   cents = rng.choice(figures.gift_sizes()) else panic("every group has gift sizes")
 
   // Patrons pay by bank transfer, which is slower than a card.

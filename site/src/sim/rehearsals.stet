@@ -9,6 +9,7 @@ import ../rules/ledger { Ledger, Release, is_same_deal, is_unwound }
 import ../rules/offers { Offer, qualifies }
 import ../rules/statements { Statement, true_figure }
 import ./crowd { Pledge }
+import ./lead_gifts { LeadCents }
 import ./offices { Group }
 import ./plan { Appeal, Booking, Prompt }
 import ./scripts { Move, Revision, Script, Turn }
@@ -44,7 +45,9 @@ pub type Rehearsal {
   claim @ledger.pools.size == @script.offers.size
   claim every i, pool in @ledger.pools { is_as_agreed(@script.offers[i], pool.offer) }
   // So no gift stands in the way of extending an offer that's still open.
-  claim every gift in @ledger.gifts { gift.minute < @script.now }
+  claim every gift in @ledger.gifts {
+    gift.minute < @script.now or (gift.minute == @script.now and 0 < @script.now < day.length)
+  }
   claim every gift in @ledger.gifts { crowd.is_from_office(gift, @script.office) }
   claim every turn in @script.turns { turn.minute <= @script.now }
   // A failure's record never changes, even if a bonus that it took back is earned again.
@@ -185,6 +188,7 @@ fn Rehearsal.take_turn(edit self, move: Move) -> Bool {
     :fail_gift(id) => @fail_gift(id)
     :publish(statement) => @bulletin.publish(statement, @ledger, now)
     :correct(post) => @bulletin.correct(post, @ledger, now)
+    :ring_in(cents) => @ring_in(cents)
   }
 
   if is_made { @script.turns.push(Turn { minute: now, move }) }
@@ -202,6 +206,7 @@ pub spec fn Rehearsal.allows(self, move: Move) -> Bool {
     :publish(statement) => statement.is_true(@ledger, @now()) and @bulletin.is_news(statement)
     :correct(post) =>
       post < @bulletin.posts.size and @bulletin.posts[post].is_misleading(@ledger, @now())
+    :ring_in(_) => lead_gifts.is_allowed(@script.office, @ledger, @now())
   }
 }
 
@@ -237,12 +242,19 @@ pub spec fn has_made(was: Rehearsal, now: Rehearsal, move: Move) -> Bool {
       and now.bulletin.posts[id].correction is some(correction)
       and correction.figure == true_figure(untrue.statement.topic, was.ledger, minute)
       and correction.minute == minute
+    :ring_in(cents) => now.ledger.gifts.last() is some(gift)
+      and now.ledger.gifts == was.ledger.gifts + [gift]
+      and lead_gifts.is_as_rung(gift, cents, was.ledger, minute)
+      and now.ledger.offers() == was.ledger.offers()
+      and every i, pool in was.ledger.pools {
+        now.ledger.pools[i].shares[..was.ledger.gifts.size] == pool.shares
+      }
   }
 
   has_effect
     and now.script.turns == was.script.turns + [Turn { minute, move }]
     and now.script == Script { ..was.script, turns: now.script.turns }
-    and (move is :extend(_) | :fail_gift(_) or now.ledger == was.ledger)
+    and (move is :extend(_) | :fail_gift(_) | :ring_in(_) or now.ledger == was.ledger)
     and (move is :fail_gift(_) or now.failures == was.failures)
     and (move is :publish(_) | :correct(_) or now.bulletin == was.bulletin)
     and (move is :book(_) | :cancel(_) or now.bookings == was.bookings)
@@ -277,6 +289,13 @@ pub fn Rehearsal.extension(self, offer: Size) -> Minute? {
   closes = (try @ledger.pools.get(offer)).offer.closes
   if @is_extended(offer) or not (@now() < closes < day.length) { return none }
   min(closes + extension_minutes, day.length)
+}
+
+// The money is already in the bank, so there's no payment to settle.
+fn Rehearsal.ring_in(edit self, cents: LeadCents) -> Bool {
+  gift = lead_gifts.gift(cents, @script.office, @ledger, @now()) catch _ { return false }
+  @ledger.receive(gift)
+  true
 }
 
 // Every failure goes through here, whether or not staff caused it.

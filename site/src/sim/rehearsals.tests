@@ -66,6 +66,7 @@ type Choice =
   | drill(Drill)
   | publish_all
   | correct_all
+  | ring_in(LeadCents)
 
 type Choices = List<Choice> where it.size <= 16
 
@@ -79,6 +80,7 @@ fn choose(edit rehearsal: Rehearsal, choice: Choice) {
     :drill(drill) => drill.targets(ledger.gifts).map(id => Move.fail_gift(id))
     :publish_all => rehearsal.bulletin.drafts(ledger, now).map(draft => Move.publish(draft))
     :correct_all => rehearsal.bulletin.posts_to_correct(ledger, now).map(id => Move.correct(id))
+    :ring_in(cents) => [:ring_in(cents)]
   }
 
   for move in moves { rehearsal.make(move) }

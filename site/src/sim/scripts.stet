@@ -4,6 +4,7 @@ import json { Json }
 import ../rules/day { Minute }
 import ../rules/offers { Match, Offer }
 import ../rules/statements { Statement }
+import ./lead_gifts { LeadCents }
 import ./offices { Office }
 import ./plan { Appeal, Booking }
 
@@ -14,6 +15,7 @@ pub type Move =
   | fail_gift(id: Size)
   | publish(Statement)
   | correct(post: Size)
+  | ring_in(cents: LeadCents)
 
 pub Move is Json
 
@@ -95,8 +97,8 @@ pub fn Revision.carry_over(self, turn: Turn, offered: [Offer]) -> Turn? {
     :extend(offer) => :extend(try @new_position(offer, offered))
     :publish(Statement { topic: :match_left(offer), figure }) =>
       :publish(Statement { topic: :match_left(try @new_position(offer, offered)), figure })
-    // These all need a gift, so none can be made before the start.
-    :publish(_) | :fail_gift(_) | :correct(_) => return none
+    // These all need a gift or make one, so none can be made before the start.
+    :publish(_) | :fail_gift(_) | :correct(_) | :ring_in(_) => return none
   }
 
   Turn { minute: 0, move }

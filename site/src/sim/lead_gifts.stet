@@ -1,0 +1,60 @@
+// Gifts that major donors promised in advance, and that staff ring in when they choose.
+import ../rules/day { Minute }
+import ../rules/gifts { Gift }
+import ../rules/ledger { Ledger }
+import ./crowd
+import ./offices { Office }
+
+pub const least_cents = 100
+pub const most_cents = 10_000_000
+
+pub type LeadCents = Int where least_cents <= it <= most_cents
+
+pub type Refusal = outside_the_day | no_donor_left
+
+// At 6 am the plan is still being made, and at midnight the day is over.
+pub fn is_time_for_one(now: Minute) -> Bool { 0 < now < day.length }
+
+// The gift that ringing in this amount would make.
+pub fn gift(cents: LeadCents, office: Office, ledger: Ledger, now: Minute) -> Gift fails Refusal {
+  claim succeeds == is_allowed(office, ledger, now)
+  claim if succeeds {
+    is_as_rung(result, cents, ledger, now) and crowd.is_from_office(result, office)
+  }
+
+  if not is_time_for_one(now) { fail Refusal.outside_the_day }
+  donor = next_donor(office, ledger.gifts) else fail Refusal.no_donor_left
+  Gift { donor, is_first_time: false, cents, minute: now, status: :confirmed, is_rung_in: true }
+}
+
+pub spec fn is_allowed(office: Office, ledger: Ledger, now: Minute) -> Bool {
+  0 < now < 18 * 60 and any donor in 40_000..40_000 + office.figures(:patrons).people {
+    not has_given(donor, ledger.gifts)
+  }
+}
+
+pub spec fn is_as_rung(made: Gift, cents: Int, before: Ledger, now: Minute) -> Bool {
+  made.cents == cents
+    and made.minute == now
+    and made.status == :confirmed
+    and made.is_rung_in
+    and not made.is_first_time
+    and made.donor >= 40_000
+    and not has_given(made.donor, before.gifts)
+    and every lower in 40_000..made.donor { has_given(lower, before.gifts) }
+}
+
+spec fn has_given(donor: Int, given: [Gift]) -> Bool {
+  any it in given { it.donor == donor }
+}
+
+// The lowest-numbered major donor who has no gift, not even a failed one.
+fn next_donor(office: Office, given: [Gift]) -> Int? {
+  donors = Set.of(given.map(it => it.donor))
+  for person in 0..office.figures(:patrons).people {
+    donor = crowd.donor_number(:patrons, person)
+    if not donors.has(donor) { return donor }
+  }
+
+  none
+}
