@@ -1,6 +1,7 @@
 import json
 import ../rules/figures
-import ./offices { GroupFigures }
+import ../rules/offers { Match, Offer }
+import ../rules/samples { matching }
 import ./plan { Booking }
 import ./rehearsals { Rehearsal }
 import ./sample_offices { SmallOffice, sample_with }
@@ -54,6 +55,23 @@ test "no more gifts can be rung in than there are major donors" {
   for _ in 0..people { expect rehearsal.make(:ring_in(100)) }
   expect not rehearsal.make(:ring_in(100))
   expect leads(rehearsal).map(it => it.donor) == List.filled_by(people, i => 40_000 + i)
+}
+
+test "a gift is refused just when an offer that's out of reach would match it" {
+  // The sample's major donors give at most $5,000.
+  large = Offer { ..matching(2_000_000, Match { smallest_gift: 600_000 }), opens: 60, closes: 120 }
+  (usual_dollars, now, cents, owed): (Int, Int, Int, Int?) = each(
+    (500, 60, 600_000, none),
+    (500, 119, 10_000_000, none),
+    (500, 60, 599_999, 0),
+    (500, 59, 600_000, 0),
+    (500, 120, 600_000, 0),
+    (600, 60, 800_000, 800_000),
+  )
+  office = sample_with(:patrons, 60, 0, usual_dollars)
+  var rehearsal = Rehearsal(Script { office, offers: [large], now })
+  expect rehearsal.make(:ring_in(cents)) == (owed is not none)
+  expect figures.owed(rehearsal.ledger, 0) == (owed else 0)
 }
 
 test "an offer can still be extended in its last minute, after a gift is rung in" {

@@ -1,6 +1,7 @@
 import ../rules/figures
 import ../rules/offers { Match }
 import ../rules/samples { bonus, matching }
+import ./lead_gifts { LeadCents }
 import ./offices { GroupFigures }
 import ./plan { Appeal, Booking }
 import ./rehearsals { Rehearsal }
@@ -46,6 +47,7 @@ test "an offer that's out of reach is forecast as wholly unused, and stays so" (
   drawn: SmallOffice,
   audience: Audience,
   group: Group,
+  lead: LeadCents,
 ) {
   office = drawn.office()
   offers = [
@@ -59,6 +61,7 @@ test "an offer that's out of reach is forecast as wholly unused, and stays so" (
   for appeal in Appeal.all { rehearsal.make(:book(Booking { appeal, minute: 360 })) }
   for minute in 0..=day.length by 180 {
     rehearsal.run_until(minute)
+    rehearsal.make(:ring_in(lead))
     prompts = rehearsal.prompts(rehearsal.bookings)
     for id, forecast in forecasts.for_offers(office, rehearsal.ledger, prompts, minute) {
       if shortfall(office, offers[id]) is none { continue }

@@ -206,7 +206,7 @@ pub spec fn Rehearsal.allows(self, move: Move) -> Bool {
     :publish(statement) => statement.is_true(@ledger, @now()) and @bulletin.is_news(statement)
     :correct(post) =>
       post < @bulletin.posts.size and @bulletin.posts[post].is_misleading(@ledger, @now())
-    :ring_in(_) => lead_gifts.is_allowed(@script.office, @ledger, @now())
+    :ring_in(cents) => lead_gifts.is_allowed(cents, @script.office, @ledger, @now())
   }
 }
 
