@@ -49,7 +49,8 @@ pub fn Evidence.new(office: Office, ledger: Ledger, prompts: [Prompt], now: Minu
 }
 
 // How a group compares with the plan. The plan counts as some gifts' worth of evidence itself, so
-// that a quiet first hour doesn't write off the day.
+// that a quiet first hour doesn't write off the day. A lead gift was promised in advance, so it
+// says nothing of who else will give.
 fn turnout(
   group: Group,
   planned: GroupFigures,
@@ -58,7 +59,8 @@ fn turnout(
   now: Minute,
 ) -> Estimate {
   plan_weight = 1.0 / (crowd.turnout_spread * crowd.turnout_spread)
-  seen = plan_weight + F64(ledger.gifts.count(gift => group_of(gift.donor) == group))
+  seen = plan_weight
+    + F64(ledger.gifts.count(gift => group_of(gift.donor) == group and not gift.is_rung_in))
   expected = plan_weight + plan.expected_gifts(group, planned, prompts, 0, now)
   Estimate { mean: seen / expected, variance: seen / (expected * expected) }
 }

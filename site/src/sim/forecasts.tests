@@ -1,6 +1,7 @@
 import ../rules/offers { Match, Terms }
 import ../rules/samples { bonus, matching }
 import ./plan { Booking }
+import ./projections
 import ./rehearsals { Rehearsal }
 import ./sample_offices { sample_with }
 import ./scripts { Script }
@@ -32,6 +33,20 @@ test "a group with no people leaves a bonus to the others" {
   ledger = Ledger([bonus(100, donors: 100), bonus(100, donors: 400)])
   expect for_offers(sample_with(:newcomers, 0, 0, 25), ledger, [], 0).map(it => it.unused)
     == [0, 100]
+}
+
+test "a lead gift and its match are counted, but no more gifts are expected because of it" {
+  var rehearsal = Rehearsal(Script { now: day.at_hour(12) })
+  (before, coming) = (of(rehearsal), projections.periods(rehearsal).map(it => it.expected))
+  given = projections.totals(rehearsal).map(it => it.given)
+  rehearsal.make(:ring_in(800_000))
+
+  // Tidewater Bank matches $1,000 of it, and Okafor and Marlowe Trust none.
+  after = of(rehearsal)
+  expect before[2].unused - after[2].unused == 100_000
+  expect after[1] == before[1] and after[3] == before[3]
+  expect projections.periods(rehearsal).map(it => it.expected) == coming
+  expect projections.totals(rehearsal).map(it => it.given - 800_000) == given
 }
 
 test "at midnight, the forecast is what happened" {
