@@ -7,6 +7,7 @@ import ./views/debrief { Debrief }
 import ./views/desk { Desk }
 import ./views/gift_dialog { GiftDialog }
 import ./views/gift_table { GiftTable }
+import ./views/lead_gift_dialog { LeadGiftDialog }
 import ./views/next_move { NextMove }
 import ./views/offer_list { OfferList }
 import ./views/office_dialog { OfficeDialog }
@@ -36,6 +37,7 @@ view Page() {
     </main>
     if room.inspected is some(id) { <GiftDialog id={id}/> }
     if room.is_office_open { <OfficeDialog/> }
+    if room.is_lead_gift_open { <LeadGiftDialog/> }
     <dialog.ConfirmDialog/>
     <toasts.ToastList/>
     <tooltips.Tooltips/>

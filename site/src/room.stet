@@ -40,6 +40,9 @@ pub var editing: Size? = none
 // Whether Our donors is open. The clock waits for it too, so the day can't start under its form.
 pub var is_office_open = false
 
+// Whether the form for a lead gift is open. The clock waits, so it's made when staff chose.
+pub var is_lead_gift_open = false
+
 pub live now = @rehearsal.now()
 pub live is_over = @rehearsal.is_over()
 pub live office = @rehearsal.script.office
@@ -50,7 +53,7 @@ pub live drafts = @rehearsal.bulletin.drafts(@rehearsal.ledger, @now)
 pub live posts_to_correct = @rehearsal.bulletin.posts_to_correct(@rehearsal.ledger, @now)
 
 task run_clock {
-  run while @is_running and @inspected is none and not @is_office_open
+  run while @is_running and @inspected is none and not @is_office_open and not @is_lead_gift_open
 
   loop {
     await sleep(tick)
@@ -76,6 +79,11 @@ pub fn edit_offer(offer: Size?) {
 
 pub fn show_office(is_open: Bool) {
   @is_office_open = is_open
+  take_over()
+}
+
+pub fn show_lead_gift(is_open: Bool) {
+  @is_lead_gift_open = is_open
   take_over()
 }
 
@@ -135,5 +143,6 @@ fn show(script: Script) {
   @inspected = none
   @editing = none
   @is_office_open = false
+  @is_lead_gift_open = false
   @is_running = false
 }

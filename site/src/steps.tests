@@ -63,6 +63,13 @@ pub fn charge_back(tab: BrowserTab, number: Int, donor: Str) {
   tab.click("Close")
 }
 
+// Leaves the form open if the gift is refused.
+pub fn ring_in(tab: BrowserTab, amount: Str) {
+  tab.click("Ring in a gift")
+  tab.type("Amount", amount)
+  tab.click("Ring it in")
+}
+
 pub fn total_raised(tab: BrowserTab) -> Text { tab.texts(css(".raised dd"))[0] }
 
 pub fn people(group: Group) -> Text { "{group.title}: people" }

@@ -12,6 +12,12 @@ pub fn dollars(typed: Str) -> Dollars? {
   if cents.size > 2 { none } else { Dollars.read("{digits}.{cents}") }
 }
 
+// As `dollars` does, but not with a sign or an exponent, as in "+5" or "1e3".
+pub fn plain_dollars(typed: Str) -> Dollars? {
+  is_plain = without_dollar_sign(typed).bytes.all(byte => byte is '0'..='9' | ',' | '.')
+  if is_plain { dollars(typed) } else { none }
+}
+
 // Reads "1000", "$1,000" or "$1,000.00".
 pub fn whole_dollars(typed: Str) -> Int? {
   amount = without_dollar_sign(typed)

@@ -19,6 +19,7 @@ pub view GiftDialog(id: Size) {
         <p>
           <StatusBadge status={gift.status}/>
           " Given at {day.clock_time(gift.minute)} by {kind} donor {gift.donor}."
+          if gift.is_rung_in { " " <span>"Rung in by staff."</span> }
           if failure is some(failed) { " {failure_text(failed)}." }
         </p>
       </hgroup>

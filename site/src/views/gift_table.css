@@ -1,4 +1,5 @@
 .ledger { --background: var(--card) }
+.ring { margin-inline-start: auto }
 
 .share {
   display: inline-block;

@@ -12,6 +12,7 @@ import ../rules/ledger { Ledger }
 import ../rules/money { Dollars }
 import ../words/gift_words { donor_name }
 import ./gift_dialog { StatusBadge }
+import ./lead_gift_dialog { LeadGiftButton }
 
 data GiftRow {
   number: Int,
@@ -50,6 +51,7 @@ pub view GiftTable() {
   <section class="panel ledger" aria-label="Ledger">
     <header>
       <h2>"Ledger"</h2>
+      <LeadGiftButton class="small ring"/>
       <button
         class="small ghost"
         disabled={room.rehearsal.ledger.gifts.is_empty()}

@@ -1,8 +1,10 @@
-// Donors' names, and the reasons for each gift's match.
+// Donors' names, the reasons for each gift's match, and why a lead gift is refused.
 import ../rules/day { spoken_time }
 import ../rules/gifts { Gift }
 import ../rules/money
 import ../rules/offers { Obstacle, Offer }
+import ../sim/lead_gifts { Refusal }
+import ../sim/offices { Office }
 
 const first_names: List<Text> = "Ada Amir Bea Caleb Carmen Dev Elena Emeka Farah Gus Hana Ian Imani Jonah Keiko Lars Leila Mateo Maya Nell Noor Omar Priya Quinn Rosa Ruth Sam Sana Theo Uma Vera Wes Xin Yusuf Zoe Otis June".words()
   .list()
@@ -45,6 +47,20 @@ pub fn release_text(cents: Int, passed_on: Int) -> Text {
   if passed_on == 0 { return "{released}." }
   part = if passed_on == cents { "all of it" } else { money.exact(passed_on) }
   "{released}, and {part} went to gifts that the cap had cut short."
+}
+
+pub fn amount_text() -> Text {
+  (least, most) = (money.exact(lead_gifts.least_cents), money.exact(lead_gifts.most_cents))
+  "Enter an amount from {least} to {most}, such as $8,000 or $99.50."
+}
+
+pub fn refusal_text(refusal: Refusal, office: Office, offered: [Offer]) -> Text {
+  match refusal {
+    :outside_the_day => "A gift can be rung in only after 6 am and before midnight."
+    :no_donor_left if office.figures(:patrons).people == 0 => "There are no major donors for it to come from."
+    :no_donor_left => "Every major donor already has a gift in the ledger, so there's nobody for it to come from."
+    :out_of_reach(offer) => "{offered[offer].sponsor} would match this gift, but that offer is out of reach with these donors, so it can't pay. To try it, go back to 6 am and raise the major donors' usual gift in Our donors."
+  }
 }
 
 pub fn lost_bonus_text(bonus: Offer) -> Text {
