@@ -1,8 +1,6 @@
 // What an office's donors can never do, in any rehearsal and whatever staff have done in it.
 part of rehearsals
 
-import ./reach
-
 spec fn donor_numbers(rehearsal: Rehearsal, group: Group) -> [Int] {
   first = crowd.first_number(group)
   range_list(first, first + rehearsal.script.office.figures(group).people)

@@ -12,9 +12,11 @@ import ./crowd { Pledge }
 import ./lead_gifts { LeadCents }
 import ./offices { Group }
 import ./plan { Appeal, Booking, Prompt }
+import ./reach
 import ./scripts { Move, Revision, Script, Turn }
 
 part limits
+part lead_harms
 part replays
 part revisions
 
@@ -49,6 +51,12 @@ pub type Rehearsal {
     gift.minute < @script.now or (gift.minute == @script.now and 0 < @script.now < day.length)
   }
   claim every gift in @ledger.gifts { crowd.is_from_office(gift, @script.office) }
+  // No simulated gift is large enough for an offer that's out of reach, but a lead gift could be.
+  claim every pool in @ledger.pools {
+    if reach.shortfall(@script.office, pool.offer) is not none {
+      every gift in @ledger.gifts { not (gift.is_rung_in and qualifies(gift, pool.offer)) }
+    }
+  }
   claim every turn in @script.turns { turn.minute <= @script.now }
   // A failure's record never changes, even if a bonus that it took back is earned again.
   claim every method {

@@ -57,8 +57,10 @@ pub fn amount_text() -> Text {
 pub fn refusal_text(refusal: Refusal, office: Office, offered: [Offer]) -> Text {
   match refusal {
     :outside_the_day => "A gift can be rung in only after 6 am and before midnight."
-    :no_donor_left if office.figures(:patrons).people == 0 => "There are no major donors for it to come from."
-    :no_donor_left => "Every major donor already has a gift in the ledger, so there's nobody for it to come from."
+    :no_donor_left if office.figures(:patrons).people == 0 =>
+      "There are no major donors for it to come from."
+    :no_donor_left =>
+      "Every major donor already has a gift in the ledger, so there's nobody for it to come from."
     :out_of_reach(offer) => "{offered[offer].sponsor} would match this gift, but that offer is out of reach with these donors, so it can't pay. To try it, go back to 6 am and raise the major donors' usual gift in Our donors."
   }
 }
