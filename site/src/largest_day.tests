@@ -11,13 +11,14 @@ import ./sim/offices { GroupFigures, Office }
 import ./sim/plan { Appeal, Booking }
 import ./sim/rehearsals { Rehearsal }
 import ./sim/scripts { Script }
-import ./steps { open_desk, total_raised }
+import ./steps { open_desk, ring_in, total_raised }
 
 with test_tabs
 
 // Its matches fill and its bonuses unlock late in the day, which is when that costs most. Staff
-// send every appeal, and publish every draft three times an hour.
-fn largest_until(end: Int) -> Rehearsal {
+// send every appeal, and publish every draft three times an hour, when they also ring in `leads` of
+// the largest gifts.
+fn largest_until(end: Int, leads: Int = 0) -> Rehearsal {
   crowded = GroupFigures { people: 10_000, gifts: 1_250, usual_dollars: 10_000 }
   office = Office { groups: [crowded, crowded, crowded, crowded], failing_percent: 30 }
   offered = List.filled_by(4, i => bonus(money.max_cents, donors: 2_000 + i * 1_000))
@@ -32,6 +33,7 @@ fn largest_until(end: Int) -> Rehearsal {
 
   for minute in 0..=end by 20 {
     rehearsal.run_until(minute)
+    for _ in 0..leads { rehearsal.make(:ring_in(10_000_000)) }
     for draft in rehearsal.bulletin.drafts(rehearsal.ledger, minute) {
       rehearsal.make(:publish(draft))
     }
@@ -64,6 +66,25 @@ test "the largest day can be played, reloaded and gone back in" {
 
   tab.click("Back an hour")
   expect total_raised(tab) == raised
+}
+
+test "the largest day takes one more lead gift after a hundred others" {
+  set_time_limit(120s)
+  late = largest_until(day.at_hour(23), leads: 2)
+  expect late.ledger.gifts.count(gift => gift.is_rung_in) > 100
+  raised = figures.raised(late.ledger)
+  tab = open_tab("/")
+  tab.store(:local, "rehearsal", json.encode(late.script), is_heard: false)
+  tab.reload()
+  expect total_raised(tab) == money.with_cents(raised)
+
+  ring_in(tab, "$100,000")
+  expect tab.texts(css("tbody td:nth-child(4)"))[0] == "$100,000.00"
+  expect total_raised(tab) != money.with_cents(raised)
+
+  tab.click("Skip an hour")
+  tab.click("Back an hour")
+  expect tab.texts(css("[role=timer]")) == ["11:00 pm"]
 }
 
 test "a second tab keeps up with the largest day" {
