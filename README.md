@@ -33,11 +33,11 @@ These settle what the brief leaves open.
 - **A sponsor extends once,** by up to an hour, if it's asked before closing. Other changes to offers have to be made before the day starts.
 - **Changing or removing an offer undoes only its own extension and announcements.** Every other offer keeps its own, word for word, wherever it now stands in the list. Saving an offer unchanged, or adding one, undoes nothing, and appeals are always kept.
 - **Our donors** has each group's people, its gifts expected without appeals and its usual gift, and the share of payments that fail. All are whole numbers. A group has 0 to 10,000 people, at most five gifts a person and a usual gift of $1 to $10,000. The groups expect at most 5,000 gifts together, and 0% to 30% of payments fail. Too many gifts together is said beside each group that expects any.
-- **In both forms, a comma only separates thousands,** and dollars may begin with "$". So "$5,000" is taken and "5,00" isn't, whatever the browser's language. "$25.00" counts as whole dollars, and the share that fails may end in "%".
+- **In every form, a comma only separates thousands,** and dollars may begin with "$". So "$5,000" is taken and "5,00" isn't, whatever the browser's language. "$25.00" counts as whole dollars, and the share that fails may end in "%".
 - **The day follows those figures.** Simulated gifts run from a fifth of the usual gift to ten times it. An appeal or announcement draws from a group in proportion to its people, even if it expects no gifts without one. The failure rate decides only which payments fail by themselves, and one group's figures never change another's gifts.
 - **The figures can be changed only at 6 am,** and read at any time. The clock waits while they're open. Saving them keeps the whole plan, and every way of starting over keeps them. A rehearsal that was saved without any has the sample's.
 - **An offer is out of reach** if it's a bonus that needs more people than there are, or a match whose smallest gift no group that it's for can make in the simulation. All of it is forecast as unused, and nothing is suggested for its sake. It can still be extended and announced. Once it has closed, it says what went unused, and still says why.
-- **A lead gift** can be rung in after 6 am and before midnight, for $1 to $100,000, whatever the major donors' usual gift. Its amount is typed as in the other forms, and the clock waits meanwhile. It comes from the lowest-numbered major donor who has no gift in the ledger, not even a failed one. It's made at the time on the clock, ahead of that minute's simulated gifts, and is confirmed at once. From then on it's like any other gift, and its dialog says "Rung in by staff."
+- **A lead gift** can be rung in after 6 am and before midnight, for $1 to $100,000, whatever the major donors' usual gift. Its amount may have cents, thousands commas and a leading "$", and the clock waits while it's typed. It comes from the lowest-numbered major donor who has no gift in the ledger, not even a failed one. It's made at the time on the clock, ahead of that minute's simulated gifts, and is confirmed at once. From then on it's like any other gift, and its dialog says "Rung in by staff."
 - **A lead gift is refused, with the reason,** if there's no such major donor, or if an offer that's out of reach would match it.
 - **Ringing in a gift takes no match from a gift that's already in the ledger, and changes nothing in the simulation.** So its donor may still give later, and counts as one person. Later gifts may find less of a cap left.
 - **The forecast counts a lead gift and its match,** but not as a sign that more major donors will give. "If you'd done nothing" leaves it out, and the page never suggests one.
@@ -49,7 +49,7 @@ These settle what the brief leaves open.
 ## Limits
 
 - **The "Not yet" list** shows the milestones in money raised and in donors that wait on a payment. It leaves out first-time donors, offers and bonuses, and counts no bonus that's about to unlock.
-- **The latest save wins.** If two tabs save within a few milliseconds, one's move can be lost, and a browser that's killed can lose its last minute. A half-typed offer is lost if another tab changes the offers or starts the day, and half-typed donors' figures if it changes those or starts the day.
+- **The latest save wins.** If two tabs save within a few milliseconds, one's move can be lost, and a browser that's killed can lose its last minute. A half-typed offer is lost if another tab changes the offers or starts the day, and half-typed donors' figures if it changes those or starts the day. The form for a lead gift closes if another tab changes anything in the rehearsal.
 - **A damaged save starts a fresh day,** and the page doesn't say why.
 
 The donors' hours, the spread of their gifts and how they answer appeals are made up, whatever figures an office enters. They answer appeals and announcements, but an open match doesn't draw them by itself. So the forecast is about this simulation, and not about real donors.
@@ -68,7 +68,7 @@ So a small office's ranges are on the wide side. The large one has 10,000 prospe
 
 ## The largest day
 
-With 40,000 people, 5,000 expected gifts, 30% failing, eight offers, every appeal and over 100 announcements, a day has more than 10,000 gifts. Late in it, in Chromium on a four-core machine, a reload took about 0.6 s, going back an hour 0.4 s, and each quarter-second tick of the clock 0.1 s. Each Stolen cards drill adds about 0.06 s to a reload. That's with four bonuses, and with seven they all take about half as long again. It hasn't been timed on a phone. site/src/largest_day.tests plays it.
+With 40,000 people, 5,000 expected gifts, 30% failing, eight offers, every appeal and over 100 announcements, a day has more than 10,000 gifts. Late in it, in Chromium on a four-core machine, a reload took about 0.6 s, going back an hour 0.4 s, and each quarter-second tick of the clock 0.1 s. Each Stolen cards drill adds about 0.06 s to a reload. That's with four bonuses, and with seven they all take about half as long again. On a machine that took twice those times, ringing in a gift took 0.3 s, and a hundred lead gifts added about 0.1 s to a reload. It hasn't been timed on a phone. site/src/largest_day.tests plays it.
 
 ## What's proved
 
@@ -87,10 +87,18 @@ These hold after any sequence of gifts, payments and moves by staff.
 
 **The office's donors**
 
-- A group never has more different donors than it has people, nobody is in two groups, and a group with no people never gives. Each gift is from a fifth of its group's usual gift to ten times it.
-- An offer is out of reach in just the two situations under "Rules". Then it never owes or holds a cent, and its forecast has all of it unused.
+- A group never has more different donors than it has people, nobody is in two groups, and a group with no people never gives. Each simulated gift is from a fifth of its group's usual gift to ten times it.
+- An offer is out of reach in just the two situations under "Rules". Then it never owes or holds a cent, whatever is rung in, and its forecast has all of it unused.
 - In any minute, with the same appeals, announcements and failure rate, the other groups' figures make no difference to who gives in a group, or how much.
 - Our donors accepts just the figures that are within the limits, passes each on as it was read, and then marks none as wrong. Reading a number from what's typed is only tested.
+
+**Lead gifts**
+
+- A gift can be rung in just when it's after 6 am and before midnight, some major donor has no gift in the ledger, and it qualifies for no offer that's out of reach.
+- It adds one confirmed gift to the end of the ledger, for that amount and at the time on the clock, from the lowest-numbered such donor.
+- Every gift that was already in the ledger is unchanged, and keeps exactly its match.
+- It changes no payment that's waiting to settle, and nothing that the simulation draws for any minute: who gives, how much, and whether the payment will fail. That the rest of the day then plays out the same is only tested.
+- An amount that has been read is accepted just when it's from $1 to $100,000, and is passed on to the cent. Reading it from what's typed is only tested.
 
 **Announcements**
 
@@ -126,7 +134,8 @@ These hold after any sequence of gifts, payments and moves by staff.
 - That the page saves after a change, that its tabs follow each other and hand over the clock, and that its button goes back sixty minutes.
 - The simulation, including when each payment settles, the drills, and telling whether an appeal has gone out.
 - That each of the offer form's controls sets its own field, that the form opens with the offer's terms, so that saving it untouched changes nothing, and that its buttons act on that offer.
-- Reading commas, "$" and "%" in both forms. In Our donors, that each field sets its own figure, that a refused one says why, what the figures come to, that they can be changed only at 6 am, and that starting over keeps them.
+- Reading commas, "$" and "%" in the forms. In Our donors, that each field sets its own figure, that a refused one says why, what the figures come to, that they can be changed only at 6 am, and that starting over keeps them.
+- That the lead gift's form rings in the amount that was typed, says why one is refused and stops the clock. That the forecast counts a lead gift without expecting more gifts, and that "If you'd done nothing" leaves it out.
 - That the sample gives the same days as it always has, that appeals draw in proportion to people, and that the failure rate decides only which payments fail.
 - The forecast of an offer that's within reach. It never sees the day's seed, and stays between what's owed and what could still be.
 - The suggestions, and that none is made for an offer that's out of reach. They look one move ahead, so they may miss the best plan.
@@ -141,7 +150,7 @@ A save is checked as it's read. If a time or an amount in it is out of range, it
 | In site/src | |
 |-|-|
 | rules/ | Offers, the ledger, its download and announcements, with their claims. Start at ledger.stet. facts.stet says what each figure means, and harms.stet what an announcement must never do. |
-| sim/ | The office's figures and their form, the simulated donors, the rehearsal, the forecast and the advice. replays.stet proves reloading and going back, revisions.stet saving an offer or the figures, and limits.stet what the donors can never do. |
+| sim/ | The office's figures and their form, the simulated donors, lead gifts, the rehearsal, the forecast and the advice. replays.stet proves reloading and going back, revisions.stet saving an offer or the figures, limits.stet what the donors can never do, and lead_harms.stet what ringing in a gift must never do. |
 | words/ | The sentences that describe offers, gifts, announcements and the office's figures |
 | room.stet | The page's state and its clock |
 | views/ | What's drawn, with a style sheet for each part |
