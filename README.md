@@ -72,7 +72,7 @@ With 40,000 people, 5,000 expected gifts, 30% failing, eight offers, every appea
 
 ## What's proved
 
-These hold after any sequence of gifts, payments and moves by staff.
+These hold after any sequence of gifts, payments and moves by staff. They're about the figures that the page works out. How it reads what's typed, what it shows and when it saves are only tested.
 
 **Matching**
 
@@ -80,51 +80,52 @@ These hold after any sequence of gifts, payments and moves by staff.
 - A gift is matched only by offers that it qualifies for. It gets the full match that their terms give it unless the cap has been reached, and earlier gifts come first.
 - A failed gift releases exactly the match that it held, holds none afterward, and is never confirmed. No more than that match is passed on, and no other gift loses a cent.
 - A sponsor owes only the match on confirmed gifts. A bonus is owed just when enough different people have confirmed gifts from its hours.
-- A failure's record lists a bonus just when it was owed before the failure and isn't after it. No other sponsor's total falls by more than the match that the record says was released, and a record never changes.
+- A failure's record lists a bonus just when it was owed before the failure and isn't after it. Apart from those bonuses, no sponsor's total falls by more than the record says was released. A record never changes.
 - In the download's confirmed rows, each sponsor's column adds up to exactly what that sponsor owes, and those columns and the amounts add up to exactly the total raised.
 - An offer can be extended just once, before it closes, by an hour or until midnight if that's sooner. That changes its closing time, and nothing else in the ledger.
-- The offer form accepts just the offers that are complete, and passes on the cap, the hours and every term that its fields hold.
+- The offer form accepts an offer just when it has a sponsor and a total, closes after it opens and, if it's a bonus, has a number of donors. The offer gets exactly the total, hours and terms that the form read.
 
 **The office's donors**
 
 - A group never has more different donors than it has people, nobody is in two groups, and a group with no people never gives. Each simulated gift is from a fifth of its group's usual gift to ten times it.
-- An offer is out of reach in just the two situations under "Rules". Then it never owes or holds a cent, whatever is rung in, and its forecast has all of it unused.
-- In any minute, with the same appeals, announcements and failure rate, the other groups' figures make no difference to who gives in a group, or how much.
-- Our donors accepts just the figures that are within the limits, passes each on as it was read, and then marks none as wrong. Reading a number from what's typed is only tested.
+- An offer is out of reach in just the two situations under "Rules". Then all of it is forecast as unused, and it never owes or holds a cent. A lead gift that it would match is refused, to keep that so.
+- One group's figures make no difference to the gifts that the simulation draws for another, given the same appeals, announcements and failure rate.
+- Our donors accepts a set of figures just when all are within the limits. It then marks none as wrong, and changes none.
 
 **Lead gifts**
 
-- A gift can be rung in just when it's after 6 am and before midnight, some major donor has no gift in the ledger, and it qualifies for no offer that's out of reach.
-- It adds one confirmed gift to the end of the ledger, for that amount and at the time on the clock, from the lowest-numbered such donor.
+- The form accepts an amount just when it's from $1 to $100,000, and keeps it to the cent.
+- The gift can be rung in just when it's after 6 am and before midnight, some major donor has no gift in the ledger, and no offer that's out of reach would match it.
+- Ringing it in adds one confirmed gift to the end of the ledger, for that amount and at the time on the clock, from the lowest-numbered such donor.
 - Every gift that was already in the ledger is unchanged, and keeps exactly its match.
-- It changes no payment that's waiting to settle, and nothing that the simulation draws for any minute: who gives, how much, and whether the payment will fail. That the rest of the day then plays out the same is only tested.
-- An amount that has been read is accepted just when it's from $1 to $100,000, and is passed on to the cent. Reading it from what's typed is only tested.
+- Ringing it in changes no payment that's waiting to settle, and nothing that the simulation draws: who gives, when, how much, and whether the payment will fail.
 
 **Announcements**
 
 - The total raised is exactly the confirmed gifts plus what the sponsors owe. A new gift adds nothing to a figure that can be announced while it's pending.
-- The counts of donors and of first-time donors are exactly the different people who have such a confirmed gift.
+- The count of donors is exactly the number of different people with a confirmed gift. First-time donors are counted in the same way.
 - What's left to match is the cap, less what's owed and what's held, and is nothing outside the offer's hours. A qualifying gift that's made next is matched up to that figure. A call to action records the closing time that the offer had when it went out.
-- A statement is published only if those figures support it at that moment. An offer is called unlocked only when all of it is owed.
-- The drafts are exactly the highest milestone that's been reached on each topic, less any that an uncorrected post has already reached. The same goes for calls to action, one for each offer.
+- An announcement is published only if those figures support it at that moment. An offer is called unlocked only when all of it is owed.
+- There's a draft for the highest milestone reached in money, in donors and in first-time donors, and for each offer that's wholly claimed, unless an uncorrected post already says as much. Each open match with at least $500 left has a draft call to action, until one is published. There are no other drafts.
 - An uncorrected milestone is flagged just when the figures don't support it, and its correction records the confirmed figure and the time. A post's figure and time never change, and nor do its correction's.
 
 **Moves, reloading and going back**
 
 - A refused move changes nothing. Time alone extends no offer and publishes nothing.
-- What's saved reads back unchanged, and playing it gives the same rehearsal, with the same ledger, posts, appeals and payments still to settle.
+- A saved rehearsal opens just as it was, with the same ledger, posts, appeals and payments still to settle.
 - Going back gives the rehearsal as it was when the clock reached that minute, whatever was done since. Going back to 6 am gives the plan as it was at the start.
 - Adding, changing or removing an offer before the start keeps the appeals. Every other offer, and one that's saved unchanged, keeps its terms, its closing time and just its own announcements, with their figures and times. A new or changed offer has no extension and no announcement.
 - Saving the donors' figures keeps the appeals, and every offer with its closing time and its announcements. Going back and saving an offer keep the figures.
-- The day is started over only after staff have been asked, and have said yes.
+- "Start over" goes ahead only after staff have been asked, and have said yes.
 
 ## Where the proofs stop
 
-- They cover calls that return. None says that the page can't panic or run out of memory.
+- None says that the page can't crash, hang or run out of memory.
+- The claims about what the simulation draws take one minute at a time. That each gift then enters the ledger and settles as it was drawn is only tested. So is the rest of the day playing out the same, after a lead gift or a change to another group.
 - `stet prove` lists as assumed that `after_minute`, `after_move`, `pledges`, `pledges_from` and `group_of` return. The first two are how the proof of replaying names a step that the page has already taken: each runs that step on a copy. The others are how the claims about the groups name a minute's gifts, and a donor's group. The claims about matching and announcements assume nothing.
-- The claim about starting over assumes Stet's experimental model of a page. It covers the one function that starts over, and not going back or changing the offers or the donors.
+- The claim about "Start over" assumes Stet's experimental model of a page. It doesn't cover the other ways to lose moves, which don't ask. One is going back. The other is saving an offer or the donors' figures, which resets the day to 6 am, and only tests show that those forms can't be saved later.
 - The claims about matching and announcements take each gift's donor number and first-time mark as given, and whether its payment has cleared. They also take each rate's percentage as given, so only tests tie "$3 per $1" to 300%.
-- Otherwise they end at values. room.stet, which calls the rules and saves, has no claims, and nor do the words and the views.
+- The code that calls the rules and saves (room.stet) has no claims, and nor do the words and the views.
 
 ## What's only tested
 
@@ -134,7 +135,7 @@ These hold after any sequence of gifts, payments and moves by staff.
 - That the page saves after a change, that its tabs follow each other and hand over the clock, and that its button goes back sixty minutes.
 - The simulation, including when each payment settles, the drills, and telling whether an appeal has gone out.
 - That each of the offer form's controls sets its own field, that the form opens with the offer's terms, so that saving it untouched changes nothing, and that its buttons act on that offer.
-- Reading commas, "$" and "%" in the forms. In Our donors, that each field sets its own figure, that a refused one says why, what the figures come to, that they can be changed only at 6 am, and that starting over keeps them.
+- Reading a number from what's typed in any form, with its commas, "$" or "%". In Our donors, that each field sets its own figure, that a refused one says why, what the figures come to, that they can be changed only at 6 am, and that starting over keeps them.
 - That the lead gift's form rings in the amount that was typed, says why one is refused and stops the clock. That the forecast counts a lead gift without expecting more gifts, and that "If you'd done nothing" leaves it out.
 - That the sample gives the same days as it always has, that appeals draw in proportion to people, and that the failure rate decides only which payments fail.
 - The forecast of an offer that's within reach. It never sees the day's seed, and stays between what's owed and what could still be.
