@@ -1,5 +1,52 @@
 # Reviews
 
+## 2027-01-08, second review, at fe80864
+
+**One bug was found, in the forecast.** The first review's two questions, below, are still open.
+
+### Bug: a match that depends on a few large gifts is "On course to fill" when it will most likely go unused
+
+**The input.** On the page as it first opens, add a match from Big Fund: a total of $500, noon to 1 pm, $2 per $1 for everyone, with a smallest gift of $5,000.
+
+**The right answer** is that the $500 will very likely go unused. Only a major donor's largest gift qualifies. That's one in 16 of their gifts, and they make about 1.1 gifts in that hour, so the chance of filling it is about 6%. SPEC.md says that the page "predicts which offers will go partly unused", and README.md says that the forecast is about this simulation, so the simulation is what it has to agree with.
+
+**What the page did.** It said, in green, "On course to fill" and "53% chance of claiming it all", and counted none of the $500 in "Forecast to go unused". It still said so at noon. At midnight it said "$500 went unused". That wasn't bad luck: over 1,000 days with other donors, the offer filled on 56, and paid nothing on the other 944.
+
+It isn't only that offer. Each row is the forecast at 6 am, against days with no moves, from different seeds:
+
+| Donors | Offer, for everyone | The page said | It filled on |
+|-|-|-|-|
+| The sample | $500, noon to 1 pm, $2 per $1, gifts of $5,000 or more | On course to fill, 53% | 56 of 1,000 days |
+| The sample | $1,000, noon to 1 pm, $2 per $1, gifts of $1,000 or more | On course to fill, 55% | 242 of 1,000 |
+| The sample | $2,500, 6 pm to 10 pm, $2 per $1, gifts of $2,500 or more | On course to fill, 50% | 74 of 400 |
+| The sample | $1,000, 7 pm to 9 pm, $1 per $1, gifts of $2,500 or more | About $300 will go unused | 48 of 400, and all $1,000 went unused on the rest |
+| A small office | $2,000, noon to 1 pm, $1 per $1, any gift | On course to fill, 51% | 93 of 400 |
+| A small office | $4,000, 7 pm to 9 pm, $1 per $1, any gift | On course to fill, 53% | 105 of 400 |
+
+The small office's groups have 240, 90, 120 and 6 people, who expect 17, 22, 5 and 3 gifts. Its major donors' usual gift is $5,000, and the rest is as in the sample. So an offer needs no smallest gift to be affected. With only its $2,000 offer, the page also said that personal calls at noon would claim $250 more on average, and they claimed about $520.
+
+Staff who size a sponsor's offer by this are told that it's safe when it's not. Nothing warns them, and README.md's table measures only the usual offers.
+
+### For the owner to decide
+
+**Should "Back an hour" ask first, or be undoable?** README.md says that it doesn't ask. At noon, ring in $8,000 and send the newsletter, then skip to 1 pm, when $58,787.97 is raised. Press "Back an hour", and then "Skip an hour", which looks like its opposite. Both moves are gone, and the total at 1 pm is $30,331.11. Only the button's tooltip says that it undoes anything.
+
+### What else was tried
+
+All of it was on the built page, in Chromium, and none of it showed a bug.
+
+- **Other forecasts,** each against 400 or 1,000 days. Alder & Finch's 98% held on 980 of 1,000. Nine bonuses in two small offices, one with 30% of payments failing, were each within ten points of their chance. The first suggestion says $9,100, and claimed about $8,500.
+- **The ledger.** Searching, sorting, the filter's counts, and staying on its last page while going back to 6 am.
+- **Announcements.** Publishing each kind of milestone, undoing them all with Stolen cards, correcting and copying them, and reloading.
+- **The running clock.** A whole day at 8×, taking suggestions as they came, was the same after a reload. A time that has just passed can't be booked. Escape from Our donors or a lead gift restarts the clock.
+- **Forms and saves.** Amounts typed a key at a time, and emptying an offer's limit. Neither the offer form nor Our donors can be saved once another tab has started the day. A save from before Our donors opens, and 0%, 4% and 30% failing each give 456 gifts.
+
+### Too small to call bugs
+
+- The ledger's search finds names, gift numbers and payment states. It finds nothing for a sponsor, an amount or "first-time", though the rows show them, or for a donor's number.
+- A double click on "Do it" also takes the next suggestion, unread, and one on the Chargeback drill fails two gifts.
+- After Enter on "Extend", nothing has the keyboard's focus.
+
 ## 2027-01-08, at 5236c75
 
 **No bug was found.** Two questions for the owner follow, and then what was tried.
