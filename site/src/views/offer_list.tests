@@ -132,3 +132,81 @@ test "one person, or one dollar, brings an offer within reach" {
   save_figures(tab, [(usual_gift(:regulars), "$10")])
   expect verdict_in(tab, 3)[0] == "About $17,800 will go unused"
 }
+
+fn add_big_fund(tab: BrowserTab, total: Str, opens: Str, closes: Str, rate: Str, smallest: Str) {
+  tab.click("Add an offer")
+  tab.type("Sponsor", "Big Fund")
+  tab.type("Total in dollars", total)
+  tab.type("Opens", opens)
+  tab.type("Closes", closes)
+  tab.type("Rate", rate)
+  tab.type("Smallest gift", smallest)
+  tab.click("Save")
+}
+
+// The first whole number in the text, such as 1,700 in "About $1,700 will go unused".
+fn number_in(text: Str) -> Int {
+  word = text.words().list().first_where(it => it.bytes.any(byte => byte.is_digit()))
+    else panic("no number")
+  word.replace("$", "").replace(",", "").replace("%", "").to_int() else panic("not a number")
+}
+
+fn forecast_unused(tab: BrowserTab) -> Int { number_in(tab.texts(css(".unused dd"))[0]) }
+
+test "a match that waits on one rare gift is forecast to go unused" {
+  (tab, without) = (open_at(6), test_tabs.open_tab("/", browser: "other"))
+  add_big_fund(tab, "500", "noon", "1 pm", "$2 per $1", "5,000")
+  for _ in 0..2 {
+    expect verdict_in(tab, 5) == ["About $500 will go unused", "Likely $500 to $500"]
+    expect forecast_unused(tab) == forecast_unused(without) + 500
+    skip_hours(tab, 6)
+    skip_hours(without, 6)
+  }
+
+  skip_hours(tab, 6)
+  expect verdict_in(tab, 5)[0] == "$500 went unused"
+}
+
+test "a match that fills on 13% of days, and pays nothing on the rest, is forecast as all unused" {
+  tab = open_at(6)
+  add_big_fund(tab, "1,000", "7 pm", "9 pm", "$1 per $1", "2,500")
+  expect verdict_in(tab, 5) == ["About $1,000 will go unused", "Likely $0 to $1,000"]
+}
+
+test "a match that one gift fills on 56% of days is on course" {
+  tab = open_at(6)
+  add_big_fund(tab, "5,000", "6 am", "midnight", "$1 per $1", "5,000")
+  expect verdict_in(tab, 5)[0] == "On course to fill"
+  expect 51 <= number_in(verdict_in(tab, 5)[1]) <= 61
+}
+
+test "a small office's match for one hour isn't carried by major donors who seldom give" {
+  tab = open_at(6)
+  for sponsor in tab.texts(css(".offer h3")) {
+    tab.click("Change {sponsor}")
+    tab.click("Remove")
+  }
+
+  save_figures(tab, [
+    (people(:newcomers), "240"), (people(:regulars), "90"), (people(:lapsed), "120"),
+    (people(:patrons), "6"), (gifts(:newcomers), "17"), (gifts(:regulars), "22"),
+    (gifts(:lapsed), "5"), (gifts(:patrons), "3"), (usual_gift(:patrons), "$5,000"),
+  ])
+  add_big_fund(tab, "2,000", "noon", "1 pm", "$1 per $1", "")
+  headline = verdict_in(tab, 0)[0]
+  expect headline.ends_with("will go unused") and 1_700 <= number_in(headline) <= 1_900
+  expect tab.texts(css(".next-move strong")) == ["Set the personal calls for noon"]
+  gain = tab.texts(css(".next-move p"))[0].cut_text("On average").1 else ""
+  expect 500 <= number_in(gain) <= 700
+}
+
+test "the usual offers' forecasts are near the simulation's middle outcomes" {
+  tab = open_at(6)
+  expect verdict_in(tab, 0)[0] == "On course to fill" and number_in(verdict_in(tab, 0)[1]) >= 95
+  for (offer, middle) in [(1, 10_800), (2, 12_300), (3, 14_000)] {
+    expect (number_in(verdict_in(tab, offer)[0]) - middle).abs() <= 400
+  }
+
+  skip_hours(tab, 18)
+  expect total_raised(tab) == "$72,092.87"
+}
