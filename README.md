@@ -40,6 +40,8 @@ These settle what the brief leaves open.
 - **A lead gift** can be rung in after 6 am and before midnight, for $1 to $100,000, whatever the major donors' usual gift. Its amount may have cents, thousands commas and a leading "$", and the clock waits while it's typed. It comes from the lowest-numbered major donor who has no gift in the ledger, not even a failed one. It's made at the time on the clock, ahead of that minute's simulated gifts, and is confirmed at once. From then on it's like any other gift, and its dialog says "Rung in by staff."
 - **A lead gift is refused, with the reason,** if there's no such major donor, or if an offer that's out of reach would match it.
 - **Ringing in a gift takes no match from a gift that's already in the ledger, and changes nothing in the simulation.** So its donor may still give later, and counts as one person. Later gifts may find less of a cap left.
+- **A match is "On course to fill"** just when that's at least as likely as not. Otherwise "About" gives its middle outcome: no more than half of days leave less unused, and no more than half leave more. At most one day in ten falls below its likely range, and at most one above.
+- **"Forecast to go unused" adds up the offers' middle outcomes,** so it agrees with their rows. It isn't the middle outcome of their total, which differs most when several offers each hang on one gift. A suggestion's gain is an average over all days.
 - **The forecast counts a lead gift and its match,** but not as a sign that more major donors will give. "If you'd done nothing" leaves it out, and the page never suggests one.
 - **Milestones** come at each $25,000 raised, each 100 donors or first-time donors, and each offer that's wholly claimed.
 - **If a chargeback undoes a published milestone,** the page flags it and drafts a correction. Once that's out, the milestone can be announced again if it's regained.
@@ -60,11 +62,24 @@ A range is meant to hold eight times in ten. Each row is 1,000 simulated days wi
 
 | Office | People | Gifts expected | Ranges | Held | Offers forecast to be wholly claimed | That were |
 |-|-|-|-|-|-|-|
-| A tenth of the sample | 456 | 45 | 1,524 | 89% | 1,905 | 1,923 |
-| The sample | 4,560 | 449 | 2,839 | 78% | 1,662 | 1,658 |
-| Ten times the sample | 29,600 | 4,490 | 2,999 | 76% | 1,177 | 1,176 |
+| A tenth of the sample | 456 | 45 | 1,388 | 88% | 1,950 | 1,923 |
+| The sample | 4,560 | 449 | 2,813 | 79% | 1,661 | 1,658 |
+| Ten times the sample | 29,600 | 4,490 | 2,999 | 79% | 1,178 | 1,176 |
 
-So a small office's ranges are on the wide side. The large one has 10,000 prospects and 10,000 lapsed donors, which is the most that a group can have. `record_over` in site/src/sim/forecasts.tests takes these measurements, and the tests repeat the first 100 days.
+A small office's ranges hold more often, since many of its days land exactly on a range's end. The large one has 10,000 prospects and 10,000 lapsed donors, which is the most that a group can have. `record_over` in site/src/sim/forecasts.tests takes these measurements, and the tests repeat the first 100 or 120 days.
+
+It also holds for a match that depends on a few large gifts. Each of these is for everyone, and was forecast at 6 am and then played on 10,000 days with no moves.
+
+| Donors | Match | Chance forecast | It filled on | Unused, forecast | Unused on the middle day |
+|-|-|-|-|-|-|
+| The sample | $500, noon to 1 pm, $2 per $1, gifts of $5,000 or more | 6% | 6% | $500 | $500 |
+| The sample | $1,000, 7 pm to 9 pm, $1 per $1, gifts of $2,500 or more | 13% | 13% | $1,000 | $1,000 |
+| The sample | $5,000, all day, $1 per $1, gifts of $5,000 or more | 57% | 56% | $0 | $0 |
+| A tenth of the sample, but with 3 major gifts, usually of $5,000 | $2,000, noon to 1 pm, $1 per $1, any gift | 19% | 19% | $1,782 | $1,790 |
+
+In the last, personal calls at noon were said to claim $592 more, and claimed $601.
+
+site/src/sim/agreement.tests draws other offices and offers, of up to two hours, with each cap at just what some day brings or a cent more. Of 9,600 such matches, each played on 2,000 days, 99% had their chance, their middle outcome and both ends of their range within 3 points of the days, and the worst was within 6. So "On course to fill" can fall on the wrong side for a match that's within a few points of an even chance.
 
 ## The largest day
 
@@ -138,8 +153,8 @@ These hold after any sequence of gifts, payments and moves by staff. They're abo
 - Reading a number from what's typed in any form, with its commas, "$" or "%". In Our donors, that each field sets its own figure, that a refused one says why, what the figures come to, that they can be changed only at 6 am, and that starting over keeps them.
 - That the lead gift's form rings in the amount that was typed, says why one is refused and stops the clock. That the forecast counts a lead gift without expecting more gifts, and that "If you'd done nothing" leaves it out.
 - That the sample gives the same days as it always has, that appeals draw in proportion to people, and that the failure rate decides only which payments fail.
-- The forecast of an offer that's within reach. It never sees the day's seed, and stays between what's owed and what could still be.
-- The suggestions, and that none is made for an offer that's out of reach. They look one move ahead, so they may miss the best plan.
+- The forecast of an offer that's within reach, and how well it agrees with the simulation. It never sees the day's seed, and stays between what's owed and what could still be.
+- The suggestions, and that none is made for an offer that's out of reach. They look one move ahead, and weigh only each appeal's three most promising times, so they may miss the best plan.
 - What the page shows. Page tests compare its totals, offers, charts and download with a separate reckoning of the same gifts.
 
 ## What's checked as it runs
@@ -151,7 +166,7 @@ A save is checked as it's read. If a time or an amount in it is out of range, it
 | In site/src | |
 |-|-|
 | rules/ | Offers, the ledger, its download and announcements, with their claims. Start at ledger.stet. facts.stet says what each figure means, and harms.stet what an announcement must never do. |
-| sim/ | The office's figures and their form, the simulated donors, lead gifts, the rehearsal, the forecast and the advice. replays.stet proves reloading and going back, revisions.stet saving an offer or the figures, limits.stet what the donors can never do, and lead_harms.stet what ringing in a gift must never do. |
+| sim/ | The office's figures and their form, the simulated donors, lead gifts, the rehearsal, the forecast and the advice. odds.stet and incoming.stet count out a few large gifts for the forecast. replays.stet proves reloading and going back, revisions.stet saving an offer or the figures, limits.stet what the donors can never do, and lead_harms.stet what ringing in a gift must never do. |
 | words/ | The sentences that describe offers, gifts, announcements and the office's figures |
 | room.stet | The page's state and its clock |
 | views/ | What's drawn, with a style sheet for each part |

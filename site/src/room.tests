@@ -192,11 +192,11 @@ test "a rehearsal that was saved with no donors' figures opens unchanged" {
     "5 gifts and the match held",
     "297",
     "172 giving for the first time",
-    "$40,500",
+    "$40,800",
     "of the $81,000 that sponsors offered",
   ]
-  expect tab.is_visible("Heading for about $87,700")
+  expect tab.is_visible("Heading for about $87,500")
   expect tab.texts(css(".next-move p")) == [
-    "Set the newsletter for 7 pm On average, that claims $11,300 more. It does most for the offer from Marlowe Trust.",
+    "Set the newsletter for 7 pm On average, that claims $11,800 more. It does most for the offer from The Board.",
   ]
 }

@@ -20,6 +20,7 @@ pub fn Idea.move(self) -> Move {
 pub data Suggestion { idea: Idea, gain: Int, helps: Size }
 
 const least_gain = 10_000
+const times_tried = 3
 pub const booking_step = 30
 
 // The times that an appeal can still be booked for.
@@ -35,14 +36,13 @@ pub fn booking_times(now: Minute) -> List<Minute> {
 // The single move that saves most. Appeals that staff have booked are left where they are.
 pub fn best(rehearsal: Rehearsal) -> Suggestion? {
   prompts = rehearsal.prompts(rehearsal.bookings)
-  evidence = Evidence(rehearsal.script.office, rehearsal.ledger, prompts, rehearsal.now())
+  evidence = Evidence(rehearsal.script.office, rehearsal.ledger, prompts, rehearsal.now(), :rough)
   offered = rehearsal.ledger.pools.map(pool => pool.offer)
   before = unused(evidence, offered, prompts)
 
-  suggestions = ideas(rehearsal).filter_map(idea => {
+  suggestions = ideas(rehearsal, evidence, offered).filter_map(idea => {
     after = match idea {
-      :book(booking) =>
-        unused(evidence, offered, rehearsal.prompts((copy rehearsal.bookings) + [booking]))
+      :book(booking) => unused(evidence, offered, prompts_with(booking, rehearsal))
       :extend(offer, closes) => unused(evidence, extended(copy offered, offer, closes), prompts)
     }
 
@@ -52,11 +52,20 @@ pub fn best(rehearsal: Rehearsal) -> Suggestion? {
   suggestions.max_by(suggestion => suggestion.gain)
 }
 
-fn ideas(rehearsal: Rehearsal) -> List<Idea> {
+// Working out the odds for every time of day would stall the clock, so a sketch picks each appeal's
+// most promising times.
+fn ideas(rehearsal: Rehearsal, evidence: Evidence, offered: [Offer]) -> List<Idea> {
   var found = List<Idea>()
   for appeal in Appeal.all {
     if rehearsal.booked_time(appeal) is not none { continue }
-    for minute in booking_times(rehearsal.now()) { found.push(:book(Booking { appeal, minute })) }
+    var ranked = booking_times(rehearsal.now())
+      .map(minute => {
+        prompts = prompts_with(Booking { appeal, minute }, rehearsal)
+        (unused(evidence, offered, prompts, is_sketch: true).sum(), minute)
+      })
+      .sorted()
+    ranked.truncate(times_tried)
+    for (_, minute) in ranked { found.push(:book(Booking { appeal, minute })) }
   }
 
   for offer in 0..rehearsal.ledger.pools.size {
@@ -66,13 +75,25 @@ fn ideas(rehearsal: Rehearsal) -> List<Idea> {
   found
 }
 
+fn prompts_with(booking: Booking, rehearsal: Rehearsal) -> List<Prompt> {
+  rehearsal.prompts((copy rehearsal.bookings) + [booking])
+}
+
 fn extended(take offered: List<Offer>, offer: Size, closes: Minute) -> List<Offer> {
   offered[offer].closes = closes
   offered
 }
 
-fn unused(evidence: Evidence, offered: [Offer], prompts: [Prompt]) -> List<Int> {
-  List.filled_by(offered.size, id => evidence.forecast(id, offered[id], prompts).mean_unused)
+fn unused(
+  evidence: Evidence,
+  offered: [Offer],
+  prompts: [Prompt],
+  is_sketch: Bool = false,
+) -> List<Int> {
+  List.filled_by(
+    offered.size,
+    id => evidence.mean_unused(id, offered[id], prompts, is_sketch: is_sketch),
+  )
 }
 
 fn compare(idea: Idea, before: [Int], after: [Int]) -> Suggestion? {

@@ -1,5 +1,5 @@
-// An uncertain amount. It's taken to follow a logistic curve, which is close to the normal one and
-// has simple formulas.
+// An uncertain amount that's taken to follow a normal curve. That suits a sum of many small parts,
+// and odds.stet is for the others.
 
 pub data Estimate { mean: F64 = 0.0, variance: F64 = 0.0 }
 
@@ -12,23 +12,23 @@ pub fn Estimate.times(self, factor: F64) -> Estimate {
   Estimate { mean: @mean * factor, variance: @variance * factor * factor }
 }
 
-// A logistic curve's scale is its standard deviation times √3 / π.
-fn Estimate.scale(self) -> F64 { @variance.sqrt() * 0.5513 }
-
-// The amount is within this distance of its mean eight times in ten.
-pub fn Estimate.margin(self) -> F64 { @scale() * (9.0).ln() }
+// The amount is all but sure to be at least this.
+pub fn Estimate.least(self) -> F64 { @mean - 4.0 * @variance.sqrt() }
 
 pub fn Estimate.chance_of_reaching(self, target: F64) -> F64 {
   if @variance == 0.0 {
     return if @mean >= target { 1.0 } else { 0.0 }
   }
 
-  1.0 / (1.0 + ((target - @mean) / @scale()).exp())
+  0.5 * ((target - @mean) / (2.0 * @variance).sqrt()).erfc()
 }
+
+const root_of_two_pi = 2.5066282746310002
 
 // How far it falls short of the target on average, where passing the target counts as zero.
 pub fn Estimate.mean_shortfall(self, target: F64) -> F64 {
   gap = target - @mean
   if @variance == 0.0 { return max(gap, 0.0) }
-  max(gap, 0.0) + @scale() * (1.0 + (-gap.abs() / @scale()).exp()).ln()
+  gap * (1.0 - @chance_of_reaching(target))
+    + @variance.sqrt() * (-gap * gap / (2.0 * @variance)).exp() / root_of_two_pi
 }

@@ -7,43 +7,67 @@ import ../rules/ledger { Ledger }
 import ../rules/offers { Offer }
 import ./crowd { group_of }
 import ./estimates { Estimate }
+import ./incoming { Incoming, match_due, new_people }
+import ./odds { Odds, Ruler }
 import ./offices { Group, GroupFigures, Office }
 import ./plan { Prompt }
 import ./reach { Shortfall }
 
-// The amounts are in cents. What goes unused is meant to be from `least` to `most` eight times in
-// ten. It's final once no coming gift or pending payment could change it.
+// The amounts are in cents. `unused` is the middle outcome. At most one day in ten leaves less than
+// `least`, and at most one more than `most`. It's final once no coming gift or pending payment
+// could change it.
 pub data Forecast {
   unused: Int,
   least: Int,
   most: Int,
-  mean_unused: Int,
   chance_all_used: F64,
   is_final: Bool,
   out_of_reach: Shortfall? = none,
+}
+
+// How finely the odds are worked out. An average needs less than a chance or a middle outcome does.
+pub table Detail | ranges: Int {
+  rough          | 8
+  fine           | 32
 }
 
 // What the day has shown so far. It's read once, so that many plans can be tried against it.
 pub type Evidence {
   office: Office,
   now: Minute,
+  detail: Detail,
   turnouts: List<Estimate>,
   progress: List<Progress>,
 }
 
-// `so_far` is the cents that a match's gifts are due, or else a bonus's people. `people` has how
-// many of each group have given during the offer's hours. `owed_if_cleared` counts the pending
-// payments too.
-type Progress { so_far: Estimate, people: List<Int>, owed: Int, owed_if_cleared: Int }
+// `confirmed` is the cents that a match's confirmed gifts are due, or else a bonus's people.
+// `pending` is what the pending payments may add, and `pending_sketch` is the same as one curve.
+// `people` has how many of each group have given during a bonus's hours. `owed_if_cleared` counts
+// the pending payments too.
+type Progress {
+  confirmed: Int,
+  pending: Odds,
+  pending_sketch: Estimate,
+  people: List<Int>,
+  owed: Int,
+  owed_if_cleared: Int,
+}
 
-pub fn Evidence.new(office: Office, ledger: Ledger, prompts: [Prompt], now: Minute) -> Evidence {
+pub fn Evidence.new(
+  office: Office,
+  ledger: Ledger,
+  prompts: [Prompt],
+  now: Minute,
+  detail: Detail,
+) -> Evidence {
   Evidence {
     office,
     now,
+    detail,
     turnouts: Group.all.map(group => turnout(group, office.figures(group), ledger, prompts, now)),
     progress: List.filled_by(
       ledger.pools.size,
-      offer => progress(ledger, offer, office.failure_rate()),
+      offer => progress(ledger, offer, office.failure_rate(), detail),
     ),
   }
 }
@@ -65,25 +89,32 @@ fn turnout(
   Estimate { mean: seen / expected, variance: seen / (expected * expected) }
 }
 
-fn progress(ledger: Ledger, id: Size, failure_rate: F64) -> Progress {
+fn progress(ledger: Ledger, id: Size, failure_rate: F64, detail: Detail) -> Progress {
   offer = ledger.pools[id].offer
-  var people = List.filled(Group.all.size, 0)
-  for donor in hopeful_donors(ledger.gifts, offer.opens, offer.closes) {
-    people[Int(group_of(donor))] += 1
-  }
+  var confirmed = 0, people = List.filled(Group.all.size, 0)
 
-  var so_far = Estimate {}
+  // How many payments are pending, by what each would add.
+  var waiting = Map<Int, Int>()
   match offer.terms {
     :matching(_) => for gift in ledger.gifts {
-      so_far =
-        so_far.plus(payment(offer.due(gift), failure_rate, is_pending: gift.status == :pending))
+      due = Int(offer.due(gift))
+      if gift.status == :pending { waiting.get_or_insert(due, 0) += 1 } else { confirmed += due }
     }
     :bonus(_) => {
-      confirmed = figures.donors_toward(ledger, ledger.pools[id])
-      for i in 0..people.sum() {
-        so_far = so_far.plus(payment(1, failure_rate, is_pending: i >= confirmed))
+      for donor in hopeful_donors(ledger.gifts, offer.opens, offer.closes) {
+        people[Int(group_of(donor))] += 1
       }
+
+      confirmed = figures.donors_toward(ledger, ledger.pools[id])
+      waiting[1] = people.sum() - confirmed
     }
+  }
+
+  ruler = Ruler { enough: F64(goal(offer) - confirmed), ranges: detail.ranges }
+  var pending = odds.nothing, pending_sketch = Estimate {}
+  for amount, count in waiting {
+    pending = pending.plus(Odds.of_tries(count, 1.0 - failure_rate, amount, ruler), ruler)
+    pending_sketch = pending_sketch.plus(payments(count, amount, failure_rate))
   }
 
   owed_if_cleared = match offer.terms {
@@ -91,14 +122,20 @@ fn progress(ledger: Ledger, id: Size, failure_rate: F64) -> Progress {
     :bonus(target) => if people.sum() >= target { offer.cap } else { 0 }
   }
 
-  Progress { so_far, people, owed: figures.owed(ledger, id), owed_if_cleared }
+  owed = figures.owed(ledger, id)
+  Progress { confirmed, pending, pending_sketch, people, owed, owed_if_cleared }
 }
 
-// An amount that's lost if its payment fails.
-fn payment(amount: Int, failure_rate: F64, is_pending: Bool) -> Estimate {
-  risk = if is_pending { failure_rate } else { 0.0 }
-  worth = F64(amount)
-  Estimate { mean: worth * (1.0 - risk), variance: worth * worth * risk * (1.0 - risk) }
+// The cents or the people that it takes to claim all of an offer.
+fn goal(offer: Offer) -> Int {
+  if offer.terms is :bonus(target) { target } else { offer.cap }
+}
+
+// Some equal amounts, each of which is lost if its payment fails.
+fn payments(count: Int, amount: Int, risk: F64) -> Estimate {
+  Estimate { mean: F64(count) * (1.0 - risk), variance: F64(count) * risk * (1.0 - risk) }.times(
+    F64(amount)
+  )
 }
 
 // How many more gifts a group is expected to make between these times, including any that fail.
@@ -113,18 +150,27 @@ pub fn Evidence.gifts_coming(
   @turnouts[Int(group)].times(expected)
 }
 
-// `offer` is the one with this id, though it may close later, to try out an extension. Gifts that
-// would come after `until` are left out.
-pub fn Evidence.forecast(
+// How many of those will come in an offer's hours and before `end`, and clear.
+fn Evidence.gifts_clearing(
   self,
-  id: Size,
+  group: Group,
   offer: Offer,
   prompts: [Prompt],
-  until: Minute = day.length,
-) -> Forecast {
+  end: Minute,
+) -> Estimate {
+  @gifts_coming(group, prompts, offer.opens, min(offer.closes, end))
+    .times(1.0 - @office.failure_rate())
+}
+
+// The least and the most that the sponsor can still come to pay.
+fn Evidence.bounds(self, id: Size, offer: Offer) -> (Int, Int) {
+  (@progress[id].owed, if @now < offer.closes { offer.cap } else { @progress[id].owed_if_cleared })
+}
+
+pub fn Evidence.forecast(self, id: Size, offer: Offer, prompts: [Prompt]) -> Forecast {
   claim result.out_of_reach == reach.shortfall(@office, offer)
   claim if result.out_of_reach is not none {
-    result.least == result.unused == result.most == result.mean_unused == offer.cap
+    result.least == result.unused == result.most == offer.cap
   }
 
   if reach.shortfall(@office, offer) is some(reason) {
@@ -135,59 +181,107 @@ pub fn Evidence.forecast(
     }
   }
 
-  owed = @progress[id].owed
-  most_owed = if @now < offer.closes { offer.cap } else { @progress[id].owed_if_cleared }
+  (owed, most_owed) = @bounds(id, offer)
   if owed == most_owed { return final_forecast(offer.cap - owed) }
 
-  var total = @progress[id].so_far
-  end = min(offer.closes, until)
+  total = @odds(id, offer, prompts)
+  match offer.terms {
+    :matching(_) => match_forecast(offer.cap, owed, most_owed, total)
+    :bonus(target) => bonus_forecast(offer.cap, total.chance_of_reaching(target))
+  }
+}
+
+// The cents that go unused on average. `offer` is the one with this id, though it may close later,
+// to try out an extension. A sketch is far quicker, but is poor for a few large gifts.
+pub fn Evidence.mean_unused(
+  self,
+  id: Size,
+  offer: Offer,
+  prompts: [Prompt],
+  is_sketch: Bool = false,
+) -> Int {
+  claim if reach.shortfall(@office, offer) is not none { result == offer.cap }
+
+  if reach.shortfall(@office, offer) is not none { return offer.cap }
+  (owed, most_owed) = @bounds(id, offer)
+  if owed == most_owed { return offer.cap - owed }
+
+  total = if is_sketch {
+    odds.nothing.shifted(@sketch(id, offer, prompts, day.length))
+  } else {
+    @odds(id, offer, prompts)
+  }
+
+  unused = match offer.terms {
+    // A curve has no ends, but the sponsor never pays less than it owes now.
+    :matching(_) => total.mean_shortfall(offer.cap) - total.mean_shortfall(owed)
+    :bonus(target) => F64(offer.cap) * (1.0 - total.chance_of_reaching(target))
+  }
+
+  unused.to_int_clamped(offer.cap - most_owed, offer.cap - owed)
+}
+
+// What the sponsor will owe by each of these times. It rises at the pace of the expected gifts, to
+// end at the forecast.
+pub fn Evidence.course(
+  self,
+  id: Size,
+  offer: Offer,
+  prompts: [Prompt],
+  ends: [Minute],
+) -> List<Int> {
+  (owed, paid) = (@progress[id].owed, offer.cap - @forecast(id, offer, prompts).unused)
+  if paid == owed { return List.filled(ends.size, paid) }
+  last = min(@sketch(id, offer, prompts, day.length).mean, F64(goal(offer)))
+  ends.map(end => {
+    reached = @sketch(id, offer, prompts, end).mean
+    if reached >= last { return paid }
+    if offer.terms is :bonus(_) { return owed }
+    share = (reached - F64(owed)) / (last - F64(owed))
+    owed + (share * F64(paid - owed)).to_int_clamped(0, paid - owed)
+  })
+}
+
+// The odds of a match's cents or a bonus's people, once it has closed and every payment is in.
+fn Evidence.odds(self, id: Size, offer: Offer, prompts: [Prompt]) -> Odds {
+  so_far = @progress[id]
+  var total = Incoming(so_far.confirmed)
   for group in Group.all {
     planned = @office.figures(group)
     if planned.people == 0 { continue }
-    coming = @gifts_coming(group, prompts, offer.opens, end).times(1.0 - @office.failure_rate())
+    coming = @gifts_clearing(group, offer, prompts, day.length)
+    match offer.terms {
+      :matching(_) => total.add_gifts(dues(offer, group, planned, so_far.owed), coming)
+      :bonus(_) => total.add_people(planned.people, so_far.people[Int(group)], coming)
+    }
+  }
+
+  total.odds(so_far.pending, goal(offer), @detail.ranges)
+}
+
+// The same total as one curve, without the gifts that would come after `end`.
+fn Evidence.sketch(self, id: Size, offer: Offer, prompts: [Prompt], end: Minute) -> Estimate {
+  so_far = @progress[id]
+  var total = so_far.pending_sketch.plus(Estimate { mean: F64(so_far.confirmed) })
+  for group in Group.all {
+    planned = @office.figures(group)
+    if planned.people == 0 { continue }
+    coming = @gifts_clearing(group, offer, prompts, end)
     total = total.plus(match offer.terms {
-      :matching(_) => match_due(offer, group, planned, coming)
-      :bonus(_) => new_people(planned.people, @progress[id].people[Int(group)], coming)
+      :matching(_) => match_due(dues(offer, group, planned, so_far.owed), coming)
+      :bonus(_) => new_people(planned.people, so_far.people[Int(group)], coming)
     })
   }
 
-  match offer.terms {
-    :matching(_) => match_forecast(offer.cap, owed, most_owed, total)
-    // People come whole, so the line is drawn halfway between one short and enough.
-    :bonus(target) => bonus_forecast(offer.cap, total.chance_of_reaching(F64(target) - 0.5))
-  }
+  total
 }
 
-// `coming` is the rate of a Poisson process, so the count and the sizes of gifts add to its
-// variance.
-fn match_due(offer: Offer, group: Group, planned: GroupFigures, coming: Estimate) -> Estimate {
-  dues = planned.gift_sizes().map(cents => {
-    F64(offer.due(Gift {
-      donor: 0,
-      is_first_time: group == :newcomers,
-      cents,
-      minute: offer.opens,
-    }))
+// What the offer could still add to each of the sizes that a group's gifts come in.
+fn dues(offer: Offer, group: Group, planned: GroupFigures, owed: Int) -> List<Int> {
+  planned.gift_sizes().map(cents => {
+    gift = Gift { donor: 0, is_first_time: group == :newcomers, cents, minute: offer.opens }
+    min(Int(offer.due(gift)), offer.cap - owed)
   })
-
-  mean = dues.sum() / F64(dues.size)
-  mean_square = dues.sum(due => due * due) / F64(dues.size)
-  Estimate {
-    mean: coming.mean * mean,
-    variance: coming.mean * mean_square + coming.variance * mean * mean,
-  }
-}
-
-// Some of the coming gifts will be from people who have been counted already.
-fn new_people(people: Int, counted: Int, coming: Estimate) -> Estimate {
-  uncounted = F64(people - counted)
-  chance_of_no_gift = (-coming.mean / F64(people)).exp()
-  people_per_gift = uncounted / F64(people) * chance_of_no_gift
-  Estimate {
-    mean: uncounted * (1.0 - chance_of_no_gift),
-    variance: uncounted * chance_of_no_gift * (1.0 - chance_of_no_gift)
-      + coming.variance * people_per_gift * people_per_gift,
-  }
 }
 
 fn final_forecast(unused: Int) -> Forecast {
@@ -195,21 +289,18 @@ fn final_forecast(unused: Int) -> Forecast {
     unused,
     least: unused,
     most: unused,
-    mean_unused: unused,
     chance_all_used: if unused == 0 { 1.0 } else { 0.0 },
     is_final: true,
   }
 }
 
-// An estimate's curve has no ends, but the sponsor will pay from `owed` to `most_owed`.
-fn match_forecast(cap: Int, owed: Int, most_owed: Int, due: Estimate) -> Forecast {
-  mean_paid = F64(most_owed) - due.mean_shortfall(F64(most_owed)) + due.mean_shortfall(F64(owed))
+// The sponsor will pay from `owed` to `most_owed`.
+fn match_forecast(cap: Int, owed: Int, most_owed: Int, due: Odds) -> Forecast {
   Forecast {
-    unused: cap - due.mean.to_int_clamped(owed, most_owed),
-    least: cap - (due.mean + due.margin()).to_int_clamped(owed, most_owed),
-    most: cap - (due.mean - due.margin()).to_int_clamped(owed, most_owed),
-    mean_unused: cap - mean_paid.to_int_clamped(owed, most_owed),
-    chance_all_used: if most_owed < cap { 0.0 } else { due.chance_of_reaching(F64(cap)) },
+    unused: cap - due.reached_with(0.5, owed, most_owed),
+    least: cap - due.reached_with(0.1, owed, most_owed),
+    most: cap - due.reached_with(0.9, owed, most_owed),
+    chance_all_used: if most_owed < cap { 0.0 } else { due.chance_of_reaching(cap) },
     is_final: false,
   }
 }
@@ -219,7 +310,6 @@ fn bonus_forecast(cap: Int, chance: F64) -> Forecast {
     unused: if chance >= 0.5 { 0 } else { cap },
     least: if chance >= 0.1 { 0 } else { cap },
     most: if chance >= 0.9 { 0 } else { cap },
-    mean_unused: (F64(cap) * (1.0 - chance)).to_int_clamped(0, cap),
     chance_all_used: chance,
     is_final: false,
   }
@@ -232,6 +322,6 @@ pub fn for_offers(
   prompts: [Prompt],
   now: Minute,
 ) -> List<Forecast> {
-  evidence = Evidence(office, ledger, prompts, now)
+  evidence = Evidence(office, ledger, prompts, now, :fine)
   List.filled_by(ledger.pools.size, id => evidence.forecast(id, ledger.pools[id].offer, prompts))
 }

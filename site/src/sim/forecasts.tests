@@ -15,6 +15,12 @@ fn of(rehearsal: Rehearsal) -> List<Forecast> {
   )
 }
 
+pub fn mean_unused(rehearsal: Rehearsal, id: Size) -> Int {
+  (ledger, prompts) = (rehearsal.ledger, rehearsal.prompts(rehearsal.bookings))
+  Evidence(rehearsal.script.office, ledger, prompts, rehearsal.now(), :rough)
+    .mean_unused(id, ledger.pools[id].offer, prompts)
+}
+
 test "before any gift, the forecast is the plan's" {
   // The plan has 170 first-time gifts that average $43.336, and 96% clear, which makes $7,072.42.
   ledger = Ledger([matching(1_000_000, Match { audience: :first_time }), matching(100_000)])
@@ -22,10 +28,11 @@ test "before any gift, the forecast is the plan's" {
 }
 
 test "the forecast starts from the office's own figures" {
-  // 100 first-time gifts average $173.34375, and 70% clear, which makes $12,134.06.
+  // 100 first-time gifts average $173.34375, and 70% clear, which makes $12,134.06. That's the
+  // average, so the cap is one that's never reached.
   office = Office { ..sample_with(:newcomers, 500, 100, 100), failing_percent: 30 }
-  ledger = Ledger([matching(2_000_000, Match { audience: :first_time })])
-  expect for_offers(office, ledger, [], 0)[0].unused / 100 == 7_865
+  offers = [matching(5_000_000, Match { audience: :first_time })]
+  expect mean_unused(Rehearsal(Script { office, offers }), 0) / 100 == 37_865
 }
 
 test "a group with no people leaves a bonus to the others" {
@@ -136,8 +143,8 @@ test "over many days, the ranges hold about eight times in ten, and the chances 
 // README.md gives these shares, measured over 1,000 days.
 test "the ranges hold for offices a tenth and ten times the sample's size" {
   set_time_limit(120s)
-  (tenths, percent) = each((1, 89), (100, 76))
-  record = record_over(100, tenths: tenths)
+  (tenths, percent) = each((1, 88), (100, 79))
+  record = record_over(120, tenths: tenths)
   expect record.ranges > 150 and (record.hits * 100 / record.ranges - percent).abs() <= 3
   expect (record.chances - F64(record.filled)).abs() < 15.0
 }
@@ -177,7 +184,7 @@ test "no forecast is outside what can still happen" (seed: u16, hour: u8) {
       cap = rehearsal.script.offers[id].cap
       (least, most) = (cap - best_case(rehearsal, id), cap - figures.owed(rehearsal.ledger, id))
       expect least <= forecast.least <= forecast.unused <= forecast.most <= most
-      expect least <= forecast.mean_unused <= most
+      expect least <= mean_unused(rehearsal, id) <= most
       expect forecast.is_final == (least == most)
       if least > 0 { expect forecast.chance_all_used == 0.0 }
       if most == 0 { expect forecast.chance_all_used == 1.0 }

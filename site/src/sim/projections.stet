@@ -20,7 +20,7 @@ pub fn Period.total(self) -> F64 { F64(@confirmed + @pending + @failed) + @expec
 
 pub fn periods(rehearsal: Rehearsal) -> List<Period> {
   prompts = rehearsal.prompts(rehearsal.bookings)
-  evidence = Evidence(rehearsal.script.office, rehearsal.ledger, prompts, rehearsal.now())
+  evidence = Evidence(rehearsal.script.office, rehearsal.ledger, prompts, rehearsal.now(), :rough)
   var all = List.filled_by(day.length / period_minutes, i => {
     start = i * period_minutes
     expected = Group.all.sum(
@@ -45,12 +45,21 @@ pub fn periods(rehearsal: Rehearsal) -> List<Period> {
 pub fn totals(rehearsal: Rehearsal) -> List<Sample> {
   (office, ledger) = (rehearsal.script.office, rehearsal.ledger)
   prompts = rehearsal.prompts(rehearsal.bookings)
-  evidence = Evidence(office, ledger, prompts, rehearsal.now())
+  evidence = Evidence(office, ledger, prompts, rehearsal.now(), :fine)
   (confirmed, pending) = (figures.given(ledger, :confirmed), figures.given(ledger, :pending))
 
-  var samples = List<Sample>()
+  var ends = List<Minute>()
   for period in rehearsal.now() / period_minutes..day.length / period_minutes {
-    end = (period + 1) * period_minutes
+    ends.push((period + 1) * period_minutes)
+  }
+
+  courses = List.filled_by(
+    ledger.pools.size,
+    id => evidence.course(id, ledger.pools[id].offer, prompts, ends),
+  )
+
+  var samples = List<Sample>()
+  for at, end in ends {
     coming = Group.all.sum(group => {
       evidence.gifts_coming(group, prompts, 0, end).mean * office.figures(group).mean_gift()
     })
@@ -58,12 +67,7 @@ pub fn totals(rehearsal: Rehearsal) -> List<Sample> {
     clearing = (F64(pending) + coming) * (1.0 - office.failure_rate())
     given = confirmed + (clearing.round().to_int() else panic("a day's gifts fit in an Int"))
 
-    var matched = 0
-    for id, pool in ledger.pools {
-      matched += pool.offer.cap - evidence.forecast(id, pool.offer, prompts, until: end).unused
-    }
-
-    samples.push(Sample { minute: end, given, matched })
+    samples.push(Sample { minute: end, given, matched: courses.sum(course => course[at]) })
   }
 
   samples

@@ -7,7 +7,7 @@ import ./plan { Appeal, Booking }
 import ./rehearsals { Rehearsal }
 import ./sample_offices { SmallOffice, sample_with }
 import ./scripts { Script }
-import ./forecasts
+import ./forecasts { mean_unused }
 import ./advice
 import ../rules/day
 
@@ -35,7 +35,8 @@ test "a bonus that's just out of reach has no chance, and no move is suggested f
   office = Office { groups: [keen, keen, keen, keen], failing_percent: 0 }
   rehearsal = Rehearsal(Script { office, offers: [bonus(100_000_000, donors: 201)] })
   forecast = forecasts.for_offers(office, rehearsal.ledger, [], 0)[0]
-  expect forecast.least == forecast.mean_unused == 100_000_000 and forecast.chance_all_used == 0.0
+  expect forecast.least == mean_unused(rehearsal, 0) == 100_000_000
+  expect forecast.chance_all_used == 0.0
   expect advice.best(rehearsal) is none
 
   expect advice.best(Rehearsal(Script { office, offers: [bonus(100_000_000, donors: 200)] }))
@@ -65,7 +66,7 @@ test "an offer that's out of reach is forecast as wholly unused, and stays so" (
     prompts = rehearsal.prompts(rehearsal.bookings)
     for id, forecast in forecasts.for_offers(office, rehearsal.ledger, prompts, minute) {
       if shortfall(office, offers[id]) is none { continue }
-      expect forecast.least == forecast.unused == forecast.mean_unused == 100_000
+      expect forecast.least == forecast.unused == mean_unused(rehearsal, id) == 100_000
       expect figures.unclaimed(rehearsal.ledger, id) == 100_000
     }
   }

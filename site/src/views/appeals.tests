@@ -13,7 +13,7 @@ test "a booked appeal improves the forecast, and canceling it takes that back" {
   expect tab.attribute(css(".flag"), "aria-label") == "Social push at 8 am"
 
   tab.type("Time for Social push", "Set a time")
-  expect tab.texts(forecast) == ["About $10,700 will go unused"] and tab.count(css(".flag")) == 0
+  expect tab.texts(forecast) == ["About $10,800 will go unused"] and tab.count(css(".flag")) == 0
 }
 
 test "appeals go out on time, and one that follows closely is weaker" {

@@ -25,11 +25,11 @@ test "a suggestion is withdrawn once its time has come" {
 
 test "removing the offer that's suggested leaves a suggestion about the others" {
   tab = open_at(6)
-  for _ in 0..5 { tab.click("Do it") }
+  for _ in 0..6 { tab.click("Do it") }
   expect tab.texts(css(".next-move strong")) == ["Extend The Board to 9 pm"]
   tab.click("Change The Board")
   tab.click("Remove")
-  expect tab.texts(css(".next-move strong")) == ["Extend Tidewater Bank to 2 pm"]
+  expect tab.texts(css(".next-move strong")) == ["Extend Okafor Family Fund to 2 pm"]
 }
 
 test "an extension is worth the match that its extra hour would bring" {

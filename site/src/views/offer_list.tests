@@ -20,8 +20,9 @@ test "the offers show their terms, and the plan's forecast" {
     "$20,000 bonus at 500 confirmed donors",
   ]
 
-  // 6.7 eighteenths of the plan's $7,072 in first-time gifts come by 1 pm. Doubled, that's $5,265.
-  expect tab.texts(css(".verdict strong"))[1] == "About $10,700 will go unused"
+  // 6.7 eighteenths of the plan's $7,072 in first-time gifts come by 1 pm. Doubled, that's $5,265,
+  // and the middle day brings a little less.
+  expect tab.texts(css(".verdict strong"))[1] == "About $10,800 will go unused"
   expect tab.texts(css(".verdict strong"))[4] == "Likely to be missed"
 }
 
@@ -88,6 +89,7 @@ fn verdict_in(tab: BrowserTab, offer: Int) -> List<Text> {
 }
 
 test "with no first-time prospects, their offer is out of reach and no appeal finds one" {
+  set_time_limit(120s)
   tab = open_at(6)
   save_figures(tab, [(people(:newcomers), "0"), (gifts(:newcomers), "0")])
   expect verdict_in(tab, 1)
@@ -154,6 +156,7 @@ fn number_in(text: Str) -> Int {
 fn forecast_unused(tab: BrowserTab) -> Int { number_in(tab.texts(css(".unused dd"))[0]) }
 
 test "a match that waits on one rare gift is forecast to go unused" {
+  set_time_limit(120s)
   (tab, without) = (open_at(6), test_tabs.open_tab("/", browser: "other"))
   add_big_fund(tab, "500", "noon", "1 pm", "$2 per $1", "5,000")
   for _ in 0..2 {

@@ -42,8 +42,8 @@ test "before the start, the timeline shows the plan" {
   tab = open_at(6)
 
   // The plan has $40,770 in gifts, and the rest of the $81,000 in match.
-  expect tab.texts(css(".unused dd"))[0] == "$56,700"
-  expect tab.is_visible("Heading for about $65,100")
+  expect tab.texts(css(".unused dd"))[0] == "$57,100"
+  expect tab.is_visible("Heading for about $64,700")
 
   // A quarter of an average hour has 449 / 72 gifts, on a scale that goes to 10.
   expect (tab.attribute(css("rect.expected[x='121']"), "height") else "").starts_with("62.36")
@@ -57,6 +57,7 @@ test "a small office's day fills the chart" {
   )
 
   // Twenty gifts that average $86.67 come to $1,664 once 4% have failed, and draw $1,162 in match.
+  // On the middle day, each offer pays less than its average.
   expect tab.texts(css(".running-total .scale > *"))
-    == ["Total raised, from $0 to $5,000", "Heading for about $2,800"]
+    == ["Total raised, from $0 to $5,000", "Heading for about $2,600"]
 }

@@ -10,7 +10,6 @@ test "a verdict tells a prediction from a result" {
     unused: 200_001,
     least: 0,
     most: 500_000,
-    mean_unused: 0,
     chance_all_used: 0.254,
     is_final: false,
   }

@@ -1,0 +1,40 @@
+const wide = Ruler { enough: 1e9, ranges: 32 }
+
+fn arrival(expected: F64, amount: F64) -> Outcome {
+  Outcome { chance: expected, amount: Estimate { mean: amount } }
+}
+
+test "a few equal gifts keep their exact totals" {
+  // With two expected, there's none 13.5% of the time, one 27.1%, two 27.1% and three 18.0%.
+  total = Odds.of_arrivals([arrival(2.0, 33_333.0)], wide)
+  for (target, chance) in [(1, 0.865), (33_333, 0.865), (99_999, 0.323), (100_000, 0.143)] {
+    expect (total.chance_of_reaching(target) - chance).abs() < 0.005
+  }
+
+  expect [0.9, 0.5, 0.1].map(it => total.reached_with(it, 0, 1_000_000)) == [0, 66_666, 133_332]
+}
+
+test "a gift that's enough by itself counts only as a chance of getting there" {
+  total = Odds.of_arrivals([arrival(0.1, 900.0)], Ruler { enough: 500.0, ranges: 32 })
+  expect total.chance_of_reaching(500).to_fixed(1) == "0.1" and total.reached_with(0.5, 0, 500) == 0
+  expect total.mean_shortfall(500).to_fixed(0) == "452"
+}
+
+test "tries add up as coins do" {
+  total = Odds.of_tries(3, 0.5, 10, wide)
+  expect [0, 10, 20, 30, 31].map(it => total.chance_of_reaching(it))
+    == [1.0, 0.875, 0.5, 0.125, 0.0]
+  expect Odds.of_tries(7, 1.0, 10, wide).reached_with(0.99, 0, 100) == 70
+  expect Odds.of_tries(0, 0.5, 10, wide) == nothing and Odds.of_arrivals([], wide) == nothing
+}
+
+test "merging keeps the list short, and loses none of the chance or the mean" (
+  drawn: List<(u8, u16)>,
+) {
+  arrivals = drawn.map(((tenths, amount)) => arrival(F64(tenths) / 10.0, F64(amount)))
+  total = Odds.of_arrivals(arrivals, Ruler { enough: 1e15, ranges: 8 })
+  expect total.outcomes.size <= 3 * 8 + 1
+  expect (total.outcomes.sum(it => it.chance) - 1.0).abs() < 1e-6
+  mean = arrivals.sum(it => it.chance * it.amount.mean)
+  expect (total.outcomes.sum(it => it.chance * it.amount.mean) - mean).abs() <= mean * 1e-6
+}
