@@ -1,5 +1,5 @@
-import test_tabs { css }
-import ../steps { open_at, skip_hours }
+import test_tabs { BrowserTab, css, wait }
+import ../steps { open_at, ring_in, skip_hours, total_raised }
 
 with test_tabs
 
@@ -28,4 +28,45 @@ test "going back to 6 am keeps the plan that was made before the start" {
   tab.type("Time for Text blast", "7:00 pm")
   tab.click("Back an hour")
   expect tab.value("Time for Newsletter") == "780" and tab.value("Time for Text blast") == ""
+}
+
+fn clock(tab: BrowserTab) -> Text { tab.texts(css("[role=timer]"))[0] }
+
+test "going back asks first if it would undo a move, and only then" {
+  tab = open_at(12)
+  ring_in(tab, "$8,000")
+  tab.click("Send now: Newsletter")
+  skip_hours(tab, 1)
+  tab.click("Back an hour")
+  expect tab.is_visible("The hour's moves will be lost.")
+
+  tab.click("Cancel")
+  tab.reload()
+  expect clock(tab) == "1:00 pm" and total_raised(tab) == "$58,787.97"
+
+  tab.click("Back an hour")
+  tab.click("Yes, go back")
+  expect clock(tab) == "12:00 pm" and total_raised(tab) == "$19,560.65"
+
+  tab.click("Back an hour")
+  expect clock(tab) == "11:00 am" and tab.count(css("dialog")) == 0
+}
+
+test "going back doesn't ask about the plan that was made at 6 am, which it keeps" {
+  tab = open_at(6)
+  tab.click("Send now: Newsletter")
+  skip_hours(tab, 1)
+  tab.click("Back an hour")
+  expect clock(tab) == "6:00 am" and tab.count(css("dialog")) == 0
+  expect tab.is_visible("Sent at 6 am")
+}
+
+test "the clock stops while going back asks" {
+  tab = open_at(8)
+  tab.click("Extend The Board")
+  tab.click("Resume")
+  tab.click("Back an hour")
+  wait(5s)
+  tab.press("escape")
+  expect clock(tab) == "8:00 am" and tab.is_visible("Resume") and tab.is_visible("Extended")
 }
