@@ -3,6 +3,7 @@ import widgets/dialog
 import widgets/toasts
 import widgets/tooltips
 import ./room
+import ./sim/scripts { Script }
 import ./views/debrief { Debrief }
 import ./views/desk { Desk }
 import ./views/gift_dialog { GiftDialog }
@@ -17,6 +18,12 @@ import ./views/totals { Totals }
 
 // Starting over can't be undone, so no control may do it without asking.
 claim before room.start_over(_) { dialog.confirm returned true }
+
+// Nor may going back undo a move without asking. It always keeps those that were made at 6 am.
+claim before Script.rewound(script, to) {
+  dialog.confirm returned true
+    or every turn in script.turns { turn.minute == 0 or turn.minute < to }
+}
 
 view Page() {
   <div>
