@@ -46,7 +46,8 @@ These settle what the brief leaves open.
 - **Milestones** come at each $25,000 raised, each 100 donors or first-time donors, and each offer that's wholly claimed.
 - **If a chargeback undoes a published milestone,** the page flags it and drafts a correction. Once that's out, the milestone can be announced again if it's regained.
 - **A call to action** says what's left to match, rounded down to $500, on what terms and until when. Each offer gets one. It gives its time, so it's never corrected, and a later extension doesn't reword it.
-- **The rehearsal is saved in the browser,** and its tabs share it. Acting in one tab stops the clock in the others. Going back an hour undoes that hour's moves, but keeps the plan made before the start.
+- **The rehearsal is saved in the browser,** and its tabs share it. Acting in one tab stops the clock in the others.
+- **Going back an hour undoes that hour's moves,** but keeps the plan made before the start. If there's a move to undo, it stops the clock and asks first, and otherwise it goes back at once. If another tab changes the rehearsal while it's asking, a yes does nothing, and the page says why.
 
 ## Limits
 
@@ -131,14 +132,14 @@ These hold after any sequence of gifts, payments and moves by staff. They're abo
 - Going back gives the rehearsal as it was when the clock reached that minute, whatever was done since. Going back to 6 am gives the plan as it was at the start.
 - Adding, changing or removing an offer before the start keeps the appeals. Every other offer, and one that's saved unchanged, keeps its terms, its closing time and just its own announcements, with their figures and times. A new or changed offer has no extension and no announcement.
 - Saving the donors' figures keeps the appeals, and every offer with its closing time and its announcements. Going back and saving an offer keep the figures.
-- "Start over" goes ahead only after staff have been asked, and have said yes.
+- "Start over" goes ahead only after staff have been asked, and have said yes. So does going back, whenever it would undo a move.
 
 ## Where the proofs stop
 
 - None says that the page can't crash, hang or run out of memory.
 - The claims about what the simulation draws take one minute at a time. That each gift then enters the ledger and settles as it was drawn is only tested. So is the rest of the day playing out the same, after a lead gift or a change to another group.
 - `stet prove` lists as assumed that `after_minute`, `after_move`, `pledges`, `pledges_from` and `group_of` return. The first two are how the proof of replaying names a step that the page has already taken: each runs that step on a copy. The others are how the claims about the groups name a minute's gifts, and a donor's group. The claims about matching and announcements assume nothing.
-- The claim about "Start over" assumes Stet's experimental model of a page. It doesn't cover the other ways to lose moves, which don't ask. One is going back. The other is saving an offer or the donors' figures, which resets the day to 6 am, and only tests show that those forms can't be saved later.
+- The claims about asking first assume Stet's experimental model of a page. They don't cover the other way to lose moves, which doesn't ask. That's saving an offer or the donors' figures, which resets the day to 6 am, and only tests show that those forms can't be saved later.
 - The claims about matching and announcements take each gift's donor number and first-time mark as given, and whether its payment has cleared. They also take each rate's percentage as given, so only tests tie "$3 per $1" to 300%.
 - The code that calls the rules and saves (room.stet) has no claims, and nor do the words and the views.
 
@@ -147,7 +148,7 @@ These hold after any sequence of gifts, payments and moves by staff. They're abo
 - The wording of announcements and corrections, their order, and which milestones are shown as waiting on pending payments.
 - The sentences that a failure's record becomes, in the Failures tab, the gift's dialog and a drill's message.
 - The order of the download's rows, and writing them out as CSV. Tests read the file back, and add it up for generated offers and gifts.
-- That the page saves after a change, that its tabs follow each other and hand over the clock, and that its button goes back sixty minutes.
+- That the page saves after a change, that its tabs follow each other and hand over the clock, and that its button goes back sixty minutes. That it asks only when there's a move to undo, stops the clock to ask, and goes back from the rehearsal that's on screen.
 - The simulation, including when each payment settles, the drills, and telling whether an appeal has gone out.
 - That each of the offer form's controls sets its own field, that the form opens with the offer's terms, so that saving it untouched changes nothing, and that its buttons act on that offer.
 - Reading a number from what's typed in any form, with its commas, "$" or "%". In Our donors, that each field sets its own figure, that a refused one says why, what the figures come to, that they can be changed only at 6 am, and that starting over keeps them.

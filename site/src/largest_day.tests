@@ -11,7 +11,7 @@ import ./sim/offices { GroupFigures, Office }
 import ./sim/plan { Appeal, Booking }
 import ./sim/rehearsals { Rehearsal }
 import ./sim/scripts { Script }
-import ./steps { open_desk, ring_in, total_raised }
+import ./steps { open_desk, ring_in, total_raised, undo_hour }
 
 with test_tabs
 
@@ -64,7 +64,7 @@ test "the largest day can be played, reloaded and gone back in" {
     expect tab.texts(css(".totals dd")) != before
   }
 
-  tab.click("Back an hour")
+  undo_hour(tab)
   expect total_raised(tab) == raised
 }
 
@@ -83,7 +83,7 @@ test "the largest day takes one more lead gift after a hundred others" {
   expect total_raised(tab) != money.with_cents(raised)
 
   tab.click("Skip an hour")
-  tab.click("Back an hour")
+  undo_hour(tab)
   expect tab.texts(css("[role=timer]")) == ["11:00 pm"]
 }
 

@@ -1,6 +1,6 @@
 // The page's state: the rehearsal that's on screen, and the clock that runs it.
 import storage
-import ./rules/day
+import ./rules/day { Minute }
 import ./sim/rehearsals { Rehearsal, caught_up }
 import ./sim/scripts { Move, Revision, Script }
 import ./sim/forecasts { for_offers }
@@ -105,7 +105,7 @@ pub fn skip_ahead(minutes: Int) {
   save()
 }
 
-pub fn rewind(minutes: Int) { play(@rehearsal.script.rewound(max(@now - minutes, 0))) }
+pub fn rewind(script: Script, to: Minute) { play(script.rewound(to)) }
 
 pub fn revise(revision: Revision) { play(@rehearsal.script.revised(revision)) }
 

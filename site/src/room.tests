@@ -1,5 +1,5 @@
 import test_tabs { BrowserTab, css, open_tab, wait }
-import ./steps { open_at, open_desk, run_drill, run_minutes, skip_hours }
+import ./steps { open_at, open_desk, run_drill, run_minutes, skip_hours, undo_hour }
 
 with test_tabs
 
@@ -33,7 +33,7 @@ test "going back undoes the hour's posts, failures and extensions, and a reload 
   skip_hours(tab, 1)
   tab.click("Extend Marlowe Trust")
 
-  tab.click("Back an hour")
+  undo_hour(tab)
   expect tab.texts(css("main")) == at_noon
 
   tab.reload()

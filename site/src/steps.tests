@@ -13,6 +13,12 @@ pub fn skip_hours(tab: BrowserTab, hours: Int) {
   for _ in 0..hours { tab.click("Skip an hour") }
 }
 
+// Goes back over an hour that has moves in it.
+pub fn undo_hour(tab: BrowserTab) {
+  tab.click("Back an hour")
+  tab.click("Yes, go back")
+}
+
 pub fn run_minutes(tab: BrowserTab, minutes: Int) {
   tab.click(css(".play"))
   wait(250ms * minutes + 100ms)

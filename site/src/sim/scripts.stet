@@ -46,6 +46,13 @@ pub fn Script.rewound(self, to: Minute) -> Script {
   Script { ..self, turns: @turns.filter(turn => turn.minute == 0 or turn.minute < to), now: to }
 }
 
+// Whether going back to this minute would undo a move.
+pub fn Script.has_moves_since(self, minute: Minute) -> Bool {
+  claim result == (@rewound(minute).turns != @turns)
+
+  @turns.any(turn => turn.minute > 0 and turn.minute >= minute)
+}
+
 // What the forms can change before the day starts.
 pub type Revision =
   | add(Offer)

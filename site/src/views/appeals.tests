@@ -1,5 +1,5 @@
 import test_tabs { css }
-import ../steps { open_at, skip_hours }
+import ../steps { open_at, skip_hours, undo_hour }
 
 with test_tabs
 
@@ -26,6 +26,6 @@ test "appeals go out on time, and one that follows closely is weaker" {
   skip_hours(tab, 1)
   expect tab.texts(css(".appeal .badge")) == ["Sent at 8 am", "Sent at 8:30 am"]
 
-  tab.click("Back an hour")
+  undo_hour(tab)
   expect tab.count(css(".appeal .badge")) == 0 and tab.is_visible("Send now: Newsletter")
 }

@@ -1,7 +1,8 @@
 import test_tabs { BrowserTab, css, wait }
 import ../steps { charge_back, downloaded_gifts, gifts, open_at, open_desk, open_gift }
 import ../steps {
-  open_with_early_birds, people, ring_in, save_figures, skip_hours, total_raised, usual_gift,
+  open_with_early_birds, people, ring_in, save_figures, skip_hours, total_raised, undo_hour,
+  usual_gift,
 }
 import ../words/gift_words { donor_name }
 
@@ -103,7 +104,7 @@ test "a gift lasts through a reload, until staff go back to its minute" {
   tab.click("Back an hour")
   expect downloaded(tab, 11).starts_with("7:00 am | 40000 | 1000.00 | confirmed")
 
-  tab.click("Back an hour")
+  undo_hour(tab)
   expect downloaded_gifts(tab).size == 10 and total_raised(tab) == "$652.25"
 }
 

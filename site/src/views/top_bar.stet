@@ -2,6 +2,7 @@
 import icons { Icon }
 import widgets/dialog
 import widgets/menus
+import widgets/toasts
 import ../room { Restart, Speed }
 import ../rules/day
 
@@ -17,7 +18,7 @@ pub view TopBar() {
         aria-label="Back an hour"
         data-tip="Go back an hour, and undo what you did in it"
         disabled={room.now == 0}
-        on.click={room.rewind(60)}
+        on.click={go_back()}
       >
         <Icon name={icons.rewind}/>
       </button>
@@ -48,6 +49,28 @@ pub view TopBar() {
       </menus.Menu>
     </div>
   </header>
+}
+
+action go_back() {
+  skip if running
+
+  script = room.rehearsal.script
+  to = max(script.now - 60, 0)
+  if script.has_moves_since(to) {
+    room.pause()
+    detail = "The hour's moves will be lost."
+    if not await dialog.confirm("Go back an hour?", detail: detail, accept: "Yes, go back") {
+      return
+    }
+
+    // The yes doesn't cover what another tab has done meanwhile.
+    if room.rehearsal.script != script {
+      toasts.show("Another tab changed the rehearsal, so it didn't go back.", kind: :warning)
+      return
+    }
+  }
+
+  room.rewind(script, to)
 }
 
 pub action ask_to_start_over(how: Restart) {

@@ -1,5 +1,5 @@
 import test_tabs { BrowserTab, css, wait }
-import ../steps { open_at, ring_in, skip_hours, total_raised }
+import ../steps { open_at, ring_in, skip_hours, total_raised, undo_hour }
 
 with test_tabs
 
@@ -26,7 +26,7 @@ test "going back to 6 am keeps the plan that was made before the start" {
   tab.type("Time for Newsletter", "7:00 pm")
   skip_hours(tab, 1)
   tab.type("Time for Text blast", "7:00 pm")
-  tab.click("Back an hour")
+  undo_hour(tab)
   expect tab.value("Time for Newsletter") == "780" and tab.value("Time for Text blast") == ""
 }
 
@@ -44,8 +44,7 @@ test "going back asks first if it would undo a move, and only then" {
   tab.reload()
   expect clock(tab) == "1:00 pm" and total_raised(tab) == "$58,787.97"
 
-  tab.click("Back an hour")
-  tab.click("Yes, go back")
+  undo_hour(tab)
   expect clock(tab) == "12:00 pm" and total_raised(tab) == "$19,560.65"
 
   tab.click("Back an hour")
@@ -69,4 +68,14 @@ test "the clock stops while going back asks" {
   wait(5s)
   tab.press("escape")
   expect clock(tab) == "8:00 am" and tab.is_visible("Resume") and tab.is_visible("Extended")
+}
+
+test "a yes doesn't undo what another tab did while the question was open" {
+  (tab, other) = (open_at(7), open_at(6))
+  tab.click("Extend The Board")
+  tab.click("Back an hour")
+  other.click("Send now: Newsletter")
+  tab.click("Yes, go back")
+  expect tab.is_visible("Another tab changed the rehearsal, so it didn't go back.")
+  expect clock(tab) == "7:00 am" and tab.is_visible("Sent at 7 am")
 }
