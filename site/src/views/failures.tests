@@ -136,3 +136,16 @@ test "bonuses are named in the offers' order, even by a gift that held no match"
     "9 payments failed. No match was held. That took back the $20 bonus from Larks. {both}"
   )
 }
+
+test "a double click runs a drill once, and a second press runs it again" {
+  tab = open_at(12)
+  open_desk(tab, "Failures")
+  tab.double_click("Chargeback")
+  expect tab.texts(css(".failure button"))[0] == "$2,000 from Jonah Rossi"
+  expect total_raised(tab) == "$17,310.65"
+
+  test_tabs.wait(1s)
+  tab.click("Chargeback")
+  expect tab.texts(css(".failure button"))[0] == "$500 from Nell Walsh"
+  expect total_raised(tab) == "$16,560.65"
+}

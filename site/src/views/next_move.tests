@@ -46,3 +46,9 @@ test "the suggestion follows the office's figures as soon as they're saved" {
   save_figures(tab, [(people(:newcomers), "0"), (gifts(:newcomers), "0")])
   expect tab.texts(css(".next-move strong")) == ["Set the newsletter for noon"]
 }
+
+test "a double click takes only the suggestion that was shown" {
+  tab = open_at(6)
+  tab.double_click("Do it")
+  expect tab.count(css(".flag")) == 1 and tab.value("Time for Social push") == "360"
+}

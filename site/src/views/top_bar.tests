@@ -79,3 +79,9 @@ test "a yes doesn't undo what another tab did while the question was open" {
   expect tab.is_visible("Another tab changed the rehearsal, so it didn't go back.")
   expect clock(tab) == "7:00 am" and tab.is_visible("Sent at 7 am")
 }
+
+test "a double click skips two hours" {
+  tab = open_at(6)
+  tab.double_click("Skip an hour")
+  expect clock(tab) == "8:00 am"
+}
