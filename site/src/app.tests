@@ -4,6 +4,9 @@ import ./reckoning { reckon }
 import ./rules/money { exact, with_cents }
 import ./rules/offers { Match, Offer }
 import ./rules/samples { bonus, matching }
+import ./rules/statements { Statement }
+import ./sim/drills { Drill }
+import ./sim/rehearsals { Rehearsal }
 import ./sim/offices { Group }
 import ./sim/sample_offices { sample_with }
 import ./sim/scripts { Script }
@@ -92,6 +95,32 @@ test "a day when nobody gives reads sensibly" {
     css(".job"),
     "None will by itself, but you can fail any gift from the ledger.",
   )
+}
+
+// What's saved after a press on a page at noon, which has a post to correct and a draft to publish.
+fn saved_after(desk: Str, target: Str, is_double: Bool) -> Text? {
+  tab = open_tab("/", browser: "{is_double}")
+  var rehearsal = Rehearsal(Script { now: 360 })
+  rehearsal.make(:publish(Statement { topic: :donors, figure: 100 }))
+  for id in Drill.stolen_cards.targets(rehearsal.ledger.gifts) { rehearsal.make(:fail_gift(id)) }
+  script = json.encode(rehearsal.script)
+  tab.store(:local, "rehearsal", script)
+  open_desk(tab, desk)
+  if is_double { tab.double_click(target) } else { tab.click(target) }
+  expect tab.stored(:local, "rehearsal") != script
+  tab.stored(:local, "rehearsal")
+}
+
+test "a double click on a button that makes a move does just what one click does" {
+  buttons: List<(Text, Text)> = [
+    ("Appeals", "Do it"),
+    ("Appeals", "Send now: Newsletter"),
+    ("Appeals", "Extend The Board"),
+    ("Announcements", "Correct"),
+    ("Announcements", css(".overtaken + .draft button")),
+  ]
+  (desk, target) = each(buttons + Drill.all.map(drill => (Text("Failures"), Text(drill.title))))
+  expect saved_after(desk, target, is_double: true) == saved_after(desk, target, is_double: false)
 }
 
 test "random use never breaks the page" {
