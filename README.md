@@ -46,6 +46,7 @@ These settle what the brief leaves open.
 - **Milestones** come at each $25,000 raised, each 100 donors or first-time donors, and each offer that's wholly claimed.
 - **If a chargeback undoes a published milestone,** the page flags it and drafts a correction. Once that's out, the milestone can be announced again if it's regained.
 - **A call to action** says what's left to match, rounded down to $500, on what terms and until when. Each offer gets one. It gives its time, so it's never corrected, and a later extension doesn't reword it.
+- **A double click on "Do it" or on a drill acts once.** Separate presses each act, and so does every press of "Skip an hour", however quick.
 - **The rehearsal is saved in the browser,** and its tabs share it. Acting in one tab stops the clock in the others.
 - **Going back an hour undoes that hour's moves,** but keeps the plan made before the start. If there's a move to undo, it stops the clock and asks first, and otherwise it goes back at once. If another tab changes the rehearsal while it's asking, a yes does nothing, and the page says why.
 
@@ -149,6 +150,7 @@ These hold after any sequence of gifts, payments and moves by staff. They're abo
 - The sentences that a failure's record becomes, in the Failures tab, the gift's dialog and a drill's message.
 - The order of the download's rows, and writing them out as CSV. Tests read the file back, and add it up for generated offers and gifts.
 - That the page saves after a change, that its tabs follow each other and hand over the clock, and that its button goes back sixty minutes. That it asks only when there's a move to undo, stops the clock to ask, and goes back from the rehearsal that's on screen.
+- That a double click makes one move.
 - The simulation, including when each payment settles, the drills, and telling whether an appeal has gone out.
 - That each of the offer form's controls sets its own field, that the form opens with the offer's terms, so that saving it untouched changes nothing, and that its buttons act on that offer.
 - Reading a number from what's typed in any form, with its commas, "$" or "%". In Our donors, that each field sets its own figure, that a refused one says why, what the figures come to, that they can be changed only at 6 am, and that starting over keeps them.

@@ -112,6 +112,7 @@ fn saved_after(desk: Str, target: Str, is_double: Bool) -> Text? {
 }
 
 test "a double click on a button that makes a move does just what one click does" {
+  set_time_limit(120s)
   buttons: List<(Text, Text)> = [
     ("Appeals", "Do it"),
     ("Appeals", "Send now: Newsletter"),

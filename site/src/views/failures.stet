@@ -44,11 +44,12 @@ view DrillButton(drill: Drill) {
   targets = drill.targets(gifts)
   cents = targets.sum(id => Int(gifts[id].cents))
 
+  // The rest of a double click would fail the next gifts too.
   <button
     class="plain drill"
     aria-label="{drill.title}"
     disabled={targets.is_empty()}
-    on.click={run(drill)}
+    on.click={if event.click_count <= 1 { run(drill) }}
   >
     <strong>{drill.title}</strong>
     <small>{drill.detail}</small>

@@ -27,7 +27,13 @@ pub view NextMove() {
           <strong>{describe(suggestion)}</strong>
           {benefit(suggestion)}
         </p>
-        <button class="primary" on.click={room.make(suggestion.idea.move())}>"Do it"</button>
+        // The rest of a double click would take the next suggestion, unread.
+        <button
+          class="primary"
+          on.click={if event.click_count <= 1 { room.make(suggestion.idea.move()) }}
+        >
+          "Do it"
+        </button>
       </div>
     } else {
       <p>"No move that's left would claim much more from the sponsors."</p>
