@@ -11,7 +11,16 @@ pub Amount is Shown, FromText {
   misfit = "Enter from $0.01 to $10,000,000."
 
   fn text(self) -> Text { Dollars.units(@units).text() }
-  fn read(text: Str) -> Amount? { Amount.of(try typed_numbers.dollars(text)) }
+  fn read(text: Str) -> Amount? { read_amount(text) }
+}
+
+// It's read as a lead gift's amount is, but has its own range.
+fn read_amount(typed: Str) -> Amount? {
+  spec cents = typed_numbers.plain_dollars(typed)?.units
+  claim (result is not none) == (cents is some(it) and 1 <= it <= 10_000_000 * 100)
+  claim if result is some(amount) { cents == amount.units }
+
+  Amount.of(try typed_numbers.dollars(typed))
 }
 
 // This is apart from DonorTarget, which is saved as a number and not as its text.
