@@ -31,6 +31,7 @@ These settle what the brief leaves open.
 - **A failure that takes a bonus back says so,** in its record, in its gift's dialog and in a drill's message, with a sentence for each bonus in the offers' order. Only the failure that crossed the line says it, and it still does if the bonus is earned again. "Released" is just the gift's own match.
 - **The download has a column for every offer,** in the offers' order, and a gift has 0.00 under a bonus. After the gifts, each bonus that's owed at that moment has a confirmed row, with "Bonus" as its donor and its total in its own column.
 - **A sponsor extends once,** by up to an hour, if it's asked before closing. Other changes to offers have to be made before the day starts.
+- **An offer's total, smallest gift and most per gift** are read as a lead gift's amount is, so "1e3" and "+5" are refused. Each is from $0.01 to $10,000,000, and the last two may be empty. A bonus needs 1 to 100,000 donors. A refused figure gets a sentence with its field and its range.
 - **Changing or removing an offer undoes only its own extension and announcements.** Every other offer keeps its own, word for word, wherever it now stands in the list. Saving an offer unchanged, or adding one, undoes nothing, and appeals are always kept.
 - **Our donors** has each group's people, its gifts expected without appeals and its usual gift, and the share of payments that fail. All are whole numbers. A group has 0 to 10,000 people, at most five gifts a person and a usual gift of $1 to $10,000. The groups expect at most 5,000 gifts together, and 0% to 30% of payments fail. Too many gifts together is said beside each group that expects any.
 - **In every form, a comma only separates thousands,** and dollars may begin with "$". So "$5,000" is taken and "5,00" isn't, whatever the browser's language. "$25.00" counts as whole dollars, and the share that fails may end in "%".
@@ -100,7 +101,7 @@ These hold after any sequence of gifts, payments and moves by staff. They're abo
 - A failure's record lists a bonus just when it was owed before the failure and isn't after it. Apart from those bonuses, no sponsor's total falls by more than the record says was released. A record never changes.
 - In the download's confirmed rows, each sponsor's column adds up to exactly what that sponsor owes, and those columns and the amounts add up to exactly the total raised.
 - An offer can be extended just once, before it closes, by an hour or until midnight if that's sooner. That changes its closing time, and nothing else in the ledger.
-- The offer form accepts an offer just when it has a sponsor and a total, closes after it opens and, if it's a bonus, has a number of donors. The offer gets exactly the total, hours and terms that the form read.
+- The offer form accepts an offer just when it has a sponsor, closes after it opens, and its amounts or its number of donors read as numbers within their ranges. Only a match's two limits may be empty. The offer gets exactly the total, hours and terms that the form read.
 
 **The office's donors**
 
@@ -152,7 +153,7 @@ These hold after any sequence of gifts, payments and moves by staff. They're abo
 - That the page saves after a change, that its tabs follow each other and hand over the clock, and that its button goes back sixty minutes. That it asks only when there's a move to undo, stops the clock to ask, and goes back from the rehearsal that's on screen.
 - That a double click makes one move.
 - The simulation, including when each payment settles, the drills, and telling whether an appeal has gone out.
-- That each of the offer form's controls sets its own field, that the form opens with the offer's terms, so that saving it untouched changes nothing, and that its buttons act on that offer.
+- That each of the offer form's controls sets its own field, that a refusal names the right one, that the form opens with the offer's terms, so that saving it untouched changes nothing, and that its buttons act on that offer.
 - Reading a number from what's typed in any form, with its commas, "$" or "%". In Our donors, that each field sets its own figure, that a refused one says why, what the figures come to, that they can be changed only at 6 am, and that starting over keeps them.
 - That the lead gift's form rings in the amount that was typed, says why one is refused and stops the clock. That the forecast counts a lead gift without expecting more gifts, and that "If you'd done nothing" leaves it out.
 - That the sample gives the same days as it always has, that appeals draw in proportion to people, and that the failure rate decides only which payments fail.

@@ -1,37 +1,8 @@
 // An offer as it's being typed, which may be half filled in.
 import ./day { Minute }
 import ./money { Cents, Dollars }
-import ./offers { Audience, Match, Offer, Rate, Terms }
+import ./offers { Audience, DonorTarget, Match, Offer, Rate, Terms }
 import ./typed_numbers
-
-pub type Amount = Dollars where 0.01 <= it <= 10_000_000
-
-// A field that's tied to one of these is read by its `read`.
-pub Amount is Shown, FromText {
-  misfit = "Enter from $0.01 to $10,000,000."
-
-  fn text(self) -> Text { Dollars.units(@units).text() }
-  fn read(text: Str) -> Amount? { read_amount(text) }
-}
-
-// It's read as a lead gift's amount is, but has its own range.
-fn read_amount(typed: Str) -> Amount? {
-  spec cents = typed_numbers.plain_dollars(typed)?.units
-  claim (result is not none) == (cents is some(it) and 1 <= it <= 10_000_000 * 100)
-  claim if result is some(amount) { cents == amount.units }
-
-  Amount.of(try typed_numbers.dollars(typed))
-}
-
-// This is apart from DonorTarget, which is saved as a number and not as its text.
-pub type Headcount = Int where 1 <= it <= 100_000
-
-pub Headcount is Shown, FromText {
-  misfit = "Enter from 1 to 100,000."
-
-  fn text(self) -> Text { "{Int(self)}" }
-  fn read(text: Str) -> Headcount? { Headcount.of(try typed_numbers.whole(text)) }
-}
 
 pub table Kind | label: Str {
   matching     | "Match each gift"
@@ -41,88 +12,116 @@ pub table Kind | label: Str {
 pub data OfferForm {
   sponsor: Text = "",
   kind: Kind = :matching,
-  cap: Amount? = none,
+  cap: Text = "",
   opens: Minute = 0,
   closes: Minute = day.length,
   rate: Rate = :even,
   audience: Audience = :everyone,
-  smallest_gift: Amount? = none,
-  most_per_gift: Amount? = none,
-  donors: Headcount? = none,
+  smallest_gift: Text = "",
+  most_per_gift: Text = "",
+  donors: Text = "",
 }
 
-pub table Problem | message: Str {
-  no_sponsor      | "Name the sponsor."
-  no_cap          | "Say how much the sponsor will give."
-  closes_too_soon | "The offer has to close after it opens."
-  no_donors       | "Say how many donors unlock the bonus."
+pub table Problem   | message: Str {
+  no_sponsor        | "Name the sponsor."
+  no_cap            | "Say how much the sponsor will give."
+  bad_cap           | "Total in dollars must be an amount from $0.01 to $10,000,000, such as $1,250.50."
+  closes_too_soon   | "The offer has to close after it opens."
+  bad_smallest_gift | "Smallest gift must be an amount from $0.01 to $10,000,000, or else empty."
+  bad_most_per_gift | "Most per gift must be an amount from $0.01 to $10,000,000, or else empty."
+  no_donors         | "Say how many donors unlock the bonus."
+  bad_donors        | "Donors needed must be a whole number from 1 to 100,000."
 }
 
 pub fn OfferForm.new(offer: Offer) -> OfferForm {
   form = OfferForm {
     sponsor: offer.sponsor,
-    cap: amount(offer.cap),
+    cap: as_typed(offer.cap),
     opens: offer.opens,
     closes: offer.closes,
   }
 
   match offer.terms {
-    :bonus(donors) => OfferForm { ..form, kind: :bonus, donors }
+    :bonus(donors) => OfferForm { ..form, kind: :bonus, donors: "{donors}" }
     :matching(terms) => OfferForm {
       ..form,
       rate: terms.rate,
       audience: terms.audience,
-      smallest_gift: amount(terms.smallest_gift),
-      most_per_gift: amount(terms.most_per_gift),
+      smallest_gift: as_typed(terms.smallest_gift),
+      most_per_gift: as_typed(terms.most_per_gift else 0),
     }
   }
 }
 
 pub fn OfferForm.offer(self) -> Offer fails Problem {
   claim succeeds
-    == (not @sponsor.is_blank()
-      and @cap is not none
-      and @opens < @closes
-      and (@kind == :matching or @donors is not none))
+    == (not @sponsor.is_blank() and is_amount(@cap) and @opens < @closes and match @kind {
+      :bonus => typed_numbers.whole(@donors) is some(donors) and 1 <= donors <= 100_000
+      :matching => (@smallest_gift.is_blank() or is_amount(@smallest_gift))
+        and (@most_per_gift.is_blank() or is_amount(@most_per_gift))
+    })
 
   // The cap that the ledger keeps to is the one that was typed, to the cent, and so are the terms.
   claim if succeeds {
-    @cap?.units == result.cap and result.opens == @opens and result.closes == @closes
+    cents_in(@cap) == result.cap and result.opens == @opens and result.closes == @closes
   }
 
   claim if succeeds {
     match result.terms {
-      :bonus(donors) => @kind == :bonus and @donors == donors
+      :bonus(donors) => @kind == :bonus and typed_numbers.whole(@donors) == Int(donors)
       :matching(terms) => @kind == :matching
         and terms.rate == @rate
         and terms.audience == @audience
-        and terms.smallest_gift == (@smallest_gift?.units else 0)
-        and if @most_per_gift is some(most) {
-          terms.most_per_gift is some(limit) and limit == most.units
-        } else {
+        and terms.smallest_gift
+          == if @smallest_gift.is_blank() { 0 } else { cents_in(@smallest_gift) }
+        and if @most_per_gift.is_blank() {
           terms.most_per_gift is none
+        } else {
+          terms.most_per_gift is some(limit) and limit == cents_in(@most_per_gift)
         }
     }
   }
 
   if @sponsor.is_blank() { fail Problem.no_sponsor }
-  cap = cents(@cap) else fail Problem.no_cap
+  cap = read_amount(@cap, :bad_cap) else fail Problem.no_cap
   if @closes <= @opens { fail Problem.closes_too_soon }
   Offer { sponsor: @sponsor.trim(), cap, opens: @opens, closes: @closes, terms: @terms() }
 }
 
+spec fn cents_in(typed: Str) -> Int { typed_numbers.dollars(typed)?.units else 0 }
+
+// It's read as a lead gift's amount is, but has its own range.
+spec fn is_amount(typed: Str) -> Bool {
+  not typed.is_blank() and 1 <= cents_in(typed) <= 10_000_000 * 100
+}
+
 fn OfferForm.terms(self) -> Terms {
   match @kind {
-    :bonus => :bonus(@donors else fail Problem.no_donors)
+    :bonus => :bonus(read_donors(@donors))
     :matching => :matching(Match {
       rate: @rate,
       audience: @audience,
-      smallest_gift: cents(@smallest_gift) else 0,
-      most_per_gift: cents(@most_per_gift),
+      smallest_gift: read_amount(@smallest_gift, :bad_smallest_gift) else 0,
+      most_per_gift: read_amount(@most_per_gift, :bad_most_per_gift),
     })
   }
 }
 
-fn amount(count: Cents?) -> Amount? { Amount.of(Dollars.units(try count)) }
+// Gives none for an empty field.
+fn read_amount(typed: Str, problem: Problem) -> Cents? fails Problem {
+  if typed.is_blank() { return none }
+  cents = typed_numbers.dollars(typed)?.units else fail problem
+  if not (1 <= cents <= money.max_cents) { fail problem }
+  cents
+}
 
-fn cents(typed: Amount?) -> Cents? { (try typed).units }
+fn read_donors(typed: Str) -> DonorTarget fails Problem {
+  count = typed_numbers.whole(typed)
+    else fail if typed.is_blank() { Problem.no_donors } else { Problem.bad_donors }
+  DonorTarget.of(count) else fail Problem.bad_donors
+}
+
+// A limit of 0 is an empty field.
+fn as_typed(cents: Cents) -> Text {
+  if cents == 0 { "" } else { Dollars.units(cents).text() }
+}

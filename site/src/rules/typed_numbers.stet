@@ -4,18 +4,15 @@ import ./money { Dollars }
 // Reads "2400" or "2,400".
 pub fn whole(typed: Str) -> Int? { (try without_commas(typed.trim())).parse_digits(10) }
 
-// Reads "1250.5" or "$1,250.50". "1.000" isn't read, since it may have been meant as a thousand.
+// Reads "1250.5" or "$1,250.50", but no sign or exponent, as in "+5" or "1e3". "1.000" isn't read
+// either, since it may have been meant as a thousand.
 pub fn dollars(typed: Str) -> Dollars? {
-  (units, fraction) = without_dollar_sign(typed).cut('.')
+  amount = without_dollar_sign(typed)
+  if not amount.bytes.all(byte => byte is '0'..='9' | ',' | '.') { return none }
+  (units, fraction) = amount.cut('.')
   digits = try without_commas(units)
   cents = fraction else return Dollars.read(digits)
   if cents.size > 2 { none } else { Dollars.read("{digits}.{cents}") }
-}
-
-// As `dollars` does, but not with a sign or an exponent, as in "+5" or "1e3".
-pub fn plain_dollars(typed: Str) -> Dollars? {
-  is_plain = without_dollar_sign(typed).bytes.all(byte => byte is '0'..='9' | ',' | '.')
-  if is_plain { dollars(typed) } else { none }
 }
 
 // Reads "1000", "$1,000" or "$1,000.00".

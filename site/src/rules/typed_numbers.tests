@@ -25,15 +25,14 @@ test "what could be a slip isn't read as any number" {
     "99999999999999999999",
   )
   expect whole(typed) is none and whole_dollars(typed) is none and whole_percent(typed) is none
-  expect dollars(typed) is none and plain_dollars(typed) is none
+  expect dollars(typed) is none
 }
 
 expect ["-1", "2.5", "1e3", "$5", "5%"].all(typed => whole(typed) is none)
 expect ["-1", "$25.50", "1e3", "5%"].all(typed => whole_dollars(typed) is none)
-expect ["-1", "+5", "$+5", "1e3", "1_000"].all(typed => plain_dollars(typed) is none)
+expect ["-1", "+5", "$+5", "1e3", "1_000"].all(typed => dollars(typed) is none)
 
 test "a number is read back as the page writes it" (number: u32) {
   expect whole(Int(number).with_commas()) == Int(number)
   expect dollars(money.with_cents(number))?.units == Int(number)
-  expect plain_dollars(money.with_cents(number))?.units == Int(number)
 }

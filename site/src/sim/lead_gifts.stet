@@ -16,11 +16,11 @@ pub type LeadCents = Int where least_cents <= it <= most_cents
 pub type Refusal = outside_the_day | no_donor_left | out_of_reach(offer: Size)
 
 pub fn read_amount(typed: Str) -> LeadCents? {
-  spec cents = typed_numbers.plain_dollars(typed)?.units
+  spec cents = typed_numbers.dollars(typed)?.units
   claim (result is not none) == (cents is some(it) and 100 <= it <= 100_000 * 100)
   claim if result is some(amount) { cents == Int(amount) }
 
-  LeadCents.of((try typed_numbers.plain_dollars(typed)).units)
+  LeadCents.of((try typed_numbers.dollars(typed)).units)
 }
 
 // At 6 am the plan is still being made, and at midnight the day is over.

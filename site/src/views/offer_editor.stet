@@ -38,14 +38,22 @@ pub view OfferEditor(id: Size, on.close) {
           for kind in Kind.all { <option value={kind.name}>{kind.label}</option> }
         </select>
       </label>
-      <label>"Total in dollars" <input inputmode="decimal" value={edit @form.cap}/></label>
+      <NumberField
+        label="Total in dollars"
+        text={edit @form.cap}
+        is_refused={@problem == :bad_cap}
+        inputmode="decimal"
+      />
       <TimeField label="Opens" minute={edit @form.opens}/>
       <TimeField label="Closes" minute={edit @form.closes}/>
       match @form.kind {
-        :matching => <MatchFields form={edit @form}/>
-        :bonus => <label>
-          "Donors needed" <input inputmode="numeric" value={edit @form.donors}/>
-        </label>
+        :matching => <MatchFields form={edit @form} problem={@problem}/>
+        :bonus => <NumberField
+          label="Donors needed"
+          text={edit @form.donors}
+          is_refused={@problem == :bad_donors}
+          inputmode="numeric"
+        />
       }
       if @problem is some(problem) { <p class="alert danger" role="alert">{problem.message}</p> }
       if @existing is not none {
@@ -66,7 +74,7 @@ pub view OfferEditor(id: Size, on.close) {
   </dialog.AlertDialog>
 }
 
-view MatchFields(edit form: OfferForm) {
+view MatchFields(edit form: OfferForm, problem: Problem?) {
   <label>
     "Rate"
     <select value={edit @form.rate}>
@@ -79,12 +87,25 @@ view MatchFields(edit form: OfferForm) {
       for audience in Audience.all { <option value={audience.name}>{audience.label}</option> }
     </select>
   </label>
+  <NumberField
+    label="Smallest gift"
+    text={edit @form.smallest_gift}
+    is_refused={problem == :bad_smallest_gift}
+    inputmode="decimal"
+    placeholder="Any"
+  />
+  <NumberField
+    label="Most per gift"
+    text={edit @form.most_per_gift}
+    is_refused={problem == :bad_most_per_gift}
+    inputmode="decimal"
+    placeholder="No limit"
+  />
+}
+
+view NumberField(label: Str, edit text: Text, is_refused: Bool, ...input) {
   <label>
-    "Smallest gift" <input inputmode="decimal" placeholder="Any" value={edit @form.smallest_gift}/>
-  </label>
-  <label>
-    "Most per gift"
-    <input inputmode="decimal" placeholder="No limit" value={edit @form.most_per_gift}/>
+    {label} <input aria-invalid={is_refused} autofocus={is_refused} value={edit @text} .../>
   </label>
 }
 

@@ -235,11 +235,7 @@ test "an amount that can't be read stops the form, and isn't taken as a blank" {
 const amount_range = "from $0.01 to $10,000,000"
 
 test "a refused figure gets a sentence with its field and its range, and nothing is saved" {
-  tab = open_at(6)
-  tab.click("Add an offer")
-  tab.type("Sponsor", "Big Fund")
-  tab.type("Total in dollars", "500")
-  for (field, typed, range) in [
+  (field, typed, range) = each(
     ("Total in dollars", "1e3", amount_range),
     ("Total in dollars", "+5", amount_range),
     ("Total in dollars", "5,00", amount_range),
@@ -247,15 +243,17 @@ test "a refused figure gets a sentence with its field and its range, and nothing
     ("Smallest gift", "0", amount_range),
     ("Most per gift", "1e2", amount_range),
     ("Donors needed", "0", "from 1 to 100,000"),
-  ] {
-    if field == "Donors needed" { tab.type("Kind", "Bonus at a number of donors") }
-    tab.type(field, typed)
-    tab.click("Save")
-    expect tab.count(css(".offer")) == 5 and tab.value(field) == typed and tab.is_focused(field)
-    said = tab.texts(css("dialog [role=alert]"))
-    expect said.size == 1 and said[0].starts_with(field) and said[0].contains(range)
-    tab.type(field, "5")
-  }
+  )
+  tab = open_at(6)
+  tab.click("Add an offer")
+  tab.type("Sponsor", "Big Fund")
+  if field == "Donors needed" { tab.type("Kind", "Bonus at a number of donors") }
+  tab.type("Total in dollars", "500")
+  tab.type(field, typed)
+  tab.click("Save")
+  expect tab.count(css(".offer")) == 5 and tab.value(field) == typed and tab.is_focused(field)
+  said = tab.texts(css("dialog [role=alert]"))
+  expect said.size == 1 and said[0].starts_with(field) and said[0].contains(range)
 }
 
 test "a total is taken from a cent to ten million dollars" {
