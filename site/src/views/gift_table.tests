@@ -3,7 +3,7 @@ import ../reckoning { pledges_before, reckon }
 import ../rules/figures
 import ../rules/offers { Offer }
 import ../rules/samples { bonus, matching }
-import ../steps { charge_back, open_at, open_desk, open_with_early_birds, skip_hours }
+import ../steps { add_bonus, charge_back, open_at, open_desk, open_with_early_birds, skip_hours }
 
 with test_tabs
 
@@ -62,6 +62,16 @@ test "the download has a row for a bonus while it's owed, and adds up to the tot
   skip_hours(tab, 1)
   regained = download(tab)
   expect confirmed_total(regained) == 228_849 and regained.lines().last() == bonus_row
+}
+
+test "the download is marked as UTF-8, once" {
+  tab = open_at(6)
+  add_bonus(tab, "Fundación Peña", 1_000, donors: 9)
+  skip_hours(tab, 1)
+  tab.click("Download CSV")
+  bytes = tab.downloads()[0].body
+  expect bytes[..3] == [0xef, 0xbb, 0xbf] and bytes[3..].starts_with("Gift,Time,")
+  expect bytes.cut('\r').0.ends_with(",Fundación Peña") and not bytes[3..].contains(bytes[..3])
 }
 
 type Few = Int where 1 <= it <= 3
