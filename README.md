@@ -29,7 +29,7 @@ These settle what the brief leaves open.
 - **An offer's hours** include its opening minute and not its closing one. What counts is when a gift was made, and not when it cleared.
 - **A bonus is all or nothing,** and a chargeback that takes it below its target locks it again.
 - **A failure that takes a bonus back says so,** in its record, in its gift's dialog and in a drill's message, with a sentence for each bonus in the offers' order. Only the failure that crossed the line says it, and it still does if the bonus is earned again. "Released" is just the gift's own match.
-- **The download has a column for every offer,** in the offers' order, and a gift has 0.00 under a bonus. After the gifts, each bonus that's owed at that moment has a confirmed row, with "Bonus" as its donor and its total in its own column.
+- **The download has a column for every offer,** in the offers' order, and a gift has 0.00 under a bonus. After the gifts, each bonus that's owed at that moment has a confirmed row, with "Bonus" as its donor and its total in its own column. The file begins with a byte-order mark, so that Excel reads it as UTF-8.
 - **A sponsor extends once,** by up to an hour, if it's asked before closing. Other changes to offers have to be made before the day starts.
 - **An offer's total, smallest gift and most per gift** are read as a lead gift's amount is, so "1e3" and "+5" are refused. Each is from $0.01 to $10,000,000, and the last two may be empty. A bonus needs 1 to 100,000 donors. A refused figure gets a sentence with its field and its range.
 - **Changing or removing an offer undoes only its own extension and announcements.** Every other offer keeps its own, word for word, wherever it now stands in the list. Saving an offer unchanged, or adding one, undoes nothing, and appeals are always kept.

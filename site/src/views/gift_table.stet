@@ -131,5 +131,6 @@ fn spreadsheet(ledger: Ledger) -> Text {
     out.write_row(cells + row.shares.map(share => Dollars.units(share).text()))
   }
 
-  out.take_text()
+  // Excel needs the byte-order mark to read the file as UTF-8.
+  "\u{feff}{out.take_text()}"
 }
