@@ -127,6 +127,10 @@ These hold after any sequence of gifts, payments and moves by staff. They're abo
 - There's a draft for the highest milestone reached in money, in donors and in first-time donors, and for each offer that's wholly claimed, unless an uncorrected post already says as much. Each open match with at least $500 left has a draft call to action, until one is published. There are no other drafts.
 - An uncorrected milestone is flagged just when the figures don't support it, and its correction records the confirmed figure and the time. A post's figure and time never change, and nor do its correction's.
 
+**The forecast**
+
+- While a match could still go either way, none of it is forecast as unused just when the chance that's worked out for it is a half or more. How near that chance is to the simulation is only tested.
+
 **Moves, reloading and going back**
 
 - A refused move changes nothing. Time alone extends no offer and publishes nothing.

@@ -296,6 +296,11 @@ fn final_forecast(unused: Int) -> Forecast {
 
 // The sponsor will pay from `owed` to `most_owed`.
 fn match_forecast(cap: Int, owed: Int, most_owed: Int, due: Odds) -> Forecast {
+  require 0 <= owed < most_owed <= cap
+
+  // It's on course to fill just when that's at least as likely as not.
+  claim (result.unused == 0) == (result.chance_all_used >= 0.5)
+
   Forecast {
     unused: cap - due.reached_with(0.5, owed, most_owed),
     least: cap - due.reached_with(0.1, owed, most_owed),

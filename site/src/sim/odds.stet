@@ -39,7 +39,6 @@ fn one_try(take outcomes: List<Outcome>, ruler: Ruler) -> Odds {
 fn Odds.times(take self, count: Int, ruler: Ruler) -> Odds {
   var total = nothing, doubled = self, rest = count
   while rest > 0 {
-    if rest == 1 and total == nothing { return doubled }
     if rest % 2 == 1 { total = total.plus(doubled, ruler) }
     rest /= 2
     if rest > 0 { doubled = doubled.plus(doubled, ruler) }
@@ -137,6 +136,7 @@ pub fn Odds.chance_of_reaching(self, target: Int) -> F64 {
 pub fn Odds.reached_with(self, chance: F64, low: Int, high: Int) -> Int {
   require 0 <= low <= high
   claim low <= result <= high
+  claim (result == high) == (low == high or @chance_of_reaching(high) >= chance)
 
   if @chance_of_reaching(high) >= chance { return high }
   var reached = low, missed = high

@@ -1,3 +1,5 @@
+import ../rules/offers { Match }
+import ../rules/samples { matching }
 import ./offices { Office }
 import ./sample_offices { sample_with }
 import ./scripts { Script }
@@ -26,4 +28,13 @@ test "the projection follows the office's gifts, sizes and failure rate" {
 
   // The usual gifts come to $131,500, the sizes average 1.7334375 of usual, and 75% clear.
   expect (totals(rehearsal).last()?.given else 0) / 100 == 170_960
+}
+
+test "a match that hangs on one large gift rises to its middle outcome" {
+  // One gift fills it. That comes on 56% of days, or on 30% if there are only 6 major gifts.
+  (major_gifts, paid) = each((14, 500_000), (6, 0))
+  offers = [matching(500_000, Match { smallest_gift: 500_000 })]
+  office = sample_with(:patrons, 60, major_gifts, 500)
+  matched = totals(Rehearsal(Script { office, offers })).map(it => it.matched)
+  expect matched == matched.sorted() and matched[0] <= paid / 100 and matched.last() == paid
 }
