@@ -14,10 +14,6 @@ It's written in Stet, whose pages are experimental. It has only been tried in Ch
     stet prove
     stet release        # writes the site to site/dist
 
-## Open question
-
-**Should a lead gift be able to claim an offer that's out of reach?** With the sample's donors, a match for gifts of $6,000 or more is out of reach, and yet an $8,000 lead gift would qualify for it. An offer that's called out of reach must never owe or hold a cent, so for now that gift is refused while the offer is open. To rehearse it, raise the major donors' usual gift to a tenth of the offer's smallest gift. Allowing it would mean changing that rule, or what "out of reach" means.
-
 ## Rules
 
 These settle what the brief leaves open.
@@ -41,7 +37,7 @@ These settle what the brief leaves open.
 - **A lead gift** can be rung in after 6 am and before midnight, for $1 to $100,000, whatever the major donors' usual gift. Its amount may have cents, thousands commas and a leading "$", and the clock waits while it's typed. It comes from the lowest-numbered major donor who has no gift in the ledger, not even a failed one. It's made at the time on the clock, ahead of that minute's simulated gifts, and is confirmed at once. From then on it's like any other gift, and its dialog says "Rung in by staff."
 - **A lead gift is refused, with the reason,** if there's no such major donor, or if an offer that's out of reach would match it.
 - **Ringing in a gift takes no match from a gift that's already in the ledger, and changes nothing in the simulation.** So its donor may still give later, and counts as one person. Later gifts may find less of a cap left.
-- **A match is "On course to fill"** just when that's at least as likely as not. Otherwise "About" gives its middle outcome: no more than half of days leave less unused, and no more than half leave more. At most one day in ten falls below its likely range, and at most one above.
+- **A match is "On course to fill"** just when that's at least as likely as not. Otherwise "About" gives its middle outcome, rounded: no more than half of days leave less unused, and no more than half leave more. At most one day in ten falls below its likely range, and at most one above.
 - **"Forecast to go unused" adds up the offers' middle outcomes,** so it agrees with their rows. It isn't the middle outcome of their total, which differs most when several offers each hang on one gift. A suggestion's gain is an average over all days.
 - **The forecast counts a lead gift and its match,** but not as a sign that more major donors will give. "If you'd done nothing" leaves it out, and the page never suggests one.
 - **Milestones** come at each $25,000 raised, each 100 donors or first-time donors, and each offer that's wholly claimed.
@@ -61,7 +57,7 @@ The donors' hours, the spread of their gifts and how they answer appeals are mad
 
 ## How often the forecast holds
 
-A range is meant to hold eight times in ten. Each row is 1,000 simulated days with three appeals, and the usual offers with their caps and the bonus's target scaled to suit. The forecast was read once a day, between 6 am and 12:36 pm, and every range that didn't start at $0 was compared with what went unused.
+A range is meant to hold eight times in ten, or more where days tie. Each row is 1,000 simulated days with three appeals, and the usual offers with their caps and the bonus's target scaled to suit. The forecast was read once a day, between 6 am and 12:36 pm, and every range that didn't start at $0 was compared with what went unused.
 
 | Office | People | Gifts expected | Ranges | Held | Offers forecast to be wholly claimed | That were |
 |-|-|-|-|-|-|-|
