@@ -65,7 +65,7 @@ A range is meant to hold eight times in ten, or more where days tie. Each row is
 | The sample | 4,560 | 449 | 2,813 | 79% | 1,661 | 1,658 |
 | Ten times the sample | 29,600 | 4,490 | 2,999 | 79% | 1,178 | 1,176 |
 
-A small office's ranges hold more often, since many of its days land exactly on a range's end. The large one has 10,000 prospects and 10,000 lapsed donors, which is the most that a group can have. `record_over` in site/src/sim/forecasts.tests takes these measurements, and the tests repeat the first 100 or 120 days.
+So a small office's ranges are on the wide side. The large one has 10,000 prospects and 10,000 lapsed donors, which is the most that a group can have. `record_over` in site/src/sim/forecasts.tests takes these measurements, and the tests repeat the first 100 or 120 days.
 
 It also holds for a match that depends on a few large gifts. Each of these is for everyone, and was forecast at 6 am and then played on 10,000 days with no moves.
 
