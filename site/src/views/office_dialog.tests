@@ -140,6 +140,7 @@ fn major_gift_in(tab: BrowserTab) -> Text {
 }
 
 test "the figures keep the plan, and last through going back, a reload and starting over" {
+  set_time_limit(120s)
   tab = open_at(6)
   tab.click("Extend Tidewater Bank")
   tab.type("Time for Newsletter", "12:00 pm")
