@@ -16,36 +16,61 @@ It's written in Stet, whose pages are experimental. It has only been tried in Ch
 
 ## Rules
 
-These settle what the brief leaves open.
+These settle what SPEC.md leaves open.
 
-- **Released money is passed on.** It goes at once to qualifying gifts that the cap had cut short, oldest first, even if the offer has closed since. The rest returns to the offer.
+### Matching
+
 - **Offers stack.** Each one matches the gift itself, and never another offer's match. Half a cent stays with the sponsor.
+- **An offer's hours** include its opening minute and not its closing one. What counts is when a gift was made, and not when it cleared. A sponsor extends once, by up to an hour, if it's asked before closing.
+- **A first-time donor** had never given before today, so their second gift today qualifies too. People are told apart by their donor numbers, and not their names.
 - **A pending gift holds its match.** That counts against the cap, but not toward anything that's announced as raised.
-- **A first-time donor** had never given before today, so a second gift from them today qualifies too. People are told apart by their donor numbers, and not their names.
-- **An offer's hours** include its opening minute and not its closing one. What counts is when a gift was made, and not when it cleared.
-- **A bonus is all or nothing,** and a chargeback that takes it below its target locks it again.
-- **A failure that takes a bonus back says so,** in its record, in its gift's dialog and in a drill's message, with a sentence for each bonus in the offers' order. Only the failure that crossed the line says it, and it still does if the bonus is earned again. "Released" is just the gift's own match.
-- **The download has a column for every offer,** in the offers' order, and a gift has 0.00 under a bonus. After the gifts, each bonus that's owed at that moment has a confirmed row, with "Bonus" as its donor and its total in its own column. The file begins with a byte-order mark, so that Excel reads it as UTF-8.
-- **A sponsor extends once,** by up to an hour, if it's asked before closing. Other changes to offers have to be made before the day starts.
-- **An offer's total, smallest gift and most per gift** are read as a lead gift's amount is, so "1e3" and "+5" are refused. Each is from $0.01 to $10,000,000, and the last two may be empty. A bonus needs 1 to 100,000 donors. A refused figure gets a sentence with its field and its range.
-- **Changing or removing an offer undoes only its own extension and announcements.** Every other offer keeps its own, word for word, wherever it now stands in the list. Saving an offer unchanged, or adding one, undoes nothing, and appeals are always kept.
-- **Our donors** has each group's people, its gifts expected without appeals and its usual gift, and the share of payments that fail. All are whole numbers. A group has 0 to 10,000 people, at most five gifts a person and a usual gift of $1 to $10,000. The groups expect at most 5,000 gifts together, and 0% to 30% of payments fail. Too many gifts together is said beside each group that expects any.
-- **In every form, a comma only separates thousands,** and dollars may begin with "$". So "$5,000" is taken and "5,00" isn't, whatever the browser's language. "$25.00" counts as whole dollars, and the share that fails may end in "%".
-- **The day follows those figures.** Simulated gifts run from a fifth of the usual gift to ten times it. An appeal or announcement draws from a group in proportion to its people, even if it expects no gifts without one. The failure rate decides only which payments fail by themselves, and one group's figures never change another's gifts.
-- **The figures can be changed only at 6 am,** and read at any time. The clock waits while they're open. Saving them keeps the whole plan, and every way of starting over keeps them. A rehearsal that was saved without any has the sample's.
-- **An offer is out of reach** if it's a bonus that needs more people than there are, or a match whose smallest gift no group that it's for can make in the simulation. All of it is forecast as unused, and nothing is suggested for its sake. It can still be extended and announced. Once it has closed, it says what went unused, and still says why.
-- **A lead gift** can be rung in after 6 am and before midnight, for $1 to $100,000, whatever the major donors' usual gift. Its amount may have cents, thousands commas and a leading "$", and the clock waits while it's typed. It comes from the lowest-numbered major donor who has no gift in the ledger, not even a failed one. It's made at the time on the clock, ahead of that minute's simulated gifts, and is confirmed at once. From then on it's like any other gift, and its dialog says "Rung in by staff."
-- **A lead gift is refused, with the reason,** if there's no such major donor, or if an offer that's out of reach would match it.
-- **Ringing in a gift takes no match from a gift that's already in the ledger, and changes nothing in the simulation.** So its donor may still give later, and counts as one person. Later gifts may find less of a cap left.
+- **A failed gift's match is passed on** at once to qualifying gifts that the cap had cut short, oldest first, even if the offer has closed. The rest returns to the offer.
+- **A bonus is all or nothing,** and a chargeback that takes it below its target locks it again. The failure that crossed the line names each such bonus, in the offers' order and apart from the match that it released. It does so in its record, its gift's dialog and a drill's message, even if the bonus is earned again.
+- **The download has a column for every offer,** in order, and a gift has 0.00 under a bonus. After the gifts, each bonus that's owed has a confirmed row, with "Bonus" as its donor and its total in its own column. The file begins with a byte-order mark, so that Excel reads it as UTF-8.
+
+### Planning
+
+- **Offers and Our donors can be changed only at 6 am,** though the figures can be read at any time. The page takes up to eight offers.
+- **Saving keeps the plan,** except that an offer that's changed or removed loses its own extension and announcements. Every other offer keeps its own, word for word, and so does one that's saved unchanged.
+- **The day follows Our donors.** Simulated gifts run from a fifth of a group's usual gift to ten times it. An appeal or announcement draws from a group in proportion to its people, even if it expects no gifts without one. The failure rate decides only which payments fail by themselves, and one group's figures never change another's gifts.
+- **An offer is out of reach** if it's a bonus that needs more people than there are, or a match whose smallest gift no group that it's for can make in the simulation. All of it is forecast as unused, and nothing is suggested for its sake. Once it has closed, it says what went unused, and why.
+
+### Typing a number
+
+Every form reads a number in the same way, whatever the browser's language. A comma only separates thousands, dollars may begin with "$", and a share may end in "%". So "$5,000" is taken, but "5,00", "1e3" and "+5" aren't. A figure that's refused gets a sentence with its range, which names the field or stands beside it.
+
+| Figure | Range |
+|-|-|
+| An offer's total, smallest gift or most per gift | $0.01 to $10,000,000, and the last two may be empty |
+| The donors that a bonus needs | 1 to 100,000 |
+| A lead gift | $1 to $100,000, with or without cents |
+| A group's people | 0 to 10,000 |
+| A group's gifts without appeals | Up to five a person, and 5,000 for all groups together. Too many together is said beside each group that expects any |
+| A group's usual gift | $1 to $10,000 in whole dollars, such as "$25" or "$25.00" |
+| Payments that fail | 0% to 30%, in whole numbers |
+
+### Lead gifts
+
+- **A lead gift is rung in by staff,** after 6 am and before midnight, and its dialog says so. It comes from the lowest-numbered major donor who has no gift in the ledger, not even a failed one. It's made at the time on the clock, ahead of that minute's simulated gifts, and is confirmed at once.
+- **It's refused, with the reason,** if there's no such donor, or if an offer that's out of reach would match it.
+- **It takes no match from an earlier gift, and changes nothing in the simulation.** So its donor may give again, and counts as one person. The forecast counts it and its match, but doesn't expect more gifts because of it. "If you'd done nothing" leaves it out, and the page never suggests one.
+
+### The forecast
+
 - **A match is "On course to fill"** just when that's at least as likely as not. Otherwise "About" gives its middle outcome, rounded: no more than half of days leave less unused, and no more than half leave more. At most one day in ten falls below its likely range, and at most one above.
-- **"Forecast to go unused" adds up the offers' middle outcomes,** so it agrees with their rows. It isn't the middle outcome of their total, which differs most when several offers each hang on one gift. A suggestion's gain is an average over all days.
-- **The forecast counts a lead gift and its match,** but not as a sign that more major donors will give. "If you'd done nothing" leaves it out, and the page never suggests one.
-- **Milestones** come at each $25,000 raised, each 100 donors or first-time donors, and each offer that's wholly claimed.
-- **If a chargeback undoes a published milestone,** the page flags it and drafts a correction. Once that's out, the milestone can be announced again if it's regained.
+- **"Forecast to go unused" adds up the offers' middle outcomes,** so it agrees with their rows. A suggestion's gain is an average over all days.
+
+### Announcements
+
+- **Milestones** come at each $25,000 raised, each 100 donors or first-time donors, and each offer that's wholly claimed. If a chargeback undoes a published one, the page flags it and drafts a correction. Once that's out, the milestone can be announced again if it's regained.
 - **A call to action** says what's left to match, rounded down to $500, on what terms and until when. Each offer gets one. It gives its time, so it's never corrected, and a later extension doesn't reword it.
-- **A double click on "Do it" or on a drill acts once.** Separate presses each act, and so does every press of "Skip an hour", however quick.
-- **The rehearsal is saved in the browser,** and its tabs share it. Acting in one tab stops the clock in the others.
-- **Going back an hour undoes that hour's moves,** but keeps the plan made before the start. If there's a move to undo, it stops the clock and asks first, and otherwise it goes back at once. If another tab changes the rehearsal while it's asking, a yes does nothing, and the page says why.
+
+### The clock and saving
+
+- **The clock waits** while a gift, Our donors or the form for a lead gift is open. Opening the offer form stops it.
+- **A double click** on "Do it" or on a drill acts once.
+- **Going back an hour undoes that hour's moves,** but keeps the plan that was made at 6 am. If there's a move to undo, it stops the clock and asks first. If another tab changes the rehearsal meanwhile, a yes does nothing, and the page says why.
+- **The rehearsal is saved in the browser,** and its tabs share it. Acting in one tab stops the clock in the others. Every way of starting over keeps Our donors, and a save that has no such figures gets the sample's.
 
 ## Limits
 
