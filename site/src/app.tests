@@ -10,43 +10,44 @@ import ./sim/rehearsals { Rehearsal }
 import ./sim/offices { Group }
 import ./sim/sample_offices { sample_with }
 import ./sim/scripts { Script }
-import ./steps { gifts, open_at, open_desk, people, save_figures, skip_hours, start_over }
+import ./steps {
+  clock, gifts, open_at, open_desk, people, save_figures, skip_hours, start_over, total_and_note,
+}
 
 with test_tabs
 
 test "the clock runs, changes speed, pauses and stops at midnight" {
   tab = open_tab("/")
-  clock = css("[role=timer]")
   tab.click("Start the day")
   wait(1100ms)
   tab.click("Pause")
   wait(5s)
-  expect tab.texts(clock) == ["6:04 am"]
+  expect clock(tab) == "6:04 am"
 
   tab.click("8×")
   tab.click("Resume")
   wait(1100ms)
-  expect tab.texts(clock) == ["6:36 am"]
+  expect clock(tab) == "6:36 am"
 
   skip_hours(tab, 17)
   wait(5s)
-  expect tab.texts(clock) == ["12:00 am"] and tab.is_disabled("Day over")
+  expect clock(tab) == "12:00 am" and tab.is_disabled("Day over")
 
   tab.click("Back an hour")
-  expect tab.texts(clock) == ["11:00 pm"] and not tab.is_disabled("Resume")
+  expect clock(tab) == "11:00 pm" and not tab.is_disabled("Resume")
 }
 
 test "the totals agree with a separate reckoning" {
   tab = open_at(13)
   sums = reckon(420)
-  expect tab.texts(css(".totals dd"))[..6] == [
+  expect total_and_note(tab, "Raised and confirmed") == [
     with_cents(sums.given + sums.owed.sum()),
     "{exact(sums.given)} given + {exact(sums.owed.sum())} matched",
-    with_cents(sums.pending + sums.held.sum()),
-    "{sums.pending_gifts} gifts and the match held",
-    "{sums.people.size}",
-    "{sums.newcomers.size} giving for the first time",
   ]
+  expect total_and_note(tab, "Pending, not counted yet")
+    == [with_cents(sums.pending + sums.held.sum()), "{sums.pending_gifts} gifts and the match held"]
+  expect total_and_note(tab, "Confirmed donors")
+    == ["{sums.people.size}", "{sums.newcomers.size} giving for the first time"]
 }
 
 // The cents in each amount such as "$1,250.50" that the text has.

@@ -11,7 +11,7 @@ import ./sim/offices { GroupFigures, Office }
 import ./sim/plan { Appeal, Booking }
 import ./sim/rehearsals { Rehearsal }
 import ./sim/scripts { Script }
-import ./steps { open_desk, ring_in, total_raised, undo_hour }
+import ./steps { all_totals, clock, open_desk, ring_in, total_raised, undo_hour }
 
 with test_tabs
 
@@ -55,13 +55,13 @@ test "the largest day can be played, reloaded and gone back in" {
   open_desk(tab, "Announcements")
   tab.click("Resume")
   wait(1100ms)
-  expect tab.texts(css("[role=timer]")) == ["11:04 pm"]
+  expect clock(tab) == "11:04 pm"
 
   open_desk(tab, "Failures")
   for label in ["Processor outage", "Stolen cards", "Skip an hour"] {
-    before = tab.texts(css(".totals dd"))
+    before = all_totals(tab)
     tab.click(label)
-    expect tab.texts(css(".totals dd")) != before
+    expect all_totals(tab) != before
   }
 
   undo_hour(tab)
@@ -84,7 +84,7 @@ test "the largest day takes one more lead gift after a hundred others" {
 
   tab.click("Skip an hour")
   undo_hour(tab)
-  expect tab.texts(css("[role=timer]")) == ["11:00 pm"]
+  expect clock(tab) == "11:00 pm"
 }
 
 test "a second tab keeps up with the largest day" {
@@ -100,6 +100,6 @@ test "a second tab keeps up with the largest day" {
   second = open_tab("/")
   first.click("Resume")
   wait(1100ms)
-  expect second.texts(css("[role=timer]")) == ["11:04 pm"]
-  expect second.texts(css(".totals dd")) == first.texts(css(".totals dd"))
+  expect clock(second) == "11:04 pm"
+  expect all_totals(second) == all_totals(first)
 }

@@ -1,5 +1,7 @@
 import test_tabs { BrowserTab, css, open_tab, wait }
-import ./steps { open_at, open_desk, run_drill, run_minutes, skip_hours, undo_hour }
+import ./steps {
+  all_totals, clock, open_at, open_desk, run_drill, run_minutes, skip_hours, undo_hour,
+}
 
 with test_tabs
 
@@ -69,8 +71,8 @@ test "two tabs share one day, and only the last to act runs the clock" {
   second.click("Send now: Newsletter")
   second.click("Resume")
   wait(1100ms)
-  expect first.texts(css("[role=timer]")) == ["6:08 am"] and first.is_visible("Resume")
-  expect first.texts(css(".totals dd")) == second.texts(css(".totals dd"))
+  expect clock(first) == "6:08 am" and first.is_visible("Resume")
+  expect all_totals(first) == all_totals(second)
   expect first.is_visible("Sent at 6:04 am")
 }
 
@@ -84,7 +86,7 @@ test "a second tab can take over a running clock, and keep a gift open" {
 
   first.click(css("tbody tr:first-child button"))
   wait(5s)
-  expect first.count(css("dialog")) == 1 and second.texts(css("[role=timer]")) == ["9:08 am"]
+  expect first.count(css("dialog")) == 1 and clock(second) == "9:08 am"
 }
 
 type Act = play | open_gift | ask_to_start_over | skip_hour | go_back | fail_payment
@@ -107,17 +109,16 @@ fn act_in(tab: BrowserTab, act: Act) {
 test "the tab that acted last is in charge, whatever the other was doing" {
   set_time_limit(120s)
   (first, second) = (open_at(9), open_tab("/"))
-  clock = css("[role=timer]")
   first.click("Resume")
   for (tab, other) in [(second, first), (first, second)] {
     wait(100ms)
     act_in(tab, each(Act.all))
-    (time, button, dialogs) = (tab.texts(clock), tab.texts(css(".play")), tab.count(css("dialog")))
+    (time, button, dialogs) = (clock(tab), tab.texts(css(".play")), tab.count(css("dialog")))
     wait(600ms)
     expect tab.texts(css(".play")) == button and tab.count(css("dialog")) == dialogs
-    expect (tab.texts(clock) != time) == (button == ["Pause"] and dialogs == 0)
+    expect (clock(tab) != time) == (button == ["Pause"] and dialogs == 0)
     expect other.texts(css(".play")) == ["Resume"]
-    expect other.texts(css(".totals dd")) == tab.texts(css(".totals dd"))
+    expect all_totals(other) == all_totals(tab)
     if dialogs > 0 { tab.press("escape") }
   }
 }
@@ -168,14 +169,14 @@ test "a damaged save gives a fresh day, and an impossible move is dropped" {
     is_heard: false,
   )
   tab.reload()
-  expect tab.texts(css("[role=timer]")) == ["7:00 am"]
+  expect clock(tab) == "7:00 am"
 }
 
 test "the day goes on when storage is full" {
   tab = open_at(7)
   tab.set_storage_full(true)
   run_minutes(tab, 4)
-  expect tab.texts(css("[role=timer]")) == ["7:04 am"]
+  expect clock(tab) == "7:04 am"
 }
 
 // The page wrote this, and showed these figures, before an office could enter its own donors.
@@ -185,7 +186,7 @@ test "a rehearsal that was saved with no donors' figures opens unchanged" {
   tab = open_at(6)
   tab.store(:local, "rehearsal", save_without_office.utf8_lossy(), is_heard: false)
   tab.reload()
-  expect tab.texts(css(".totals dd")) == [
+  expect all_totals(tab) == [
     "$59,955.30",
     "$23,869.69 given + $36,085.61 matched",
     "$2,459.36",

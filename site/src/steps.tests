@@ -76,8 +76,6 @@ pub fn ring_in(tab: BrowserTab, amount: Str) {
   tab.click("Ring it in")
 }
 
-pub fn total_raised(tab: BrowserTab) -> Text { tab.texts(css(".raised dd"))[0] }
-
 pub fn people(group: Group) -> Text { "{group.title}: people" }
 
 pub fn gifts(group: Group) -> Text { "{group.title}: gifts expected without appeals" }
@@ -105,3 +103,34 @@ pub fn downloaded_gifts(tab: BrowserTab) -> List<List<Text>> {
     .filter(line => not line.starts_with(","))
     .map(line => line.split(',').list().map(cell => Text(cell)))
 }
+
+pub fn clock(tab: BrowserTab) -> Text {
+  [time] = tab.texts(css("[role=timer]")) else panic("the page has one clock")
+  time
+}
+
+// Each headline figure, followed by the note below it.
+pub fn all_totals(tab: BrowserTab) -> List<Text> { tab.texts(css(".totals dd")) }
+
+// The headline figure that has this heading, and the note below it.
+pub fn total_and_note(tab: BrowserTab, heading: Str) -> List<Text> {
+  position =
+    tab.texts(css(".totals dt")).find_where(text => text == heading) else panic("no such total")
+  tab.texts(css(".totals > :nth-child({position + 1}) dd"))
+}
+
+pub fn total_raised(tab: BrowserTab) -> Text { total_and_note(tab, "Raised and confirmed")[0] }
+
+pub fn total_pending(tab: BrowserTab) -> Text { total_and_note(tab, "Pending, not counted yet")[0] }
+
+pub fn donors(tab: BrowserTab) -> Text { total_and_note(tab, "Confirmed donors")[0] }
+
+pub fn forecast_unused(tab: BrowserTab) -> Text { total_and_note(tab, "Forecast to go unused")[0] }
+
+// An offer's verdict: its headline, and then any detail.
+pub fn verdict_in(tab: BrowserTab, offer: Int) -> List<Text> {
+  tab.texts(css(".sponsor-{offer} .verdict > *"))
+}
+
+// Why the open form wasn't saved.
+pub fn refusal(tab: BrowserTab) -> List<Text> { tab.texts(css("dialog [role=alert]")) }

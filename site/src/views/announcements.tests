@@ -1,6 +1,6 @@
 import test_tabs { css }
 import ../reckoning { reckon }
-import ../steps { open_at, open_desk, run_drill, run_minutes, skip_hours }
+import ../steps { donors, open_at, open_desk, run_drill, run_minutes, skip_hours }
 
 with test_tabs
 
@@ -57,8 +57,7 @@ test "a correction goes to the post that's untrue, and keeps its own time and fi
   tab.click(css(".draft:nth-child(2) button"))
   tab.click(css(".draft:first-child button"))
   run_drill(tab, "Stolen cards")
-  donors = tab.texts(css(".totals dd"))[4]
-  text = "Correction: we announced 100 donors. After reversed payments, the confirmed figure at 12:00 pm is {donors}."
+  text = "Correction: we announced 100 donors. After reversed payments, the confirmed figure at 12:00 pm is {donors(tab)}."
   expect tab.texts(css(".overtaken p")) == [text]
 
   tab.click("Correct")

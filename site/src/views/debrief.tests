@@ -1,6 +1,6 @@
 import test_tabs { css }
 import ../reckoning { reckon }
-import ../steps { open_at, open_desk, run_drill, skip_hours }
+import ../steps { donors, open_at, open_desk, run_drill, skip_hours, total_raised }
 
 with test_tabs
 
@@ -11,7 +11,7 @@ test "the debrief compares the day with one where staff did nothing" {
   tab = open_at(6)
   tab.click("Do it")
   skip_hours(tab, 18)
-  raised = tab.texts(css(".raised dd"))[0]
+  raised = total_raised(tab)
   expect tab.texts(css(".outcome strong")) == [raised, idle_total] and raised != idle_total
 
   tab.click("Try the same donors")
@@ -34,7 +34,7 @@ test "the debrief warns of an untrue announcement until it's corrected" {
   tab.click(css(".draft:nth-child(2) button"))
   announced = reckon(day.length).people.size / 100 * 100
   warning = "1 announcement still needs correcting."
-  while (tab.texts(css(".totals dd"))[4].to_int() else panic("not a count")) >= announced {
+  while (donors(tab).to_int() else panic("not a count")) >= announced {
     expect not tab.is_visible(warning)
     run_drill(tab, "Stolen cards")
   }

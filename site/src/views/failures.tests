@@ -1,7 +1,8 @@
 import test_tabs { css }
 import ../reckoning { reckon }
 import ../steps {
-  add_bonus, charge_back, open_at, open_desk, open_with_early_birds, skip_hours, total_raised,
+  add_bonus, charge_back, donors, open_at, open_desk, open_with_early_birds, skip_hours,
+  total_and_note, total_pending, total_raised,
 }
 
 with test_tabs
@@ -15,7 +16,7 @@ test "there's nothing to fail before the first gift" {
 test "an outage releases all that was held, and leaves the confirmed total alone" {
   tab = open_at(13)
   sums = reckon(420)
-  raised = tab.texts(css(".raised dd"))
+  raised = total_and_note(tab, "Raised and confirmed")
   open_desk(tab, "Failures")
   expect tab.texts(css(".stake"))[1] == "{sums.pending_gifts} gifts, {money.exact(sums.pending)}"
 
@@ -23,7 +24,7 @@ test "an outage releases all that was held, and leaves the confirmed total alone
   expect tab.is_visible(
     "{sums.pending_gifts} payments failed. Released {money.exact(sums.held.sum())}."
   )
-  expect tab.texts(css(".raised dd")) == raised and tab.texts(css(".totals dd"))[2] == "$0.00"
+  expect total_and_note(tab, "Raised and confirmed") == raised and total_pending(tab) == "$0.00"
   expect tab.is_disabled("Processor outage")
 }
 
@@ -47,9 +48,8 @@ test "stolen cards take back a draft, and call for a correction of what was publ
   expect not tab.is_visible("Copy")
   tab.click("Correct")
   tab.click("Copy")
-  donors = tab.texts(css(".totals dd"))[4]
   expect tab.copied()
-    == "Correction: we announced 100 donors. After reversed payments, the confirmed figure at 12:00 pm is {donors}."
+    == "Correction: we announced 100 donors. After reversed payments, the confirmed figure at 12:00 pm is {donors(tab)}."
   expect tab.count(css(".overtaken")) == 0
 }
 
@@ -85,7 +85,7 @@ test "only the failure that cost a bonus names it, even once it's earned again" 
 
   skip_hours(tab, 1)
   records.insert(0, "Declined at 7:22 am. Released $10.")
-  expect total_raised(tab) == "$2,288.49" and tab.texts(css(".totals dd"))[4] == "19"
+  expect total_raised(tab) == "$2,288.49" and donors(tab) == "19"
   expect tab.texts(css(".failure small")) == records
 
   tab.reload()
@@ -105,7 +105,7 @@ test "a drill names the bonus that it took back, and so does just one of its rec
 
 test "a bonus is lost only with a donor's last confirmed gift" {
   tab = open_with_early_birds(donors: 69, hour: 10)
-  expect tab.texts(css(".totals dd"))[4] == "69"
+  expect donors(tab) == "69"
 
   open_desk(tab, "Failures")
   charge_back(tab, 55, "Hana Kowalski")

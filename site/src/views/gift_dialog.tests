@@ -1,6 +1,6 @@
 import test_tabs { css }
 import ../reckoning { reckon }
-import ../steps { open_at, open_gift, open_with_early_birds }
+import ../steps { open_at, open_gift, open_with_early_birds, total_raised }
 
 with test_tabs
 
@@ -28,7 +28,7 @@ test "a gift explains its match, and a chargeback releases just that" {
   tab.click("Close")
   sums = reckon(day.length, failed: [0])
   expect tab.texts(css(".progress strong"))[..4] == sums.owed.map(money.with_cents)
-  expect tab.texts(css(".raised dd"))[0] == money.with_cents(sums.given + sums.owed.sum())
+  expect total_raised(tab) == money.with_cents(sums.given + sums.owed.sum())
   expect tab.texts(css("tbody tr:first-child .badge")) == ["Failed"]
 }
 

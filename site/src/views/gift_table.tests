@@ -3,7 +3,9 @@ import ../reckoning { pledges_before, reckon }
 import ../rules/figures
 import ../rules/offers { Offer }
 import ../rules/samples { bonus, matching }
-import ../steps { add_bonus, charge_back, open_at, open_desk, open_with_early_birds, skip_hours }
+import ../steps {
+  add_bonus, charge_back, clock, open_at, open_desk, open_with_early_birds, skip_hours,
+}
 
 with test_tabs
 
@@ -120,5 +122,5 @@ test "the clock waits while a gift is open" {
   wait(10s)
   tab.press("escape")
   wait(600ms)
-  expect tab.texts(css("[role=timer]")) == ["9:02 am"]
+  expect clock(tab) == "9:02 am"
 }

@@ -1,18 +1,12 @@
 import test_tabs { BrowserTab, css, wait }
-import ../steps { charge_back, downloaded_gifts, gifts, open_at, open_desk, open_gift }
 import ../steps {
-  open_with_early_birds, people, ring_in, save_figures, skip_hours, total_raised, undo_hour,
-  usual_gift,
+  charge_back, clock, donors, downloaded_gifts, gifts, open_at, open_desk, open_gift,
+  open_with_early_birds, people, refusal, ring_in, save_figures, skip_hours, total_raised,
+  undo_hour, usual_gift,
 }
 import ../words/gift_words { donor_name }
 
 with test_tabs
-
-const clock = css("[role=timer]")
-
-fn donors(tab: BrowserTab) -> Text { tab.texts(css(".totals dd"))[4] }
-
-fn refusal(tab: BrowserTab) -> List<Text> { tab.texts(css("dialog [role=alert]")) }
 
 // A gift's row of the download, less its number and its donor's name.
 fn downloaded(tab: BrowserTab, number: Int) -> Text {
@@ -186,12 +180,12 @@ test "the clock waits while the form is open, and then goes on" {
   wait(1100ms)
   tab.click("Ring in a gift")
   wait(5s)
-  expect tab.texts(clock) == ["7:04 am"]
+  expect clock(tab) == "7:04 am"
 
   tab.type("Amount", "1000")
   tab.press_in("Amount", "enter")
   wait(1100ms)
-  expect tab.texts(clock) == ["7:08 am"]
+  expect clock(tab) == "7:08 am"
   expect downloaded_gifts(tab).filter(row => row[2] == "40000").map(row => row[1]) == ["7:04 am"]
 }
 
@@ -200,7 +194,7 @@ test "tabs share the gifts, and a form closes when the other tab changes the day
   first.click("Resume")
   second.click("Ring in a gift")
   wait(5s)
-  expect first.texts(clock) == ["7:00 am"]
+  expect clock(first) == "7:00 am"
 
   ring_in(first, "$1,000")
   expect second.count(css("dialog")) == 0 and total_raised(second) == "$1,902.25"

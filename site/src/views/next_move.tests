@@ -1,6 +1,6 @@
 import test_tabs { css, wait }
 import ../sim/plan { Appeal }
-import ../steps { gifts, open_at, people, save_figures }
+import ../steps { clock, gifts, open_at, people, save_figures }
 
 with test_tabs
 
@@ -19,7 +19,7 @@ test "a suggestion is withdrawn once its time has come" {
   expect tab.has_text(css(".next-move strong"), "for noon")
   tab.click("Resume")
   wait(15_100ms)
-  expect tab.texts(css("[role=timer]")) == ["12:00 pm"]
+  expect clock(tab) == "12:00 pm"
   expect not tab.has_text(css(".next-move strong"), "for noon")
 }
 

@@ -1,6 +1,8 @@
-import test_tabs { BrowserTab, css, role }
+import test_tabs { BrowserTab, css }
 import ../reckoning
-import ../steps { add_bonus, gifts, open_at, open_desk, save_figures, skip_hours, usual_gift }
+import ../steps {
+  add_bonus, clock, gifts, open_at, open_desk, refusal, save_figures, skip_hours, usual_gift,
+}
 
 with test_tabs
 
@@ -9,7 +11,7 @@ test "a half-filled offer is turned back, and a new cap holds to the cent" {
   tab.click("Add an offer")
   tab.type("Sponsor", "Corner Bakery")
   tab.click("Save")
-  expect tab.texts(css("dialog [role=alert]")) == ["Say how much the sponsor will give."]
+  expect refusal(tab) == ["Say how much the sponsor will give."]
 
   tab.type("Total in dollars", "100.01")
   tab.click("Save")
@@ -58,7 +60,7 @@ test "opening the form just after the start stops the clock" {
   tab.click("Add an offer")
   test_tabs.wait(5s)
   tab.click("Cancel")
-  expect tab.texts(css("[role=timer]")) == ["6:00 am"]
+  expect clock(tab) == "6:00 am"
 }
 
 test "each field of the form sets its own term" {
@@ -252,7 +254,7 @@ test "a refused figure gets a sentence with its field and its range, and nothing
   tab.type(field, typed)
   tab.click("Save")
   expect tab.count(css(".offer")) == 5 and tab.value(field) == typed and tab.is_focused(field)
-  said = tab.texts(css("dialog [role=alert]"))
+  said = refusal(tab)
   expect said.size == 1 and said[0].starts_with(field) and said[0].contains(range)
 }
 

@@ -1,8 +1,8 @@
 import test_tabs { BrowserTab, css }
 import ../reckoning { reckon }
 import ../steps {
-  downloaded_gifts, gifts, open_at, people, save_figures, skip_hours, start_over, total_raised,
-  usual_gift,
+  downloaded_gifts, forecast_unused, gifts, open_at, people, save_figures, skip_hours, start_over,
+  total_and_note, total_raised, usual_gift, verdict_in,
 }
 
 with test_tabs
@@ -46,7 +46,7 @@ test "at midnight, each offer says what went unused" {
     "{money.exact(left[3])} went unused",
     "$20,000 went unused",
   ]
-  expect tab.texts(css(".totals .unused dd"))
+  expect total_and_note(tab, "Left unused")
     == [money.with_cents(left.sum() + 2_000_000), "of the $81,000 that sponsors offered"]
 }
 
@@ -84,10 +84,6 @@ test "a bonus that has closed out of reach is given no chance, though payments a
 
 const out_of_reach = "Out of reach with these donors"
 
-fn verdict_in(tab: BrowserTab, offer: Int) -> List<Text> {
-  tab.texts(css(".sponsor-{offer} .verdict > *"))
-}
-
 test "with no first-time prospects, their offer is out of reach and no appeal finds one" {
   set_time_limit(120s)
   tab = open_at(6)
@@ -97,7 +93,7 @@ test "with no first-time prospects, their offer is out of reach and no appeal fi
 
   skip_hours(tab, 18)
   expect downloaded_gifts(tab).size == 274 and total_raised(tab) == "$57,074.75"
-  expect tab.texts(css(".totals dd"))[4..6] == ["244", "0 giving for the first time"]
+  expect total_and_note(tab, "Confirmed donors") == ["244", "0 giving for the first time"]
   expect verdict_in(tab, 1)
     == ["$16,000 went unused", "{out_of_reach}. There are no first-time prospects."]
 
@@ -106,7 +102,7 @@ test "with no first-time prospects, their offer is out of reach and no appeal fi
   skip_hours(tab, 18)
   given = downloaded_gifts(tab)
   expect given.size > 274 and given.all(row => not row[2].starts_with("1"))
-  expect tab.texts(css(".totals dd"))[5] == "0 giving for the first time"
+  expect total_and_note(tab, "Confirmed donors")[1] == "0 giving for the first time"
 }
 
 test "one person, or one dollar, brings an offer within reach" {
@@ -153,15 +149,13 @@ fn number_in(text: Str) -> Int {
   word.replace("$", "").replace(",", "").replace("%", "").to_int() else panic("not a number")
 }
 
-fn forecast_unused(tab: BrowserTab) -> Int { number_in(tab.texts(css(".unused dd"))[0]) }
-
 test "a match that waits on one rare gift is forecast to go unused" {
   set_time_limit(120s)
   (tab, without) = (open_at(6), test_tabs.open_tab("/", browser: "other"))
   add_big_fund(tab, "500", "noon", "1 pm", "$2 per $1", "5,000")
   for _ in 0..2 {
     expect verdict_in(tab, 5) == ["About $500 will go unused", "Likely $500 to $500"]
-    expect forecast_unused(tab) == forecast_unused(without) + 500
+    expect number_in(forecast_unused(tab)) == number_in(forecast_unused(without)) + 500
     skip_hours(tab, 6)
     skip_hours(without, 6)
   }

@@ -1,7 +1,7 @@
 import test_tabs { BrowserTab, css, role, wait }
 import ../steps {
-  downloaded_gifts, gifts, open_at, open_desk, people, save_figures, skip_hours, start_over,
-  total_raised, usual_gift,
+  clock, donors, downloaded_gifts, forecast_unused, gifts, open_at, open_desk, people, save_figures,
+  skip_hours, start_over, total_raised, usual_gift,
 }
 
 with test_tabs
@@ -9,8 +9,6 @@ with test_tabs
 const sample_summary = "About 449 gifts, worth $42,500, before appeals and matching."
 
 fn summary_in(tab: BrowserTab) -> Text { tab.texts(css(".summary"))[0] }
-
-fn donors_in(tab: BrowserTab) -> Text { tab.texts(css(".totals dd"))[4] }
 
 fn entries_in(tab: BrowserTab) -> List<Text> {
   labels = Group.all.flat_map(group => [people(group), gifts(group), usual_gift(group)])
@@ -30,7 +28,7 @@ test "the form opens with the sample, which gives the usual day" {
   expect tab.is_visible("Using the sample's figures")
   skip_hours(tab, 18)
   expect downloaded_gifts(tab).size == 456
-  expect donors_in(tab) == "416" and total_raised(tab) == "$72,092.87"
+  expect donors(tab) == "416" and total_raised(tab) == "$72,092.87"
 }
 
 test "a doubled usual gift reaches the forecast, the day and the debrief" {
@@ -41,7 +39,7 @@ test "a doubled usual gift reaches the forecast, the day and the debrief" {
 
   tab.click("Save")
   expect tab.is_visible("Using your figures")
-  expect tab.texts(css(".unused dd"))[0] != "$56,700"
+  expect forecast_unused(tab) != "$56,700"
   skip_hours(tab, 18)
   expect downloaded_gifts(tab).size == 456
   expect tab.texts(css(".sponsor-3 .progress strong")) == ["$5,009.00"]
@@ -53,7 +51,7 @@ test "with no failing payments every gift is confirmed, and a drill still works"
   save_figures(tab, [("Payments that fail", "0%")])
   skip_hours(tab, 18)
   expect downloaded_gifts(tab).map(row => row[5]) == List.filled(456, Text("confirmed"))
-  expect donors_in(tab) == "431" and total_raised(tab) == "$75,083.12"
+  expect donors(tab) == "431" and total_raised(tab) == "$75,083.12"
 
   open_desk(tab, "Failures")
   tab.click("Chargeback")
@@ -175,11 +173,11 @@ test "the clock waits while the figures are open" {
   tab.click("Start the day")
   tab.click("Our donors")
   wait(5s)
-  expect tab.texts(css("[role=timer]")) == ["6:00 am"]
+  expect clock(tab) == "6:00 am"
 
   tab.click("Cancel")
   wait(1100ms)
-  expect tab.texts(css("[role=timer]")) == ["6:04 am"]
+  expect clock(tab) == "6:04 am"
 }
 
 test "tabs share the figures, and a form can't undo what the other tab did" {

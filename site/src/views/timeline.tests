@@ -1,7 +1,7 @@
 import test_tabs { css }
 import ../reckoning { pledges_before, reckon }
 import ../sim/offices { Group }
-import ../steps { gifts, open_at, save_figures }
+import ../steps { forecast_unused, gifts, open_at, save_figures }
 
 with test_tabs
 
@@ -42,7 +42,7 @@ test "before the start, the timeline shows the plan" {
   tab = open_at(6)
 
   // The plan has $40,770 in gifts, and the rest of the $81,000 in match.
-  expect tab.texts(css(".unused dd"))[0] == "$57,100"
+  expect forecast_unused(tab) == "$57,100"
   expect tab.is_visible("Heading for about $64,700")
 
   // A quarter of an average hour has 449 / 72 gifts, on a scale that goes to 10.

@@ -1,5 +1,5 @@
-import test_tabs { BrowserTab, css, wait }
-import ../steps { open_at, ring_in, skip_hours, total_raised, undo_hour }
+import test_tabs { css, wait }
+import ../steps { clock, open_at, ring_in, skip_hours, total_raised, undo_hour }
 
 with test_tabs
 
@@ -12,7 +12,7 @@ test "starting over asks first, and keeps the offers unless told not to" {
     tab.click("Start over")
     tab.click("With the same donors")
     tab.click(answer)
-    expect tab.texts(css("[role=timer]")) == [time] and tab.count(css(".offer")) == 4
+    expect clock(tab) == time and tab.count(css(".offer")) == 4
   }
 
   tab.click("Start over")
@@ -29,8 +29,6 @@ test "going back to 6 am keeps the plan that was made before the start" {
   undo_hour(tab)
   expect tab.value("Time for Newsletter") == "780" and tab.value("Time for Text blast") == ""
 }
-
-fn clock(tab: BrowserTab) -> Text { tab.texts(css("[role=timer]"))[0] }
 
 test "going back asks first if it would undo a move, and only then" {
   tab = open_at(12)
