@@ -11,7 +11,7 @@ import ./sim/offices { GroupFigures, Office }
 import ./sim/plan { Appeal, Booking }
 import ./sim/rehearsals { Rehearsal }
 import ./sim/scripts { Script }
-import ./steps { all_totals, clock, open_desk, ring_in, total_raised, undo_hour }
+import ./steps { all_totals, clock, open_desk, open_saved, ring_in, total_raised, undo_hour }
 
 with test_tabs
 
@@ -47,9 +47,7 @@ test "the largest day can be played, reloaded and gone back in" {
   late = largest_until(day.at_hour(23))
   expect late.ledger.gifts.size > 10_000 and late.bulletin.posts.size > 100
   raised = money.with_cents(figures.raised(late.ledger))
-  tab = open_tab("/")
-  tab.store(:local, "rehearsal", json.encode(late.script), is_heard: false)
-  tab.reload()
+  tab = open_saved(json.encode(late.script))
   expect total_raised(tab) == raised
 
   open_desk(tab, "Announcements")
@@ -73,9 +71,7 @@ test "the largest day takes one more lead gift after a hundred others" {
   late = largest_until(day.at_hour(23), leads: 2)
   expect late.ledger.gifts.count(gift => gift.is_rung_in) > 100
   raised = figures.raised(late.ledger)
-  tab = open_tab("/")
-  tab.store(:local, "rehearsal", json.encode(late.script), is_heard: false)
-  tab.reload()
+  tab = open_saved(json.encode(late.script))
   expect total_raised(tab) == money.with_cents(raised)
 
   ring_in(tab, "$100,000")
@@ -89,14 +85,7 @@ test "the largest day takes one more lead gift after a hundred others" {
 
 test "a second tab keeps up with the largest day" {
   set_time_limit(120s)
-  first = open_tab("/")
-  first.store(
-    :local,
-    "rehearsal",
-    json.encode(largest_until(day.at_hour(23)).script),
-    is_heard: false,
-  )
-  first.reload()
+  first = open_saved(json.encode(largest_until(day.at_hour(23)).script))
   second = open_tab("/")
   first.click("Resume")
   wait(1100ms)

@@ -1,15 +1,14 @@
 import test_tabs { BrowserTab, css, open_tab, wait }
 import ./steps {
-  all_totals, clock, open_at, open_desk, run_drill, run_minutes, skip_hours, undo_hour,
+  all_totals, change_offer, clock, open_at, open_desk, open_saved, reload_from, run_drill,
+  run_minutes, skip_hours, undo_hour,
 }
 
 with test_tabs
 
 test "a reload brings back the same day, with every kind of move" {
   tab = open_at(6)
-  tab.click("Change The Board")
-  tab.type("Donors needed", "50")
-  tab.click("Save")
+  change_offer(tab, "The Board", [("Donors needed", "50")])
   tab.click("Send now: Newsletter")
   tab.click("Extend Marlowe Trust")
   skip_hours(tab, 4)
@@ -44,19 +43,12 @@ test "going back undoes the hour's posts, failures and extensions, and a reload 
 }
 
 test "a save that's been edited can't publish what the figures don't support" {
-  tab = open_at(6)
   turns = [
     `{"topic": "donors", "figure": 100}`,
     `{"topic": "donors", "figure": 200}`,
     `{"topic": {"unlocked": 0}, "figure": 100}`,
   ].map(statement => `{"minute": 360, "move": {"publish": ` + statement + "}}")
-  tab.store(
-    :local,
-    "rehearsal",
-    `{"now": 360, "turns": [` + turns.join(",") + "]}",
-    is_heard: false,
-  )
-  tab.reload()
+  tab = open_saved(`{"now": 360, "turns": [` + turns.join(",") + "]}")
   open_desk(tab, "Announcements")
   expect tab.texts(css(".published p")) == ["We've reached 100 donors today. Thank you, every one!"]
 }
@@ -158,17 +150,10 @@ test "a form stays open for as long as it can safely be saved" {
 
 test "a damaged save gives a fresh day, and an impossible move is dropped" {
   tab = open_at(7)
-  tab.store(:local, "rehearsal", `{"now": 99999}`, is_heard: false)
-  tab.reload()
+  reload_from(tab, `{"now": 99999}`)
   expect tab.is_visible("Start the day")
 
-  tab.store(
-    :local,
-    "rehearsal",
-    `{"now": 60, "turns": [{"minute": 0, "move": {"extend": 99}}]}`,
-    is_heard: false,
-  )
-  tab.reload()
+  reload_from(tab, `{"now": 60, "turns": [{"minute": 0, "move": {"extend": 99}}]}`)
   expect clock(tab) == "7:00 am"
 }
 
@@ -183,9 +168,7 @@ test "the day goes on when storage is full" {
 const save_without_office: [u8] = embed "save_without_office.json"
 
 test "a rehearsal that was saved with no donors' figures opens unchanged" {
-  tab = open_at(6)
-  tab.store(:local, "rehearsal", save_without_office.utf8_lossy(), is_heard: false)
-  tab.reload()
+  tab = open_saved(save_without_office.utf8_lossy())
   expect all_totals(tab) == [
     "$59,955.30",
     "$23,869.69 given + $36,085.61 matched",

@@ -1,5 +1,5 @@
-// Steps that the page tests share.
-import test_tabs { BrowserTab, css, open_tab, wait }
+// Steps that the page tests share: first what staff do, and then what they read.
+import test_tabs { BrowserTab, TestFile, css, open_tab, wait }
 import ./sim/offices { Group }
 
 // Opens the page, and skips to an hour on the 24-hour clock.
@@ -7,6 +7,18 @@ pub fn open_at(hour: Int) -> BrowserTab {
   tab = open_tab("/")
   skip_hours(tab, hour - 6)
   tab
+}
+
+// Opens the page, and reloads it from a save that has this text.
+pub fn open_saved(saved: Str) -> BrowserTab {
+  tab = open_tab("/")
+  reload_from(tab, saved)
+  tab
+}
+
+pub fn reload_from(tab: BrowserTab, saved: Str) {
+  tab.store(:local, "rehearsal", saved, is_heard: false)
+  tab.reload()
 }
 
 pub fn skip_hours(tab: BrowserTab, hours: Int) {
@@ -38,14 +50,41 @@ pub fn run_drill(tab: BrowserTab, title: Str) {
   open_desk(tab, "Announcements")
 }
 
-// Adds an all-day bonus.
-pub fn add_bonus(tab: BrowserTab, sponsor: Str, dollars: Int, donors: Int) {
+// Types into the open form's fields, by their labels, and presses Save.
+pub fn save_form(tab: BrowserTab, entries: [(Text, Str)]) {
+  for (label, text) in entries { tab.type(label, text) }
+  tab.click("Save")
+}
+
+// It's $1 per $1 for everyone, all day, unless `terms` fills in other fields. The form stays open
+// if it's refused.
+pub fn add_offer(tab: BrowserTab, sponsor: Str, total: Str, terms: [(Text, Str)] = []) {
   tab.click("Add an offer")
   tab.type("Sponsor", sponsor)
-  tab.type("Kind", "Bonus at a number of donors")
-  tab.type("Total in dollars", "{dollars}")
-  tab.type("Donors needed", "{donors}")
-  tab.click("Save")
+  tab.type("Total in dollars", total)
+  save_form(tab, terms)
+}
+
+// Adds an all-day bonus.
+pub fn add_bonus(tab: BrowserTab, sponsor: Str, dollars: Int, donors: Int) {
+  add_offer(tab, sponsor, "{dollars}", terms: [
+    ("Kind", "Bonus at a number of donors"),
+    ("Donors needed", "{donors}"),
+  ])
+}
+
+pub fn change_offer(tab: BrowserTab, sponsor: Str, entries: [(Text, Str)]) {
+  tab.click("Change {sponsor}")
+  save_form(tab, entries)
+}
+
+pub fn remove_offer(tab: BrowserTab, sponsor: Str) {
+  tab.click("Change {sponsor}")
+  tab.click("Remove")
+}
+
+pub fn remove_all_offers(tab: BrowserTab) {
+  for sponsor in tab.texts(css(".offer h3")) { remove_offer(tab, sponsor) }
 }
 
 // Opens the page, adds a bonus of $1,000 from Early Birds, and skips to an hour.
@@ -85,8 +124,7 @@ pub fn usual_gift(group: Group) -> Text { "{group.title}: usual gift" }
 // Types into fields of Our donors, by their labels, and saves it.
 pub fn save_figures(tab: BrowserTab, entries: [(Text, Str)]) {
   tab.click("Our donors")
-  for (label, text) in entries { tab.type(label, text) }
-  tab.click("Save")
+  save_form(tab, entries)
   expect tab.count(css("dialog")) == 0
 }
 
@@ -94,11 +132,15 @@ pub fn start_over(tab: BrowserTab, how: Str) {
   for label in ["Start over", how, "Yes, start over"] { tab.click(label) }
 }
 
+pub fn download(tab: BrowserTab) -> TestFile {
+  tab.click("Download CSV")
+  tab.downloads().last() else panic("nothing was downloaded")
+}
+
 // The rows of the downloaded ledger that are gifts, each as its cells.
 pub fn downloaded_gifts(tab: BrowserTab) -> List<List<Text>> {
-  tab.click("Download CSV")
-  file = tab.downloads().last() else panic("nothing was downloaded")
-  file.text()
+  download(tab)
+    .text()
     .lines()[1..]
     .filter(line => not line.starts_with(","))
     .map(line => line.split(',').list().map(cell => Text(cell)))

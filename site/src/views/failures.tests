@@ -1,8 +1,8 @@
 import test_tabs { css }
 import ../reckoning { reckon }
 import ../steps {
-  add_bonus, charge_back, donors, open_at, open_desk, open_with_early_birds, skip_hours,
-  total_and_note, total_pending, total_raised,
+  add_bonus, charge_back, donors, open_at, open_desk, open_with_early_birds, remove_offer,
+  skip_hours, total_and_note, total_pending, total_raised,
 }
 
 with test_tabs
@@ -119,11 +119,7 @@ test "a bonus is lost only with a donor's last confirmed gift" {
 
 test "bonuses are named in the offers' order, even by a gift that held no match" {
   tab = open_at(6)
-  for sponsor in ["Alder & Finch", "Okafor Family Fund"] {
-    tab.click("Change {sponsor}")
-    tab.click("Remove")
-  }
-
+  for sponsor in ["Alder & Finch", "Okafor Family Fund"] { remove_offer(tab, sponsor) }
   add_bonus(tab, "Larks", 20, donors: 2)
   add_bonus(tab, "Wrens", 30, donors: 9)
   add_bonus(tab, "Early Birds", 1_000, donors: 9)

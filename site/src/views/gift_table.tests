@@ -1,10 +1,10 @@
-import test_tabs { BrowserTab, css, wait }
+import test_tabs { css, wait }
 import ../reckoning { pledges_before, reckon }
 import ../rules/figures
 import ../rules/offers { Offer }
 import ../rules/samples { bonus, matching }
 import ../steps {
-  add_bonus, charge_back, clock, open_at, open_desk, open_with_early_birds, skip_hours,
+  add_bonus, charge_back, clock, download, open_at, open_desk, open_with_early_birds, skip_hours,
 }
 
 with test_tabs
@@ -20,8 +20,7 @@ test "the ledger lists the newest gifts first" {
 
 test "the download has every gift, and its columns add up to each sponsor's total" {
   tab = open_at(24)
-  tab.click("Download CSV")
-  lines = csv.rows(tab.downloads()[0].text(), ',')
+  lines = csv.rows(download(tab).text(), ',')
   expect lines.size == pledges_before(day.length).size + 1
   expect lines[0][4..] == [
     "Amount", "Payment", "Alder & Finch", "Okafor Family Fund", "Tidewater Bank", "Marlowe Trust",
@@ -35,11 +34,6 @@ test "the download has every gift, and its columns add up to each sponsor's tota
   }
 }
 
-fn download(tab: BrowserTab) -> Text {
-  tab.click("Download CSV")
-  tab.downloads().last()?.text() else panic("nothing was downloaded")
-}
-
 fn confirmed_total(text: Str) -> Int {
   csv.rows(text, ',')
     .filter(line => line[5] == "confirmed")
@@ -49,20 +43,20 @@ fn confirmed_total(text: Str) -> Int {
 test "the download has a row for a bonus while it's owed, and adds up to the total raised" {
   tab = open_with_early_birds(donors: 9, hour: 7)
   bonus_row = ",,,Bonus,0.00,confirmed,0.00,0.00,0.00,0.00,0.00,1000.00"
-  owed = download(tab)
+  owed = download(tab).text()
   expect confirmed_total(owed) == 165_225
   expect owed.lines()[0].ends_with(",Marlowe Trust,The Board,Early Birds")
   expect owed.lines()[10..]
     == ["10,6:45 am,30212,Noor Vance,10.00,confirmed,5.00,0.00,0.00,0.00,0.00,0.00", bonus_row]
 
   charge_back(tab, 10, "Noor Vance")
-  lost = download(tab)
+  lost = download(tab).text()
   expect confirmed_total(lost) == 63_725 and not lost.contains("Bonus")
 
   open_desk(tab, "Failures")
   tab.click("Chargeback")
   skip_hours(tab, 1)
-  regained = download(tab)
+  regained = download(tab).text()
   expect confirmed_total(regained) == 228_849 and regained.lines().last() == bonus_row
 }
 
@@ -70,8 +64,7 @@ test "the download is marked as UTF-8, once" {
   tab = open_at(6)
   add_bonus(tab, "Fundación Peña", 1_000, donors: 9)
   skip_hours(tab, 1)
-  tab.click("Download CSV")
-  bytes = tab.downloads()[0].body
+  bytes = download(tab).body
   expect bytes[..3] == [0xef, 0xbb, 0xbf] and bytes[3..].starts_with("Gift,Time,")
   expect bytes.cut('\r').0.ends_with(",Fundación Peña") and not bytes[3..].contains(bytes[..3])
 }

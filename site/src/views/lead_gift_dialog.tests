@@ -1,6 +1,6 @@
 import test_tabs { BrowserTab, css, wait }
 import ../steps {
-  charge_back, clock, donors, downloaded_gifts, gifts, open_at, open_desk, open_gift,
+  change_offer, charge_back, clock, donors, downloaded_gifts, gifts, open_at, open_desk, open_gift,
   open_with_early_birds, people, refusal, ring_in, save_figures, skip_hours, total_raised,
   undo_hour, usual_gift,
 }
@@ -156,9 +156,7 @@ test "a gift is refused when there's no major donor for it to come from" {
 
 test "a gift that an offer out of reach would match is refused, until the offer is within reach" {
   tab = open_at(6)
-  tab.click("Change Alder & Finch")
-  tab.type("Smallest gift", "$6,000")
-  tab.click("Save")
+  change_offer(tab, "Alder & Finch", [("Smallest gift", "$6,000")])
   skip_hours(tab, 1)
   before = total_raised(tab)
   ring_in(tab, "$8,000")

@@ -1,6 +1,6 @@
 import test_tabs { css, wait }
 import ../sim/plan { Appeal }
-import ../steps { clock, gifts, open_at, people, save_figures }
+import ../steps { clock, gifts, open_at, people, remove_offer, save_figures }
 
 with test_tabs
 
@@ -27,8 +27,7 @@ test "removing the offer that's suggested leaves a suggestion about the others" 
   tab = open_at(6)
   for _ in 0..6 { tab.click("Do it") }
   expect tab.texts(css(".next-move strong")) == ["Extend The Board to 9 pm"]
-  tab.click("Change The Board")
-  tab.click("Remove")
+  remove_offer(tab, "The Board")
   expect tab.texts(css(".next-move strong")) == ["Extend Okafor Family Fund to 2 pm"]
 }
 

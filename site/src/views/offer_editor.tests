@@ -1,7 +1,8 @@
 import test_tabs { BrowserTab, css }
 import ../reckoning
 import ../steps {
-  add_bonus, clock, gifts, open_at, open_desk, refusal, save_figures, skip_hours, usual_gift,
+  add_bonus, add_offer, change_offer, clock, gifts, open_at, open_desk, refusal, remove_all_offers,
+  remove_offer, save_figures, skip_hours, usual_gift,
 }
 
 with test_tabs
@@ -37,19 +38,14 @@ test "removing an offer keeps the appeals, and doesn't hand its extension to the
   tab = open_at(6)
   tab.type("Time for Newsletter", "7:00 pm")
   tab.click("Extend Tidewater Bank")
-  tab.click("Change Tidewater Bank")
-  tab.click("Remove")
+  remove_offer(tab, "Tidewater Bank")
   expect tab.texts(css(".offer .hours")) == ["all day", "until 1 pm", "7 pm to 9 pm", "until 8 pm"]
   expect tab.value("Time for Newsletter") == "780"
 }
 
 test "a day can run with no offers" {
   tab = open_at(6)
-  for sponsor in tab.texts(css(".offer h3")) {
-    tab.click("Change {sponsor}")
-    tab.click("Remove")
-  }
-
+  remove_all_offers(tab)
   skip_hours(tab, 18)
   expect tab.is_visible("There are no offers, so no gift is matched.")
 }
@@ -65,16 +61,10 @@ test "opening the form just after the start stops the clock" {
 
 test "each field of the form sets its own term" {
   tab = open_at(6)
-  tab.click("Add an offer")
-  tab.type("Sponsor", "Corner Bakery")
-  tab.type("Total in dollars", "900")
-  tab.type("Opens", "7:30 am")
-  tab.type("Closes", "noon")
-  tab.type("Rate", "$3 per $1")
-  tab.type("For", "returning donors")
-  tab.type("Smallest gift", "20.01")
-  tab.type("Most per gift", "75")
-  tab.click("Save")
+  add_offer(tab, "Corner Bakery", "900", terms: [
+    ("Opens", "7:30 am"), ("Closes", "noon"), ("Rate", "$3 per $1"), ("For", "returning donors"),
+    ("Smallest gift", "20.01"), ("Most per gift", "75"),
+  ])
   expect tab.texts(css(".sponsor-5 .hours")) == ["7:30 am to noon"]
   expect tab.texts(css(".sponsor-5 .terms small"))
     == ["$3 per $1 for returning donors giving $20.01 or more, up to $75 a gift"]
@@ -82,10 +72,7 @@ test "each field of the form sets its own term" {
 
 test "a bonus for one hour shows only the people who gave in it" {
   tab = open_at(6)
-  tab.click("Change The Board")
-  tab.type("Opens", "7 am")
-  tab.type("Closes", "8 am")
-  tab.click("Save")
+  change_offer(tab, "The Board", [("Opens", "7 am"), ("Closes", "8 am")])
   skip_hours(tab, 4)
   counted = reckoning.pledges_before(120).filter(it => it.gift.minute >= 60 and it.will_clear)
   people = Set.of(counted.map(it => it.gift.donor)).size
@@ -97,10 +84,7 @@ test "no more of an offer is forecast to go unused than was offered" {
 
   // That puts the offer within reach, though no gift is expected to suit it.
   save_figures(tab, [(gifts(:patrons), "0"), (usual_gift(:patrons), "600")])
-  tab.click("Change Marlowe Trust")
-  tab.type("Total in dollars", "1250")
-  tab.type("Smallest gift", "6000")
-  tab.click("Save")
+  change_offer(tab, "Marlowe Trust", [("Total in dollars", "1250"), ("Smallest gift", "6000")])
   expect tab.texts(css(".sponsor-3 .verdict strong")) == ["About $1,250 will go unused"]
 }
 
@@ -113,12 +97,6 @@ fn plan_in(tab: BrowserTab) -> List<Text> {
   tab.texts(css(".offer .hours")) + tab.texts(css(".published p"))
 }
 
-fn change_total(tab: BrowserTab, sponsor: Str, dollars: Int) {
-  tab.click("Change {sponsor}")
-  tab.type("Total in dollars", "{dollars}")
-  tab.click("Save")
-}
-
 test "saving an offer unchanged, changing another and adding one all keep the plan" {
   tab = open_at(6)
   tab.click("Extend Tidewater Bank")
@@ -127,12 +105,11 @@ test "saving an offer unchanged, changing another and adding one all keep the pl
   hours: List<Text> = ["all day", "until 1 pm", "noon to 2 pm", "7 pm to 9 pm", "until 8 pm"]
 
   for sponsor in ["Tidewater Bank", "Alder & Finch", "Marlowe Trust"] {
-    tab.click("Change {sponsor}")
-    tab.click("Save")
+    change_offer(tab, sponsor, [])
     expect plan_in(tab) == hours + [alder_call]
   }
 
-  change_total(tab, "Marlowe Trust", 9_000)
+  change_offer(tab, "Marlowe Trust", [("Total in dollars", "9000")])
   expect plan_in(tab) == hours + [alder_call]
   expect tab.texts(css(".sponsor-3 .progress p")) == ["$0.00 of $9,000"]
 
@@ -148,8 +125,7 @@ test "removing or changing an offer undoes only its own extension and announceme
   for _ in 0..2 { tab.click(css(".draft:first-child button")) }
   expect tab.texts(css(".published p")) == [okafor_call, alder_call]
 
-  tab.click("Change Alder & Finch")
-  tab.click("Remove")
+  remove_offer(tab, "Alder & Finch")
   kept: List<Text> = ["until 2 pm", "noon to 2 pm", "7 pm to 9 pm", "until 8 pm", okafor_call]
   expect plan_in(tab) == kept
 
@@ -160,7 +136,7 @@ test "removing or changing an offer undoes only its own extension and announceme
   tab.click("Back an hour")
   expect plan_in(tab) == kept
 
-  change_total(tab, "Okafor Family Fund", 8_000)
+  change_offer(tab, "Okafor Family Fund", [("Total in dollars", "8000")])
   expect plan_in(tab) == ["until 1 pm", "noon to 2 pm", "7 pm to 9 pm", "until 8 pm"]
   expect tab.is_visible("Extend Okafor Family Fund") and not tab.is_visible("Extend Tidewater Bank")
   expect tab.texts(css(".draft p")) == [
@@ -181,13 +157,7 @@ test "the form warns of what it undoes only for an offer that exists" {
 
 test "twin offers keep their own plans as they move up, in another tab too" {
   (tab, other) = (open_at(6), open_at(6))
-  for _ in 0..2 {
-    tab.click("Add an offer")
-    tab.type("Sponsor", "Twin")
-    tab.type("Total in dollars", "900")
-    tab.type("Closes", "noon")
-    tab.click("Save")
-  }
+  for _ in 0..2 { add_offer(tab, "Twin", "900", terms: [("Closes", "noon")]) }
 
   // The call goes out before the extension, so it has to go on saying noon.
   open_desk(tab, "Announcements")
@@ -201,8 +171,7 @@ test "twin offers keep their own plans as they move up, in another tab too" {
   tab.click("Remove")
   expect plan_in(tab)[5..] == ["until 1 pm", call] and plan_in(other) == plan_in(tab)
 
-  other.click("Change Twin")
-  other.click("Remove")
+  remove_offer(other, "Twin")
   expect plan_in(tab).size == 5 and plan_in(other) == plan_in(tab)
 }
 
@@ -210,26 +179,20 @@ test "the form takes thousands commas, and a dollar sign on dollars" {
   tab = test_tabs.open_blank_tab()
   tab.set_language(each("en-US", "de"))
   tab.visit("/")
-  tab.click("Change Marlowe Trust")
-  tab.type("Total in dollars", "$5,000")
-  tab.type("Smallest gift", "$1,000.50")
-  tab.type("Most per gift", "1,500")
-  tab.click("Save")
+  change_offer(tab, "Marlowe Trust", [
+    ("Total in dollars", "$5,000"), ("Smallest gift", "$1,000.50"), ("Most per gift", "1,500"),
+  ])
   expect tab.texts(css(".sponsor-3 .progress p")) == ["$0.00 of $5,000"]
   expect tab.texts(css(".sponsor-3 .terms small"))
     == ["$1 per $1 for returning donors giving $1,000.50 or more, up to $1,500 a gift"]
 
-  tab.click("Change The Board")
-  tab.type("Donors needed", "1,200")
-  tab.click("Save")
+  change_offer(tab, "The Board", [("Donors needed", "1,200")])
   expect tab.texts(css(".sponsor-4 .progress p")) == ["0 of 1,200 people"]
 }
 
 test "an amount that can't be read stops the form, and isn't taken as a blank" {
   tab = open_at(6)
-  tab.click("Change Marlowe Trust")
-  tab.type("Most per gift", each("5,00", "$0", "$10,000,001"))
-  tab.click("Save")
+  change_offer(tab, "Marlowe Trust", [("Most per gift", each("5,00", "$0", "$10,000,001"))])
   expect tab.count(css("dialog")) == 1
   expect tab.has_text(css(".sponsor-3 .terms small"), "up to $2,000 a gift")
 }
@@ -262,8 +225,6 @@ test "a total is taken from a cent to ten million dollars" {
   (typed, shown) =
     each(("0.01", "$0.01"), ("$1,250.50", "$1,250.50"), ("10,000,000", "$10,000,000"))
   tab = open_at(6)
-  tab.click("Change Alder & Finch")
-  tab.type("Total in dollars", typed)
-  tab.click("Save")
+  change_offer(tab, "Alder & Finch", [("Total in dollars", typed)])
   expect tab.texts(css(".sponsor-0 .progress p")) == ["$0.00 of {shown}"]
 }

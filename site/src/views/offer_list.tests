@@ -1,8 +1,8 @@
-import test_tabs { BrowserTab, css }
+import test_tabs { css }
 import ../reckoning { reckon }
 import ../steps {
-  downloaded_gifts, forecast_unused, gifts, open_at, people, save_figures, skip_hours, start_over,
-  total_and_note, total_raised, usual_gift, verdict_in,
+  add_offer, downloaded_gifts, forecast_unused, gifts, open_at, people, remove_all_offers,
+  save_figures, skip_hours, start_over, total_and_note, total_raised, usual_gift, verdict_in,
 }
 
 with test_tabs
@@ -131,17 +131,6 @@ test "one person, or one dollar, brings an offer within reach" {
   expect verdict_in(tab, 3)[0] == "About $17,800 will go unused"
 }
 
-fn add_big_fund(tab: BrowserTab, total: Str, opens: Str, closes: Str, rate: Str, smallest: Str) {
-  tab.click("Add an offer")
-  tab.type("Sponsor", "Big Fund")
-  tab.type("Total in dollars", total)
-  tab.type("Opens", opens)
-  tab.type("Closes", closes)
-  tab.type("Rate", rate)
-  tab.type("Smallest gift", smallest)
-  tab.click("Save")
-}
-
 // The first whole number in the text, such as 1,700 in "About $1,700 will go unused".
 fn number_in(text: Str) -> Int {
   word = text.words().list().first_where(it => it.bytes.any(byte => byte.is_digit()))
@@ -152,7 +141,9 @@ fn number_in(text: Str) -> Int {
 test "a match that waits on one rare gift is forecast to go unused" {
   set_time_limit(120s)
   (tab, without) = (open_at(6), test_tabs.open_tab("/", browser: "other"))
-  add_big_fund(tab, "500", "noon", "1 pm", "$2 per $1", "5,000")
+  add_offer(tab, "Big Fund", "500", terms: [
+    ("Opens", "noon"), ("Closes", "1 pm"), ("Rate", "$2 per $1"), ("Smallest gift", "5,000"),
+  ])
   for _ in 0..2 {
     expect verdict_in(tab, 5) == ["About $500 will go unused", "Likely $500 to $500"]
     expect number_in(forecast_unused(tab)) == number_in(forecast_unused(without)) + 500
@@ -166,30 +157,28 @@ test "a match that waits on one rare gift is forecast to go unused" {
 
 test "a match that fills on 13% of days, and pays nothing on the rest, is forecast as all unused" {
   tab = open_at(6)
-  add_big_fund(tab, "1,000", "7 pm", "9 pm", "$1 per $1", "2,500")
+  add_offer(tab, "Big Fund", "1,000", terms: [
+    ("Opens", "7 pm"), ("Closes", "9 pm"), ("Smallest gift", "2,500"),
+  ])
   expect verdict_in(tab, 5) == ["About $1,000 will go unused", "Likely $0 to $1,000"]
 }
 
 test "a match that one gift fills on 56% of days is on course" {
   tab = open_at(6)
-  add_big_fund(tab, "5,000", "6 am", "midnight", "$1 per $1", "5,000")
+  add_offer(tab, "Big Fund", "5,000", terms: [("Smallest gift", "5,000")])
   expect verdict_in(tab, 5)[0] == "On course to fill"
   expect 51 <= number_in(verdict_in(tab, 5)[1]) <= 61
 }
 
 test "a small office's match for one hour isn't carried by major donors who seldom give" {
   tab = open_at(6)
-  for sponsor in tab.texts(css(".offer h3")) {
-    tab.click("Change {sponsor}")
-    tab.click("Remove")
-  }
-
+  remove_all_offers(tab)
   save_figures(tab, [
     (people(:newcomers), "240"), (people(:regulars), "90"), (people(:lapsed), "120"),
     (people(:patrons), "6"), (gifts(:newcomers), "17"), (gifts(:regulars), "22"),
     (gifts(:lapsed), "5"), (gifts(:patrons), "3"), (usual_gift(:patrons), "$5,000"),
   ])
-  add_big_fund(tab, "2,000", "noon", "1 pm", "$1 per $1", "")
+  add_offer(tab, "Big Fund", "2,000", terms: [("Opens", "noon"), ("Closes", "1 pm")])
   headline = verdict_in(tab, 0)[0]
   expect headline.ends_with("will go unused") and 1_700 <= number_in(headline) <= 1_900
   expect tab.texts(css(".next-move strong")) == ["Set the personal calls for noon"]

@@ -1,12 +1,11 @@
 import test_tabs { css, wait }
-import ../steps { clock, open_at, ring_in, skip_hours, total_raised, undo_hour }
+import ../steps { clock, open_at, remove_offer, ring_in, skip_hours, total_raised, undo_hour }
 
 with test_tabs
 
 test "starting over asks first, and keeps the offers unless told not to" {
   tab = open_at(6)
-  tab.click("Change The Board")
-  tab.click("Remove")
+  remove_offer(tab, "The Board")
   skip_hours(tab, 1)
   for (answer, time) in [("Cancel", "7:00 am"), ("Yes, start over", "6:00 am")] {
     tab.click("Start over")
