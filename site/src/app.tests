@@ -10,9 +10,7 @@ import ./sim/rehearsals { Rehearsal }
 import ./sim/offices { Group }
 import ./sim/sample_offices { sample_with }
 import ./sim/scripts { Script }
-import ./steps {
-  clock, gifts, open_at, open_desk, people, save_figures, skip_hours, start_over, total_and_note,
-}
+import ./steps { clock, gifts, open_at, open_desk, people, save_figures, skip_hours, start_over, total_and_note }
 
 with test_tabs
 

@@ -1,6 +1,8 @@
 import test_tabs { css }
 import ../reckoning { reckon }
-import ../steps { donors, open_at, open_desk, run_drill, skip_hours, total_raised }
+import ../steps {
+  donors, open_at, open_desk, remove_all_offers, run_drill, skip_hours, total_raised,
+}
 
 with test_tabs
 
@@ -53,4 +55,15 @@ test "trying again asks first, and the day is kept if the answer is no" {
   tab.click("Cancel")
   tab.reload()
   expect tab.is_visible("Day over")
+}
+
+test "a day with no offers and no appeals is just what the donors gave" {
+  set_time_limit(120s)
+  tab = open_at(6)
+  remove_all_offers(tab)
+  skip_hours(tab, 18)
+  expect tab.texts(css(".debrief h2")) == ["That's the day"]
+  expect tab.texts(css(".outcome p"))
+    == ["Your day 416 donors $46,278.07", "If you'd done nothing 416 donors $46,278.07"]
+  expect tab.texts(css(".appeal .badge")) == List.filled(5, Text("Never sent"))
 }

@@ -1,4 +1,4 @@
-import test_tabs { css }
+import test_tabs { css, wait }
 import ../reckoning { reckon }
 import ../steps {
   add_bonus, charge_back, donors, open_at, open_desk, open_with_early_birds, remove_offer,
@@ -62,6 +62,20 @@ test "the latest failure heads the list, with the match that it released" {
   notes = tab.texts(css(".failure small"))
   expect notes.first() == "Charged back at 1:00 pm. Released $250."
   expect notes.last() == "Declined at 6:38 am. Released $5."
+}
+
+test "the latest 30 failures are listed, and the rest are left to the ledger" {
+  tab = open_at(12)
+  earlier = "The earlier ones are in the ledger."
+  open_desk(tab, "Failures")
+  for drill in ["Stolen cards", "Chargeback", "Decline"] { tab.click(drill) }
+  expect tab.is_visible("30 failed payments") and tab.count(css(".failure")) == 30
+  expect not tab.is_visible(earlier)
+
+  wait(1s)
+  tab.click("Decline")
+  expect tab.is_visible("31 failed payments") and tab.count(css(".failure")) == 30
+  expect tab.is_visible(earlier)
 }
 
 const took_back = "That took back the $1,000 bonus from Early Birds."
@@ -140,7 +154,7 @@ test "a double click runs a drill once, and a second press runs it again" {
   expect tab.texts(css(".failure button"))[0] == "$2,000 from Jonah Rossi"
   expect total_raised(tab) == "$17,310.65"
 
-  test_tabs.wait(1s)
+  wait(1s)
   tab.click("Chargeback")
   expect tab.texts(css(".failure button"))[0] == "$500 from Nell Walsh"
   expect total_raised(tab) == "$16,560.65"

@@ -1,6 +1,6 @@
-import test_tabs { css }
+import test_tabs { BrowserTab, css }
 import ../reckoning { reckon }
-import ../steps { open_at, open_gift, open_with_early_birds, total_raised }
+import ../steps { open_at, open_gift, open_with_early_birds, total_pending, total_raised }
 
 with test_tabs
 
@@ -45,4 +45,46 @@ test "the gift that cost a bonus says so beside that sponsor, and no other gift 
   open_gift(tab, 4, "Noor Patel")
   tab.click("Charge it back")
   expect tab.texts(css("dialog li small"))[4..] == [no_match, no_match]
+}
+
+// What the open gift's dialog says beside this sponsor.
+fn note_for(tab: BrowserTab, sponsor: Str) -> Text {
+  offer = tab.texts(css("dialog li strong")).find_where(name => name == sponsor)
+    else panic("no such sponsor")
+  tab.texts(css("dialog li small"))[offer]
+}
+
+test "declining a payment releases what it held, and leaves the total raised alone" {
+  tab = open_at(12)
+  expect total_pending(tab) == "$2,232.78"
+
+  open_gift(tab, 126, "Theo Hughes")
+  expect tab.texts(css("dialog h2")) == ["$250 from Theo Hughes"]
+
+  tab.click("Decline the payment")
+  expect tab.texts(css("dialog hgroup p"))[0].ends_with(". Declined at 12:00 pm.")
+  expect note_for(tab, "Alder & Finch") == "Released $125."
+  expect note_for(tab, "Okafor Family Fund") == "Released $500."
+
+  tab.click("Close")
+  expect total_pending(tab) == "$1,357.78" and total_raised(tab) == "$19,560.65"
+
+  open_gift(tab, 128, "Mateo Young")
+  expect note_for(tab, "Okafor Family Fund") == "The offer is only for first-time donors."
+}
+
+test "a gift says why each offer didn't match it" {
+  tab = open_at(20)
+  open_gift(tab, 338, "Maya Lopez")
+  expect note_for(tab, "Alder & Finch") == "It qualifies for $25.75, but the cap was reached."
+  expect note_for(tab, "Tidewater Bank") == "It came after the offer closed at 1 pm."
+  expect note_for(tab, "Marlowe Trust") == "The offer is only for returning donors."
+
+  tab.click("Close")
+  open_gift(tab, 339, "Nell Ellis")
+  expect note_for(tab, "Marlowe Trust") == "It's less than the offer's smallest gift."
+
+  tab.click("Close")
+  open_gift(tab, 331, "Imani Garza")
+  expect note_for(tab, "Alder & Finch") == "It held nothing when it failed."
 }

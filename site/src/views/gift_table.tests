@@ -3,9 +3,7 @@ import ../reckoning { pledges_before, reckon }
 import ../rules/figures
 import ../rules/offers { Offer }
 import ../rules/samples { bonus, matching }
-import ../steps {
-  add_bonus, charge_back, clock, download, open_at, open_desk, open_with_early_birds, skip_hours,
-}
+import ../steps { add_bonus, charge_back, clock, download, open_at, open_desk, open_with_early_birds, skip_hours }
 
 with test_tabs
 

@@ -1,8 +1,8 @@
-import test_tabs { BrowserTab, css }
+import test_tabs { BrowserTab, css, wait }
 import ../reckoning
 import ../steps {
   add_bonus, add_offer, change_offer, clock, gifts, open_at, open_desk, refusal, remove_all_offers,
-  remove_offer, save_figures, skip_hours, usual_gift,
+  remove_offer, save_figures, save_form, skip_hours, usual_gift,
 }
 
 with test_tabs
@@ -19,6 +19,33 @@ test "a half-filled offer is turned back, and a new cap holds to the cent" {
   skip_hours(tab, 2)
   expect tab.texts(css(".sponsor-5 .progress p")) == ["$100.01 of $100.01"]
   expect not tab.is_visible("Add an offer") and not tab.is_visible("Change Corner Bakery")
+}
+
+test "an offer needs a sponsor, and has to close after it opens" {
+  tab = open_at(6)
+  tab.click("Add an offer")
+  tab.click("Save")
+  expect refusal(tab) == ["Name the sponsor."]
+
+  save_form(tab, [
+    ("Sponsor", "Big Fund"), ("Total in dollars", "$500"), ("Opens", "noon"), ("Closes", "noon"),
+  ])
+  expect refusal(tab) == ["The offer has to close after it opens."]
+
+  save_form(tab, [("Closes", "12:30 pm")])
+  expect tab.texts(css(".sponsor-5 .hours")) == ["noon to 12:30 pm"]
+}
+
+test "no offer can be added once there are eight" {
+  tab = open_at(6)
+  for sponsor in ["Sixth", "Seventh"] { add_offer(tab, sponsor, "500") }
+  expect tab.is_visible("Add an offer")
+
+  add_offer(tab, "Eighth", "500")
+  expect tab.count(css(".offer")) == 8 and not tab.is_visible("Add an offer")
+
+  remove_offer(tab, "Seventh")
+  expect tab.is_visible("Add an offer")
 }
 
 test "canceling a change leaves the offer as it was" {
@@ -50,13 +77,20 @@ test "a day can run with no offers" {
   expect tab.is_visible("There are no offers, so no gift is matched.")
 }
 
-test "opening the form just after the start stops the clock" {
+test "opening the form just after the start stops the clock, until it's started again" {
   tab = open_at(6)
   tab.click("Start the day")
   tab.click("Add an offer")
-  test_tabs.wait(5s)
+  wait(each(0s, 5s))
   tab.click("Cancel")
-  expect clock(tab) == "6:00 am"
+  wait(5s)
+  expect clock(tab) == "6:00 am" and tab.is_visible("Start the day")
+
+  tab.click("3×")
+  tab.click("Start the day")
+  wait(1100ms)
+  tab.click("Pause")
+  expect clock(tab) == "6:12 am"
 }
 
 test "each field of the form sets its own term" {

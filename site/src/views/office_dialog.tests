@@ -1,7 +1,7 @@
 import test_tabs { BrowserTab, css, role, wait }
 import ../steps {
   clock, donors, downloaded_gifts, forecast_unused, gifts, open_at, open_desk, people, save_figures,
-  skip_hours, start_over, total_raised, usual_gift,
+  skip_hours, start_over, total_raised, usual_gift, verdict_in,
 }
 
 with test_tabs
@@ -33,13 +33,18 @@ test "the form opens with the sample, which gives the usual day" {
 
 test "a doubled usual gift reaches the forecast, the day and the debrief" {
   tab = open_at(6)
+  expect forecast_unused(tab) == "$57,100"
+
   tab.click("Our donors")
   tab.type(usual_gift(:patrons), "$1,000")
   expect summary_in(tab) == "About 449 gifts, worth $54,600, before appeals and matching."
 
   tab.click("Save")
   expect tab.is_visible("Using your figures")
-  expect forecast_unused(tab) != "$56,700"
+  expect forecast_unused(tab) == "$56,000"
+  expect verdict_in(tab, 2)[0] == "About $12,000 will go unused"
+  expect verdict_in(tab, 3)[0] == "About $13,100 will go unused"
+
   skip_hours(tab, 18)
   expect downloaded_gifts(tab).size == 456
   expect tab.texts(css(".sponsor-3 .progress strong")) == ["$5,009.00"]
