@@ -3,12 +3,12 @@ import test_tabs { css, open_tab, wait }
 import ./reckoning { reckon }
 import ./rules/money { exact, with_cents }
 import ./rules/offers { Match, Offer }
-import ./rules/samples { bonus, matching }
+import ./rules/rule_fixtures { bonus, matching }
 import ./rules/statements { Statement }
 import ./sim/drills { Drill }
 import ./sim/rehearsals { Rehearsal }
 import ./sim/offices { Group }
-import ./sim/sample_offices { sample_with }
+import ./sim/sim_fixtures { sample_with }
 import ./sim/scripts { Script }
 import ./steps { clock, gifts, open_at, open_desk, people, save_figures, skip_hours, start_over, total_and_note }
 

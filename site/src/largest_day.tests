@@ -6,7 +6,7 @@ import ./rules/day
 import ./rules/figures
 import ./rules/money
 import ./rules/offers { Match }
-import ./rules/samples { bonus, matching }
+import ./rules/rule_fixtures { bonus, matching }
 import ./sim/offices { GroupFigures, Office }
 import ./sim/plan { Appeal, Booking }
 import ./sim/rehearsals { Rehearsal }

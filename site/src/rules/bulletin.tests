@@ -1,5 +1,5 @@
 import ./offers { Offer }
-import ./samples { bonus, gift, matching }
+import ./rule_fixtures { bonus, gift, matching }
 
 const hundred_donors = Statement { topic: :donors, figure: 100 }
 

@@ -67,11 +67,6 @@ fn shares_of(ledger: Ledger, offer: Size, status: Status) -> Int {
   total
 }
 
-// The part of an offer's cap that's neither owed nor held.
-pub fn unclaimed(ledger: Ledger, offer: Size) -> Int {
-  ledger.pools[offer].offer.cap - owed(ledger, offer) - held(ledger, offer)
-}
-
 pub fn donors_toward(ledger: Ledger, bonus: Pool) -> Size {
   claim result == facts.confirmed_people(ledger.gifts, bonus.offer.opens, bonus.offer.closes)
 

@@ -1,4 +1,4 @@
-import ./samples { bonus, gift, matching }
+import ./rule_fixtures { bonus, gift, matching, unclaimed }
 
 test "pending and failed money stays out of the total" {
   var ledger = Ledger([matching(1_000)])

@@ -1,4 +1,4 @@
-import ./samples { gift }
+import ./rule_fixtures { gift }
 
 test "a person counts once, and only for a confirmed gift inside the hours" {
   given = [

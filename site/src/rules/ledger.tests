@@ -1,5 +1,5 @@
 import ./offers { Match }
-import ./samples { gift, matching }
+import ./rule_fixtures { gift, matching }
 
 fn two_sponsors() -> Ledger {
   Ledger([matching(10_000), matching(50_000, Match { rate: :double, audience: :first_time })])

@@ -1,4 +1,4 @@
-import ./samples { bonus, gift, matching }
+import ./rule_fixtures { bonus, gift, matching }
 
 test "an hour includes its first minute and not its closing one" {
   lunch = Offer { ..matching(100_000), opens: 360, closes: 420 }

@@ -1,4 +1,4 @@
-import ./samples { gift, matching }
+import ./rule_fixtures { gift, matching }
 
 test "released money goes to the gifts that were cut short, oldest first" {
   var given: List<Gift> = [gift(7_000), gift(5_001), gift(6_000), gift(100)]

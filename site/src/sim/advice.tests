@@ -1,6 +1,6 @@
 import ../rules/figures
 import ../rules/offers { Match }
-import ../rules/samples { matching }
+import ../rules/rule_fixtures { matching }
 import ../words/offer_words
 import ./scripts { Script }
 

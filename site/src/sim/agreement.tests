@@ -1,12 +1,11 @@
 // Compares the forecast with what the simulation does, for offers that few gifts suit or many.
 import random { Rng }
 import ../rules/day { Minute }
-
 import ../rules/gifts { Gift }
 import ../rules/ledger { Ledger }
 import ../rules/money
 import ../rules/offers { Audience, Match, Offer, Rate }
-import ../rules/samples { bonus, matching }
+import ../rules/rule_fixtures { bonus, matching }
 import ./advice
 import ./crowd
 import ./forecasts { Forecast }

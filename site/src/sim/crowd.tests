@@ -1,4 +1,4 @@
-import ./sample_offices { SmallOffice, sample_with }
+import ./sim_fixtures { SmallOffice, sample_with }
 import ./plan { Appeal, Booking }
 
 fn whole_day(seed: Int, bookings: [Booking] = [], office: Office = offices.sample) -> List<Pledge> {

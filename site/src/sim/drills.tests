@@ -1,4 +1,4 @@
-import ../rules/samples { gift }
+import ../rules/rule_fixtures { gift }
 
 expect Drill.all.all(drill => drill.targets([]).is_empty())
 

@@ -1,9 +1,9 @@
 import ../rules/offers { Match, Terms }
-import ../rules/samples { bonus, matching }
+import ../rules/rule_fixtures { bonus, matching, unclaimed }
 import ./plan { Booking }
 import ./projections
 import ./rehearsals { Rehearsal }
-import ./sample_offices { sample_with }
+import ./sim_fixtures { mean_unused, sample_with }
 import ./scripts { Script }
 
 fn of(rehearsal: Rehearsal) -> List<Forecast> {
@@ -13,12 +13,6 @@ fn of(rehearsal: Rehearsal) -> List<Forecast> {
     rehearsal.prompts(rehearsal.bookings),
     rehearsal.now(),
   )
-}
-
-pub fn mean_unused(rehearsal: Rehearsal, id: Size) -> Int {
-  (ledger, prompts) = (rehearsal.ledger, rehearsal.prompts(rehearsal.bookings))
-  Evidence(rehearsal.script.office, ledger, prompts, rehearsal.now(), :rough)
-    .mean_unused(id, ledger.pools[id].offer, prompts)
 }
 
 test "before any gift, the forecast is the plan's" {
@@ -59,10 +53,7 @@ test "a lead gift and its match are counted, but no more gifts are expected beca
 test "at midnight, the forecast is what happened" {
   rehearsal = Rehearsal(Script { seed: each(1..4), now: day.length })
   for id, forecast in of(rehearsal) {
-    expect forecast.least
-      == forecast.unused
-      == forecast.most
-      == figures.unclaimed(rehearsal.ledger, id)
+    expect forecast.least == forecast.unused == forecast.most == unclaimed(rehearsal.ledger, id)
   }
 }
 
@@ -120,7 +111,7 @@ fn record_over(days: Int, tenths: Int) -> Record {
     predicted = of(rehearsal)
     rehearsal.run_until(day.length)
     for id, forecast in predicted {
-      unused = figures.unclaimed(rehearsal.ledger, id)
+      unused = unclaimed(rehearsal.ledger, id)
       record.chances += forecast.chance_all_used
       if unused == 0 { record.filled += 1 }
       if 0 < forecast.least < forecast.most {
@@ -151,7 +142,7 @@ test "the ranges hold for offices a tenth and ten times the sample's size" {
 
 test "a closed offer's range doesn't count on gifts that can no longer come" {
   rehearsal = Rehearsal(Script { now: day.at_hour(21) })
-  expect of(rehearsal)[3].least == figures.unclaimed(rehearsal.ledger, 3)
+  expect of(rehearsal)[3].least == unclaimed(rehearsal.ledger, 3)
 }
 
 // The most that the sponsor could still come to owe.

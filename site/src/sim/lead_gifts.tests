@@ -1,10 +1,10 @@
 import json
 import ../rules/figures
 import ../rules/offers { Match, Offer }
-import ../rules/samples { matching }
+import ../rules/rule_fixtures { matching }
 import ./plan { Booking }
 import ./rehearsals { Rehearsal }
-import ./sample_offices { SmallOffice, sample_with }
+import ./sim_fixtures { SmallOffice, sample_with }
 import ./scripts { Script }
 
 fn at_hour(hour: Int, office: Office = offices.sample) -> Rehearsal {

@@ -1,6 +1,7 @@
-import ./sample_offices { SmallOffice }
+import ./sim_fixtures { SmallOffice }
 
-fn sample_with(group: Group, people: Str, gifts: Str, usual_dollars: Str) -> OfficeForm {
+// The sample's form, with other text in one group's fields.
+fn form_with(group: Group, people: Str, gifts: Str, usual_dollars: Str) -> OfficeForm {
   var form = OfficeForm(offices.sample)
   form.groups[Int(group)] = GroupForm { people, gifts, usual_dollars }
   form
@@ -23,9 +24,9 @@ test "figures come back from their form unchanged" (drawn: SmallOffice) {
 
 test "a figure at its limit is accepted" {
   form = each(
-    sample_with(:patrons, "60", "300", "$10,000"),
-    sample_with(:patrons, "0", "0", "1"),
-    sample_with(:newcomers, "10,000", "4,721", "25"),
+    form_with(:patrons, "60", "300", "$10,000"),
+    form_with(:patrons, "0", "0", "1"),
+    form_with(:newcomers, "10,000", "4,721", "25"),
     OfficeForm { ..OfficeForm(offices.sample), failing_percent: each("0", "30%") },
   )
   expect problems(form).is_empty()
@@ -43,14 +44,14 @@ test "a figure past its limit is refused, and no other is blamed" {
     ("60", "14", "$10,001", :usual_gift(:patrons), :bad_usual_gift),
     ("0", "0", "$25.50", :usual_gift(:patrons), :bad_usual_gift),
   )
-  expect problems(sample_with(:patrons, people, gifts, usual_dollars)) == [(field, problem)]
+  expect problems(form_with(:patrons, people, gifts, usual_dollars)) == [(field, problem)]
 }
 
 expect problems(OfficeForm { ..OfficeForm(offices.sample), failing_percent: "31" })
   == [(:failing, :bad_failing)]
 
 test "too many gifts together is said of each group that expects any" {
-  var form = sample_with(:newcomers, "2,400", "4,767", "25")
+  var form = form_with(:newcomers, "2,400", "4,767", "25")
   form.groups[Int(Group.lapsed)].gifts = "0"
   expect problems(form) == [Group.newcomers, :regulars, :patrons].map(group => {
     (Field.gifts(group), Problem.too_many_together(5_001))

@@ -3,7 +3,7 @@ import ../rules/day { Minute }
 import ../rules/figures
 import ./forecasts { Evidence }
 import ./offices { Group }
-import ./rehearsals { Rehearsal, Sample }
+import ./rehearsals { Rehearsal, Snapshot }
 
 pub const period_minutes = 15
 
@@ -42,7 +42,7 @@ pub fn periods(rehearsal: Rehearsal) -> List<Period> {
 }
 
 // The expected totals at the end of each period to come, once its payments have settled.
-pub fn totals(rehearsal: Rehearsal) -> List<Sample> {
+pub fn totals(rehearsal: Rehearsal) -> List<Snapshot> {
   (office, ledger) = (rehearsal.script.office, rehearsal.ledger)
   prompts = rehearsal.prompts(rehearsal.bookings)
   evidence = Evidence(office, ledger, prompts, rehearsal.now(), :fine)
@@ -58,7 +58,7 @@ pub fn totals(rehearsal: Rehearsal) -> List<Sample> {
     id => evidence.course(id, ledger.pools[id].offer, prompts, ends),
   )
 
-  var samples = List<Sample>()
+  var snapshots = List<Snapshot>()
   for at, end in ends {
     coming = Group.all.sum(group => {
       evidence.gifts_coming(group, prompts, 0, end).mean * office.figures(group).mean_gift()
@@ -67,8 +67,8 @@ pub fn totals(rehearsal: Rehearsal) -> List<Sample> {
     clearing = (F64(pending) + coming) * (1.0 - office.failure_rate())
     given = confirmed + (clearing.round().to_int() else panic("a day's gifts fit in an Int"))
 
-    samples.push(Sample { minute: end, given, matched: courses.sum(course => course[at]) })
+    snapshots.push(Snapshot { minute: end, given, matched: courses.sum(course => course[at]) })
   }
 
-  samples
+  snapshots
 }

@@ -1,7 +1,7 @@
 import ../rules/offers { Match }
-import ../rules/samples { matching }
+import ../rules/rule_fixtures { matching }
 import ./offices { Office }
-import ./sample_offices { sample_with }
+import ./sim_fixtures { sample_with }
 import ./scripts { Script }
 
 test "before the day, the projection is the plan's 449 gifts" {

@@ -1,15 +1,14 @@
-import ../rules/figures
+import ../rules/day
 import ../rules/offers { Match }
-import ../rules/samples { bonus, matching }
+import ../rules/rule_fixtures { bonus, matching, unclaimed }
+import ./advice
+import ./forecasts
 import ./lead_gifts { LeadCents }
 import ./offices { GroupFigures }
 import ./plan { Appeal, Booking }
 import ./rehearsals { Rehearsal }
-import ./sample_offices { SmallOffice, sample_with }
 import ./scripts { Script }
-import ./forecasts { mean_unused }
-import ./advice
-import ../rules/day
+import ./sim_fixtures { SmallOffice, mean_unused, sample_with }
 
 expect shortfall(offices.sample, bonus(100, donors: 4_560)) is none
 expect shortfall(offices.sample, bonus(100, donors: 4_561)) == :too_few_people(4_561, 4_560)
@@ -67,7 +66,7 @@ test "an offer that's out of reach is forecast as wholly unused, and stays so" (
     for id, forecast in forecasts.for_offers(office, rehearsal.ledger, prompts, minute) {
       if shortfall(office, offers[id]) is none { continue }
       expect forecast.least == forecast.unused == mean_unused(rehearsal, id) == 100_000
-      expect figures.unclaimed(rehearsal.ledger, id) == 100_000
+      expect unclaimed(rehearsal.ledger, id) == 100_000
     }
   }
 }

@@ -21,7 +21,7 @@ part replays
 part revisions
 
 pub const extension_minutes = 60
-pub const minutes_per_sample = 5
+const minutes_per_snapshot = 5
 
 pub data Failure {
   gift: Size,
@@ -32,8 +32,8 @@ pub data Failure {
   lost_bonuses: List<Size>,
 }
 
-// The confirmed figures as they stood at one time.
-pub data Sample { minute: Minute, given: Int, matched: Int }
+// A point on the timeline: what has been given and matched by this minute.
+pub data Snapshot { minute: Minute, given: Int, matched: Int }
 
 pub type Rehearsal {
   pub readonly script: Script,
@@ -41,7 +41,7 @@ pub type Rehearsal {
   pub readonly bulletin: Bulletin = Bulletin(),
   pub readonly bookings: List<Booking> = [],
   pub readonly failures: List<Failure> = [],
-  samples: List<Sample> = [],
+  snapshots: List<Snapshot> = [],
   unsettled: List<(Size, Pledge)> = [],
 }
   claim @ledger.pools.size == @script.offers.size
@@ -114,10 +114,10 @@ pub fn Rehearsal.now(self) -> Minute { @script.now }
 
 pub fn Rehearsal.is_over(self) -> Bool { @now() == day.length }
 
-pub fn Rehearsal.history(self) -> List<Sample> { @samples + [@sample()] }
+pub fn Rehearsal.history(self) -> List<Snapshot> { @snapshots + [@snapshot()] }
 
-fn Rehearsal.sample(self) -> Sample {
-  Sample {
+fn Rehearsal.snapshot(self) -> Snapshot {
+  Snapshot {
     minute: @now(),
     given: figures.given(@ledger, :confirmed),
     matched: figures.matched(@ledger),
@@ -140,7 +140,7 @@ fn Rehearsal.run_minute(edit self, prompts: [Prompt]) {
   require @now() < day.length
   claim @now() == old @now() + 1 and has_only_waited(old self, self)
 
-  if @now() % minutes_per_sample == 0 { @samples.push(@sample()) }
+  if @now() % minutes_per_snapshot == 0 { @snapshots.push(@snapshot()) }
   for pledge in crowd.pledges(@script.seed, @script.office, @now(), prompts) {
     @unsettled.push((@ledger.receive(pledge.gift), pledge))
   }

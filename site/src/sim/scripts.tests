@@ -1,6 +1,6 @@
 import ../words/announcement_words { announcement }
 import ./rehearsals { Rehearsal }
-import ./sample_offices { sample_with }
+import ./sim_fixtures { sample_with }
 
 // The offers are drawn from the usual five, so that twins and unchanged saves are common.
 type Step =

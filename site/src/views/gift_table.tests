@@ -2,8 +2,10 @@ import test_tabs { css, wait }
 import ../reckoning { pledges_before, reckon }
 import ../rules/figures
 import ../rules/offers { Offer }
-import ../rules/samples { bonus, matching }
-import ../steps { add_bonus, charge_back, clock, download, open_at, open_desk, open_with_early_birds, skip_hours }
+import ../rules/rule_fixtures { bonus, matching }
+import ../steps {
+  add_bonus, charge_back, clock, download, open_at, open_desk, open_with_early_birds, skip_hours,
+}
 
 with test_tabs
 
@@ -82,7 +84,7 @@ test "any ledger's download adds up, column by column" (
   }))
 
   for it in given {
-    id = ledger.receive(samples.gift(it.cents, donor: it.donor))
+    id = ledger.receive(rule_fixtures.gift(it.cents, donor: it.donor))
     if it.status != :pending { ledger.confirm(id) }
     if it.status == :failed { ledger.fail_gift(id) }
   }

@@ -7,7 +7,7 @@ import ../room
 import ../rules/day
 import ../rules/money
 import ../sim/projections { Period, period_minutes }
-import ../sim/rehearsals { Sample }
+import ../sim/rehearsals { Snapshot }
 import ../words/offer_words { roughly }
 
 pub view Timeline() {
@@ -59,7 +59,7 @@ view RunningTotal() {
       <polygon class="matched" points="{points(history, top, total)} {room.now},100"/>
       <polygon
         class="given"
-        points="{points(history, top, sample => sample.given)} {room.now},100"
+        points="{points(history, top, snapshot => snapshot.given)} {room.now},100"
       />
       <polygon
         class="expected"
@@ -76,13 +76,13 @@ fn scale_step(highest: Int) -> Int {
   if highest >= 100_000 { 250_000 } else { 25_000 }
 }
 
-fn total(sample: Sample) -> Int { sample.given + sample.matched }
+fn total(snapshot: Snapshot) -> Int { snapshot.given + snapshot.matched }
 
-fn points(samples: [Sample], top: Int, cents: fn(Sample) -> Int) -> Text {
-  samples
-    .map(sample => {
-      y = 100.0 - 100.0 * F64(cents(sample)) / F64(top)
-      "{sample.minute},{y.to_fixed(1)}"
+fn points(snapshots: [Snapshot], top: Int, cents: fn(Snapshot) -> Int) -> Text {
+  snapshots
+    .map(snapshot => {
+      y = 100.0 - 100.0 * F64(cents(snapshot)) / F64(top)
+      "{snapshot.minute},{y.to_fixed(1)}"
     })
     .join(" ")
 }

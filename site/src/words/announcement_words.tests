@@ -1,5 +1,5 @@
 import ../rules/offers { Audience, Match, Offer, Rate }
-import ../rules/samples { bonus, matching }
+import ../rules/rule_fixtures { bonus, matching }
 
 fn three_sponsors() -> Ledger {
   welcome = matching(70_001, Match { rate: :triple, audience: :first_time, smallest_gift: 1_050 })

@@ -1,4 +1,4 @@
-import ../rules/samples { bonus, matching }
+import ../rules/rule_fixtures { bonus, matching }
 
 expect roughly(0) == "$0"
 expect roughly(1) == "$1"

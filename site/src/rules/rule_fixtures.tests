@@ -1,6 +1,8 @@
-// Small gifts and offers for the other tests to build on.
+// Small gifts and offers for the other tests to build on, and a figure that only they need.
 import ./day { Minute }
+import ./figures
 import ./gifts { Gift }
+import ./ledger { Ledger }
 import ./money { Cents }
 import ./offers { DonorTarget, Match, Offer }
 
@@ -14,4 +16,9 @@ pub fn matching(cap: Cents, terms: Match = Match {}) -> Offer {
 
 pub fn bonus(cap: Cents, donors: DonorTarget) -> Offer {
   Offer { sponsor: "The Board", cap, opens: 0, closes: day.length, terms: :bonus(donors) }
+}
+
+// The part of an offer's cap that's neither owed nor held.
+pub fn unclaimed(ledger: Ledger, offer: Size) -> Int {
+  ledger.pools[offer].offer.cap - figures.owed(ledger, offer) - figures.held(ledger, offer)
 }

@@ -1,6 +1,9 @@
-// Offices for the other tests to build on.
+// Offices for the other tests to build on, and a reading of the forecast that they share.
+import ./forecasts { Evidence }
 import ./offices { FailingPercent, Group, GroupFigures, Office, UsualDollars }
+import ./rehearsals { Rehearsal }
 
+// The sample office, with other figures for one group.
 pub fn sample_with(group: Group, people: Int, gifts: Int, usual_dollars: Int) -> Office {
   var groups = offices.sample.groups
   groups[Int(group)] = GroupFigures { people, gifts, usual_dollars }
@@ -23,4 +26,11 @@ pub fn SmallOffice.office(self) -> Office {
   }
 
   Office { groups, failing_percent: @failing_percent }
+}
+
+// The cents of an offer that go unused on average, as the advice reckons them.
+pub fn mean_unused(rehearsal: Rehearsal, id: Size) -> Int {
+  (ledger, prompts) = (rehearsal.ledger, rehearsal.prompts(rehearsal.bookings))
+  Evidence(rehearsal.script.office, ledger, prompts, rehearsal.now(), :rough)
+    .mean_unused(id, ledger.pools[id].offer, prompts)
 }
