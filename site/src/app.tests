@@ -10,7 +10,9 @@ import ./sim/rehearsals { Rehearsal }
 import ./sim/offices { Group }
 import ./sim/sim_fixtures { sample_with }
 import ./sim/scripts { Script }
-import ./steps { clock, gifts, open_at, open_desk, people, save_figures, skip_hours, start_over, total_and_note }
+import ./steps {
+  clock, gifts, open_at, open_desk, people, save_figures, skip_hours, start_over, total_and_note,
+}
 
 with test_tabs
 

@@ -1,5 +1,8 @@
 import test_tabs { BrowserTab, css, open_tab, wait }
-import ./steps { all_totals, change_offer, clock, open_at, open_desk, open_saved, reload_from, run_drill, run_minutes, skip_hours, undo_hour }
+import ./steps {
+  all_totals, change_offer, clock, open_at, open_desk, open_saved, reload_from, run_drill,
+  run_minutes, skip_hours, undo_hour,
+}
 
 with test_tabs
 

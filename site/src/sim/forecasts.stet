@@ -26,7 +26,7 @@ pub data Forecast {
 }
 
 // How finely the odds are worked out. An average needs less than a chance or a middle outcome does.
-pub table Detail | ranges: Int {
+pub table Detail | bins: Int {
   rough          | 8
   fine           | 32
 }
@@ -110,7 +110,7 @@ fn progress(ledger: Ledger, id: Size, failure_rate: F64, detail: Detail) -> Prog
     }
   }
 
-  ruler = Ruler { enough: F64(goal(offer) - confirmed), ranges: detail.ranges }
+  ruler = Ruler { enough: F64(goal(offer) - confirmed), bins: detail.bins }
   var pending = odds.nothing, pending_sketch = Estimate {}
   for amount, count in waiting {
     pending = pending.plus(Odds.of_tries(count, 1.0 - failure_rate, amount, ruler), ruler)
@@ -256,7 +256,7 @@ fn Evidence.odds(self, id: Size, offer: Offer, prompts: [Prompt]) -> Odds {
     }
   }
 
-  total.odds(so_far.pending, goal(offer), @detail.ranges)
+  total.odds(so_far.pending, goal(offer), @detail.bins)
 }
 
 // The same total as one curve, without the gifts that would come after `end`.

@@ -1,13 +1,18 @@
 // What the gifts that are still to come will bring one offer. A group that gives often adds to a
 // curve, and the others' gifts are counted out.
 import ./estimates { Estimate }
-import ./odds { Odds, Outcome, Ruler }
+import ./odds { Arrival, Odds, Ruler }
 
 // From this many gifts or people on, a group's total is close to a normal curve.
 const many = 100.0
 
+// The largest share of a group's gifts that's taken to come in pairs. The rest come singly, or an
+// odd number of gifts would have no chance. It has to be below 1, but its exact value matters
+// little.
+const most_paired = 0.75
+
 // Each of `tries` is some people, and the chance that one of them gives.
-pub type Incoming { curve: Estimate, arrivals: List<Outcome> = [], tries: List<(Int, F64)> = [] }
+pub type Incoming { curve: Estimate, arrivals: List<Arrival> = [], tries: List<(Int, F64)> = [] }
 
 pub fn Incoming.new(confirmed: Int) -> Incoming {
   Incoming { curve: Estimate { mean: F64(confirmed) } }
@@ -37,20 +42,16 @@ pub fn Incoming.add_gifts(edit self, dues: [Int], coming: Estimate) {
 
   // An uncertain turnout spreads the count just as it would if some gifts came in pairs. That keeps
   // the amounts exact. What pairs can't account for goes to the curve.
-  paired = min(count.variance, 0.75 * count.mean)
+  paired = min(count.variance, most_paired * count.mean)
   for due, chance in chances {
-    @add_arrival(due, chance * (count.mean - paired))
+    @arrivals.push(Arrival { expected: chance * (count.mean - paired), amount: due })
     for other, its_chance in chances {
-      @add_arrival(due + other, chance * its_chance * paired / 2.0)
+      @arrivals.push(Arrival { expected: chance * its_chance * paired / 2.0, amount: due + other })
     }
   }
 
   mean = F64(matched.sum()) / F64(matched.size)
   @curve.variance += (count.variance - paired) * mean * mean
-}
-
-fn Incoming.add_arrival(edit self, due: Int, expected: F64) {
-  @arrivals.push(Outcome { chance: expected, amount: Estimate { mean: F64(due) } })
 }
 
 // Some of the coming gifts will be from people who have been counted already.
@@ -80,8 +81,8 @@ pub fn Incoming.add_people(edit self, people: Int, counted: Int, coming: Estimat
 }
 
 // The odds of the whole total, with what's `pending`, as far as `goal`.
-pub fn Incoming.odds(self, pending: Odds, goal: Int, ranges: Int) -> Odds {
-  ruler = Ruler { enough: F64(goal) - @curve.least(), ranges }
+pub fn Incoming.odds(self, pending: Odds, goal: Int, bins: Int) -> Odds {
+  ruler = Ruler { enough: F64(goal) - @curve.least(), bins }
   var counted = pending.plus(Odds.of_arrivals(@arrivals, ruler), ruler)
   for (people, chance) in @tries {
     counted = counted.plus(Odds.of_tries(people, chance, 1, ruler), ruler)

@@ -5,9 +5,12 @@ import ./estimates { Estimate }
 // An amount with no variance is exact.
 pub data Outcome { chance: F64, amount: Estimate }
 
+// An amount that comes at random times, and is `expected` to come this many times in all.
+pub data Arrival { expected: F64, amount: Int }
+
 // Totals are only followed up to `enough`. The likeliest are kept exactly, and the others are
-// merged into this many `ranges`.
-pub data Ruler { enough: F64, ranges: Int }
+// merged into this many `bins`.
+pub data Ruler { enough: F64, bins: Int }
 
 // The chance that's missing from `outcomes` is that of reaching the ruler's `enough`.
 pub type Odds { outcomes: List<Outcome> }
@@ -19,14 +22,18 @@ pub fn Odds.of_tries(count: Int, chance: F64, amount: Int, ruler: Ruler) -> Odds
   one_try([Outcome { chance, amount: Estimate { mean: F64(amount) } }], ruler).times(count, ruler)
 }
 
-// The total of some Poisson processes. Each one's `chance` is how often it's expected to come.
-pub fn Odds.of_arrivals(arrivals: [Outcome], ruler: Ruler) -> Odds {
+// The total of some Poisson processes.
+pub fn Odds.of_arrivals(arrivals: [Arrival], ruler: Ruler) -> Odds {
   // Time is cut into moments so short that two will hardly ever come in one.
-  expected = arrivals.sum(it => it.chance)
+  expected = arrivals.sum(it => it.expected)
   var moments = 1
   while F64(moments) < 32.0 * expected { moments *= 2 }
-  one_try(arrivals.map(it => Outcome { ..it, chance: it.chance / F64(moments) }), ruler)
-    .times(moments, ruler)
+  in_one_moment = arrivals.map(it => Outcome {
+    chance: it.expected / F64(moments),
+    amount: Estimate { mean: F64(it.amount) },
+  })
+
+  one_try(in_one_moment, ruler).times(moments, ruler)
 }
 
 // One of these, or else nothing.
@@ -50,7 +57,7 @@ fn Odds.times(take self, count: Int, ruler: Ruler) -> Odds {
 // The sum of two totals that vary independently.
 pub fn Odds.plus(self, other: Odds, ruler: Ruler) -> Odds {
   (one, two) = (@span(), other.span())
-  var ranges = Ranges(one.low + two.low, min(one.high + two.high, ruler.enough), ruler.ranges)
+  var bins = Bins(one.low + two.low, min(one.high + two.high, ruler.enough), ruler.bins)
   var exact = Map<Int, F64>()
   for a in @outcomes {
     for b in other.outcomes {
@@ -59,24 +66,24 @@ pub fn Odds.plus(self, other: Odds, ruler: Ruler) -> Odds {
       if amount.variance == 0.0 {
         exact.get_or_insert(amount.mean.to_int_clamped(), 0.0) += chance
       } else {
-        ranges.add(chance, amount)
+        bins.add(chance, amount)
       }
     }
   }
 
   // A cap is often just what a few gifts come to, so a likely amount mustn't be blurred.
-  likely = (one.unusual + two.unusual) / F64(2 * ruler.ranges)
+  likely = (one.unusual + two.unusual) / F64(2 * ruler.bins)
   var outcomes = List<Outcome>()
   for total, chance in exact {
     amount = Estimate { mean: F64(total) }
     if chance >= likely {
       outcomes.push(Outcome { chance, amount })
     } else {
-      ranges.add(chance, amount)
+      bins.add(chance, amount)
     }
   }
 
-  for it in ranges.merged {
+  for it in bins.merged {
     if it.chance > 0.0 { outcomes.push(it) }
   }
 
@@ -104,23 +111,23 @@ fn Odds.span(self) -> Span {
   span
 }
 
-// Each range keeps the chance, the mean and the variance of all that's added to it.
-type Ranges { low: F64, width: F64, merged: List<Outcome> }
+// Each bin keeps the chance, the mean and the variance of all that's added to it.
+type Bins { low: F64, width: F64, merged: List<Outcome> }
 
-fn Ranges.new(low: F64, high: F64, count: Int) -> Ranges {
+fn Bins.new(low: F64, high: F64, count: Int) -> Bins {
   empty = Outcome { chance: 0.0, amount: Estimate {} }
-  Ranges { low, width: max(high - low, 1.0), merged: List.filled(count, empty) }
+  Bins { low, width: max(high - low, 1.0), merged: List.filled(count, empty) }
 }
 
-fn Ranges.add(edit self, chance: F64, amount: Estimate) {
-  // The lower ranges are narrower, so that a rare large gift doesn't blur the small ones.
+fn Bins.add(edit self, chance: F64, amount: Estimate) {
+  // The lower bins are narrower, so that a rare large gift doesn't blur the small ones.
   place = (max(amount.mean - @low, 0.0) / @width).sqrt()
-  edit range = @merged[(place * F64(@merged.size)).to_int_clamped(0, @merged.size - 1)]
-  range.chance += chance
-  (share, gap) = (chance / range.chance, amount.mean - range.amount.mean)
-  range.amount.mean += share * gap
-  range.amount.variance =
-    (1.0 - share) * (range.amount.variance + share * gap * gap) + share * amount.variance
+  edit bin = @merged[(place * F64(@merged.size)).to_int_clamped(0, @merged.size - 1)]
+  bin.chance += chance
+  (share, gap) = (chance / bin.chance, amount.mean - bin.amount.mean)
+  bin.amount.mean += share * gap
+  bin.amount.variance =
+    (1.0 - share) * (bin.amount.variance + share * gap * gap) + share * amount.variance
 }
 
 pub fn Odds.shifted(self, by: Estimate) -> Odds {

@@ -1,12 +1,8 @@
-const wide = Ruler { enough: 1e9, ranges: 32 }
-
-fn arrival(expected: F64, amount: F64) -> Outcome {
-  Outcome { chance: expected, amount: Estimate { mean: amount } }
-}
+const wide = Ruler { enough: 1e9, bins: 32 }
 
 test "a few equal gifts keep their exact totals" {
   // With two expected, there's none 13.5% of the time, one 27.1%, two 27.1% and three 18.0%.
-  total = Odds.of_arrivals([arrival(2.0, 33_333.0)], wide)
+  total = Odds.of_arrivals([Arrival { expected: 2.0, amount: 33_333 }], wide)
   for (target, chance) in [(1, 0.865), (33_333, 0.865), (99_999, 0.323), (100_000, 0.143)] {
     expect (total.chance_of_reaching(target) - chance).abs() < 0.005
   }
@@ -15,7 +11,8 @@ test "a few equal gifts keep their exact totals" {
 }
 
 test "a gift that's enough by itself counts only as a chance of getting there" {
-  total = Odds.of_arrivals([arrival(0.1, 900.0)], Ruler { enough: 500.0, ranges: 32 })
+  total =
+    Odds.of_arrivals([Arrival { expected: 0.1, amount: 900 }], Ruler { enough: 500.0, bins: 32 })
   expect total.chance_of_reaching(500).to_fixed(1) == "0.1" and total.reached_with(0.5, 0, 500) == 0
   expect total.mean_shortfall(500).to_fixed(0) == "452"
 }
@@ -31,10 +28,10 @@ test "tries add up as coins do" {
 test "merging keeps the list short, and loses none of the chance or the mean" (
   drawn: List<(u8, u16)>,
 ) {
-  arrivals = drawn.map(((tenths, amount)) => arrival(F64(tenths) / 10.0, F64(amount)))
-  total = Odds.of_arrivals(arrivals, Ruler { enough: 1e15, ranges: 8 })
+  arrivals = drawn.map(((tenths, amount)) => Arrival { expected: F64(tenths) / 10.0, amount })
+  total = Odds.of_arrivals(arrivals, Ruler { enough: 1e15, bins: 8 })
   expect total.outcomes.size <= 3 * 8 + 1
   expect (total.outcomes.sum(it => it.chance) - 1.0).abs() < 1e-6
-  mean = arrivals.sum(it => it.chance * it.amount.mean)
+  mean = arrivals.sum(it => it.expected * F64(it.amount))
   expect (total.outcomes.sum(it => it.chance * it.amount.mean) - mean).abs() <= mean * 1e-6
 }

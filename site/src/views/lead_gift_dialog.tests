@@ -1,5 +1,9 @@
 import test_tabs { BrowserTab, css, wait }
-import ../steps { change_offer, charge_back, clock, donors, downloaded_gifts, gifts, open_at, open_desk, open_gift, open_with_early_birds, people, refusal, ring_in, save_figures, skip_hours, total_raised, undo_hour, usual_gift }
+import ../steps {
+  change_offer, charge_back, clock, donors, downloaded_gifts, gifts, open_at, open_desk, open_gift,
+  open_with_early_birds, people, refusal, ring_in, save_figures, skip_hours, total_raised,
+  undo_hour, usual_gift,
+}
 import ../words/gift_words { donor_name }
 
 with test_tabs

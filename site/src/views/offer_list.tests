@@ -1,6 +1,9 @@
 import test_tabs { css }
 import ../reckoning { reckon }
-import ../steps { add_offer, downloaded_gifts, forecast_unused, gifts, open_at, people, remove_all_offers, save_figures, skip_hours, start_over, total_and_note, total_raised, usual_gift, verdict_in }
+import ../steps {
+  add_offer, downloaded_gifts, forecast_unused, gifts, open_at, people, remove_all_offers,
+  save_figures, skip_hours, start_over, total_and_note, total_raised, usual_gift, verdict_in,
+}
 
 with test_tabs
 
