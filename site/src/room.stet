@@ -47,7 +47,7 @@ pub live now = @rehearsal.now()
 pub live is_over = @rehearsal.is_over()
 pub live office = @rehearsal.script.office
 pub live offered = @rehearsal.script.offers.sum(offer => Int(offer.cap))
-pub live prompts = @rehearsal.prompts(@rehearsal.bookings)
+pub live prompts = @rehearsal.prompts()
 pub live outlook = for_offers(@office, @rehearsal.ledger, @prompts, @now)
 pub live drafts = @rehearsal.bulletin.drafts(@rehearsal.ledger, @now)
 pub live posts_to_correct = @rehearsal.bulletin.posts_to_correct(@rehearsal.ledger, @now)

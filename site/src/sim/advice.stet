@@ -35,14 +35,14 @@ pub fn booking_times(now: Minute) -> List<Minute> {
 
 // The single move that saves most. Appeals that staff have booked are left where they are.
 pub fn best(rehearsal: Rehearsal) -> Suggestion? {
-  prompts = rehearsal.prompts(rehearsal.bookings)
+  prompts = rehearsal.prompts()
   evidence = Evidence(rehearsal.script.office, rehearsal.ledger, prompts, rehearsal.now(), :rough)
   offered = rehearsal.ledger.pools.map(pool => pool.offer)
   before = unused(evidence, offered, prompts)
 
   suggestions = ideas(rehearsal, evidence, offered).filter_map(idea => {
     after = match idea {
-      :book(booking) => unused(evidence, offered, prompts_with(booking, rehearsal))
+      :book(booking) => unused(evidence, offered, rehearsal.prompts_with(booking))
       :extend(offer, closes) => unused(evidence, extended(copy offered, offer, closes), prompts)
     }
 
@@ -60,7 +60,7 @@ fn ideas(rehearsal: Rehearsal, evidence: Evidence, offered: [Offer]) -> List<Ide
     if rehearsal.booked_time(appeal) is not none { continue }
     var ranked = booking_times(rehearsal.now())
       .map(minute => {
-        prompts = prompts_with(Booking { appeal, minute }, rehearsal)
+        prompts = rehearsal.prompts_with(Booking { appeal, minute })
         (unused(evidence, offered, prompts, is_sketch: true).sum(), minute)
       })
       .sorted()
@@ -73,10 +73,6 @@ fn ideas(rehearsal: Rehearsal, evidence: Evidence, offered: [Offer]) -> List<Ide
   }
 
   found
-}
-
-fn prompts_with(booking: Booking, rehearsal: Rehearsal) -> List<Prompt> {
-  rehearsal.prompts((copy rehearsal.bookings) + [booking])
 }
 
 fn extended(take offered: List<Offer>, offer: Size, closes: Minute) -> List<Offer> {

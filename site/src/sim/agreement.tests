@@ -168,7 +168,7 @@ fn gains(seed: Int, day_count: Int) -> (Int, List<Int>)? {
   suggestion = try advice.best(rehearsal)
   rehearsal.make(suggestion.idea.move())
 
-  prompts = rehearsal.prompts(rehearsal.bookings)
+  prompts = rehearsal.prompts()
   gained = List.filled_by(day_count, i => {
     after = cleared(i, office, prompts, opens, opens + 120)
     offered.sum(offer => unused_after(offer, before[i])) - rehearsal.ledger.pools.sum(pool => {

@@ -7,12 +7,7 @@ import ./sim_fixtures { mean_unused, sample_with }
 import ./scripts { Script }
 
 fn of(rehearsal: Rehearsal) -> List<Forecast> {
-  for_offers(
-    rehearsal.script.office,
-    rehearsal.ledger,
-    rehearsal.prompts(rehearsal.bookings),
-    rehearsal.now(),
-  )
+  for_offers(rehearsal.script.office, rehearsal.ledger, rehearsal.prompts(), rehearsal.now())
 }
 
 test "before any gift, the forecast is the plan's" {

@@ -28,7 +28,7 @@ pub fn ringing_in_changes_no_pledge(
 
   var now = copy was
   now.make(:ring_in(cents))
-  before = crowd.pledges(was.script.seed, was.script.office, minute, was.prompts(was.bookings))
-  after = crowd.pledges(now.script.seed, now.script.office, minute, now.prompts(now.bookings))
+  before = crowd.pledges(was.script.seed, was.script.office, minute, was.prompts())
+  after = crowd.pledges(now.script.seed, now.script.office, minute, now.prompts())
   proof_only(after == before and now.unsettled == was.unsettled)
 }

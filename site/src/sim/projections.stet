@@ -19,7 +19,7 @@ pub data Period {
 pub fn Period.total(self) -> F64 { F64(@confirmed + @pending + @failed) + @expected }
 
 pub fn periods(rehearsal: Rehearsal) -> List<Period> {
-  prompts = rehearsal.prompts(rehearsal.bookings)
+  prompts = rehearsal.prompts()
   evidence = Evidence(rehearsal.script.office, rehearsal.ledger, prompts, rehearsal.now(), :rough)
   var all = List.filled_by(day.length / period_minutes, i => {
     start = i * period_minutes
@@ -44,7 +44,7 @@ pub fn periods(rehearsal: Rehearsal) -> List<Period> {
 // The expected totals at the end of each period to come, once its payments have settled.
 pub fn totals(rehearsal: Rehearsal) -> List<Snapshot> {
   (office, ledger) = (rehearsal.script.office, rehearsal.ledger)
-  prompts = rehearsal.prompts(rehearsal.bookings)
+  prompts = rehearsal.prompts()
   evidence = Evidence(office, ledger, prompts, rehearsal.now(), :fine)
   (confirmed, pending) = (figures.given(ledger, :confirmed), figures.given(ledger, :pending))
 

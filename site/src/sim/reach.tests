@@ -62,7 +62,7 @@ test "an offer that's out of reach is forecast as wholly unused, and stays so" (
   for minute in 0..=day.length by 180 {
     rehearsal.run_until(minute)
     rehearsal.make(:ring_in(lead))
-    prompts = rehearsal.prompts(rehearsal.bookings)
+    prompts = rehearsal.prompts()
     for id, forecast in forecasts.for_offers(office, rehearsal.ledger, prompts, minute) {
       if shortfall(office, offers[id]) is none { continue }
       expect forecast.least == forecast.unused == mean_unused(rehearsal, id) == 100_000

@@ -128,7 +128,7 @@ pub fn Rehearsal.run_until(edit self, end: Minute) {
   claim @now() == max(old @now(), end) and has_only_waited(old self, self)
   claim identical(after_waiting(old self, end), some(self))
 
-  prompts = @prompts(@bookings)
+  prompts = @prompts()
   while @now() < end {
     invariant identical(after_waiting(old self, @now()), some(self))
 
@@ -157,8 +157,15 @@ pub spec fn has_only_waited(was: Rehearsal, now: Rehearsal) -> Bool {
     and now.bookings == was.bookings
 }
 
-// All that would prompt gifts, if these were the bookings.
-pub fn Rehearsal.prompts(self, bookings: [Booking]) -> List<Prompt> {
+// All that prompts gifts: the appeals that are booked, and the announcements that have gone out.
+pub fn Rehearsal.prompts(self) -> List<Prompt> { @prompts_given(@bookings) }
+
+// The same, if one more appeal were booked.
+pub fn Rehearsal.prompts_with(self, booking: Booking) -> List<Prompt> {
+  @prompts_given(@bookings + [booking])
+}
+
+fn Rehearsal.prompts_given(self, bookings: [Booking]) -> List<Prompt> {
   plan.prompts_for(bookings)
     + @bulletin.posts.map(post => Prompt { cause: :announcement, minute: post.minute })
 }

@@ -8,7 +8,7 @@ fn begun(script: Script) -> Rehearsal? { Rehearsal.begin(script) }
 
 fn after_minute(take rehearsal: Rehearsal) -> Rehearsal? {
   if rehearsal.is_over() { return none }
-  rehearsal.run_minute(rehearsal.prompts(rehearsal.bookings))
+  rehearsal.run_minute(rehearsal.prompts())
   rehearsal
 }
 

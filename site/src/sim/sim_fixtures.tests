@@ -30,7 +30,7 @@ pub fn SmallOffice.office(self) -> Office {
 
 // The cents of an offer that go unused on average, as the advice reckons them.
 pub fn mean_unused(rehearsal: Rehearsal, id: Size) -> Int {
-  (ledger, prompts) = (rehearsal.ledger, rehearsal.prompts(rehearsal.bookings))
+  (ledger, prompts) = (rehearsal.ledger, rehearsal.prompts())
   Evidence(rehearsal.script.office, ledger, prompts, rehearsal.now(), :rough)
     .mean_unused(id, ledger.pools[id].offer, prompts)
 }
