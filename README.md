@@ -90,7 +90,7 @@ A range is meant to hold eight times in ten, or more where days tie. Each row is
 | The sample | 4,560 | 449 | 2,813 | 79% | 1,661 | 1,658 |
 | Ten times the sample | 29,600 | 4,490 | 2,999 | 79% | 1,178 | 1,176 |
 
-So a small office's ranges are on the wide side. The large one has 10,000 prospects and 10,000 lapsed donors, which is the most that a group can have. `record_over` in site/src/sim/forecasts.tests takes these measurements, and the tests repeat the first 100 or 120 days.
+So a small office's ranges are on the wide side. The large one has 10,000 prospects and 10,000 lapsed donors, which is the most that a group can have. `record_over` in site/src/forecast/forecasts.tests takes these measurements, and the tests repeat the first 100 or 120 days.
 
 It also holds for a match that depends on a few large gifts. Each of these is for everyone, and was forecast at 6 am and then played on 10,000 days with no moves.
 
@@ -103,7 +103,7 @@ It also holds for a match that depends on a few large gifts. Each of these is fo
 
 In the last, personal calls at noon were said to claim $592 more, and claimed $601.
 
-site/src/sim/agreement.tests draws other offices and offers, of up to two hours, with each cap at just what some day brings or a cent more. Of 9,600 such matches, each played on 2,000 days, 99% had their chance, their middle outcome and both ends of their range within 3 points of the days, and the worst was within 6. So "On course to fill" can fall on the wrong side for a match that's within a few points of an even chance.
+site/src/forecast/agreement.tests draws other offices and offers, of up to two hours, with each cap at just what some day brings or a cent more. Of 9,600 such matches, each played on 2,000 days, 99% had their chance, their middle outcome and both ends of their range within 3 points of the days, and the worst was within 6. So "On course to fill" can fall on the wrong side for a match that's within a few points of an even chance.
 
 ## The largest day
 

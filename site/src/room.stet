@@ -1,9 +1,9 @@
 // The page's state: the rehearsal that's on screen, and the clock that runs it.
 import storage
+import ./forecast/forecasts { for_offers }
 import ./rules/day { Minute }
 import ./sim/rehearsals { Rehearsal, caught_up }
 import ./sim/scripts { Move, Revision, Script }
-import ./sim/forecasts { for_offers }
 
 pub table Speed | minutes_per_tick: Int {
   slow          | 1

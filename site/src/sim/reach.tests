@@ -1,8 +1,8 @@
+import ../forecast/advice
+import ../forecast/forecasts
 import ../rules/day
 import ../rules/offers { Match }
 import ../rules/rule_fixtures { bonus, matching, unclaimed }
-import ./advice
-import ./forecasts
 import ./lead_gifts { LeadCents }
 import ./offices { GroupFigures }
 import ./plan { Appeal, Booking }

@@ -1,5 +1,5 @@
 // Offices for the other tests to build on, and a reading of the forecast that they share.
-import ./forecasts { Evidence }
+import ../forecast/forecasts { Evidence }
 import ./offices { FailingPercent, Group, GroupFigures, Office, UsualDollars }
 import ./rehearsals { Rehearsal }
 

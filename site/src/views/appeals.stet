@@ -1,8 +1,8 @@
 // The office's five appeals, which can each be sent once, now or at a set time.
 import icons { Icon }
+import ../forecast/advice { booking_times }
 import ../room
 import ../rules/day { Minute }
-import ../sim/advice { booking_times }
 import ../sim/plan { Appeal, Booking }
 
 pub table icon_of(appeal: Appeal) -> icons.Drawing {

@@ -1,8 +1,8 @@
 // The move that the forecast favors.
 import icons { Icon }
+import ../forecast/advice { Suggestion }
 import ../room
 import ../rules/day { spoken_time }
-import ../sim/advice { Suggestion }
 import ../words/offer_words { roughly_of }
 
 pub view NextMove() {

@@ -1,14 +1,14 @@
 // The day from 6 am to midnight: the running total, the pace of gifts, and the offers' hours. The
 // drawings are stretched to fit, so x is in minutes and y runs from 0 to 100.
 import icons { Icon }
-import ./appeals { icon_of }
-import ./office_dialog { OfficeButton }
+import ../forecast/projections { Period, period_minutes }
 import ../room
 import ../rules/day
 import ../rules/money
-import ../sim/projections { Period, period_minutes }
 import ../sim/rehearsals { Snapshot }
 import ../words/offer_words { roughly }
+import ./appeals { icon_of }
+import ./office_dialog { OfficeButton }
 
 pub view Timeline() {
   <section class="panel" aria-label="The day">

@@ -1,8 +1,8 @@
 // Offers and their forecasts, in plain English.
+import ../forecast/forecasts { Forecast }
 import ../rules/day { spoken_time }
 import ../rules/money
 import ../rules/offers { Match, Offer }
-import ../sim/forecasts { Forecast }
 import ../sim/reach { Shortfall }
 
 pub fn hours(offer: Offer) -> Text {

@@ -5,13 +5,13 @@ import ../rules/figures
 import ../rules/gifts { Gift, hopeful_donors }
 import ../rules/ledger { Ledger }
 import ../rules/offers { Offer }
-import ./crowd { group_of }
+import ../sim/crowd { group_of }
+import ../sim/offices { Group, GroupFigures, Office }
+import ../sim/plan { Prompt }
+import ../sim/reach { Shortfall }
 import ./estimates { Estimate }
 import ./incoming { Incoming, match_due, new_people }
 import ./odds { Odds, Ruler }
-import ./offices { Group, GroupFigures, Office }
-import ./plan { Prompt }
-import ./reach { Shortfall }
 
 // The amounts are in cents. `unused` is the middle outcome. At most one day in ten leaves less than
 // `least`, and at most one more than `most`. It's final once no coming gift or pending payment

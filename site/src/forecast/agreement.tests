@@ -6,13 +6,13 @@ import ../rules/ledger { Ledger }
 import ../rules/money
 import ../rules/offers { Audience, Match, Offer, Rate }
 import ../rules/rule_fixtures { bonus, matching }
+import ../sim/crowd
+import ../sim/offices { GroupFigures, Office }
+import ../sim/plan { Appeal, Booking, Prompt }
+import ../sim/rehearsals { Rehearsal }
+import ../sim/scripts { Script }
 import ./advice
-import ./crowd
 import ./forecasts { Forecast }
-import ./offices { GroupFigures, Office }
-import ./plan { Appeal, Booking, Prompt }
-import ./rehearsals { Rehearsal }
-import ./scripts { Script }
 
 // One day's forecast of an offer, and what went unused on that day.
 data Trial { forecast: Forecast, unused: Int }

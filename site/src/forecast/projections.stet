@@ -1,9 +1,9 @@
 // The figures behind the timeline: the day so far, and how the rest of it is expected to go.
 import ../rules/day { Minute }
 import ../rules/figures
+import ../sim/offices { Group }
+import ../sim/rehearsals { Rehearsal, Snapshot }
 import ./forecasts { Evidence }
-import ./offices { Group }
-import ./rehearsals { Rehearsal, Snapshot }
 
 pub const period_minutes = 15
 

@@ -1,8 +1,8 @@
 import ../rules/figures
 import ../rules/offers { Match }
 import ../rules/rule_fixtures { matching }
+import ../sim/scripts { Script }
 import ../words/offer_words
-import ./scripts { Script }
 
 expect booking_times(day.length - 90) == [day.length - 60, day.length - 30]
 expect best(Rehearsal(Script { offers: [] })) is none

@@ -1,10 +1,10 @@
 // Suggests what to do next, by trying each possible move against the forecast.
 import ../rules/day { Minute }
 import ../rules/offers { Offer }
+import ../sim/plan { Appeal, Booking, Prompt }
+import ../sim/rehearsals { Rehearsal }
+import ../sim/scripts { Move }
 import ./forecasts { Evidence }
-import ./plan { Appeal, Booking, Prompt }
-import ./rehearsals { Rehearsal }
-import ./scripts { Move }
 
 pub type Idea = book(Booking) | extend(offer: Size, closes: Minute)
 

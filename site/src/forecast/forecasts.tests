@@ -1,10 +1,10 @@
 import ../rules/offers { Match, Terms }
 import ../rules/rule_fixtures { bonus, matching, unclaimed }
-import ./plan { Booking }
+import ../sim/plan { Booking }
+import ../sim/rehearsals { Rehearsal }
+import ../sim/scripts { Script }
+import ../sim/sim_fixtures { mean_unused, sample_with }
 import ./projections
-import ./rehearsals { Rehearsal }
-import ./sim_fixtures { mean_unused, sample_with }
-import ./scripts { Script }
 
 fn of(rehearsal: Rehearsal) -> List<Forecast> {
   for_offers(rehearsal.script.office, rehearsal.ledger, rehearsal.prompts(), rehearsal.now())

@@ -1,8 +1,8 @@
 import ../rules/offers { Match }
 import ../rules/rule_fixtures { matching }
-import ./offices { Office }
-import ./sim_fixtures { sample_with }
-import ./scripts { Script }
+import ../sim/offices { Office }
+import ../sim/scripts { Script }
+import ../sim/sim_fixtures { sample_with }
 
 test "before the day, the projection is the plan's 449 gifts" {
   rehearsal = Rehearsal(Script {})
