@@ -12,6 +12,7 @@ import ../sim/reach { Shortfall }
 import ./estimates { Estimate }
 import ./incoming { Incoming, match_due, new_people }
 import ./odds { Odds, Ruler }
+import ./turnouts { Turnout }
 
 // The amounts are in cents. `unused` is the middle outcome. At most one day in ten leaves less than
 // `least`, and at most one more than `most`. It's final once no coming gift or pending payment
@@ -36,7 +37,7 @@ pub type Evidence {
   office: Office,
   now: Minute,
   detail: Detail,
-  turnouts: List<Estimate>,
+  pub readonly turnout: Turnout,
   progress: List<Progress>,
 }
 
@@ -64,29 +65,12 @@ pub fn Evidence.new(
     office,
     now,
     detail,
-    turnouts: Group.all.map(group => turnout(group, office.figures(group), ledger, prompts, now)),
+    turnout: Turnout(office, ledger.gifts, prompts, now),
     progress: List.filled_by(
       ledger.pools.size,
       offer => progress(ledger, offer, office.failure_rate(), detail),
     ),
   }
-}
-
-// How a group compares with the plan. The plan counts as some gifts' worth of evidence itself, so
-// that a quiet first hour doesn't write off the day. A lead gift was promised in advance, so it
-// says nothing of who else will give.
-fn turnout(
-  group: Group,
-  planned: GroupFigures,
-  ledger: Ledger,
-  prompts: [Prompt],
-  now: Minute,
-) -> Estimate {
-  plan_weight = 1.0 / (crowd.turnout_spread * crowd.turnout_spread)
-  seen = plan_weight
-    + F64(ledger.gifts.count(gift => group_of(gift.donor) == group and not gift.is_rung_in))
-  expected = plan_weight + plan.expected_gifts(group, planned, prompts, 0, now)
-  Estimate { mean: seen / expected, variance: seen / (expected * expected) }
 }
 
 fn progress(ledger: Ledger, id: Size, failure_rate: F64, detail: Detail) -> Progress {
@@ -136,30 +120,6 @@ fn payments(count: Int, amount: Int, risk: F64) -> Estimate {
   Estimate { mean: F64(count) * (1.0 - risk), variance: F64(count) * risk * (1.0 - risk) }.times(
     F64(amount)
   )
-}
-
-// How many more gifts a group is expected to make between these times, including any that fail.
-pub fn Evidence.gifts_coming(
-  self,
-  group: Group,
-  prompts: [Prompt],
-  from: Minute,
-  to: Minute,
-) -> Estimate {
-  expected = plan.expected_gifts(group, @office.figures(group), prompts, max(@now, from), to)
-  @turnouts[Int(group)].times(expected)
-}
-
-// How many of those will come in an offer's hours and before `end`, and clear.
-fn Evidence.gifts_clearing(
-  self,
-  group: Group,
-  offer: Offer,
-  prompts: [Prompt],
-  end: Minute,
-) -> Estimate {
-  @gifts_coming(group, prompts, offer.opens, min(offer.closes, end))
-    .times(1.0 - @office.failure_rate())
 }
 
 // The least and the most that the sponsor can still come to pay.
@@ -245,11 +205,12 @@ pub fn Evidence.course(
 // The odds of a match's cents or a bonus's people, once it has closed and every payment is in.
 fn Evidence.odds(self, id: Size, offer: Offer, prompts: [Prompt]) -> Odds {
   so_far = @progress[id]
+  clearing = @turnout.gifts_clearing(offer, prompts, day.length)
   var total = Incoming(so_far.confirmed)
   for group in Group.all {
     planned = @office.figures(group)
     if planned.people == 0 { continue }
-    coming = @gifts_clearing(group, offer, prompts, day.length)
+    coming = clearing[Int(group)]
     match offer.terms {
       :matching(_) => total.add_gifts(dues(offer, group, planned, so_far.owed), coming)
       :bonus(_) => total.add_people(planned.people, so_far.people[Int(group)], coming)
@@ -262,11 +223,12 @@ fn Evidence.odds(self, id: Size, offer: Offer, prompts: [Prompt]) -> Odds {
 // The same total as one curve, without the gifts that would come after `end`.
 fn Evidence.sketch(self, id: Size, offer: Offer, prompts: [Prompt], end: Minute) -> Estimate {
   so_far = @progress[id]
+  clearing = @turnout.gifts_clearing(offer, prompts, end)
   var total = so_far.pending_sketch.plus(Estimate { mean: F64(so_far.confirmed) })
   for group in Group.all {
     planned = @office.figures(group)
     if planned.people == 0 { continue }
-    coming = @gifts_clearing(group, offer, prompts, end)
+    coming = clearing[Int(group)]
     total = total.plus(match offer.terms {
       :matching(_) => match_due(dues(offer, group, planned, so_far.owed), coming)
       :bonus(_) => new_people(planned.people, so_far.people[Int(group)], coming)

@@ -24,7 +24,7 @@ pub fn periods(rehearsal: Rehearsal) -> List<Period> {
   var all = List.filled_by(day.length / period_minutes, i => {
     start = i * period_minutes
     expected = Group.all.sum(
-      group => evidence.gifts_coming(group, prompts, start, start + period_minutes).mean
+      group => evidence.turnout.gifts_coming(group, prompts, start, start + period_minutes).mean
     )
     Period { start, expected }
   })
@@ -61,7 +61,7 @@ pub fn totals(rehearsal: Rehearsal) -> List<Snapshot> {
   var snapshots = List<Snapshot>()
   for at, end in ends {
     coming = Group.all.sum(group => {
-      evidence.gifts_coming(group, prompts, 0, end).mean * office.figures(group).mean_gift()
+      evidence.turnout.gifts_coming(group, prompts, 0, end).mean * office.figures(group).mean_gift()
     })
 
     clearing = (F64(pending) + coming) * (1.0 - office.failure_rate())
