@@ -1,5 +1,6 @@
 // The page's state: the rehearsal that's on screen, and the clock that runs it.
 import storage
+import ./forecast/evidence { Evidence }
 import ./forecast/forecasts { for_offers }
 import ./rules/day { Minute }
 import ./sim/rehearsals { Rehearsal, caught_up }
@@ -48,7 +49,7 @@ pub live is_over = @rehearsal.is_over()
 pub live office = @rehearsal.script.office
 pub live offered = @rehearsal.script.offers.sum(offer => Int(offer.cap))
 pub live prompts = @rehearsal.prompts()
-pub live outlook = for_offers(@office, @rehearsal.ledger, @prompts, @now)
+pub live outlook = for_offers(Evidence.seen_in(@rehearsal))
 pub live drafts = @rehearsal.bulletin.drafts(@rehearsal.ledger, @now)
 pub live posts_to_correct = @rehearsal.bulletin.posts_to_correct(@rehearsal.ledger, @now)
 

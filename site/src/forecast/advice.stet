@@ -4,7 +4,8 @@ import ../rules/offers { Offer }
 import ../sim/plan { Appeal, Booking, Prompt }
 import ../sim/rehearsals { Rehearsal }
 import ../sim/scripts { Move }
-import ./forecasts { Evidence }
+import ./evidence { Evidence }
+import ./forecasts { Forecaster }
 
 pub type Idea = book(Booking) | extend(offer: Size, closes: Minute)
 
@@ -35,15 +36,16 @@ pub fn booking_times(now: Minute) -> List<Minute> {
 
 // The single move that saves most. Appeals that staff have booked are left where they are.
 pub fn best(rehearsal: Rehearsal) -> Suggestion? {
-  prompts = rehearsal.prompts()
-  evidence = Evidence(rehearsal.script.office, rehearsal.ledger, prompts, rehearsal.now(), :rough)
+  evidence = Evidence.seen_in(rehearsal)
+  rough = Forecaster(evidence, :rough)
   offered = rehearsal.ledger.pools.map(pool => pool.offer)
-  before = unused(evidence, offered, prompts)
+  before = unused(rough, offered, evidence.prompts)
 
   suggestions = ideas(rehearsal, evidence, offered).filter_map(idea => {
     after = match idea {
-      :book(booking) => unused(evidence, offered, rehearsal.prompts_with(booking))
-      :extend(offer, closes) => unused(evidence, extended(copy offered, offer, closes), prompts)
+      :book(booking) => unused(rough, offered, rehearsal.prompts_with(booking))
+      :extend(offer, closes) =>
+        unused(rough, extended(copy offered, offer, closes), evidence.prompts)
     }
 
     compare(idea, before, after)
@@ -55,13 +57,14 @@ pub fn best(rehearsal: Rehearsal) -> Suggestion? {
 // Working out the odds for every time of day would stall the clock, so a sketch picks each appeal's
 // most promising times.
 fn ideas(rehearsal: Rehearsal, evidence: Evidence, offered: [Offer]) -> List<Idea> {
+  sketch = Forecaster(evidence, :sketch)
   var found = List<Idea>()
   for appeal in Appeal.all {
     if rehearsal.booked_time(appeal) is not none { continue }
     var ranked = booking_times(rehearsal.now())
       .map(minute => {
         prompts = rehearsal.prompts_with(Booking { appeal, minute })
-        (unused(evidence, offered, prompts, is_sketch: true).sum(), minute)
+        (unused(sketch, offered, prompts).sum(), minute)
       })
       .sorted()
     ranked.truncate(times_tried)
@@ -80,16 +83,8 @@ fn extended(take offered: List<Offer>, offer: Size, closes: Minute) -> List<Offe
   offered
 }
 
-fn unused(
-  evidence: Evidence,
-  offered: [Offer],
-  prompts: [Prompt],
-  is_sketch: Bool = false,
-) -> List<Int> {
-  List.filled_by(
-    offered.size,
-    id => evidence.mean_unused(id, offered[id], prompts, is_sketch: is_sketch),
-  )
+fn unused(forecaster: Forecaster, offered: [Offer], prompts: [Prompt]) -> List<Int> {
+  List.filled_by(offered.size, id => forecaster.mean_unused(id, offered[id], prompts))
 }
 
 fn compare(idea: Idea, before: [Int], after: [Int]) -> Suggestion? {

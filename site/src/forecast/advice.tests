@@ -50,7 +50,7 @@ test "any offers can be forecast and worded, and no move gains more than is left
 ) {
   rehearsal = Rehearsal(Script { seed, offers: offered, now })
   ledger = rehearsal.ledger
-  for id, forecast in forecasts.for_offers(rehearsal.script.office, ledger, [], now) {
+  for id, forecast in forecasts.for_offers(Evidence.seen_in(rehearsal)) {
     expect not offer_words.verdict(offered[id], forecast).headline.is_empty()
   }
 

@@ -12,6 +12,7 @@ import ../sim/plan { Appeal, Booking, Prompt }
 import ../sim/rehearsals { Rehearsal }
 import ../sim/scripts { Script }
 import ./advice
+import ./evidence { Evidence }
 import ./forecasts { Forecast }
 
 // One day's forecast of an offer, and what went unused on that day.
@@ -118,7 +119,7 @@ fn errors_at_the_start(seed: Int, day_count: Int) -> List<F64> {
   prompts = plan.prompts_for([Booking { appeal: one_of(Appeal.all, edit rng), minute: opens }])
   days = List.filled_by(day_count, i => cleared(i, office, prompts, opens, closes))
   offered = drawn_offers(office, opens, closes, days, edit rng)
-  predicted = forecasts.for_offers(office, Ledger(offered), prompts, 0)
+  predicted = forecasts.for_offers(Evidence(office, Ledger(offered), prompts, 0))
   List.filled_by(offered.size, id => {
     forecast = predicted[id]
     expect (forecast.unused == 0) == (forecast.chance_all_used >= 0.5)
@@ -141,7 +142,7 @@ fn errors_under_way(seed: Int, day_count: Int) -> List<F64> {
   offered = drawn_offers(office, 0, closes, days, edit rng)
   predicted = List.filled_by(day_count, i => {
     ledger = Rehearsal(Script { seed: i, office, offers: offered, now }).ledger
-    forecasts.for_offers(office, ledger, [], now)
+    forecasts.for_offers(Evidence(office, ledger, [], now))
   })
 
   List.filled_by(offered.size, id => {

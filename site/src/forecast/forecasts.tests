@@ -1,19 +1,22 @@
+import ../rules/day { Minute }
+import ../rules/figures
+import ../rules/ledger { Ledger }
 import ../rules/offers { Match, Terms }
 import ../rules/rule_fixtures { bonus, matching, unclaimed }
+import ../sim/offices { GroupFigures, Office }
 import ../sim/plan { Booking }
 import ../sim/rehearsals { Rehearsal }
 import ../sim/scripts { Script }
 import ../sim/sim_fixtures { mean_unused, sample_with }
 import ./projections
 
-fn of(rehearsal: Rehearsal) -> List<Forecast> {
-  for_offers(rehearsal.script.office, rehearsal.ledger, rehearsal.prompts(), rehearsal.now())
-}
+fn of(rehearsal: Rehearsal) -> List<Forecast> { for_offers(Evidence.seen_in(rehearsal)) }
 
 test "before any gift, the forecast is the plan's" {
   // The plan has 170 first-time gifts that average $43.336, and 96% clear, which makes $7,072.42.
   ledger = Ledger([matching(1_000_000, Match { audience: :first_time }), matching(100_000)])
-  expect for_offers(offices.sample, ledger, [], 0).map(it => it.unused / 100) == [2_927, 0]
+  expect for_offers(Evidence(offices.sample, ledger, [], 0)).map(it => it.unused / 100)
+    == [2_927, 0]
 }
 
 test "the forecast starts from the office's own figures" {
@@ -27,7 +30,7 @@ test "the forecast starts from the office's own figures" {
 test "a group with no people leaves a bonus to the others" {
   // The other three groups are expected to bring 244 people.
   ledger = Ledger([bonus(100, donors: 100), bonus(100, donors: 400)])
-  expect for_offers(sample_with(:newcomers, 0, 0, 25), ledger, [], 0).map(it => it.unused)
+  expect for_offers(Evidence(sample_with(:newcomers, 0, 0, 25), ledger, [], 0)).map(it => it.unused)
     == [0, 100]
 }
 
@@ -54,7 +57,7 @@ test "at midnight, the forecast is what happened" {
 
 test "an offer that no gift is likely to suit isn't final while it's open" {
   ledger = Ledger([matching(100_000, Match { smallest_gift: 99_000_000 })])
-  expect not for_offers(offices.sample, ledger, [], 0)[0].is_final
+  expect not for_offers(Evidence(offices.sample, ledger, [], 0))[0].is_final
 }
 
 test "a range never counts money that's already owed as unused" {

@@ -17,6 +17,11 @@ pub type Odds { outcomes: List<Outcome> }
 
 pub const nothing = Odds { outcomes: [Outcome { chance: 1.0, amount: Estimate {} }] }
 
+// With this chance the total is enough, and otherwise it's nothing.
+pub fn Odds.all_or_nothing(chance: F64) -> Odds {
+  Odds { outcomes: [Outcome { chance: 1.0 - chance, amount: Estimate {} }] }
+}
+
 // The total of `count` tries, each of which brings `amount` with this chance.
 pub fn Odds.of_tries(count: Int, chance: F64, amount: Int, ruler: Ruler) -> Odds {
   one_try([Outcome { chance, amount: Estimate { mean: F64(amount) } }], ruler).times(count, ruler)

@@ -17,6 +17,12 @@ test "a gift that's enough by itself counts only as a chance of getting there" {
   expect total.mean_shortfall(500).to_fixed(0) == "452"
 }
 
+test "a total that's all or nothing has no outcome in between" {
+  total = Odds.all_or_nothing(0.25)
+  expect [0.1, 0.25, 0.5].map(it => total.reached_with(it, 0, 800)) == [800, 800, 0]
+  expect total.chance_of_reaching(800) == 0.25 and total.mean_shortfall(800) == 600.0
+}
+
 test "tries add up as coins do" {
   total = Odds.of_tries(3, 0.5, 10, wide)
   expect [0, 10, 20, 30, 31].map(it => total.chance_of_reaching(it))

@@ -3,7 +3,8 @@ import ../rules/day { Minute }
 import ../rules/figures
 import ../sim/offices { Group }
 import ../sim/rehearsals { Rehearsal, Snapshot }
-import ./forecasts { Evidence }
+import ./evidence { Evidence, Standing }
+import ./forecasts { Forecast }
 
 pub const period_minutes = 15
 
@@ -19,13 +20,10 @@ pub data Period {
 pub fn Period.total(self) -> F64 { F64(@confirmed + @pending + @failed) + @expected }
 
 pub fn periods(rehearsal: Rehearsal) -> List<Period> {
-  prompts = rehearsal.prompts()
-  evidence = Evidence(rehearsal.script.office, rehearsal.ledger, prompts, rehearsal.now(), :rough)
+  evidence = Evidence.seen_in(rehearsal)
   var all = List.filled_by(day.length / period_minutes, i => {
     start = i * period_minutes
-    expected = Group.all.sum(
-      group => evidence.turnout.gifts_coming(group, prompts, start, start + period_minutes).mean
-    )
+    expected = Group.all.sum(group => gifts_coming(evidence, group, start, start + period_minutes))
     Period { start, expected }
   })
 
@@ -44,8 +42,7 @@ pub fn periods(rehearsal: Rehearsal) -> List<Period> {
 // The expected totals at the end of each period to come, once its payments have settled.
 pub fn totals(rehearsal: Rehearsal) -> List<Snapshot> {
   (office, ledger) = (rehearsal.script.office, rehearsal.ledger)
-  prompts = rehearsal.prompts()
-  evidence = Evidence(office, ledger, prompts, rehearsal.now(), :fine)
+  evidence = Evidence.seen_in(rehearsal)
   (confirmed, pending) = (figures.given(ledger, :confirmed), figures.given(ledger, :pending))
 
   var ends = List<Minute>()
@@ -53,15 +50,13 @@ pub fn totals(rehearsal: Rehearsal) -> List<Snapshot> {
     ends.push((period + 1) * period_minutes)
   }
 
-  courses = List.filled_by(
-    ledger.pools.size,
-    id => evidence.course(id, ledger.pools[id].offer, prompts, ends),
-  )
+  outlook = forecasts.for_offers(evidence)
+  courses = List.filled_by(outlook.size, id => course(evidence, id, outlook[id], ends))
 
   var snapshots = List<Snapshot>()
   for at, end in ends {
     coming = Group.all.sum(group => {
-      evidence.turnout.gifts_coming(group, prompts, 0, end).mean * office.figures(group).mean_gift()
+      gifts_coming(evidence, group, 0, end) * office.figures(group).mean_gift()
     })
 
     clearing = (F64(pending) + coming) * (1.0 - office.failure_rate())
@@ -71,4 +66,18 @@ pub fn totals(rehearsal: Rehearsal) -> List<Snapshot> {
   }
 
   snapshots
+}
+
+fn gifts_coming(evidence: Evidence, group: Group, from: Minute, to: Minute) -> F64 {
+  evidence.turnout.gifts_coming(group, evidence.prompts, from, to).mean
+}
+
+// What a sponsor will owe by each of these times, of which the last is midnight. It rises at the
+// pace of the expected gifts, to end at the forecast.
+fn course(evidence: Evidence, id: Size, forecast: Forecast, ends: [Minute]) -> List<Int> {
+  Standing { offer, owed, tally, .. } = evidence.standings[id]
+  rise = offer.cap - forecast.unused - owed
+  if rise == 0 { return List.filled(ends.size, owed) }
+  stages = ends.map(end => evidence.turnout.gifts_clearing(offer, evidence.prompts, end))
+  tally.pace(stages).map(share => owed + (share * F64(rise)).to_int_clamped(0, rise))
 }

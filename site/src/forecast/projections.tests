@@ -15,8 +15,7 @@ test "before the day, the projection is the plan's 449 gifts" {
 
 test "the projection ends where the offers' forecasts do" {
   rehearsal = Rehearsal(Script { now: 400 })
-  unused =
-    forecasts.for_offers(offices.sample, rehearsal.ledger, [], 400).sum(forecast => forecast.unused)
+  unused = forecasts.for_offers(Evidence.seen_in(rehearsal)).sum(forecast => forecast.unused)
   expect totals(rehearsal).first()?.minute == 405
   expect totals(rehearsal).last()?.matched == 8_100_000 - unused
 }

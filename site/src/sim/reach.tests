@@ -1,4 +1,5 @@
 import ../forecast/advice
+import ../forecast/evidence { Evidence }
 import ../forecast/forecasts
 import ../rules/day
 import ../rules/offers { Match }
@@ -33,7 +34,7 @@ test "a bonus that's just out of reach has no chance, and no move is suggested f
   keen = GroupFigures { people: 50, gifts: 250, usual_dollars: 50 }
   office = Office { groups: [keen, keen, keen, keen], failing_percent: 0 }
   rehearsal = Rehearsal(Script { office, offers: [bonus(100_000_000, donors: 201)] })
-  forecast = forecasts.for_offers(office, rehearsal.ledger, [], 0)[0]
+  forecast = forecasts.for_offers(Evidence.seen_in(rehearsal))[0]
   expect forecast.least == mean_unused(rehearsal, 0) == 100_000_000
   expect forecast.chance_all_used == 0.0
   expect advice.best(rehearsal) is none
@@ -62,8 +63,7 @@ test "an offer that's out of reach is forecast as wholly unused, and stays so" (
   for minute in 0..=day.length by 180 {
     rehearsal.run_until(minute)
     rehearsal.make(:ring_in(lead))
-    prompts = rehearsal.prompts()
-    for id, forecast in forecasts.for_offers(office, rehearsal.ledger, prompts, minute) {
+    for id, forecast in forecasts.for_offers(Evidence.seen_in(rehearsal)) {
       if shortfall(office, offers[id]) is none { continue }
       expect forecast.least == forecast.unused == mean_unused(rehearsal, id) == 100_000
       expect unclaimed(rehearsal.ledger, id) == 100_000

@@ -1,5 +1,6 @@
 // Offices for the other tests to build on, and a reading of the forecast that they share.
-import ../forecast/forecasts { Evidence }
+import ../forecast/evidence { Evidence }
+import ../forecast/forecasts { Forecaster }
 import ./offices { FailingPercent, Group, GroupFigures, Office, UsualDollars }
 import ./rehearsals { Rehearsal }
 
@@ -30,7 +31,6 @@ pub fn SmallOffice.office(self) -> Office {
 
 // The cents of an offer that go unused on average, as the advice reckons them.
 pub fn mean_unused(rehearsal: Rehearsal, id: Size) -> Int {
-  (ledger, prompts) = (rehearsal.ledger, rehearsal.prompts())
-  Evidence(rehearsal.script.office, ledger, prompts, rehearsal.now(), :rough)
-    .mean_unused(id, ledger.pools[id].offer, prompts)
+  evidence = Evidence.seen_in(rehearsal)
+  Forecaster(evidence, :rough).mean_unused(id, evidence.standings[id].offer, evidence.prompts)
 }
