@@ -10,6 +10,7 @@ import ./views/gift_dialog { GiftDialog }
 import ./views/gift_table { GiftTable }
 import ./views/lead_gift_dialog { LeadGiftDialog }
 import ./views/next_move { NextMove }
+import ./views/offer_editor { OfferEditor }
 import ./views/offer_list { OfferList }
 import ./views/office_dialog { OfficeDialog }
 import ./views/timeline { Timeline }
@@ -42,9 +43,14 @@ view Page() {
       </div>
       <GiftTable/>
     </main>
-    if room.inspected is some(id) { <GiftDialog id={id}/> }
-    if room.is_office_open { <OfficeDialog/> }
-    if room.is_lead_gift_open { <LeadGiftDialog/> }
+    if room.dialog is some(open) {
+      match open {
+        :gift(id) => <GiftDialog id={id}/>
+        :offer(id) => <OfferEditor id={id}/>
+        :office => <OfficeDialog/>
+        :lead_gift => <LeadGiftDialog/>
+      }
+    }
     <dialog.ConfirmDialog/>
     <toasts.ToastList/>
     <tooltips.Tooltips/>

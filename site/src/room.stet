@@ -18,6 +18,9 @@ pub table Restart | label: Str                 | loses: Str {
   original_offers | "With the original offers" | "Your own offers and what you've done today"
 }
 
+// An offer's id is past the end of the offers when its form is adding a new one.
+pub type Dialog = gift(id: Size) | offer(id: Size) | office | lead_gift
+
 const tick = 250ms
 
 // Only the script is saved, so a ledger is always built by the rules and never read from storage.
@@ -32,17 +35,8 @@ pub var rehearsal = Rehearsal(@saved.value)
 pub var is_running = false
 pub var speed = Speed.slow
 
-// The gift that's open. The clock waits meanwhile, so that it doesn't change as it's read.
-pub var inspected: Size? = none
-
-// The offer whose form is open.
-pub var editing: Size? = none
-
-// Whether Our donors is open. The clock waits for it too, so the day can't start under its form.
-pub var is_office_open = false
-
-// Whether the form for a lead gift is open. The clock waits, so it's made when staff chose.
-pub var is_lead_gift_open = false
+// The clock waits while a dialog is open, so that the day doesn't move on under it.
+pub var dialog: Dialog? = none
 
 pub live now = @rehearsal.now()
 pub live is_over = @rehearsal.is_over()
@@ -54,7 +48,7 @@ pub live drafts = @rehearsal.bulletin.drafts(@rehearsal.ledger, @now)
 pub live posts_to_correct = @rehearsal.bulletin.posts_to_correct(@rehearsal.ledger, @now)
 
 task run_clock {
-  run while @is_running and @inspected is none and not @is_office_open and not @is_lead_gift_open
+  run while @is_running and @dialog is none
 
   loop {
     await sleep(tick)
@@ -68,23 +62,17 @@ pub fn make(move: Move) {
   if @rehearsal.make(move) { save() }
 }
 
-pub fn inspect(gift: Size?) {
-  @inspected = gift
+pub fn open_dialog(dialog: Dialog) {
+  @dialog = dialog
+
+  // Saving an offer leaves the clock stopped at 6 am, so that the next one can be changed too. It
+  // stops here, so that canceling does the same.
+  if dialog is :offer(_) { @is_running = false }
   take_over()
 }
 
-pub fn edit_offer(offer: Size?) {
-  @editing = offer
-  pause()
-}
-
-pub fn show_office(is_open: Bool) {
-  @is_office_open = is_open
-  take_over()
-}
-
-pub fn show_lead_gift(is_open: Bool) {
-  @is_lead_gift_open = is_open
+pub fn close_dialog() {
+  @dialog = none
   take_over()
 }
 
@@ -128,22 +116,26 @@ fn save() { @saved.set(@rehearsal.script) }
 
 fn take_over() { @takeovers.change(count => count = count +% 1) }
 
-// An open form is kept unless its offer may have moved, or saving it would undo a day in progress.
-// Our donors is kept unless its figures have changed, since it turns read-only once the day starts.
 fn follow_other_tab() {
-  form = if @saved.value.offers == @rehearsal.script.offers { @editing } else { none }
-  keeps_office = @is_office_open and @saved.value.office == @office
+  (open_before, before) = (@dialog, @rehearsal.script)
   show(@saved.value)
-  @is_office_open = keeps_office
-  if @rehearsal.now() == 0 { @editing = form }
+  if open_before is some(dialog) and dialog.outlasts(before, @rehearsal.script) { @dialog = dialog }
+}
+
+// Whether a dialog stays open when another tab changes the rehearsal.
+fn Dialog.outlasts(self, before: Script, after: Script) -> Bool {
+  match self {
+    // The form names its offer by position, and saving it would undo a day in progress.
+    :offer(_) => after.offers == before.offers and after.now == 0
+    // This one turns read-only once the day starts.
+    :office => after.office == before.office
+    :gift(_) | :lead_gift => false
+  }
 }
 
 // Another tab's clock saves at every tick, and a large day takes longer than that to play again.
 fn show(script: Script) {
   @rehearsal = caught_up(@rehearsal, script)
-  @inspected = none
-  @editing = none
-  @is_office_open = false
-  @is_lead_gift_open = false
+  @dialog = none
   @is_running = false
 }

@@ -71,7 +71,7 @@ view Unwound(failure: Failure) {
   gift = room.rehearsal.ledger.gifts[failure.gift]
 
   <li class="failure">
-    <button class="link" on.click={room.inspect(failure.gift)}>
+    <button class="link" on.click={room.open_dialog(:gift(failure.gift))}>
       "{money.exact(gift.cents)} from {donor_name(gift.donor)}"
     </button>
     <small>"{failure_text(failure)}. {cost_text([failure])}"</small>

@@ -12,7 +12,7 @@ pub view GiftDialog(id: Size) {
   failure: read Failure? = room.rehearsal.failures.first_where(it => it.gift == id)
   kind = if gift.is_first_time { "first-time" } else { "returning" }
 
-  <dialog.Dialog aria-label="Gift {id + 1}" on.close={room.inspect(none)}>
+  <dialog.Dialog aria-label="Gift {id + 1}" on.close={room.close_dialog()}>
     <div class="stack">
       <hgroup>
         <h2>"{money.exact(gift.cents)} from {donor_name(gift.donor)}"</h2>
@@ -30,7 +30,7 @@ pub view GiftDialog(id: Size) {
             if gift.status == :pending { "Decline the payment" } else { "Charge it back" }
           </button>
         }
-        <button autofocus on.click={room.inspect(none)}>"Close"</button>
+        <button autofocus on.click={room.close_dialog()}>"Close"</button>
       </footer>
     </div>
   </dialog.Dialog>

@@ -85,7 +85,7 @@ view Donor(row: GiftRow) {
   <button
     class="link"
     aria-label="Gift {row.number}, from {row.donor}"
-    on.click={room.inspect(row.number - 1)}
+    on.click={room.open_dialog(:gift(row.number - 1))}
   >
     {row.donor}
   </button>

@@ -9,7 +9,7 @@ import ../words/gift_words { amount_text, refusal_text }
 pub view LeadGiftButton(...button) {
   <button
     disabled={not lead_gifts.is_time_for_one(room.now)}
-    on.click={room.show_lead_gift(true)}
+    on.click={room.open_dialog(:lead_gift)}
     ...
   >
     <Icon name={icons.bell_ring}/>"Ring in a gift"
@@ -27,7 +27,7 @@ pub view LeadGiftDialog() {
     }
 
     room.make(:ring_in(cents))
-    room.show_lead_gift(false)
+    room.close_dialog()
   }
 
   fn refuse(why: Text) {
@@ -35,7 +35,7 @@ pub view LeadGiftDialog() {
     Window.focus("lead-amount")
   }
 
-  <dialog.AlertDialog aria-label="Lead gift" on.close={room.show_lead_gift(false)}>
+  <dialog.AlertDialog aria-label="Lead gift" on.close={room.close_dialog()}>
     <form on.submit={ring_in()} on.input={@problem = none}>
       <hgroup>
         <h2>"Ring in a lead gift"</h2>
@@ -53,7 +53,7 @@ pub view LeadGiftDialog() {
       </label>
       if @problem is some(problem) { <p class="alert danger" role="alert">{problem}</p> }
       <footer>
-        <button type="button" on.click={room.show_lead_gift(false)}>"Cancel"</button>
+        <button type="button" on.click={room.close_dialog()}>"Cancel"</button>
         <button class="primary">"Ring it in"</button>
       </footer>
     </form>

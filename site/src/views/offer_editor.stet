@@ -7,7 +7,7 @@ import ../rules/offers { Audience, Offer, Rate }
 import ../sim/scripts { Revision }
 
 // An id past the end of the offers adds a new one.
-pub view OfferEditor(id: Size, on.close) {
+pub view OfferEditor(id: Size) {
   live existing: Offer? = room.rehearsal.script.offers.get(id)
   var form = if @existing is some(offer) { OfferForm(offer) } else { OfferForm {} }
   var problem: Problem? = none
@@ -23,10 +23,10 @@ pub view OfferEditor(id: Size, on.close) {
 
   fn finish(revision: Revision) {
     room.revise(revision)
-    on.close()
+    room.close_dialog()
   }
 
-  <dialog.AlertDialog aria-label="Offer" on.close={on.close()}>
+  <dialog.AlertDialog aria-label="Offer" on.close={room.close_dialog()}>
     <form on.submit={save()} on.input={@problem = none}>
       <h2>
         if @existing is none { "Add an offer" } else { "Change this offer" }
@@ -67,7 +67,7 @@ pub view OfferEditor(id: Size, on.close) {
             "Remove"
           </button>
         }
-        <button type="button" on.click={on.close()}>"Cancel"</button>
+        <button type="button" on.click={room.close_dialog()}>"Cancel"</button>
         <button class="primary">"Save"</button>
       </footer>
     </form>

@@ -1,6 +1,5 @@
 // Each sponsor's offer, how much of it has been claimed, and where it's heading.
 import icons { Icon }
-import ./offer_editor { OfferEditor }
 import ../room
 import ../rules/day
 import ../rules/figures
@@ -19,7 +18,7 @@ pub view OfferList() {
     <header>
       <h2>"Matching offers"</h2>
       if room.now == 0 and @count < most_offers {
-        <button class="small ghost add" on.click={room.edit_offer(@count)}>
+        <button class="small ghost add" on.click={room.open_dialog(:offer(@count))}>
           <Icon name={icons.plus}/>"Add an offer"
         </button>
       }
@@ -29,14 +28,13 @@ pub view OfferList() {
     }
     <ul>
       for id, pool in room.rehearsal.ledger.pools key id {
-        <OfferRow id={id} offer={pool.offer} on.revise={room.edit_offer(id)}/>
+        <OfferRow id={id} offer={pool.offer}/>
       }
     </ul>
   </section>
-  if room.editing is some(id) { <OfferEditor id={id} on.close={room.edit_offer(none)}/> }
 }
 
-view OfferRow(id: Size, offer: Offer, on.revise) {
+view OfferRow(id: Size, offer: Offer) {
   verdict = offer_words.verdict(offer, room.outlook[id])
 
   <li class="offer sponsor-{id}">
@@ -46,7 +44,11 @@ view OfferRow(id: Size, offer: Offer, on.revise) {
         {offer_words.hours(offer)}
       </span>
       if room.now == 0 {
-        <button class="link revise" aria-label="Change {offer.sponsor}" on.click={on.revise()}>
+        <button
+          class="link revise"
+          aria-label="Change {offer.sponsor}"
+          on.click={room.open_dialog(:offer(id))}
+        >
           "Change"
         </button>
       }

@@ -12,7 +12,7 @@ data GroupRow { group: Group }
 pub GroupRow is fields.Fields
 
 pub view OfficeButton(...button) {
-  <button on.click={room.show_office(true)} ...><Icon name={icons.users}/>"Our donors"</button>
+  <button on.click={room.open_dialog(:office)} ...><Icon name={icons.users}/>"Our donors"</button>
 }
 
 pub view OfficeDialog() {
@@ -31,11 +31,7 @@ view OfficeEditor() {
     }
   }
 
-  <dialog.AlertDialog
-    class="office-dialog"
-    aria-label="Our donors"
-    on.close={room.show_office(false)}
-  >
+  <dialog.AlertDialog class="office-dialog" aria-label="Our donors" on.close={room.close_dialog()}>
     <form on.submit={save()}>
       <hgroup>
         <h2>"Our donors"</h2>
@@ -61,7 +57,7 @@ view OfficeEditor() {
             "Correct the marked figures to see what they come to."
           }
         </p>
-        <button type="button" on.click={room.show_office(false)}>"Cancel"</button>
+        <button type="button" on.click={room.close_dialog()}>"Cancel"</button>
         <button class="primary">"Save"</button>
       </footer>
     </form>
@@ -90,7 +86,7 @@ view Entry(edit form: OfficeForm, field: Field) {
 view OfficeFigures() {
   form = OfficeForm(room.office)
 
-  <dialog.Dialog class="office-dialog" aria-label="Our donors" on.close={room.show_office(false)}>
+  <dialog.Dialog class="office-dialog" aria-label="Our donors" on.close={room.close_dialog()}>
     <div class="stack">
       <hgroup>
         <h2>"Our donors"</h2>
@@ -102,7 +98,7 @@ view OfficeFigures() {
       <p class="failing">"Payments that fail: {form.typed(:failing)}"</p>
       <footer>
         <p class="summary">{summary(room.office)}</p>
-        <button autofocus on.click={room.show_office(false)}>"Close"</button>
+        <button autofocus on.click={room.close_dialog()}>"Close"</button>
       </footer>
     </div>
   </dialog.Dialog>
