@@ -4,8 +4,8 @@ import ../room
 import ../rules/money
 import ../sim/drills { Drill }
 import ../sim/rehearsals { Failure }
-import ../words/gift_words { donor_name, lost_bonus_text, release_text }
-import ./gift_dialog { failure_text }
+import ../words/failure_words { drill_text, no_failures_text, record_text }
+import ../words/gift_words { gift_title }
 
 const most_listed = 30
 
@@ -16,7 +16,7 @@ pub view Failures() {
     for drill in Drill.all { <DrillButton drill={drill}/> }
   </div>
   if failures.is_empty() {
-    <p class="muted">{no_failures_text()}</p>
+    <p class="muted">{no_failures_text(room.office, room.is_over)}</p>
   } else {
     <h3>{failures.size.with_noun("failed payment", "failed payments")}</h3>
     <ul>
@@ -26,17 +26,6 @@ pub view Failures() {
     </ul>
     if failures.size > most_listed { <p class="muted">"The earlier ones are in the ledger."</p> }
   }
-}
-
-fn no_failures_text() -> Text {
-  if room.is_over { return "No payment failed today." }
-  outlook = if room.office.failing_percent == 0 {
-    "None will by itself, but"
-  } else {
-    "A few will by themselves, and"
-  }
-
-  "No payment has failed yet. {outlook} you can fail any gift from the ledger."
 }
 
 view DrillButton(drill: Drill) {
@@ -61,10 +50,7 @@ fn run(drill: Drill) {
   earlier = room.rehearsal.failures.size
   for id in drill.targets(room.rehearsal.ledger.gifts) { room.make(:fail_gift(id)) }
   caused = room.rehearsal.failures[earlier..]
-  toasts.show(
-    "{caused.size.with_noun("payment", "payments")} failed. {cost_text(caused)}",
-    kind: :warning,
-  )
+  toasts.show(drill_text(caused, room.rehearsal.script.offers), kind: :warning)
 }
 
 view Unwound(failure: Failure) {
@@ -72,24 +58,8 @@ view Unwound(failure: Failure) {
 
   <li class="failure">
     <button class="link" on.click={room.open_dialog(:gift(failure.gift))}>
-      "{money.exact(gift.cents)} from {donor_name(gift.donor)}"
+      {gift_title(gift)}
     </button>
-    <small>"{failure_text(failure)}. {cost_text([failure])}"</small>
+    <small>{record_text(failure, room.rehearsal.script.offers)}</small>
   </li>
-}
-
-fn cost_text(failures: [Failure]) -> Text {
-  var text = released_text(failures)
-  for offer in failures.flat_map(failure => failure.lost_bonuses).sorted() {
-    text.add(" {lost_bonus_text(room.rehearsal.script.offers[offer])}")
-  }
-
-  text
-}
-
-fn released_text(failures: [Failure]) -> Text {
-  releases = failures.flat_map(failure => failure.releases)
-  cents = releases.sum(release => Int(release.cents))
-  if cents == 0 { return "No match was held." }
-  release_text(cents, releases.sum(release => Int(release.passed_on)))
 }

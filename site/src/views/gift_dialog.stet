@@ -1,26 +1,25 @@
 // One gift, with what each offer made of it.
 import widgets/dialog
 import ../room
-import ../rules/day
 import ../rules/gifts { Gift, Status }
 import ../rules/money
 import ../sim/rehearsals { Failure }
-import ../words/gift_words { donor_name, lost_bonus_text, reason, release_text }
+import ../words/failure_words { effect_on, failed_at }
+import ../words/gift_words { gift_title, given_at, reason }
 
 pub view GiftDialog(id: Size) {
   gift = room.rehearsal.ledger.gifts.get(id) else return
   failure: read Failure? = room.rehearsal.failures.first_where(it => it.gift == id)
-  kind = if gift.is_first_time { "first-time" } else { "returning" }
 
   <dialog.Dialog aria-label="Gift {id + 1}" on.close={room.close_dialog()}>
     <div class="stack">
       <hgroup>
-        <h2>"{money.exact(gift.cents)} from {donor_name(gift.donor)}"</h2>
+        <h2>{gift_title(gift)}</h2>
         <p>
           <StatusBadge status={gift.status}/>
-          " Given at {day.clock_time(gift.minute)} by {kind} donor {gift.donor}."
+          " {given_at(gift)}"
           if gift.is_rung_in { " " <span>"Rung in by staff."</span> }
-          if failure is some(failed) { " {failure_text(failed)}." }
+          if failure is some(failed) { " {failed_at(failed)}" }
         </p>
       </hgroup>
       <Shares id={id} gift={gift} failure={failure}/>
@@ -43,10 +42,8 @@ view Shares(id: Size, gift: Gift, failure: read Failure?) {
         <div>
           <strong>{pool.offer.sponsor}</strong>
           <small>
-            if failure?.releases.get(offer) is some(release) and release.cents > 0 {
-              {release_text(release.cents, release.passed_on)}
-            } else if failure is some(failed) and failed.lost_bonuses.any(lost => lost == offer) {
-              {lost_bonus_text(pool.offer)}
+            if failure is some(failed) and effect_on(failed, offer, pool.offer) is some(effect) {
+              {effect}
             } else {
               {reason(pool.offer, gift, pool.shares[id])}
             }
@@ -56,11 +53,6 @@ view Shares(id: Size, gift: Gift, failure: read Failure?) {
       </li>
     }
   </ul>
-}
-
-pub fn failure_text(failure: Failure) -> Text {
-  how = if failure.is_chargeback { "Charged back" } else { "Declined" }
-  "{how} at {day.clock_time(failure.minute)}"
 }
 
 pub view StatusBadge(status: Status) {

@@ -1,6 +1,8 @@
 import test_tabs { BrowserTab, css }
 import ../reckoning { reckon }
+import ../rules/day
 import ../steps { open_at, open_gift, open_with_early_birds, total_pending, total_raised }
+import ../words/gift_words { donor_name }
 
 with test_tabs
 

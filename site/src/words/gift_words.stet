@@ -19,6 +19,13 @@ pub fn donor_name(donor: Int) -> Text {
   "{first_names[donor % first_names.size]} {last_names[donor % last_names.size]}"
 }
 
+pub fn gift_title(gift: Gift) -> Text { "{money.exact(gift.cents)} from {donor_name(gift.donor)}" }
+
+pub fn given_at(gift: Gift) -> Text {
+  kind = if gift.is_first_time { "first-time" } else { "returning" }
+  "Given at {day.clock_time(gift.minute)} by {kind} donor {gift.donor}."
+}
+
 // Why a gift holds this share of an offer.
 pub fn reason(offer: Offer, gift: Gift, share: Int) -> Text {
   if offer.obstacle(gift) is some(obstacle) { return obstacle_text(obstacle, offer) }
@@ -42,13 +49,6 @@ fn obstacle_text(obstacle: Obstacle, offer: Offer) -> Text {
   }
 }
 
-pub fn release_text(cents: Int, passed_on: Int) -> Text {
-  released = "Released {money.exact(cents)}"
-  if passed_on == 0 { return "{released}." }
-  part = if passed_on == cents { "all of it" } else { money.exact(passed_on) }
-  "{released}, and {part} went to gifts that the cap had cut short."
-}
-
 pub fn amount_text() -> Text {
   (least, most) = (money.exact(lead_gifts.least_cents), money.exact(lead_gifts.most_cents))
   "Enter an amount from {least} to {most}, such as $8,000 or $99.50."
@@ -63,8 +63,4 @@ pub fn refusal_text(refusal: Refusal, office: Office, offered: [Offer]) -> Text 
       "Every major donor already has a gift in the ledger, so there's nobody for it to come from."
     :out_of_reach(offer) => "{offered[offer].sponsor} would match this gift, but that offer is out of reach with these donors, so it can't pay. To try it, go back to 6 am and raise the major donors' usual gift in Our donors."
   }
-}
-
-pub fn lost_bonus_text(bonus: Offer) -> Text {
-  "That took back the {money.exact(bonus.cap)} bonus from {bonus.sponsor}."
 }
