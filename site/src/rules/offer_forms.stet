@@ -4,6 +4,9 @@ import ./money { Cents, Dollars }
 import ./offers { Audience, DonorTarget, Match, Offer, Rate, Terms }
 import ./typed_numbers
 
+// The least that any of its amounts can be. The most is money.max_cents.
+pub const least_cents = 1
+
 pub table Kind | label: Str {
   matching     | "Match each gift"
   bonus        | "Bonus at a number of donors"
@@ -22,16 +25,15 @@ pub data OfferForm {
   donors: Text = "",
 }
 
-pub table Problem   | message: Str {
-  no_sponsor        | "Name the sponsor."
-  no_cap            | "Say how much the sponsor will give."
-  bad_cap           | "Total in dollars must be an amount from $0.01 to $10,000,000, such as $1,250.50."
-  closes_too_soon   | "The offer has to close after it opens."
-  bad_smallest_gift | "Smallest gift must be an amount from $0.01 to $10,000,000, or else empty."
-  bad_most_per_gift | "Most per gift must be an amount from $0.01 to $10,000,000, or else empty."
-  no_donors         | "Say how many donors unlock the bonus."
-  bad_donors        | "Donors needed must be a whole number from 1 to 100,000."
-}
+pub type Problem =
+  | no_sponsor
+  | no_cap
+  | bad_cap
+  | closes_too_soon
+  | bad_smallest_gift
+  | bad_most_per_gift
+  | no_donors
+  | bad_donors
 
 pub fn OfferForm.new(offer: Offer) -> OfferForm {
   form = OfferForm {
@@ -111,7 +113,7 @@ fn OfferForm.terms(self) -> Terms {
 fn read_amount(typed: Str, problem: Problem) -> Cents? fails Problem {
   if typed.is_blank() { return none }
   cents = typed_numbers.dollars(typed)?.units else fail problem
-  if not (1 <= cents <= money.max_cents) { fail problem }
+  if not (least_cents <= cents <= money.max_cents) { fail problem }
   cents
 }
 

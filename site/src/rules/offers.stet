@@ -34,7 +34,9 @@ pub Match is Json
 pub type Terms = matching(Match) | bonus(donors: DonorTarget)
 pub Terms is Json
 
-pub type DonorTarget = Int where 1 <= it <= 100_000, "Enter from 1 to 100,000."
+pub const most_donors = 100_000
+
+pub type DonorTarget = Int where 1 <= it <= most_donors
 
 // An offer is open from the minute `opens` up to, but not including, the minute `closes`.
 pub data Offer { sponsor: Text, cap: Cents, opens: Minute, closes: Minute, terms: Terms }

@@ -5,6 +5,7 @@ import ../rules/day { Minute }
 import ../rules/offer_forms { Kind, OfferForm, Problem }
 import ../rules/offers { Audience, Offer, Rate }
 import ../sim/scripts { Revision }
+import ../words/offer_words { problem_text }
 
 // An id past the end of the offers adds a new one.
 pub view OfferEditor(id: Size) {
@@ -55,7 +56,9 @@ pub view OfferEditor(id: Size) {
           inputmode="numeric"
         />
       }
-      if @problem is some(problem) { <p class="alert danger" role="alert">{problem.message}</p> }
+      if @problem is some(problem) {
+        <p class="alert danger" role="alert">{problem_text(problem)}</p>
+      }
       if @existing is not none {
         <p class="muted">
           "Changing or removing this offer undoes its own extension and announcements."

@@ -1,7 +1,8 @@
-// Offers and their forecasts, in plain English.
+// Offers, their forecasts and their form's refusals, in plain English.
 import ../forecast/forecasts { Forecast }
 import ../rules/day { spoken_time }
 import ../rules/money
+import ../rules/offer_forms { Problem }
 import ../rules/offers { Match, Offer }
 import ../sim/reach { Shortfall }
 
@@ -29,6 +30,21 @@ fn match_terms(matching: Match) -> Text {
 
   if matching.most_per_gift is some(most) { text.add(", up to {money.exact(most)} a gift") }
   text
+}
+
+pub fn problem_text(problem: Problem) -> Text {
+  amount = "an amount from {money.exact(offer_forms.least_cents)} to {money.exact(money.max_cents)}"
+  match problem {
+    :no_sponsor => "Name the sponsor."
+    :no_cap => "Say how much the sponsor will give."
+    :bad_cap => "Total in dollars must be {amount}, such as $1,250.50."
+    :closes_too_soon => "The offer has to close after it opens."
+    :bad_smallest_gift => "Smallest gift must be {amount}, or else empty."
+    :bad_most_per_gift => "Most per gift must be {amount}, or else empty."
+    :no_donors => "Say how many donors unlock the bonus."
+    :bad_donors =>
+      "Donors needed must be a whole number from 1 to {offers.most_donors.with_commas()}."
+  }
 }
 
 pub data Verdict { headline: Text, detail: Text, is_good: Bool }

@@ -30,3 +30,11 @@ test "a verdict tells a prediction from a result" {
     == "$2,000.01 went unused"
   expect verdict(matching(900_000), Forecast { ..short, unused: 0 }).headline == "On course to fill"
 }
+
+test problem_text {
+  :bad_cap           => "Total in dollars must be an amount from $0.01 to $10,000,000, such as $1,250.50."
+  :bad_smallest_gift => "Smallest gift must be an amount from $0.01 to $10,000,000, or else empty."
+  :bad_most_per_gift => "Most per gift must be an amount from $0.01 to $10,000,000, or else empty."
+  :no_donors         => "Say how many donors unlock the bonus."
+  :bad_donors        => "Donors needed must be a whole number from 1 to 100,000."
+}
