@@ -56,8 +56,6 @@ task run_clock {
   }
 }
 
-pub fn sponsor(offer: Size) -> Text { @rehearsal.script.offers[offer].sponsor }
-
 pub fn make(move: Move) {
   if @rehearsal.make(move) { save() }
 }

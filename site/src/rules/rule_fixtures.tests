@@ -1,9 +1,10 @@
-// Small gifts and offers for the other tests to build on, and a figure that only they need.
+// Small gifts and offers for the other tests to build on, and readings that only they need.
+import csv
 import ./day { Minute }
 import ./figures
 import ./gifts { Gift }
 import ./ledger { Ledger }
-import ./money { Cents }
+import ./money { Cents, Dollars }
 import ./offers { DonorTarget, Match, Offer }
 
 pub fn gift(cents: Cents, donor: Int = 1, minute: Minute = 0, is_first_time: Bool = false) -> Gift {
@@ -21,4 +22,13 @@ pub fn bonus(cap: Cents, donors: DonorTarget) -> Offer {
 // The part of an offer's cap that's neither owed nor held.
 pub fn unclaimed(ledger: Ledger, offer: Size) -> Int {
   ledger.pools[offer].offer.cap - figures.owed(ledger, offer) - figures.held(ledger, offer)
+}
+
+pub fn cents_in(cell: Str) -> Int { Dollars.read(cell)?.units else panic("not an amount") }
+
+// What a download's confirmed rows add up to, with the sponsors' columns.
+pub fn confirmed_total(text: Str) -> Int {
+  csv.rows(text, ',')
+    .filter(line => line[5] == "confirmed")
+    .sum(line => cents_in(line[4]) + line[6..].sum(cell => cents_in(cell)))
 }

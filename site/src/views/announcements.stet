@@ -5,7 +5,7 @@ import ../room
 import ../rules/bulletin { Post }
 import ../rules/day
 import ../rules/statements { Statement, confirmed_figure }
-import ../words/announcement_words { announcement, correction, figure_text }
+import ../words/announcement_words { announcement, correction, figure_text, held_text }
 
 pub view Announcements() {
   bulletin = room.rehearsal.bulletin
@@ -34,9 +34,7 @@ view Overtaken(id: Size, statement: Statement) {
 
   <li class="overtaken">
     <small>"No longer true"</small>
-    <p>
-      {correction(statement, confirmed_figure(statement.topic, ledger, room.now), ledger, room.now)}
-    </p>
+    <p>{correction(statement, confirmed(statement), ledger, room.now)}</p>
     <button class="small danger" on.click={room.make(:correct(id))}>"Correct"</button>
   </li>
 }
@@ -45,20 +43,16 @@ view Draft(statement: Statement) {
   ledger = room.rehearsal.ledger
 
   <li class="draft">
-    <small>"Ready · the figure is {confirmed_text(statement)}"</small>
+    <small>"Ready · the figure is {figure_text(statement.topic, confirmed(statement))}"</small>
     <p>{announcement(Post(statement, ledger, room.now), ledger)}</p>
     <button class="small" on.click={room.make(:publish(statement))}>"Publish"</button>
   </li>
 }
 
 view Held(statement: Statement) {
-  unit = if statement.topic == :donors { "donors" } else { "raised" }
-
   <li class="held">
     <small>"Not yet"</small>
-    <p>
-      "{figure_text(statement.topic, statement.figure)} {unit} would rely on pending payments. The confirmed figure is {confirmed_text(statement)}."
-    </p>
+    <p>{held_text(statement, confirmed(statement))}</p>
   </li>
 }
 
@@ -94,6 +88,6 @@ action copy_text(text: Text) {
   )
 }
 
-fn confirmed_text(statement: Statement) -> Text {
-  figure_text(statement.topic, confirmed_figure(statement.topic, room.rehearsal.ledger, room.now))
+fn confirmed(statement: Statement) -> Int {
+  confirmed_figure(statement.topic, room.rehearsal.ledger, room.now)
 }

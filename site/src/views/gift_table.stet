@@ -1,16 +1,15 @@
 // Every gift of the day, to search, open and download.
 import browser
-import csv
 import fields
 import icons { Icon }
 import extra/data_table { DataTable, column }
 import ../room
 import ../rules/day { Minute }
-import ../rules/downloads
 import ../rules/gifts { Status }
 import ../rules/ledger { Ledger }
-import ../rules/money { Dollars }
+import ../rules/money
 import ../words/gift_words { donor_name }
+import ../words/spreadsheets { spreadsheet }
 import ./gift_dialog { StatusBadge }
 import ./lead_gift_dialog { LeadGiftButton }
 
@@ -113,24 +112,4 @@ fn rows(ledger: Ledger) -> List<GiftRow> {
       status: gift.status,
     }
   })
-}
-
-fn spreadsheet(ledger: Ledger) -> Text {
-  headings: List<Text> = ["Gift", "Time", "Donor number", "Donor", "Amount", "Payment"]
-  var out = csv.Writer.for_people(',')
-  out.write_row(headings + ledger.pools.map(pool => pool.offer.sponsor))
-  for row in downloads.rows(ledger) {
-    var cells: List<Text> = if row.gift is some(id) {
-      gift = ledger.gifts[id]
-      ["{id + 1}", day.clock_time(gift.minute), "{gift.donor}", donor_name(gift.donor)]
-    } else {
-      ["", "", "", "Bonus"]
-    }
-
-    cells.append([Dollars.units(row.cents).text(), row.status.name])
-    out.write_row(cells + row.shares.map(share => Dollars.units(share).text()))
-  }
-
-  // Excel needs the byte-order mark to read the file as UTF-8.
-  "\u{feff}{out.take_text()}"
 }

@@ -1,8 +1,7 @@
+import csv
 import test_tabs { css, wait }
 import ../reckoning { pledges_before, reckon }
-import ../rules/figures
-import ../rules/offers { Offer }
-import ../rules/rule_fixtures { bonus, matching }
+import ../rules/rule_fixtures { cents_in, confirmed_total }
 import ../steps {
   add_bonus, charge_back, clock, download, open_at, open_desk, open_with_early_birds, skip_hours,
 }
@@ -34,12 +33,6 @@ test "the download has every gift, and its columns add up to each sponsor's tota
   }
 }
 
-fn confirmed_total(text: Str) -> Int {
-  csv.rows(text, ',')
-    .filter(line => line[5] == "confirmed")
-    .sum(line => cents_in(line[4]) + line[6..].sum(cell => cents_in(cell)))
-}
-
 test "the download has a row for a bonus while it's owed, and adds up to the total raised" {
   tab = open_with_early_birds(donors: 9, hour: 7)
   bonus_row = ",,,Bonus,0.00,confirmed,0.00,0.00,0.00,0.00,0.00,1000.00"
@@ -68,45 +61,6 @@ test "the download is marked as UTF-8, once" {
   expect bytes[..3] == [0xef, 0xbb, 0xbf] and bytes[3..].starts_with("Gift,Time,")
   expect bytes.cut('\r').0.ends_with(",Fundación Peña") and not bytes[3..].contains(bytes[..3])
 }
-
-type Few = Int where 1 <= it <= 3
-data Offered { sponsor: Text, cap: u8, donors_needed: Few? }
-data Given { donor: Few, cents: u8, status: Status }
-
-test "any ledger's download adds up, column by column" (
-  offered: List<Offered>,
-  given: List<Given>,
-) {
-  var ledger = Ledger(offered.map(it => {
-    cap = Int(it.cap) + 1
-    offer = if it.donors_needed is some(donors) { bonus(cap, donors) } else { matching(cap) }
-    Offer { ..offer, sponsor: it.sponsor }
-  }))
-
-  for it in given {
-    id = ledger.receive(rule_fixtures.gift(it.cents, donor: it.donor))
-    if it.status != :pending { ledger.confirm(id) }
-    if it.status == :failed { ledger.fail_gift(id) }
-  }
-
-  text = spreadsheet(ledger)
-  expect confirmed_total(text) == figures.raised(ledger)
-
-  lines = csv.rows(text, ',')
-  expect lines.all(line => line.size == 6 + offered.size)
-
-  // Each row after the gifts is one bonus, whose column comes later than the last one's.
-  columns = lines[1 + given.size..].map(line => line[6..].find_where(cell => cell != "0.00"))
-  expect columns.filter_map(it => it) == figures.owed_bonuses(ledger)
-    and columns.all(it => it is not none)
-
-  confirmed = lines.filter(line => line[5] == "confirmed")
-  for offer in 0..offered.size {
-    expect confirmed.sum(line => cents_in(line[6 + offer])) == figures.owed(ledger, offer)
-  }
-}
-
-fn cents_in(cell: Str) -> Int { Dollars.read(cell)?.units else panic("not an amount") }
 
 test "the clock waits while a gift is open" {
   tab = open_at(9)

@@ -2,8 +2,7 @@
 import icons { Icon }
 import ../forecast/advice { Suggestion }
 import ../room
-import ../rules/day { spoken_time }
-import ../words/offer_words { roughly_of }
+import ../words/advice_words { benefit, describe }
 
 pub view NextMove() {
   // The best move can change at any tick. While the clock runs, the one on screen is kept for a
@@ -24,8 +23,8 @@ pub view NextMove() {
     if @shown is some(suggestion) {
       <div>
         <p>
-          <strong>{describe(suggestion)}</strong>
-          {benefit(suggestion)}
+          <strong>{describe(suggestion, @offered)}</strong>
+          {benefit(suggestion, @offered)}
         </p>
         // The rest of a double click would take the next suggestion, unread.
         <button
@@ -39,18 +38,4 @@ pub view NextMove() {
       <p>"No move that's left would claim much more from the sponsors."</p>
     }
   </section>
-}
-
-fn describe(suggestion: Suggestion) -> Text {
-  match suggestion.idea {
-    :book(booking) =>
-      "Set the {booking.appeal.title.lower_ascii()} for {spoken_time(booking.minute)}"
-    :extend(offer, closes) => "Extend {room.sponsor(offer)} to {spoken_time(closes)}"
-  }
-}
-
-fn benefit(suggestion: Suggestion) -> Text {
-  gain = "On average, that claims {roughly_of(suggestion.gain, room.offered)} more."
-  if suggestion.idea is :extend(..) { return gain }
-  "{gain} It does most for the offer from {room.sponsor(suggestion.helps)}."
 }

@@ -39,6 +39,13 @@ pub fn correction(statement: Statement, confirmed: Int, ledger: Ledger, minute: 
   "Correction: we announced {announced} {subject}. After reversed payments, the confirmed figure at {day.clock_time(minute)} is {figure_text(statement.topic, confirmed)}."
 }
 
+// Why a milestone in money raised or in donors can't be announced yet.
+pub fn held_text(statement: Statement, confirmed: Int) -> Text {
+  (topic, figure) = (statement.topic, statement.figure)
+  unit = if topic == :donors { "donors" } else { "raised" }
+  "{figure_text(topic, figure)} {unit} would rely on pending payments. The confirmed figure is {figure_text(topic, confirmed)}."
+}
+
 pub fn figure_text(topic: Topic, figure: Int) -> Text {
   match topic {
     :donors | :first_time_donors => figure.with_commas()
