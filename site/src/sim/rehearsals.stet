@@ -1,5 +1,5 @@
 // One run of the giving day. It feeds the simulated gifts to the ledger, and carries out staff's
-// moves.
+// moves. The spec functions that its claims name are in rehearsal_specs.stet.
 import ../rules/bulletin { Bulletin, Post }
 import ../rules/day { Minute }
 import ../rules/facts
@@ -15,10 +15,11 @@ import ./plan { Appeal, Booking, Prompt }
 import ./reach
 import ./scripts { Move, Revision, Script, Turn }
 
-part limits
-part lead_harms
-part replays
-part revisions
+part rehearsal_specs
+part proofs/lead_harms
+part proofs/limits
+part proofs/replays
+part proofs/revisions
 
 pub const extension_minutes = 60
 const minutes_per_snapshot = 5
@@ -67,12 +68,6 @@ pub type Rehearsal {
     if (old self).is_replayable() { @is_replayable() }
   }
 
-// A sponsor is held to what it offered before the day, or to that with one more hour.
-spec fn is_as_agreed(offered: Offer, now: Offer) -> Bool {
-  is_same_deal(offered, now)
-    and (now.closes == offered.closes or now.closes == min(offered.closes + 60, day.length))
-}
-
 // Plays a script from the start of the day.
 pub fn Rehearsal.new(script: Script) -> Rehearsal {
   claim result.script.seed == script.seed and result.script.offers == script.offers
@@ -110,9 +105,43 @@ fn Rehearsal.begin(script: Script) -> Rehearsal {
   Rehearsal { script: script.blank(), ledger: Ledger(script.offers) }
 }
 
+// Reading a rehearsal
+
 pub fn Rehearsal.now(self) -> Minute { @script.now }
 
 pub fn Rehearsal.is_over(self) -> Bool { @now() == day.length }
+
+pub fn Rehearsal.booked_time(self, appeal: Appeal) -> Minute? {
+  @bookings.first_where(booking => booking.appeal == appeal)?.minute
+}
+
+pub fn Rehearsal.has_sent(self, appeal: Appeal) -> Bool {
+  @booked_time(appeal) is some(minute) and minute <= @now()
+}
+
+pub fn Rehearsal.is_extended(self, offer: Size) -> Bool {
+  @ledger.pools[offer].offer.closes > @script.offers[offer].closes
+}
+
+// The time that an offer could be extended to. A sponsor agrees once, if it's asked before closing.
+pub fn Rehearsal.extension(self, offer: Size) -> Minute? {
+  closes = (try @ledger.pools.get(offer)).offer.closes
+  if @is_extended(offer) or not (@now() < closes < day.length) { return none }
+  min(closes + extension_minutes, day.length)
+}
+
+// All that prompts gifts: the appeals that are booked, and the announcements that have gone out.
+pub fn Rehearsal.prompts(self) -> List<Prompt> { @prompts_given(@bookings) }
+
+// The same, if one more appeal were booked.
+pub fn Rehearsal.prompts_with(self, booking: Booking) -> List<Prompt> {
+  @prompts_given(@bookings + [booking])
+}
+
+fn Rehearsal.prompts_given(self, bookings: [Booking]) -> List<Prompt> {
+  plan.prompts_for(bookings)
+    + @bulletin.posts.map(post => Prompt { cause: :announcement, minute: post.minute })
+}
 
 pub fn Rehearsal.history(self) -> List<Snapshot> { @snapshots + [@snapshot()] }
 
@@ -123,6 +152,8 @@ fn Rehearsal.snapshot(self) -> Snapshot {
     matched: figures.matched(@ledger),
   }
 }
+
+// Letting time pass
 
 pub fn Rehearsal.run_until(edit self, end: Minute) {
   claim @now() == max(old @now(), end) and has_only_waited(old self, self)
@@ -149,27 +180,6 @@ fn Rehearsal.run_minute(edit self, prompts: [Prompt]) {
   @settle_payments()
 }
 
-// Time alone extends no offer, books no appeal and publishes nothing.
-pub spec fn has_only_waited(was: Rehearsal, now: Rehearsal) -> Bool {
-  now.script == Script { ..was.script, now: now.now() }
-    and now.ledger.offers() == was.ledger.offers()
-    and now.bulletin == was.bulletin
-    and now.bookings == was.bookings
-}
-
-// All that prompts gifts: the appeals that are booked, and the announcements that have gone out.
-pub fn Rehearsal.prompts(self) -> List<Prompt> { @prompts_given(@bookings) }
-
-// The same, if one more appeal were booked.
-pub fn Rehearsal.prompts_with(self, booking: Booking) -> List<Prompt> {
-  @prompts_given(@bookings + [booking])
-}
-
-fn Rehearsal.prompts_given(self, bookings: [Booking]) -> List<Prompt> {
-  plan.prompts_for(bookings)
-    + @bulletin.posts.map(post => Prompt { cause: :announcement, minute: post.minute })
-}
-
 fn Rehearsal.settle_payments(edit self) {
   claim @now() == old @now() and has_only_waited(old self, self)
 
@@ -184,6 +194,8 @@ fn Rehearsal.settle_payments(edit self) {
     }
   }
 }
+
+// Staff's moves
 
 // Returns false, and changes nothing, if the move can't be made now.
 pub fn Rehearsal.make(edit self, move: Move) -> ignorable Bool {
@@ -210,79 +222,6 @@ fn Rehearsal.take_turn(edit self, move: Move) -> Bool {
   is_made
 }
 
-pub spec fn Rehearsal.allows(self, move: Move) -> Bool {
-  match move {
-    :book(booking) => @now() <= booking.minute < day.length and not @has_sent(booking.appeal)
-    :cancel(appeal) => not @has_sent(appeal)
-    :extend(offer) => offer < @ledger.pools.size
-      and @ledger.pools[offer].offer.closes == @script.offers[offer].closes
-      and @now() < @script.offers[offer].closes < day.length
-    :fail_gift(id) => id < @ledger.gifts.size and @ledger.gifts[id].status != :failed
-    :publish(statement) => statement.is_true(@ledger, @now()) and @bulletin.is_news(statement)
-    :correct(post) =>
-      post < @bulletin.posts.size and @bulletin.posts[post].is_misleading(@ledger, @now())
-    :ring_in(cents) => lead_gifts.is_allowed(cents, @script.office, @ledger, @now())
-  }
-}
-
-// The move is in the script, it did what it's for, and it left the rest alone.
-pub spec fn has_made(was: Rehearsal, now: Rehearsal, move: Move) -> Bool {
-  minute = was.now()
-  has_effect = match move {
-    :book(booking) =>
-      now.bookings == was.bookings.filter(it => it.appeal != booking.appeal) + [booking]
-    :cancel(appeal) => now.bookings == was.bookings.filter(it => it.appeal != appeal)
-    :extend(offer) => now.ledger.gifts == was.ledger.gifts and every i, pool in was.ledger.pools {
-      closes = if i == offer { min(pool.offer.closes + 60, day.length) } else { pool.offer.closes }
-      now.ledger.pools.get(i) is some(after)
-        and after.offer.closes == closes
-        and after.shares == pool.shares
-    }
-    :fail_gift(id) => now.ledger.gifts.size == was.ledger.gifts.size
-      and every i, gift in was.ledger.gifts {
-        now.ledger.gifts[i] == if i == id { Gift { ..gift, status: :failed } } else { gift }
-      }
-      and now.failures.last() is some(failure)
-      and failure.gift == id
-      and names_lost_bonuses(failure, was.ledger, now.ledger)
-      and failure.releases.size == now.ledger.pools.size == was.ledger.pools.size
-      and every i, pool in was.ledger.pools {
-        is_unwound(pool, now.ledger.pools[i], id, failure.releases[i])
-      }
-    :publish(statement) =>
-      now.bulletin.posts == was.bulletin.posts + [Post(statement, was.ledger, minute)]
-    :correct(id) => now.bulletin.posts.size == was.bulletin.posts.size
-      and every i, post in was.bulletin.posts { i == id or now.bulletin.posts[i] == post }
-      and was.bulletin.posts.get(id) is some(untrue)
-      and now.bulletin.posts[id].correction is some(correction)
-      and correction.figure == true_figure(untrue.statement.topic, was.ledger, minute)
-      and correction.minute == minute
-    :ring_in(cents) => now.ledger.gifts.last() is some(gift)
-      and now.ledger.gifts == was.ledger.gifts + [gift]
-      and lead_gifts.is_as_rung(gift, cents, was.ledger, minute)
-      and now.ledger.offers() == was.ledger.offers()
-      and every i, pool in was.ledger.pools {
-        now.ledger.pools[i].shares[..was.ledger.gifts.size] == pool.shares
-      }
-  }
-
-  has_effect
-    and now.script.turns == was.script.turns + [Turn { minute, move }]
-    and now.script == Script { ..was.script, turns: now.script.turns }
-    and (move is :extend(_) | :fail_gift(_) | :ring_in(_) or now.ledger == was.ledger)
-    and (move is :fail_gift(_) or now.failures == was.failures)
-    and (move is :publish(_) | :correct(_) or now.bulletin == was.bulletin)
-    and (move is :book(_) | :cancel(_) or now.bookings == was.bookings)
-}
-
-pub fn Rehearsal.booked_time(self, appeal: Appeal) -> Minute? {
-  @bookings.first_where(booking => booking.appeal == appeal)?.minute
-}
-
-pub fn Rehearsal.has_sent(self, appeal: Appeal) -> Bool {
-  @booked_time(appeal) is some(minute) and minute <= @now()
-}
-
 fn Rehearsal.book(edit self, booking: Booking) -> Bool {
   if not (@now() <= booking.minute < day.length) or not @cancel(booking.appeal) { return false }
   @bookings.push(booking)
@@ -293,17 +232,6 @@ fn Rehearsal.cancel(edit self, appeal: Appeal) -> Bool {
   if @has_sent(appeal) { return false }
   @bookings.retain(booking => booking.appeal != appeal)
   true
-}
-
-pub fn Rehearsal.is_extended(self, offer: Size) -> Bool {
-  @ledger.pools[offer].offer.closes > @script.offers[offer].closes
-}
-
-// The time that an offer could be extended to. A sponsor agrees once, if it's asked before closing.
-pub fn Rehearsal.extension(self, offer: Size) -> Minute? {
-  closes = (try @ledger.pools.get(offer)).offer.closes
-  if @is_extended(offer) or not (@now() < closes < day.length) { return none }
-  min(closes + extension_minutes, day.length)
 }
 
 // The money is already in the bank, so there's no payment to settle.
@@ -336,20 +264,4 @@ fn Rehearsal.fail_gift(edit self, id: Size) -> Bool {
   })
 
   true
-}
-
-// It names a bonus just when the bonus was owed before it and isn't after it.
-pub spec fn names_lost_bonuses(failure: Failure, was: Ledger, now: Ledger) -> Bool {
-  facts.is_in_offer_order(failure.lost_bonuses) and every offer: Size {
-    failure.lost_bonuses.has(offer)
-      == (facts.is_owed_bonus(was, offer) and not facts.is_owed_bonus(now, offer))
-  }
-}
-
-// No sponsor's money leaves the total unless the record accounts for it.
-spec fn explains_the_fall(failure: Failure, was: Ledger, now: Ledger) -> Bool {
-  every offer, release in failure.releases {
-    failure.lost_bonuses.has(offer)
-      or facts.owed(was, offer) - facts.owed(now, offer) <= release.cents
-  }
 }
