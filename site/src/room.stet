@@ -4,7 +4,9 @@ import ./forecast/evidence { Evidence }
 import ./forecast/forecasts { for_offers }
 import ./rules/day { Minute }
 import ./sim/rehearsals { Rehearsal, caught_up }
-import ./sim/scripts { Move, Revision, Script }
+import ./sim/revisions { Revision }
+import ./sim/scripts { Move, Script }
+import ./sim/sponsors
 
 pub table Speed | minutes_per_tick: Int {
   slow          | 1
@@ -94,14 +96,14 @@ pub fn skip_ahead(minutes: Int) {
 
 pub fn rewind(script: Script, to: Minute) { play(script.rewound(to)) }
 
-pub fn revise(revision: Revision) { play(@rehearsal.script.revised(revision)) }
+pub fn revise(revision: Revision) { play(revision.apply_to(@rehearsal.script)) }
 
 pub fn start_over(how: Restart) {
   fresh = @rehearsal.script.blank()
   play(match how {
     :same_donors => fresh
     :new_donors => Script { ..fresh, seed: Random.below(1_000_000_000) }
-    :original_offers => Script { ..fresh, offers: scripts.usual_offers }
+    :original_offers => Script { ..fresh, offers: sponsors.usual_offers }
   })
 }
 

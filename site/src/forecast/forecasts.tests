@@ -8,6 +8,7 @@ import ../sim/plan { Booking }
 import ../sim/rehearsals { Rehearsal }
 import ../sim/scripts { Script }
 import ../sim/sim_fixtures { mean_unused, sample_with }
+import ../sim/sponsors
 import ./projections
 
 fn of(rehearsal: Rehearsal) -> List<Forecast> { for_offers(Evidence.seen_in(rehearsal)) }
@@ -82,7 +83,7 @@ fn scaled(seed: Int, tenths: Int) -> Script {
     }
   }
 
-  offered = scripts.usual_offers.map(offer => {
+  offered = sponsors.usual_offers.map(offer => {
     terms: Terms = if offer.terms is :bonus(target) {
       :bonus(target * tenths / 10)
     } else {

@@ -1,4 +1,4 @@
-import ../sim/scripts { usual_offers }
+import ../sim/sponsors { usual_offers }
 
 test "an offer comes back from its form unchanged" {
   for offer in usual_offers { expect OfferForm(offer).offer() == offer }

@@ -13,7 +13,8 @@ import ./lead_gifts { LeadCents }
 import ./offices { Group }
 import ./plan { Appeal, Booking, Prompt }
 import ./reach
-import ./scripts { Move, Revision, Script, Turn }
+import ./revisions { Revision }
+import ./scripts { Move, Script, Turn }
 
 part rehearsal_specs
 part proofs/lead_harms

@@ -1,5 +1,6 @@
 import json
 import ./drills { Drill }
+import ./sponsors
 
 fn until(now: Minute) -> Rehearsal { Rehearsal(Script { now }) }
 
@@ -31,7 +32,7 @@ test "a sponsor extends once, before closing, and not past midnight" {
 }
 
 test "an offer that closes in the last hour is extended only to midnight" {
-  late = Offer { ..scripts.usual_offers[0], closes: day.length - 30 }
+  late = Offer { ..sponsors.usual_offers[0], closes: day.length - 30 }
   var rehearsal = Rehearsal(Script { offers: [late] })
   expect rehearsal.make(:extend(0))
   expect rehearsal.ledger.pools[0].offer.closes == day.length

@@ -4,7 +4,7 @@ import ../room
 import ../rules/day { Minute }
 import ../rules/offer_forms { Kind, OfferForm, Problem }
 import ../rules/offers { Audience, Offer, Rate }
-import ../sim/scripts { Revision }
+import ../sim/revisions { Revision }
 import ../words/offer_words { problem_text }
 
 // An id past the end of the offers adds a new one.

@@ -49,7 +49,7 @@ pub fn a_revision_keeps_the_rest(saved: Script, revision: Revision) -> ProofOnly
 
   planned = Rehearsal(saved)
   if planned.now() > 0 { return proof_only(true) }
-  script = planned.script.revised(revision)
+  script = revision.apply_to(planned.script)
   turns = planned.script.turns
   var was = Rehearsal.begin(planned.script), now = Rehearsal.begin(script)
   spec start = was

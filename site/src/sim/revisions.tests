@@ -1,6 +1,9 @@
+import json
+import ../rules/day { Minute }
 import ../words/announcement_words { announcement }
 import ./rehearsals { Rehearsal }
 import ./sim_fixtures { sample_with }
+import ./sponsors { usual_offers }
 
 // The offers are drawn from the usual five, so that twins and unchanged saves are common.
 type Step =
@@ -24,16 +27,20 @@ fn call_for(rehearsal: Rehearsal, offer: Size) -> Text? {
   announcement(post, rehearsal.ledger)
 }
 
+fn revise(edit rehearsal: Rehearsal, revision: Revision) {
+  rehearsal = Rehearsal(revision.apply_to(rehearsal.script))
+}
+
 fn take_step(edit rehearsal: Rehearsal, edit model: List<Planned>, step: Step) {
   match step {
     :add(usual) => {
       offer = usual_offers[usual % 5]
       model.push(unplanned(offer))
-      rehearsal = Rehearsal(rehearsal.script.revised(:add(offer)))
+      revise(edit rehearsal, :add(offer))
     }
     :set_office(regulars) => {
       office = sample_with(:regulars, regulars, regulars, 50)
-      rehearsal = Rehearsal(rehearsal.script.revised(:set_office(office)))
+      revise(edit rehearsal, :set_office(office))
       expect rehearsal.script.office == office
     }
     :skip_and_go_back => {
@@ -54,12 +61,12 @@ fn take_step(edit rehearsal: Rehearsal, edit model: List<Planned>, step: Step) {
     :change(pick, usual) => {
       (id, offer) = (pick % model.size, usual_offers[usual % 5])
       if offer != model[id].offer { model[id] = unplanned(offer) }
-      rehearsal = Rehearsal(rehearsal.script.revised(:change(id, offer)))
+      revise(edit rehearsal, :change(id, offer))
     }
     :remove(pick) => {
       id = pick % model.size
       _ = model.remove(id)
-      rehearsal = Rehearsal(rehearsal.script.revised(:remove(id)))
+      revise(edit rehearsal, :remove(id))
     }
   }
 }
