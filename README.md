@@ -1,18 +1,30 @@
 # Giving Day Match Room
 
-A console for rehearsing a charity's giving day. Simulated donors give from 6 am to midnight, sponsors' overlapping offers match them, and you try to leave none of the sponsors' money unused. It runs in the browser with no server, and sends nothing anywhere.
+This page lets a charity's fundraising office rehearse its annual giving day. Simulated donors give from 6 am to midnight, and sponsors' overlapping offers match their gifts. You time appeals, extend offers and make payments fail, and try to leave none of the sponsors' money unused. The page assigns the matching money, forecasts what will go unused, and drafts only the announcements that the confirmed figures support.
 
-1. **Plan.** Enter your own figures under Our donors, change the offers or add your own, and set times for five appeals. The forecast follows each choice, and the page suggests a next move.
-2. **Start the day.** Extend offers, ring in the lead gifts that you've been promised, and publish announcements as the figures come to support them. You can pause, speed up, skip an hour or take one back.
-3. **Break something.** The Failures tab has four drills. Open any gift in the ledger to see why each offer did or didn't match it, and to fail it.
-4. **At midnight,** compare your day with the one that the same donors would have had without you, and download the ledger.
+It runs in the browser with no server, and sends nothing anywhere. It's written in Stet, whose pages are experimental, and has only been tried in Chromium.
 
-It's written in Stet, whose pages are experimental. It has only been tried in Chromium.
+## Starting it
 
-    stet run --watch    # serves it at http://127.0.0.1:8080, and needs Node 22.15 or later
-    stet test
-    stet prove
+You need Stet, and Node 22.15 or later. Run the first of these in this folder, and open http://127.0.0.1:8080.
+
+    stet run --watch    # serves the page
+    stet test           # runs the tests
+    stet prove          # proves the claims
     stet release        # writes the site to site/dist
+
+## Rehearsing a day
+
+The page first opens at 6 am, with a sample office's donors and five offers. Those donors always give in the same way, so you'll see just these figures.
+
+1. **Plan.** "Forecast to go unused" is $57,100, and the page suggests setting the social push for noon. Press "Do it", and the forecast falls to $48,500.
+2. **Let the morning pass.** "Start the day" runs the clock, but for now press "Skip an hour" six times. At noon, 117 donors have raised $19,560.65 with their matches, and $2,232.78 more is pending.
+3. **Announce it.** In the Announcements tab, press "Publish" beside "We've reached 100 donors today."
+4. **Break something.** In the Failures tab, press "Stolen cards". It says "25 payments failed. Released $1,855.98." That leaves 93 donors and $14,288.67.
+5. **Put it right.** Back in Announcements, your post is "No longer true". Press "Correct". Then press "Extend" beside Tidewater Bank, which now matches until 2 pm.
+6. **Compare.** Press "Skip an hour" twelve times. At midnight, your day has 493 donors and $89,575.02. If you'd done nothing, it would have had 416 and $72,092.87.
+
+To rehearse your own day, press "Start over", enter your figures under "Our donors", and change the offers or add your own. Once the day has started, you can ring in a lead gift that you've been promised, go back an hour, or download the ledger. Open any gift there to see why each offer did or didn't match it.
 
 ## Rules
 
@@ -43,7 +55,7 @@ Every form reads a number in the same way, whatever the browser's language. A co
 |-|-|
 | An offer's total, smallest gift or most per gift | $0.01 to $10,000,000, and the last two may be empty |
 | The donors that a bonus needs | 1 to 100,000 |
-| A lead gift | $1 to $100,000, with or without cents |
+| A lead gift | $1 to $100,000, with or without cents, whatever the major donors' usual gift |
 | A group's people | 0 to 10,000 |
 | A group's gifts without appeals | Up to five a person, and 5,000 for all groups together. Too many together is said beside each group that expects any |
 | A group's usual gift | $1 to $10,000 in whole dollars, such as "$25" or "$25.00" |
@@ -74,130 +86,97 @@ Every form reads a number in the same way, whatever the browser's language. A co
 
 ## Limits
 
-- **The "Not yet" list** shows the milestones in money raised and in donors that wait on a payment. It leaves out first-time donors, offers and bonuses, and counts no bonus that's about to unlock.
-- **The latest save wins.** If two tabs save within a few milliseconds, one's move can be lost, and a browser that's killed can lose its last minute. A half-typed offer is lost if another tab changes the offers or starts the day, and half-typed donors' figures if it changes those or starts the day. The form for a lead gift closes if another tab changes anything in the rehearsal.
+- **The forecast is about this simulation, and not about real donors.** Their hours, the spread of their gifts and how they answer appeals and announcements are made up, whatever figures you enter. An open match doesn't draw them by itself.
+- **Suggestions look one move ahead,** and weigh only each appeal's three most promising times, so they may miss the best plan.
+- **The "Not yet" list** shows only the milestones in money raised and in donors that wait on a payment, and counts no bonus that's about to unlock.
+- **The latest save wins.** If two tabs save within a few milliseconds, one's move can be lost, and a browser that's killed can lose its last minute. A half-typed offer or Our donors is lost if another tab changes the same thing or starts the day. A gift's dialog, or the form for a lead gift, closes at any change in another tab.
 - **A damaged save starts a fresh day,** and the page doesn't say why.
-
-The donors' hours, the spread of their gifts and how they answer appeals are made up, whatever figures an office enters. They answer appeals and announcements, but an open match doesn't draw them by itself. So the forecast is about this simulation, and not about real donors.
-
-## How often the forecast holds
-
-A range is meant to hold eight times in ten, or more where days tie. Each row is 1,000 simulated days with three appeals, and the usual offers with their caps and the bonus's target scaled to suit. The forecast was read once a day, between 6 am and 12:36 pm, and every range that didn't start at $0 was compared with what went unused.
-
-| Office | People | Gifts expected | Ranges | Held | Offers forecast to be wholly claimed | That were |
-|-|-|-|-|-|-|-|
-| A tenth of the sample | 456 | 45 | 1,388 | 88% | 1,950 | 1,923 |
-| The sample | 4,560 | 449 | 2,813 | 79% | 1,661 | 1,658 |
-| Ten times the sample | 29,600 | 4,490 | 2,999 | 79% | 1,178 | 1,176 |
-
-So a small office's ranges are on the wide side. The large one has 10,000 prospects and 10,000 lapsed donors, which is the most that a group can have. `record_over` in site/src/forecast/forecasts.tests takes these measurements, and the tests repeat the first 100 or 120 days.
-
-It also holds for a match that depends on a few large gifts. Each of these is for everyone, and was forecast at 6 am and then played on 10,000 days with no moves.
-
-| Donors | Match | Chance forecast | It filled on | Unused, forecast | Unused on the middle day |
-|-|-|-|-|-|-|
-| The sample | $500, noon to 1 pm, $2 per $1, gifts of $5,000 or more | 6% | 6% | $500 | $500 |
-| The sample | $1,000, 7 pm to 9 pm, $1 per $1, gifts of $2,500 or more | 13% | 13% | $1,000 | $1,000 |
-| The sample | $5,000, all day, $1 per $1, gifts of $5,000 or more | 57% | 56% | $0 | $0 |
-| A tenth of the sample, but with 3 major gifts, usually of $5,000 | $2,000, noon to 1 pm, $1 per $1, any gift | 19% | 19% | $1,782 | $1,790 |
-
-In the last, personal calls at noon were said to claim $592 more, and claimed $601.
-
-site/src/forecast/agreement.tests draws other offices and offers, of up to two hours, with each cap at just what some day brings or a cent more. Of 9,600 such matches, each played on 2,000 days, 99% had their chance, their middle outcome and both ends of their range within 3 points of the days, and the worst was within 6. So "On course to fill" can fall on the wrong side for a match that's within a few points of an even chance.
-
-## The largest day
-
-With 40,000 people, 5,000 expected gifts, 30% failing, eight offers, every appeal and over 100 announcements, a day has more than 10,000 gifts. Late in it, in Chromium on a four-core machine, a reload took about 0.6 s, going back an hour 0.4 s, and each quarter-second tick of the clock 0.1 s. Each Stolen cards drill adds about 0.06 s to a reload. That's with four bonuses, and with seven they all take about half as long again. On a machine that took twice those times, ringing in a gift took 0.3 s, and a hundred lead gifts added about 0.1 s to a reload. It hasn't been timed on a phone. site/src/largest_day.tests plays it.
 
 ## What's proved
 
-These hold after any sequence of gifts, payments and moves by staff. They're about the figures that the page works out. How it reads what's typed, what it shows and when it saves are only tested.
+These hold after any sequence of gifts, payments and moves by staff. They're about the figures that the page works out, and not about how it shows them.
 
 **Matching**
 
 - No sponsor's cap is exceeded by a cent, counting the money that's held for pending gifts.
-- A gift is matched only by offers that it qualifies for. It gets the full match that their terms give it unless the cap has been reached, and earlier gifts come first.
-- A failed gift releases exactly the match that it held, holds none afterward, and is never confirmed. No more than that match is passed on, and no other gift loses a cent.
+- A gift is matched only by offers that it qualifies for. It gets its full match unless the cap has been reached, and earlier gifts come first.
+- A failed gift releases exactly the match that it held, holds none afterward, and is never confirmed. No more than that is passed on, and no other gift loses a cent.
 - A sponsor owes only the match on confirmed gifts. A bonus is owed just when enough different people have confirmed gifts from its hours.
-- A failure's record lists a bonus just when it was owed before the failure and isn't after it. Apart from those bonuses, no sponsor's total falls by more than the record says was released. A record never changes.
-- In the download's confirmed rows, each sponsor's column adds up to exactly what that sponsor owes, and those columns and the amounts add up to exactly the total raised.
-- An offer can be extended just once, before it closes, by an hour or until midnight if that's sooner. That changes its closing time, and nothing else in the ledger.
-- The offer form accepts an offer just when it has a sponsor, closes after it opens, and its amounts or its number of donors read as numbers within their ranges. Only a match's two limits may be empty. The offer gets exactly the total, hours and terms that the form read.
+- A failure's record lists just the bonuses that it took back, and never changes. Apart from those, no sponsor's total falls by more than the record says was released.
+- The download's confirmed rows add up to exactly what each sponsor owes, and to the total raised.
+- An offer can be extended just once, before it closes, by an hour or until midnight if that's sooner. Nothing else in the ledger changes.
 
-**The office's donors**
+**Forms and donors**
 
-- A group never has more different donors than it has people, nobody is in two groups, and a group with no people never gives. Each simulated gift is from a fifth of its group's usual gift to ten times it.
-- An offer is out of reach in just the two situations under "Rules". Then all of it is forecast as unused, and it never owes or holds a cent. A lead gift that it would match is refused, to keep that so.
-- One group's figures make no difference to the gifts that the simulation draws for another, given the same appeals, announcements and failure rate.
-- Our donors accepts a set of figures just when all are within the limits. It then marks none as wrong, and changes none.
-
-**Lead gifts**
-
-- The form accepts an amount just when it's from $1 to $100,000, and keeps it to the cent.
-- The gift can be rung in just when it's after 6 am and before midnight, some major donor has no gift in the ledger, and no offer that's out of reach would match it.
-- Ringing it in adds one confirmed gift to the end of the ledger, for that amount and at the time on the clock, from the lowest-numbered such donor.
-- Every gift that was already in the ledger is unchanged, and keeps exactly its match.
-- Ringing it in changes no payment that's waiting to settle, and nothing that the simulation draws: who gives, when, how much, and whether the payment will fail.
-
-**Announcements**
-
-- The total raised is exactly the confirmed gifts plus what the sponsors owe. A new gift adds nothing to a figure that can be announced while it's pending.
-- The count of donors is exactly the number of different people with a confirmed gift. First-time donors are counted in the same way.
-- What's left to match is the cap, less what's owed and what's held, and is nothing outside the offer's hours. A qualifying gift that's made next is matched up to that figure. A call to action records the closing time that the offer had when it went out.
-- An announcement is published only if those figures support it at that moment. An offer is called unlocked only when all of it is owed.
-- There's a draft for the highest milestone reached in money, in donors and in first-time donors, and for each offer that's wholly claimed, unless an uncorrected post already says as much. Each open match with at least $500 left has a draft call to action, until one is published. There are no other drafts.
-- An uncorrected milestone is flagged just when the figures don't support it, and its correction records the confirmed figure and the time. A post's figure and time never change, and nor do its correction's.
+- A form's figures are accepted just when the numbers that were read are within the ranges above, and they're kept exactly. An offer also needs a sponsor and has to close after it opens, and it gets just the hours and terms that the form read. Our donors marks no figure as wrong in a set that it accepts.
+- A group never has more different donors than it has people, and nobody is in two groups. Each simulated gift is from a fifth of its group's usual gift to ten times it.
+- One group's figures make no difference to the gifts that are drawn for another, given the same appeals, announcements and failure rate.
+- A lead gift can be rung in just when the rules above allow. That adds one confirmed gift from the right donor, for that amount and at the time on the clock. It changes no earlier gift or its match, no payment that's waiting to settle, and nothing that the simulation draws.
 
 **The forecast**
 
-- While a match could still go either way, none of it is forecast as unused just when the chance that's worked out for it is a half or more. How near that chance is to the simulation is only tested.
+- An offer is out of reach in just the two situations above. Then all of it is forecast as unused, and it never owes or holds a cent.
+- While an offer could still go either way, none of it is forecast as unused just when the chance that's worked out for it is a half or more.
 
-**Moves, reloading and going back**
+**Announcements**
+
+- The total raised is exactly the confirmed gifts plus what the sponsors owe. Donors and first-time donors are different people with a confirmed gift. A pending gift adds nothing to these.
+- What's left to match is the cap, less what's owed and held, and is nothing outside the offer's hours. The next qualifying gift is matched up to that figure. A call to action records the closing time that the offer had when it went out.
+- An announcement is published only if those figures support it at that moment. An offer is called unlocked only when all of it is owed.
+- There's a draft for the highest milestone in each count, and for each offer that's wholly claimed, unless an uncorrected post says as much. Each open match with at least $500 left has a draft call to action, until one is published. There are no other drafts.
+- An uncorrected milestone is flagged just when the figures don't support it, and its correction records the confirmed figure and the time. No post's or correction's figure or time ever changes.
+
+**Moves, saving and going back**
 
 - A refused move changes nothing. Time alone extends no offer and publishes nothing.
-- A saved rehearsal opens just as it was, with the same ledger, posts, appeals and payments still to settle.
-- Going back gives the rehearsal as it was when the clock reached that minute, whatever was done since. Going back to 6 am gives the plan as it was at the start.
-- Adding, changing or removing an offer before the start keeps the appeals. Every other offer, and one that's saved unchanged, keeps its terms, its closing time and just its own announcements, with their figures and times. A new or changed offer has no extension and no announcement.
-- Saving the donors' figures keeps the appeals, and every offer with its closing time and its announcements. Going back and saving an offer keep the figures.
-- "Start over" goes ahead only after staff have been asked, and have said yes. So does going back, whenever it would undo a move.
+- A saved rehearsal opens just as it was. Going back gives it as it was when the clock reached that minute, or at 6 am, the plan as it was at the start.
+- Saving an offer or Our donors, or removing an offer, keeps the appeals. Every untouched offer keeps its terms, its closing time and just its own announcements, and a new or changed one has no extension or announcement. Saving or removing an offer keeps the donors' figures.
+- "Start over" goes ahead only after staff have said yes. So does going back, whenever it would undo a move.
 
-## Where the proofs stop
+### Where the proofs stop
 
 - None says that the page can't crash, hang or run out of memory.
-- The claims about what the simulation draws take one minute at a time. That each gift then enters the ledger and settles as it was drawn is only tested. So is the rest of the day playing out the same, after a lead gift or a change to another group.
-- `stet prove` lists as assumed that `after_minute`, `after_move`, `pledges`, `pledges_from` and `group_of` return. The first two are how the proof of replaying names a step that the page has already taken: each runs that step on a copy. The others are how the claims about the groups name a minute's gifts, and a donor's group. The claims about matching and announcements assume nothing.
-- The claims about asking first assume Stet's experimental model of a page. They don't cover the other way to lose moves, which doesn't ask. That's saving an offer or the donors' figures, which resets the day to 6 am, and only tests show that those forms can't be saved later.
-- The claims about matching and announcements take each gift's donor number and first-time mark as given, and whether its payment has cleared. They also take each rate's percentage as given, so only tests tie "$3 per $1" to 300%.
-- The code that calls the rules and saves (room.stet) has no claims, and nor do the words and the views.
+- They take each gift's donor number, first-time mark and payment as given, and each rate's percentage. Only tests tie "$3 per $1" to 300%.
+- The claims about the simulation take one minute's draw at a time. That each gift then enters the ledger and settles as it was drawn is only tested, and so is the rest of the day playing out the same.
+- The claims about asking first assume Stet's experimental model of a page. Saving an offer or Our donors also resets the day, without asking, and only tests show that those forms can't be saved after 6 am.
+- The claims about replaying and about the groups assume that `after_minute`, `after_move`, `pledges`, `pledges_from` and `group_of` return. Those about matching and announcements assume nothing.
+
+A save is checked each time that it's read. If a time or an amount in it is out of range, it counts as damaged. Otherwise its moves are made again by the proved rules, and any that they refuse is dropped.
 
 ## What's only tested
 
-- The wording of announcements and corrections, their order, and which milestones are shown as waiting on pending payments.
-- The sentences that a failure's record becomes, in the Failures tab, the gift's dialog and a drill's message.
-- The order of the download's rows, and writing them out as CSV. Tests read the file back, and add it up for generated offers and gifts.
-- That the page saves after a change, that its tabs follow each other and hand over the clock, and that its button goes back sixty minutes. That it asks only when there's a move to undo, stops the clock to ask, and goes back from the rehearsal that's on screen.
-- That a double click makes one move.
-- The simulation, including when each payment settles, the drills, and telling whether an appeal has gone out.
-- That each of the offer form's controls sets its own field, that a refusal names the right one, that the form opens with the offer's terms, so that saving it untouched changes nothing, and that its buttons act on that offer.
-- Reading a number from what's typed in any form, with its commas, "$" or "%". In Our donors, that each field sets its own figure, that a refused one says why, what the figures come to, that they can be changed only at 6 am, and that starting over keeps them.
-- That the lead gift's form rings in the amount that was typed, says why one is refused and stops the clock. That the forecast counts a lead gift without expecting more gifts, and that "If you'd done nothing" leaves it out.
-- That the sample gives the same days as it always has, that appeals draw in proportion to people, and that the failure rate decides only which payments fail.
-- The forecast of an offer that's within reach, and how well it agrees with the simulation. It never sees the day's seed, and stays between what's owed and what could still be.
-- The suggestions, and that none is made for an offer that's out of reach. They look one move ahead, and weigh only each appeal's three most promising times, so they may miss the best plan.
-- What the page shows. Page tests compare its totals, offers, charts and download with a separate reckoning of the same gifts.
+- **Everything on screen is only tested.** That covers each sentence, the order of announcements, the "Not yet" list, and the order and text of the download's rows. Page tests compare the totals, offers, charts and download with a separate reckoning of the same gifts, and one plays the example above.
+- **So is reading the forms.** That covers turning text into a number, which field sets which figure, which one a refusal names, and the limit of eight offers.
+- **So are the clock and saving.** That covers when the page saves, how its tabs follow each other, when the clock waits or stops, and double clicks. It also covers that going back is by sixty minutes and asks only when it must, and that starting over keeps Our donors.
+- **So is the simulation.** That covers who gives, whether an appeal has gone out and what it draws, when each payment settles or fails, the drills, and "If you'd done nothing". A test pins the sample's days, since a save holds only their seed.
+- **So are the forecast and the suggestions,** apart from the two claims above. The forecast never sees the day's seed, and tests check that it stays between what's owed and what could still be.
 
-## What's checked as it runs
+## Measurements
 
-A save is checked as it's read. If a time or an amount in it is out of range, it counts as damaged. Otherwise its moves are made again by the proved rules, and any that they refuse is dropped.
+**A likely range should hold eight times in ten,** or more where days tie. Each row is 1,000 simulated days, with three appeals and the usual offers scaled to suit. The forecast was read once a day, by 12:36 pm, and ranges that start at $0 aren't counted. `record_over` in forecast/forecasts.tests takes these.
+
+| Office | Gifts expected | Ranges that held | Offers forecast to be wholly claimed | That were |
+|-|-|-|-|-|
+| A tenth of the sample | 45 | 88% of 1,388 | 1,950 | 1,923 |
+| The sample | 449 | 79% of 2,813 | 1,661 | 1,658 |
+| Ten times the sample | 4,490 | 79% of 2,999 | 1,178 | 1,176 |
+
+**The forecast also holds for a few large gifts.** Four matches that depend on them were given chances of 6%, 13%, 57% and 19%, and filled on 6%, 13%, 56% and 19% of 10,000 days. Their middle outcomes were right to within $8, and a suggestion that was said to claim $592 more claimed $601. forecast/agreement.tests draws other offices, and offers of up to two hours. Of 9,600 such matches, each played on 2,000 days, 99% had their chance, middle outcome and range within 3 points, and the worst was within 6. So "On course to fill" can be wrong for a match that's close to an even chance.
+
+**The largest day** has 40,000 people, eight offers, over 100 announcements and over 10,000 gifts, and largest_day.tests plays it. Late in it, in Chromium on four cores, a reload took about 0.6 s, going back an hour 0.4 s, and each quarter-second tick 0.1 s. Those take half as long again with seven bonuses in place of four, and each Stolen cards drill adds 0.06 s to a reload. On a machine half as fast, ringing in a gift took 0.3 s, and a hundred of them added 0.1 s to a reload. It hasn't been timed on a phone.
 
 ## The code
 
-| In site/src | |
+| In site/src | What it has |
 |-|-|
-| rules/ | Offers, the ledger, its download and announcements, with their claims. Start at ledger.stet. facts.stet says what each figure means, and harms.stet what an announcement must never do. |
-| sim/ | The office's figures and their form, the simulated donors, lead gifts, the rehearsal, the forecast and the advice. odds.stet and incoming.stet count out a few large gifts for the forecast. replays.stet proves reloading and going back, revisions.stet saving an offer or the figures, limits.stet what the donors can never do, and lead_harms.stet what ringing in a gift must never do. |
-| words/ | The sentences that describe offers, gifts, announcements and the office's figures |
-| room.stet | The page's state and its clock |
-| views/ | What's drawn, with a style sheet for each part |
+| rules/ | Offers, the ledger, its download's rows and announcements, with their claims. Start at ledger.stet. facts.stet says what each figure means, and harms.stet what an announcement must never do. |
+| sim/ | The office's figures, its simulated donors and lead gifts. Start at rehearsals.stet, which runs the day, and whose claims are spelled out in rehearsal_specs.stet. scripts.stet is what's saved, revisions.stet what the forms change, and sponsors.stet the usual offers. |
+| sim/proofs/ | The proofs about replaying, revising, the donors' limits and lead gifts. |
+| forecast/ | Start at forecasts.stet. evidence.stet reads the day so far into a turnout for each group, and a tally of cents for each match or of people for each bonus. incoming.stet and odds.stet add up what's to come. advice.stet and projections.stet give the suggestion and the timeline. |
+| words/ | The sentences about offers, gifts, failures, suggestions, announcements and refused figures, and the CSV file. Headings, labels and captions stay with their views or tables. |
+| room.stet | The page's state, its clock, and which dialog is open. |
+| app.stet, views/ | What's drawn, with a style sheet for each part. |
 
-The page uses Stet's look, icons, data table, dialogs, tabs, menus, toasts and tooltips. It leaves out sortable, since offers stack and so have no order, and panes, since the page scrolls as a whole. It leaves out the range slider, since two lists of times are easier to set exactly, and it has no shortcuts. Our donors is a data table with a plain field in each cell, and not its grid, since twelve figures need no cell cursor and each shows its own mistake. The timeline is drawn by hand, because this copy of Stet has no part for charts.
+A file's tests are beside it. The page tests share steps.tests, and the others rules/rule_fixtures.tests and sim/sim_fixtures.tests. The spec functions, facts.stet, reckoning.tests and the tests' models restate the code on purpose, so never merge them with what they check.
+
+The page uses Stet's look, icons, data table, dialogs, tabs, menus, toasts and tooltips. It leaves out sortable, since offers stack and so have no order, and panes, since the page scrolls as a whole. It leaves out the range slider, since two lists of times are easier to set exactly, and it has no shortcuts. Our donors has a plain field in each cell, and not the data table's grid, since each figure shows its own mistake. The timeline is drawn by hand, because this copy of Stet has no part for charts.

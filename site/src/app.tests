@@ -11,10 +11,42 @@ import ./sim/offices { Group }
 import ./sim/sim_fixtures { sample_with }
 import ./sim/scripts { Script }
 import ./steps {
-  clock, gifts, open_at, open_desk, people, save_figures, skip_hours, start_over, total_and_note,
+  clock, donors, forecast_unused, gifts, open_at, open_desk, people, run_drill, save_figures,
+  skip_hours, start_over, total_and_note, total_pending, total_raised,
 }
 
 with test_tabs
+
+test "README.md's example runs as shown" {
+  set_time_limit(120s)
+  tab = open_at(6)
+  expect forecast_unused(tab) == "$57,100"
+  expect tab.texts(css(".next-move strong")) == ["Set the social push for noon"]
+
+  tab.click("Do it")
+  expect forecast_unused(tab) == "$48,500"
+
+  skip_hours(tab, 6)
+  expect total_raised(tab) == "$19,560.65" and donors(tab) == "117"
+  expect total_pending(tab) == "$2,232.78"
+
+  open_desk(tab, "Announcements")
+  tab.click(css(".draft:first-child button"))
+  expect tab.texts(css(".published p")) == ["We've reached 100 donors today. Thank you, every one!"]
+
+  run_drill(tab, "Stolen cards")
+  expect tab.is_visible("25 payments failed. Released $1,855.98.")
+  expect total_raised(tab) == "$14,288.67" and donors(tab) == "93"
+  expect tab.is_visible("No longer true")
+
+  tab.click("Correct")
+  tab.click("Extend Tidewater Bank")
+  expect tab.texts(css(".sponsor-2 .hours")) == ["noon to 2 pm"]
+
+  skip_hours(tab, 12)
+  expect tab.texts(css(".outcome p"))
+    == ["Your day 493 donors $89,575.02", "If you'd done nothing 416 donors $72,092.87"]
+}
 
 test "the clock runs, changes speed, pauses and stops at midnight" {
   tab = open_tab("/")
