@@ -3,7 +3,6 @@
 import ./day { Minute }
 import ./gifts { Gift, Status }
 import ./ledger { Ledger }
-import ./offers { Offer }
 
 // How many different people made these gifts. Only a person's first gift adds to the count.
 pub spec fn people(gifts: [Gift]) -> Int {
